@@ -1,0 +1,68 @@
+// The risers, and the places on them.
+//
+// Row 0 is the floor, and each row behind it is a step higher. Columns count from the director's
+// left. Odd rows are shifted half a place to her right, so that each singer looks through the
+// window between two heads.
+
+pub const most_rows = 6
+pub const least_columns = 3
+pub const most_columns = 20
+
+pub type Rows = Int where 1 <= it <= most_rows
+pub type Columns = Int where least_columns <= it <= most_columns
+pub type Rise = Int where 10 <= it <= 40
+
+pub data Risers { rows: Rows = 4, columns: Columns = 10, rise: Rise = 20, is_curved: Bool = true }
+
+pub type Row = Int where 0 <= it < most_rows
+pub type Column = Int where 0 <= it < most_columns
+pub data Place { row: Row, column: Column }
+
+pub fn Risers.capacity(self) -> Int { @rows * @columns }
+
+pub fn Risers.has(self, place: Place) -> Bool { place.row < @rows and place.column < @columns }
+
+// Every place, from the front row to the back, and from left to right.
+pub fn Risers.places(self) -> List<Place> {
+  List.filled_by(@capacity(), at => Place { row: at / @columns, column: at % @columns })
+}
+
+// How far along its row a place is, in half places, which makes different rows comparable.
+pub fn Place.offset(self) -> Int { 2 * @column + @row % 2 }
+
+pub fn Place.is_beside(self, other: Place) -> Bool {
+  @row == other.row and (@column - other.column).abs() == 1
+}
+
+// Two places touch if they're side by side, or if one is just behind the other's shoulder.
+pub fn Place.touches(self, other: Place) -> Bool {
+  @is_beside(other) or ((@row - other.row).abs() == 1 and (@offset() - other.offset()).abs() == 1)
+}
+
+// How many moves between touching places it takes to get from one to the other.
+pub fn Place.steps_to(self, other: Place) -> Int {
+  claim (result == 0) == (self == other)
+  claim (result == 1) == @touches(other)
+
+  rows = (@row - other.row).abs()
+  rows + max(0, (@offset() - other.offset()).abs() - rows) / 2
+}
+
+pub fn row_name(row: Int) -> Text {
+  if row == 0 { "Floor" } else { "Step {row}" }
+}
+
+pub fn Place.label(self) -> Text { "{row_name(@row)}, place {@column + 1}" }
+
+test "a place in the middle touches two in its row, two in front and two behind" {
+  middle = Place { row: 1, column: 2 }
+  touching = Risers {}.places().filter(place => place.touches(middle))
+  expect touching.map(place => place.label()) == [
+    "Floor, place 3", "Floor, place 4", "Step 1, place 2", "Step 1, place 4", "Step 2, place 3",
+    "Step 2, place 4",
+  ]
+}
+
+test "the risers list each of their places once" (risers: Risers, place: Place) {
+  expect risers.places().count(other => other == place) == if risers.has(place) { 1 } else { 0 }
+}
