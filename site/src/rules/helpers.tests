@@ -1,0 +1,39 @@
+// Small choirs for tests, drawn as text.
+import ./chart { Chart, Places }
+import ./choir { Choir, Formation }
+import ./risers { Place, Risers }
+import ./singer { Part, Singer }
+
+// Reads rows of words, the floor first. A word is "." for an empty place, or else the singer's
+// name. That begins with a part's letter, and may have "!" for strong, "?" for unsure, "_" for no
+// steps and "h" for a chair. Everyone is 165 cm tall, and ids count from 1.
+pub fn drawn(rows: [Str], formation: Formation = :side_by_side) -> (Choir, Places) {
+  var singers = List<Singer>(), places = Places(), columns = 3
+  for row, line in rows {
+    for column, word in line.words().list() {
+      columns = max(columns, column + 1)
+      if word == "." { continue }
+      singers.push(singer_called(word, singers.size + 1))
+      places[singers.size] = Place { row, column }
+    }
+  }
+
+  risers = Risers { rows: rows.size, columns, is_curved: false }
+  (Choir { singers, risers, formation }, places)
+}
+
+pub fn chart_of(rows: [Str], formation: Formation = :side_by_side) -> Chart? {
+  (choir, places) = drawn(rows, formation: formation)
+  Chart.of(choir, places)
+}
+
+fn singer_called(name: Str, id: Int) -> Singer {
+  Singer {
+    id,
+    name,
+    part: Part.all.first_where(part => name.starts_with(part.letter)) else panic("no such part"),
+    height: 165,
+    confidence: if name.has('!') { :strong } else if name.has('?') { :unsure } else { :steady },
+    mobility: if name.has('_') { :no_steps } else if name.has('h') { :chair } else { :climbs },
+  }
+}
