@@ -1,0 +1,109 @@
+// Who can see the director.
+//
+// A sight line runs from a singer's eyes to hers. Everyone else is a flat outline that faces along
+// it: a head, on top of wider shoulders. The view is blocked if the line goes through one.
+import ./chart { Chart, Spot }
+import ./choir { Choir }
+import ./stage { Point, crown_of, eyes_of, eyes_under }
+
+// A head is about 16 cm wide. The rest allows for hair, and for swaying.
+pub const head_radius = 12
+pub const shoulder_radius = 22
+
+// How far the shoulders are below the top of the head.
+pub const shoulder_drop = 28
+
+// How a sight line passes someone, seen from above. They're `along / whole` of the way to the
+// director, and their outline there is `drop` below the top of their head.
+pub data Crossing { along: Int, whole: Int, drop: Int }
+
+// Returns none if the line misses whoever stands at `other`, however tall they are.
+pub fn crossing(from: Point, to: Point, other: Point) -> Crossing? {
+  (dx, dy) = (to.x - from.x, to.y - from.y)
+  whole = dx * dx + dy * dy
+  along = (other.x - from.x) * dx + (other.y - from.y) * dy
+  aside = (other.x - from.x) * dy - (other.y - from.y) * dx
+  if not (0 < along < whole) { return none }
+  if aside * aside >= shoulder_radius * shoulder_radius * whole { return none }
+  is_head = aside * aside < head_radius * head_radius * whole
+  Crossing { along, whole, drop: if is_head { 0 } else { shoulder_drop } }
+}
+
+// Whether the outline is above a line between these two heights.
+pub fn Crossing.is_blocked(self, from: Int, to: Int, crown: Int) -> Bool {
+  (crown - @drop - from) * @whole > (to - from) * @along
+}
+
+pub fn is_in_the_way(from: Point, to: Point, crown: Point) -> Bool {
+  crossing(from, to, crown) is some(passing) and passing.is_blocked(from.z, to.z, crown.z)
+}
+
+pub fn blocks(choir: Choir, viewer: Spot, other: Spot) -> Bool {
+  eyes = eyes_under(crown_of(choir.risers, viewer.singer, viewer.place))
+  is_in_the_way(eyes, eyes_of(choir.director), crown_of(choir.risers, other.singer, other.place))
+}
+
+pub data BlockedView { viewer: Spot, blockers: List<Spot> }
+
+pub fn blocked_views(chart: Chart) -> List<BlockedView> {
+  // Every blocked view is flagged, with each person who blocks it.
+  claim every viewer in chart.spots {
+    every other in chart.spots {
+      if blocks(chart.choir, viewer, other) {
+        any view in result { view.viewer == viewer and view.blockers.has(other) }
+      }
+    }
+  }
+
+  // No clear view is flagged, and nobody is blamed wrongly.
+  claim every view in result {
+    chart.spots.has(view.viewer) and not view.blockers.is_empty() and every other in view.blockers {
+      chart.spots.has(other) and blocks(chart.choir, view.viewer, other)
+    }
+  }
+
+  var views = List<BlockedView>()
+  for viewer in chart.spots {
+    blockers = blockers_of(chart, viewer)
+    if not blockers.is_empty() { views.push(BlockedView { viewer, blockers }) }
+  }
+
+  views
+}
+
+pub fn blockers_of(chart: Chart, viewer: Spot) -> List<Spot> {
+  chart.spots.filter(other => blocks(chart.choir, viewer, other))
+}
+
+// The claims below check the arithmetic against plain facts, which don't depend on how it's done.
+
+// If the line goes right over someone's place, `part / parts` of the way along, then they're in the
+// way just when their head is higher than it is there.
+pub proof fn a_head_on_the_line(from: Point, to: Point, crown: Point, part: Int, parts: Int) {
+  require 0 < part < parts and (from.x != to.x or from.y != to.y)
+  require (crown.x - from.x) * parts == (to.x - from.x) * part
+  require (crown.y - from.y) * parts == (to.y - from.y) * part
+  claim is_in_the_way(from, to, crown) == ((crown.z - from.z) * parts > (to.z - from.z) * part)
+
+  (dx, dy, dz) = (to.x - from.x, to.y - from.y, to.z - from.z)
+  (x, y, z) = (crown.x - from.x, crown.y - from.y, crown.z - from.z)
+  (along, whole) = (x * dx + y * dy, dx * dx + dy * dy)
+  prove whole > 0 and along * parts == whole * part
+  prove (x * dy - y * dx) * parts == 0
+  prove x * dy - y * dx == 0 and 0 < along < whole
+  prove (z * whole - dz * along) * parts == (z * parts - dz * part) * whole
+  proof same_sign(z * whole - dz * along, parts, z * parts - dz * part, whole)
+}
+
+proof fn same_sign(a: Int, a_scale: Int, b: Int, b_scale: Int) {
+  require a_scale > 0 and b_scale > 0 and a * a_scale == b * b_scale
+  claim (a > 0) == (b > 0)
+}
+
+pub proof fn nobody_blocks_themselves(choir: Choir, viewer: Spot) {
+  claim not blocks(choir, viewer, viewer)
+}
+
+pub proof fn a_head_below_both_ends_is_clear(from: Point, to: Point, crown: Point) {
+  claim if crown.z <= from.z and crown.z <= to.z { not is_in_the_way(from, to, crown) }
+}
