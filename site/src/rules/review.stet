@@ -4,12 +4,14 @@ import ./chart { Chart, Places, Spot }
 import ./risers { Place }
 
 // A strong voice helps only if it's singing the same line, and is right at the singer's side.
+pub fn supports(other: Spot, spot: Spot) -> Bool {
+  other.singer.confidence == :strong
+    and other.singer.part == spot.singer.part
+    and other.place.is_beside(spot.place)
+}
+
 pub fn supporters_of(chart: Chart, spot: Spot) -> List<Spot> {
-  chart.spots.filter(other => {
-    other.singer.confidence == :strong
-      and other.singer.part == spot.singer.part
-      and other.place.is_beside(spot.place)
-  })
+  chart.spots.filter(other => supports(other, spot))
 }
 
 // The unsure singers who have no strong voice beside them.

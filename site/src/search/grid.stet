@@ -12,6 +12,8 @@ pub data Cell {
   place: Place,
   floor_height: Int,
   beside: List<Int>,
+  // The cells that are one or two steps away.
+  nearby: List<Int>,
   obstacles: List<Obstacle>,
   // The cells whose singers care who stands in this one, which include this one.
   watchers: List<Int> = [],
@@ -27,6 +29,7 @@ pub fn cells_of(choir: Choir) -> List<Cell> {
     place: places[at],
     floor_height: feet[at].z,
     beside: numbers.filter(other => places[other].is_beside(places[at])),
+    nearby: numbers.filter(other => 1 <= places[other].steps_to(places[at]) <= 2),
     obstacles: numbers.filter_map(other => {
       Obstacle {
         cell: other,

@@ -1,0 +1,87 @@
+// The two searches: for a new arrangement, and for a small adjustment to one. Nothing about how
+// they search is proved. Each answer has to get past `Chart.of`, and the check of the pins here.
+import random
+import ../rules/chart { Chart, Places }
+import ../rules/choir { Choir }
+import ./anneal { Effort, Found, anneal }
+import ./board { Board }
+import ./outline { patches, usual_order }
+import ./start { first_occupants }
+import ./wishes { fresh_wishes, staying_wishes }
+
+// How many times to search again if the sections can't be kept together. The parts change order
+// after the first of those.
+const retries = 5
+
+// An adjustment is the best of this many short searches.
+const adjustment_tries = 4
+
+// Steps are for each place on the risers. A hotter search strays further before it settles.
+const full_effort = Effort { steps: 600, first_temperature: 100.0 }
+const retry_effort = Effort { steps: 400, first_temperature: 600.0 }
+const adjustment_effort = Effort { steps: 200, first_temperature: 120.0 }
+
+// The chart is for this choir, and has everyone who's pinned at their pin.
+pub spec fn is_answer(chart: Chart, choir: Choir, pins: Places) -> Bool {
+  chart.choir == choir and every spot in chart.spots {
+    if pins.get(spot.singer.id) is some(pin) { spot.place == pin }
+  }
+}
+
+// Starts afresh, and returns none if it finds no way to keep the rules and the pins. `before` is
+// only a last resort to start from, for pins that are hard to join up. The same seed gives the same
+// chart.
+pub fn arrange(choir: Choir, before: Places, pins: Places, seed: Int) -> Chart? {
+  claim if result is some(chart) { is_answer(chart, choir, pins) }
+
+  if choir.present().size > choir.risers.capacity() { return none }
+  checked(choir, try search_afresh(choir, before, pins, seed)?.places, pins)
+}
+
+// Tries to move as few singers as it can from their places in `before`, while it closes the gaps
+// and mends whatever breaks a rule.
+pub fn adjust(choir: Choir, before: Places, pins: Places, seed: Int) -> Chart? {
+  claim if result is some(chart) { is_answer(chart, choir, pins) }
+
+  if choir.present().size > choir.risers.capacity() { return none }
+  found = search_near(choir, before, pins, seed) else return arrange(choir, before, pins, seed)
+  checked(choir, found.places, pins)
+}
+
+// The chart that has just these places, if they keep the rules and the pins.
+pub fn checked(choir: Choir, places: Places, pins: Places) -> Chart? {
+  claim if result is some(chart) { is_answer(chart, choir, pins) }
+
+  chart = try Chart.of(choir, places)
+  if chart.spots.all(spot => (pins.get(spot.singer.id) else spot.place) == spot.place) {
+    chart
+  } else {
+    none
+  }
+}
+
+fn search_afresh(choir: Choir, before: Places, pins: Places, seed: Int) -> Found? {
+  var rng = random.new(seed), order = usual_order(choir)
+  for attempt in 0..=retries {
+    wishes = fresh_wishes(choir, patches(choir, order))
+    board = Board(choir, wishes, try first_occupants(choir, wishes, pins))
+    effort = if attempt == 0 { full_effort } else { retry_effort }
+    if anneal(board, pins, effort, edit rng) is some(found) { return found }
+    if attempt > 0 { rng.shuffle(edit order) }
+  }
+
+  outline = patches(choir, usual_order(choir))
+  occupants = try first_occupants(choir, staying_wishes(choir, outline, before), pins)
+  anneal(Board(choir, fresh_wishes(choir, outline), occupants), pins, full_effort, edit rng)
+}
+
+fn search_near(choir: Choir, before: Places, pins: Places, seed: Int) -> Found? {
+  wishes = staying_wishes(choir, patches(choir, usual_order(choir)), before)
+  board = Board(choir, wishes, try first_occupants(choir, wishes, pins))
+  var rng = random.new(seed), results = List<Found>()
+  for _ in 0..adjustment_tries {
+    if anneal(board, pins, adjustment_effort, edit rng) is some(found) { results.push(found) }
+  }
+
+  results.min_by(found => found.cost)
+}

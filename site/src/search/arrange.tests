@@ -1,0 +1,100 @@
+import ../plan/sample { sample_choir }
+import ../rules/choir { Formation }
+import ../rules/helpers { drawn }
+import ../rules/review { gaps, moves_since, unsupported }
+import ../rules/risers { Place, Risers }
+import ../rules/sight { blocked_views }
+import ../rules/singer { Part, Singer }
+
+fn fresh(choir: Choir, seed: Int = 1) -> Chart {
+  arrange(choir, Places(), Places(), seed) else panic("no arrangement")
+}
+
+test "the sample gets clear views, strong neighbors and no gaps in every formation" {
+  chart = fresh(Choir { ..sample_choir(), formation: Formation.all[each(0..4)] }, seed: each(1, 2))
+  expect blocked_views(chart) == [] and unsupported(chart) == [] and gaps(chart) == []
+}
+
+test "side by side, the parts run from sopranos on the left to basses on the right" {
+  chart = fresh(sample_choir())
+  middles = Part.all.map(part => {
+    offsets = chart.spots.filter(spot => spot.singer.part == part).map(spot => spot.place.offset())
+    offsets.sum() / offsets.size
+  })
+
+  expect middles == middles.sorted()
+}
+
+test "in a mixed formation, neighbors share a part only to help an unsure singer" {
+  chart = fresh(Choir { ..sample_choir(), formation: :mixed })
+  pairs = chart.spots.sum(
+    a => chart.spots.count(b => a.singer.part == b.singer.part and a.place.is_beside(b.place))
+  ) / 2
+  expect pairs == chart.spots.count(spot => spot.singer.confidence == :unsure)
+}
+
+test "a section reaches round to a pin on the far side" {
+  pins = Places.of_pairs([(2, Place { row: 3, column: 8 })])
+  expect arrange(sample_choir(), Places(), pins, 1)?.spot_of(2)?.place == pins[2]
+}
+
+test "any one absence from the sample is closed up by at most four moves" {
+  before = fresh(sample_choir()).places()
+  for at in 0..before.size {
+    var choir = sample_choir()
+    choir.singers[at].is_away = true
+    chart = adjust(choir, before, Places(), 1) else panic("no adjustment")
+    expect gaps(chart) == [] and blocked_views(chart) == [] and moves_since(before, chart).size <= 4
+  }
+}
+
+test "an adjustment leaves alone a fault that was there before" {
+  (choir, before) = drawn(["Sal? Sam Sue!"])
+  expect adjust(choir, before, Places(), 1)?.places() == before
+}
+
+test "the largest risers can be filled, with the whole floor kept for those who can't climb" {
+  singers = List.filled_by(120, id => Singer {
+    id,
+    name: "Singer",
+    part: Part.all[id % 4],
+    height: 150 + id * 7 % 45,
+    mobility: if id < 20 { :no_steps } else { :climbs },
+  })
+
+  expect fresh(Choir { singers, risers: Risers { rows: 6, columns: 20 } }).spots.size == 120
+}
+
+// The model tries every way of giving the singers places.
+fn can_be_arranged(choir: Choir, places: Places, pins: Places) -> Bool {
+  singer = choir.singers.get(places.size) else return checked(choir, places, pins) is not none
+  choir.risers.places().any(place => {
+    if places.values().has(place) { return false }
+    var more = copy places
+    more[singer.id] = place
+    can_be_arranged(choir, more, pins)
+  })
+}
+
+type Entry { part: Part, can_climb: Bool }
+type Entries = List<Entry> where it.size <= 6
+
+test "on small risers, it finds a chart whenever there is one" (
+  entries: Entries,
+  pinned: (u8?, u8?),
+) {
+  set_time_limit(120s)
+  singers = List.filled_by(entries.size, id => Singer {
+    id,
+    name: "Singer",
+    part: entries[id].part,
+    height: 165,
+    mobility: if entries[id].can_climb { :climbs } else { :chair },
+  })
+
+  choir = Choir { singers, risers: Risers { rows: 2, columns: 3 } }
+  var pins = Places()
+  if pinned.0 is some(at) { pins[0] = choir.risers.places()[at % 6] }
+  if pinned.1 is some(at) { pins[1] = choir.risers.places()[at % 6] }
+  expect (arrange(choir, Places(), pins, 1) is not none) == can_be_arranged(choir, Places(), pins)
+}

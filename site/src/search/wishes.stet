@@ -1,0 +1,82 @@
+// What the search minds, and how much. Everything is a cost, and a better chart costs less.
+import ../rules/chart { Places, Spot }
+import ../rules/choir { Choir }
+import ../rules/review { supports }
+import ../rules/risers { Place }
+import ../rules/sight { blocks }
+import ../rules/singer { Part, Singer }
+import ./outline { Patch }
+
+pub const missing_link_cost = 2500
+pub const gap_cost = 1000
+pub const gap_depth_cost = 130
+pub const hidden_chin_cost = 14
+pub const same_part_beside_cost = 40  // This counts only in a mixed formation.
+
+const blocked_cost = 500
+const alone_cost = 380
+const move_cost = 110
+const outside_outline_cost = 90
+
+// What a fault costs if the director has already put up with it. That's less than a move, so a
+// small adjustment doesn't set out to mend it.
+const accepted_cost = 30
+
+// One singer's side of the search.
+pub data Wish {
+  singer: Singer,
+  // What it costs to stand in each cell, whoever else is around.
+  cell_costs: List<Int>,
+  blocked_cost: Int = blocked_cost,
+  alone_cost: Int = alone_cost,
+  // Where they'd have to stand so as not to move.
+  home: Place? = none,
+}
+
+// For a new arrangement, everyone wants to be in their part's patch, with the tall ones at the
+// back.
+pub fn fresh_wishes(choir: Choir, patches: [Patch]) -> List<Wish> {
+  places = choir.risers.places()
+  choir.present().map(singer => {
+    Wish { singer, cell_costs: places.map(place => outline_cost(patches, singer, place)) }
+  })
+}
+
+// For an adjustment, everyone who has a place in `before` wants to keep it.
+pub fn staying_wishes(choir: Choir, patches: [Patch], before: Places) -> List<Wish> {
+  places = choir.risers.places()
+  spots = choir.singers.filter_map(singer => Spot { singer, place: try before.get(singer.id) })
+  fresh_wishes(choir, patches).map(wish => {
+    spot = spots.first_where(it => it.singer.id == wish.singer.id) else return wish
+    Wish {
+      singer: wish.singer,
+      cell_costs: places.map(place => moving_cost(spot.place, place)),
+      blocked_cost: if spots.any(it => blocks(choir, spot, it)) {
+        accepted_cost
+      } else {
+        blocked_cost
+      },
+      alone_cost: if spots.any(it => supports(it, spot)) { alone_cost } else { accepted_cost },
+      home: spot.place,
+    }
+  })
+}
+
+fn outline_cost(patches: [Patch], singer: Singer, place: Place) -> Int {
+  is_outside = not patches.any(patch => patch.places.has(place))
+  stature_cost = (165 - singer.head_height()) * place.row / 3
+  15 * steps_to_patch(patches, singer.part, place)
+    + stature_cost
+    + if is_outside { outside_outline_cost } else { 0 }
+}
+
+fn steps_to_patch(patches: [Patch], part: Part, place: Place) -> Int {
+  patch = patches.first_where(it => it.part == part) else panic("every part has a patch")
+  patch.places.map(it => it.steps_to(place)).min() else panic("a part that's present has places")
+}
+
+// Sliding along a row is easier than changing rows, and a short way is easier than a long one.
+fn moving_cost(from: Place, to: Place) -> Int {
+  if from == to { return 0 }
+  move_cost + 10 * from.steps_to(to) + 10 * (from.row - to.row).abs()
+}
