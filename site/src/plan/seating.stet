@@ -30,6 +30,11 @@ fn search(choir: Choir, before: Places, pins: Places, reach: Reach, seed: Int) -
   }
 }
 
+pub fn Seating.forget(edit self, id: Int) {
+  @places.swap_remove(id)
+  @pins.swap_remove(id)
+}
+
 pub type Refusal = no_place | cannot_climb(Singer) | pinned_there(Singer) | would_split(Singer)
 
 pub fn Refusal.message(self) -> Text {

@@ -1,0 +1,118 @@
+import ../rules/helpers { drawn }
+import ../rules/singer { Mobility, Part }
+import ./sample { sample_choir }
+
+fn plan_of(rows: [Str]) -> Plan {
+  (choir, places) = drawn(rows)
+  Plan { choir, usual: Seating { places } }
+}
+
+fn movers(plan: Plan) -> List<Text> {
+  (plan.moves() else panic("no moves")).map(
+    move => "{move.spot.singer.name} to {move.spot.place.label()}"
+  )
+}
+
+test "an absence is closed up from the nearer end, and undone when the singer turns up" {
+  var plan = plan_of(["Sue Sal Sam Ann Amy Abi"])
+  usual = plan.chart()
+  plan.set_away(2, true)
+  expect movers(plan) == ["Sue to Floor, place 2"]
+  plan.set_away(2, false)
+  expect plan.chart() == usual
+}
+
+test "a pinned singer stays put on Sunday" {
+  var plan = plan_of(["Sue Sal Sam Ann"])
+  plan.pin(1)
+  plan.set_away(2, true)
+  expect movers(plan) == ["Sam to Floor, place 2", "Ann to Floor, place 3"]
+}
+
+test "a move on Sunday lasts through the next absence, but not past the day" {
+  var plan = plan_of(["Sue Sal Sam Sky Sia"])
+  usual = plan.chart()
+  plan.set_away(5, true)
+  plan.move(1, Place { row: 0, column: 1 })
+  plan.set_away(4, true)
+  expect movers(plan).has("Sue to Floor, place 2")
+  plan.bring_everyone_back()
+  expect plan.chart() == usual and plan.seating().pins.is_empty()
+}
+
+test "the order in which absences are marked makes no difference" {
+  var first = Plan.of(sample_choir()), second = copy first
+  for id in [4, 16, 25] { first.set_away(id, true) }
+  for id in [25, 4, 16] { second.set_away(id, true) }
+  expect first.chart() == second.chart()
+}
+
+test "those who are present get a chart even if the whole choir doesn't fit" {
+  var plan = plan_of(["Sue Sal Sam"])
+  plan.add([Singer { id: 0, name: "Ann", part: :alto, height: 160 }], :if_needed)
+  expect plan.chart() is none
+  plan.set_away(2, true)
+  expect plan.chart()?.spots.size == 3 and plan.moves() is none
+}
+
+test "a plan reads back as it was saved, but not with an id used twice" {
+  var plan = plan_of(["Sue Sal Sam"])
+  plan.pin(2)
+  expect read_plan(json.encode(plan)) == plan
+  plan.choir.singers[0].id = 2
+  expect read_plan(json.encode(plan)) is none
+}
+
+type Id = Int where 1 <= it <= 9
+type Small = Int where 0 <= it <= 2
+
+type Step =
+  | add(Part, Mobility)
+  | update(Id, Part, Mobility)
+  | remove(Id)
+  | set_away(Id, Bool)
+  | everyone_back
+  | move(Id, Small, Small)
+  | pin(Id)
+  | resize(Small, Small)
+  | set_formation(Formation)
+  | try_again(u8)
+  | close_gaps
+
+fn take_step(edit plan: Plan, step: Step) {
+  match step {
+    :add(part, mobility) => {
+      newcomers = [Singer { id: 0, name: "New", part, height: 170, mobility }]
+      if plan.choir.singers.size < 120 { return plan.add(newcomers, :if_needed) }
+      expect plan.add(newcomers, :if_needed) fails TooManySingers {}
+    }
+    :update(id, part, mobility) =>
+      plan.update(Singer { id, name: "Changed", part, height: 150, mobility })
+    :remove(id) => plan.remove(id)
+    :set_away(id, is_away) => plan.set_away(id, is_away)
+    :everyone_back => plan.bring_everyone_back()
+    :move(id, row, column) => plan.move(id, Place { row, column }) catch _ {}
+    :pin(id) => plan.pin(id)
+    :resize(rows, columns) => plan.set_risers(Risers { rows: rows + 1, columns: columns + 3 })
+    :set_formation(formation) => plan.set_formation(formation)
+    :try_again(seed) => plan.try_again(seed)
+    :close_gaps => plan.close_gaps()
+  }
+}
+
+test "whatever she does, there's a chart that keeps the pins, unless there can't be" (
+  steps: List<Step>,
+) {
+  set_time_limit(120s)
+  var plan = plan_of(["Sh S A! T_", "S A? A B"])
+  for step in steps {
+    take_step(edit plan, step)
+    if plan.chart() is some(chart) {
+      expect chart.spots.all(
+        spot => (plan.seating().pins.get(spot.singer.id) else spot.place) == spot.place
+      )
+    } else {
+      expect Plan.of(plan.choir).chart() is none
+    }
+  }
+}
