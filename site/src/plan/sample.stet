@@ -1,5 +1,5 @@
 // A made-up choir, so that the first visit has something to show.
-import ../rules/choir { Choir }
+import ../rules/choir { Choir, Director }
 import ../rules/singer { Confidence, Height, Mobility, Part, Singer }
 
 const people: List<(Text, Part, Height, Confidence, Mobility)> = [
@@ -41,6 +41,7 @@ const people: List<(Text, Part, Height, Confidence, Mobility)> = [
 
 pub fn sample_choir() -> Choir {
   Choir {
+    director: Director { distance: 360, podium: 20 },
     singers: List.filled_by(people.size, at => {
       (name, part, height, confidence, mobility) = people[at]
       Singer { id: at + 1, name, part, height, confidence, mobility }

@@ -10,7 +10,7 @@ import ./outline { Patch }
 pub const missing_link_cost = 2500
 pub const gap_cost = 1000
 pub const gap_depth_cost = 130
-pub const hidden_chin_cost = 14
+pub const hidden_chin_cost = 25
 pub const same_part_beside_cost = 40  // This counts only in a mixed formation.
 
 const blocked_cost = 500
@@ -64,7 +64,7 @@ pub fn staying_wishes(choir: Choir, patches: [Patch], before: Places) -> List<Wi
 
 fn outline_cost(patches: [Patch], singer: Singer, place: Place) -> Int {
   is_outside = not patches.any(patch => patch.places.has(place))
-  stature_cost = (165 - singer.head_height()) * place.row / 3
+  stature_cost = (165 - singer.head_height()) * place.row / 2
   15 * steps_to_patch(patches, singer.part, place)
     + stature_cost
     + if is_outside { outside_outline_cost } else { 0 }

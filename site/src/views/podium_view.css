@@ -1,0 +1,15 @@
+.podium-view { display: block; width: 100%; user-select: none }
+
+.wall { fill: light-dark(#f3e9da, #2b2430) }
+.floor { fill: light-dark(#dcc8aa, #3a3038) }
+.window { fill: light-dark(#fffaf0, #3d3a58); stroke: light-dark(#e3d3ba, #221c27); stroke-width: 5 }
+.lead { fill: none; stroke-width: 2.5 }
+.tread { fill: light-dark(#c79d6b, #7c5f45) }
+.rise { fill: light-dark(#99703f, #57412f) }
+
+.tag { fill: #fffdf8; opacity: 0.94 }
+.name { font-size: 8px; font-weight: 600; text-anchor: middle; fill: #33261f }
+
+@media (prefers-reduced-motion: no-preference) {
+  .placed { transition: transform 0.45s ease }
+}

@@ -1,0 +1,82 @@
+// The picture of the choir from where the director stands.
+import ../picture/camera { Camera, Dot, band, picture_height, picture_width }
+import ../picture/names { short_name }
+import ../rules/chart { Chart, Spot }
+import ../rules/risers { Risers }
+import ../rules/stage { crown_of }
+import ./figure { Figure }
+
+data Seen { spot: Spot, crown: Dot }
+
+pub view PodiumView(chart: Chart) {
+  live risers = chart.choir.risers
+  live camera = Camera(chart)
+
+  // The farthest are drawn first, so that nearer singers hide them.
+  live everyone = chart.spots
+    .map(spot => Seen { spot, crown: @camera.see(crown_of(@risers, spot.singer, spot.place)) })
+    .sorted_by(seen => seen.crown.scale)
+
+  <svg
+    class="podium-view"
+    viewBox="0 0 {picture_width} {picture_height}"
+    role="group"
+    aria-label="The choir, from where you stand"
+  >
+    <Church/>
+    for row in reverse 1..@risers.rows { <Step camera={@camera} risers={@risers} row={row}/> }
+    for seen in @everyone key seen.spot.singer.id {
+      <Placed at={seen.crown}>
+        <Figure singer={seen.spot.singer}/>
+        <NameTag name={short_name(chart.choir.singers, seen.spot.singer)}/>
+      </Placed>
+    }
+  </svg>
+}
+
+view Placed(at: Dot, children: view(), ...g) {
+  <g class="placed" style.transform="translate({at.x}px, {at.y}px) scale({at.scale})" ...>
+    children()
+  </g>
+}
+
+view NameTag(name: Str) {
+  live width = min(F64(name.char_count()) * 4.6, 38.0)
+
+  <rect class="tag" x={-@width / 2.0 - 3.0} y="25" width={@width + 6.0} height="11" rx="5.5"/>
+  <text
+    class="name"
+    y="33.3"
+    textLength={if @width == 38.0 { some(@width) } else { none }}
+    lengthAdjust="spacingAndGlyphs"
+  >
+    {name}
+  </text>
+}
+
+view Step(camera: Camera, risers: Risers, row: Int) {
+  live front = camera.edge(risers, F64(row) - 0.5, row * risers.rise)
+
+  <polygon
+    class="tread"
+    points={band(@front, camera.edge(risers, F64(row) + 0.5, row * risers.rise))}
+  />
+  <polygon
+    class="rise"
+    points={band(@front, camera.edge(risers, F64(row) - 0.5, (row - 1) * risers.rise))}
+  />
+}
+
+view Church() {
+  <g aria-hidden="true">
+    <rect class="wall" width={picture_width} height={picture_height}/>
+    for bay in 0..5 {
+      <g class="window" transform="translate({140 + bay * 180} {if bay == 2 { 0 } else { 22 }})">
+        <path d="M-38 230 V78 Q-38 36 0 14 Q38 36 38 78 V230Z"/>
+        <path class="lead" d="M0 230 V92 M-38 112 Q-19 60 0 112 Q19 60 38 112 M-38 170 H38"/>
+        <circle class="lead" cy="58" r="15"/>
+      </g>
+    }
+    <rect class="floor" y="272" width={picture_width} height={picture_height - 272.0}/>
+  </g>
+}
