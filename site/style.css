@@ -5,6 +5,7 @@
 :root {
   --font-heading: "Iowan Old Style", "Palatino Linotype", Palatino, Georgia, serif;
   --flag: #cf2a27;
+  --page-margin: 1.5rem;
 }
 
 /* Red is kept for blocked views, so no part has it. */
@@ -12,3 +13,19 @@
 .part-alto { --part: #2f9c8b }
 .part-tenor { --part: #4d86d4 }
 .part-bass { --part: #8659b0 }
+
+/* Each screen is a wide column with a panel beside it, which goes below on a narrow window. */
+.workspace {
+  display: grid;
+  grid-template-columns: minmax(0, 1fr) 19rem;
+  align-items: start;
+  gap: 1.25rem;
+  max-width: 96rem;
+  margin-inline: auto;
+  padding: 1rem var(--page-margin) 2rem;
+}
+
+@media (max-width: 60rem) {
+  :root { --page-margin: 0.75rem }
+  .workspace { grid-template-columns: minmax(0, 1fr) }
+}

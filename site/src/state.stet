@@ -1,16 +1,89 @@
-// The plan that's open, which is saved in the browser, and all that's worked out from it.
+// The plan that's open, which is saved in the browser, and the history of changes to it.
 import storage
+import extra/undo
+import widgets/toasts
 import ./plan/plan { Plan, read_plan }
 import ./plan/sample { sample_choir }
 import ./rules/chart { Chart }
+import ./rules/choir { Director }
+import ./rules/risers { Risers }
+import ./words/units { Units }
 
-live store = storage.slot("plan", Plan {}, from_text: read_plan)
+pub data Room { risers: Risers, director: Director }
 
-pub live plan = @store.found else Plan.of(sample_choir())
+var history = undo.History<Plan>.new(max_steps: 200)
+
+// The room while a slider is being dragged. It's shown at once, and saved as one step at the end.
+var trial: Room? = none
+
+live store =
+  storage.slot("plan", Plan {}, from_text: read_plan, on.outside_change: forget_history())
+
+live units_store = storage.slot("units", Units.metric)
+
+live saved = @store.found else Plan.of(sample_choir())
+
+pub live plan = if @trial is some(room) { with_room(@saved, room) } else { @saved }
 pub live chart: Chart? = @plan.chart()
+pub live units = @units_store.value
+pub live can_undo = @history.can_undo()
+pub live can_redo = @history.can_redo()
 
-pub fn try_again() {
-  var next = copy @plan
-  next.try_again(Random.below(1_000_000))
+fn with_room(take changed: Plan, room: Room) -> Plan {
+  changed.set_director(room.director)
+  changed.set_risers(room.risers)
+  changed
+}
+
+// Undo would otherwise erase what was done in another tab.
+fn forget_history() {
+  @history.clear()
+  @trial = none
+}
+
+fn save(next: Plan) {
+  @trial = none
+  if next == @saved { return }
+  @history.record(@saved)
   @store.set(next)
+}
+
+// Makes a change as one step that can be undone. If it fails, nothing changes.
+pub fn change<E>(make_change: fn(edit Plan) fails E) fails E {
+  var next = copy @saved
+  make_change(edit next)
+  save(next)
+}
+
+// The same, for a change that may move people. She's told if it cost anyone their pin.
+pub fn rearrange<E>(make_change: fn(edit Plan) fails E) fails E {
+  pins = copy @saved.seating().pins
+  change(make_change)
+  unpinned =
+    @saved.choir.present().filter(it => pins.has(it.id) and not @saved.seating().pins.has(it.id))
+  if not unpinned.is_empty() {
+    toasts.show(
+      "Unpinned {unpinned.map(it => it.name).join(", ")}, so that everyone has a place.",
+      kind: :warning,
+      duration: 10s,
+    )
+  }
+}
+
+pub fn try_room(room: Room) { @trial = room }
+
+pub fn keep_room() { save(@plan) }
+
+pub fn set_units(units: Units) { @units_store.set(units) }
+
+pub fn undo_change() {
+  var earlier = copy @saved
+  @trial = none
+  if @history.undo(edit earlier) { @store.set(earlier) }
+}
+
+pub fn redo_change() {
+  var later = copy @saved
+  @trial = none
+  if @history.redo(edit later) { @store.set(later) }
 }

@@ -1,6 +1,6 @@
 // The picture of the choir from where the director stands.
 import ../picture/camera { Camera, Dot, band, picture_height, picture_width }
-import ../picture/names { short_name }
+import ../words/names { short_name }
 import ../rules/chart { Chart, Spot }
 import ../rules/risers { Risers }
 import ../rules/stage { crown_of }

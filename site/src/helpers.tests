@@ -1,0 +1,23 @@
+// Helpers for the tests of the page.
+import json
+import test_tabs { BrowserTab, css, open_blank_tab }
+import ./plan/plan { Plan }
+import ./plan/seating { Seating }
+import ./rules/helpers { drawn }
+
+// A plan whose singers stand as they're drawn. `drawn` explains the notation.
+pub fn plan_of(rows: [Str]) -> Plan {
+  (choir, places) = drawn(rows)
+  Plan { choir, usual: Seating { places } }
+}
+
+pub fn open_with(plan: Plan) -> BrowserTab {
+  tab = open_blank_tab()
+  tab.store(:local, "plan", json.encode(plan))
+  tab.visit("/")
+  tab
+}
+
+pub fn names_in_picture(tab: BrowserTab) -> List<Text> {
+  tab.texts(css(".podium-view .name")).sorted()
+}

@@ -1,0 +1,27 @@
+// What's shown in place of a chart that would have to break a rule.
+import icons { Icon }
+import ../plan/trouble { roomier_risers, trouble_of }
+import ../rules/choir { Choir }
+import ../state
+
+pub view NoChart(choir: Choir) {
+  live trouble = trouble_of(choir)
+
+  <div class="empty" role="alert">
+    <Icon name={icons.triangle_alert}/>
+    <h2>"Not everyone can be placed"</h2>
+    <p>{@trouble.message()}</p>
+    <div class="row">
+      if roomier_risers(choir) is some(larger) {
+        <button class="primary" on.click={state.rearrange(plan => plan.set_risers(larger))}>
+          "Use {larger.rows.with_noun("row", "rows")} of {larger.columns}"
+        </button>
+      }
+      if @trouble == :split_sections {
+        <button on.click={state.rearrange(plan => plan.set_formation(:mixed))}>
+          "Use a mixed formation"
+        </button>
+      }
+    </div>
+  </div>
+}

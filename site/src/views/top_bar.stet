@@ -1,0 +1,36 @@
+import icons { Icon }
+import ../state
+import ../words/units { Units }
+
+pub view TopBar() {
+  <header>
+    <h1><Icon name={icons.music_4}/>"Choir Risers"</h1>
+    <div class="tools">
+      <div class="segmented" role="group" aria-label="Units">
+        for units in Units.all {
+          <button aria-pressed={units == state.units} on.click={state.set_units(units)}>
+            {units.label}
+          </button>
+        }
+      </div>
+      <button
+        class="ghost icon"
+        aria-label="Undo"
+        title="Undo"
+        disabled={not state.can_undo}
+        on.click={state.undo_change()}
+      >
+        <Icon name={icons.undo_2}/>
+      </button>
+      <button
+        class="ghost icon"
+        aria-label="Redo"
+        title="Redo"
+        disabled={not state.can_redo}
+        on.click={state.redo_change()}
+      >
+        <Icon name={icons.redo_2}/>
+      </button>
+    </div>
+  </header>
+}
