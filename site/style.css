@@ -5,6 +5,9 @@
 :root {
   --font-heading: "Iowan Old Style", "Palatino Linotype", Palatino, Georgia, serif;
   --flag: #cf2a27;
+  --flag-text: light-dark(#b91f1c, #ff8b84);
+  --caution: light-dark(#9a5b00, #f2b84b);
+  --good: light-dark(#1d7245, #74d39c);
   --page-margin: 1.5rem;
 }
 

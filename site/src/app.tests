@@ -1,5 +1,6 @@
 import test_tabs { css, open_tab }
-import ./helpers { names_in_picture, open_with, plan_of }
+import ./helpers { names_in_picture, notes, open_with, plan_of, scores }
+import ./plan/plan { Plan }
 
 with test_tabs
 
@@ -58,4 +59,37 @@ test "Undo can't erase what another tab did" {
   expect first.is_enabled("Undo")
   open_tab("/").click("More steps")
   expect first.texts(css("output")) == ["1", "4"] and first.is_disabled("Undo")
+}
+
+// Sue looks through the window between Ben and Bob, who are both much taller.
+fn tall_basses() -> Plan {
+  var plan = plan_of([". Ben Bob", ". Sue ."])
+  plan.choir.singers[0].height = 180
+  plan.choir.singers[1].height = 180
+  plan
+}
+
+test "a blocked view is flagged with whoever blocks it, as the director moves" {
+  tab = open_with(tall_basses())
+  expect notes(tab) == ["Nothing needs your attention."] and scores(tab) == ["3 of 3 can see you"]
+  tab.type("Left or right", "190")
+  expect notes(tab) == ["Sue can't see you past Bob."] and scores(tab) == ["2 of 3 can see you"]
+  expect tab.texts(css(".marker.blocked .name")) == ["Sue"]
+  tab.type("Left or right", "-160")
+  expect notes(tab) == ["Sue can't see you past Ben."]
+  tab.click("Try again")
+  expect scores(tab) == ["3 of 3 can see you"] and tab.count(css(".marker.blocked")) == 0
+}
+
+test "unsure singers on their own are listed, and gaps can be closed" {
+  tab = open_with(plan_of(["Sal? Sam Sue! Sky? . Ann?"]))
+  expect scores(tab) == ["5 of 5 can see you", "1 of 3 unsure have a strong neighbor"]
+  expect notes(tab) == [
+    "Sal? has no strong soprano alongside.",
+    "Ann? is unsure, and there's no strong alto here.",
+    "The rows have 1 gap. Close up",
+  ]
+
+  tab.click("Close up")
+  expect notes(tab).size == 2
 }

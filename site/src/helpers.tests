@@ -19,5 +19,9 @@ pub fn open_with(plan: Plan) -> BrowserTab {
 }
 
 pub fn names_in_picture(tab: BrowserTab) -> List<Text> {
-  tab.texts(css(".podium-view .name")).sorted()
+  tab.texts(css(".podium-view .placed > .name")).sorted()
 }
+
+pub fn notes(tab: BrowserTab) -> List<Text> { tab.texts(css(".notes li")) }
+
+pub fn scores(tab: BrowserTab) -> List<Text> { tab.texts(css(".scores li")) }

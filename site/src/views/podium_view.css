@@ -10,6 +10,15 @@
 .tag { fill: #fffdf8; opacity: 0.94 }
 .name { font-size: 8px; font-weight: 600; text-anchor: middle; fill: #33261f }
 
+.placed { cursor: pointer }
+.ring { fill: transparent; stroke-width: 2.2 }
+.marker .name { fill: #fff }
+.selected .ring { stroke: #2b1a22 }
+.selected .tag { fill: #2b1a22; opacity: 1 }
+.blocked .ring { stroke: var(--flag) }
+.blocked:not(.selected) .ring { stroke-dasharray: 5 2.5 }
+.blocked:not(.selected) .tag { fill: var(--flag); opacity: 1 }
+
 @media (prefers-reduced-motion: no-preference) {
   .placed { transition: transform 0.45s ease }
 }

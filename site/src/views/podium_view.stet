@@ -1,16 +1,20 @@
 // The picture of the choir from where the director stands.
 import ../picture/camera { Camera, Dot, band, picture_height, picture_width }
 import ../words/names { short_name }
-import ../rules/chart { Chart, Spot }
+import ../rules/chart { Chart, Places, Spot }
 import ../rules/risers { Risers }
+import ../rules/sight { blocked_views }
+import ../selection
 import ../rules/stage { crown_of }
 import ./figure { Figure }
+import ./pin { Pin }
 
 data Seen { spot: Spot, crown: Dot }
 
-pub view PodiumView(chart: Chart) {
+pub view PodiumView(chart: Chart, pins: Places) {
   live risers = chart.choir.risers
   live camera = Camera(chart)
+  live blocked = blocked_views(chart).map(flag => flag.viewer.singer.id)
 
   // The farthest are drawn first, so that nearer singers hide them.
   live everyone = chart.spots
@@ -26,9 +30,23 @@ pub view PodiumView(chart: Chart) {
     <Church/>
     for row in reverse 1..@risers.rows { <Step camera={@camera} risers={@risers} row={row}/> }
     for seen in @everyone key seen.spot.singer.id {
-      <Placed at={seen.crown}>
-        <Figure singer={seen.spot.singer}/>
-        <NameTag name={short_name(chart.choir.singers, seen.spot.singer)}/>
+      singer = seen.spot.singer
+      <Placed at={seen.crown} on.click={selection.toggle(singer.id)}>
+        <title>{singer.name}</title>
+        <Figure singer={singer}/>
+        <NameTag name={short_name(chart.choir.singers, singer)} is_pinned={pins.has(singer.id)}/>
+      </Placed>
+    }
+    // These are drawn over everyone, since they're for faces that may be hidden.
+    for seen in @everyone key seen.spot.singer.id {
+      singer = seen.spot.singer
+      (is_blocked, is_selected) = (@blocked.has(singer.id), selection.is_selected(singer.id))
+      if not (is_blocked or is_selected) { continue }
+      <Placed at={seen.crown} on.click={selection.toggle(singer.id)}>
+        <g class="marker" class.blocked={is_blocked} class.selected={is_selected}>
+          <circle class="ring" cy="11.5" r="14"/>
+          <NameTag name={short_name(chart.choir.singers, singer)} is_pinned={pins.has(singer.id)}/>
+        </g>
       </Placed>
     }
   </svg>
@@ -40,7 +58,7 @@ view Placed(at: Dot, children: view(), ...g) {
   </g>
 }
 
-view NameTag(name: Str) {
+view NameTag(name: Str, is_pinned: Bool) {
   live width = min(F64(name.char_count()) * 4.6, 38.0)
 
   <rect class="tag" x={-@width / 2.0 - 3.0} y="25" width={@width + 6.0} height="11" rx="5.5"/>
@@ -52,6 +70,7 @@ view NameTag(name: Str) {
   >
     {name}
   </text>
+  if is_pinned { <Pin x={@width / 2.0 + 3.0} y={25.0} size={10.0}/> }
 }
 
 view Step(camera: Camera, risers: Risers, row: Int) {

@@ -1,0 +1,67 @@
+// How good the chart is, in figures, with a line for each thing that's wrong.
+import icons { Icon }
+import widgets/toasts
+import ../rules/chart { Chart }
+import ../rules/review { gaps, unsupported }
+import ../rules/sight { blocked_views }
+import ../selection
+import ../state
+import ../words/notes { alone_note, blocked_note }
+
+pub view ReviewPanel(chart: Chart) {
+  live blocked = blocked_views(chart)
+  live alone = unsupported(chart)
+  live unsure = chart.spots.count(spot => spot.singer.confidence == :unsure)
+  live gap_count = gaps(chart).size
+
+  <section class="card stack" aria-label="Review">
+    <ul class="scores">
+      <Score good={chart.spots.size - @blocked.size} all={chart.spots.size} label="can see you"/>
+      if @unsure > 0 {
+        <Score good={@unsure - @alone.size} all={@unsure} label="unsure have a strong neighbor"/>
+      }
+    </ul>
+    <ul class="notes">
+      for flag in @blocked key flag.viewer.singer.id {
+        <li class="blocked">
+          <Icon name={icons.eye_off}/>
+          <button class="plain" on.click={selection.select(flag.viewer.singer.id)}>
+            {blocked_note(flag)}
+          </button>
+        </li>
+      }
+      for spot in @alone key spot.singer.id {
+        <li class="alone">
+          <Icon name={icons.ear}/>
+          <button class="plain" on.click={selection.select(spot.singer.id)}>
+            {alone_note(chart, spot)}
+          </button>
+        </li>
+      }
+      if @gap_count > 0 {
+        <li>
+          <Icon name={icons.fold_horizontal}/>
+          <span>"The rows have {@gap_count.with_noun("gap", "gaps")}."</span>
+          <button class="link" on.click={close_gaps()}>"Close up"</button>
+        </li>
+      }
+      if @blocked.is_empty() and @alone.is_empty() and @gap_count == 0 {
+        <li class="fine"><Icon name={icons.circle_check}/>"Nothing needs your attention."</li>
+      }
+    </ul>
+  </section>
+}
+
+fn close_gaps() {
+  before = copy state.chart
+  state.rearrange(plan => plan.close_gaps())
+  if state.chart == before {
+    toasts.show("No way was found to close up. Taking out a pin may help.")
+  }
+}
+
+view Score(good: Int, all: Int, label: Str) {
+  <li class.short={good < all}>
+    <strong>"{good} of {all}"</strong>" "<span class="muted">{label}</span>
+  </li>
+}
