@@ -17,6 +17,10 @@
 .part-tenor { --part: #4d86d4 }
 .part-bass { --part: #8659b0 }
 
+.swatch { display: inline-block; flex: none; width: 0.7rem; height: 0.7rem; border-radius: 50%; background: var(--part) }
+
+h1, h2, h3 { margin: 0; font-family: var(--font-heading) }
+
 /* Each screen is a wide column with a panel beside it, which goes below on a narrow window. */
 .workspace {
   display: grid;

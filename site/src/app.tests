@@ -1,5 +1,5 @@
 import test_tabs { css, open_tab }
-import ./helpers { names_in_picture, notes, open_with, plan_of, scores }
+import ./helpers { cards, names_in_picture, notes, open_with, plan_of, scores }
 import ./plan/plan { Plan }
 
 with test_tabs
@@ -92,4 +92,21 @@ test "unsure singers on their own are listed, and gaps can be closed" {
 
   tab.click("Close up")
   expect notes(tab).size == 2
+}
+
+test "the floor plan has each singer's place, and a line for a blocked view" {
+  tab = open_with(tall_basses())
+  tab.click("Floor plan")
+  expect cards(tab) == ["Ben, Floor, place 2", "Bob, Floor, place 3", "Sue, Step 1, place 2"]
+  expect tab.texts(css(".section-size")) == ["Sopranos 1", "Altos 0", "Tenors 0", "Basses 2"]
+  expect tab.count(css(".sight.blocked")) == 0
+
+  // Sue is 14 cm right of the middle and 60 cm back. The plan has 1.6 and 0.9 units to a
+  // centimeter.
+  tab.type("Left or right", "190")
+  ends = ["x1", "y1", "x2", "y2"].map(
+    name => tab.attribute(css(".sight.blocked"), name)?.to_float()?.round()
+  )
+  expect ends == [some(22.0), some(-54.0), some(304.0), some(288.0)]
+  expect tab.texts(css(".place-card.blocked .name")) == ["Sue"]
 }

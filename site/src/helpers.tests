@@ -25,3 +25,11 @@ pub fn names_in_picture(tab: BrowserTab) -> List<Text> {
 pub fn notes(tab: BrowserTab) -> List<Text> { tab.texts(css(".notes li")) }
 
 pub fn scores(tab: BrowserTab) -> List<Text> { tab.texts(css(".scores li")) }
+
+// Each card on the floor plan, as "Sue, Floor, place 1", in the order of the singers' ids.
+pub fn cards(tab: BrowserTab) -> List<Text> {
+  List.filled_by(tab.count(css(".place-card")), at => {
+    tab.attribute(css(".place-card:nth-child({at + 1} of .place-card)"), "aria-label")
+      else panic("no label")
+  })
+}

@@ -26,6 +26,7 @@ live saved = @store.found else Plan.of(sample_choir())
 pub live plan = if @trial is some(room) { with_room(@saved, room) } else { @saved }
 pub live chart: Chart? = @plan.chart()
 pub live units = @units_store.value
+pub live is_trying_room = @trial is not none
 pub live can_undo = @history.can_undo()
 pub live can_redo = @history.can_redo()
 

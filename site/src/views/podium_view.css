@@ -20,5 +20,5 @@
 .blocked:not(.selected) .tag { fill: var(--flag); opacity: 1 }
 
 @media (prefers-reduced-motion: no-preference) {
-  .placed { transition: transform 0.45s ease }
+  .placed { transition: transform var(--walk-time) ease }
 }

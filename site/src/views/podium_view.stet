@@ -5,7 +5,7 @@ import ../rules/chart { Chart, Places, Spot }
 import ../rules/risers { Risers }
 import ../rules/sight { blocked_views }
 import ../selection
-import ../rules/stage { crown_of }
+import ../rules/stage { Point, crown_of, row_depth }
 import ./figure { Figure }
 import ./pin { Pin }
 
@@ -27,7 +27,7 @@ pub view PodiumView(chart: Chart, pins: Places) {
     role="group"
     aria-label="The choir, from where you stand"
   >
-    <Church/>
+    <Church floor={@camera.see(Point { x: 0, y: (@risers.rows + 3) * row_depth, z: 0 }).y}/>
     for row in reverse 1..@risers.rows { <Step camera={@camera} risers={@risers} row={row}/> }
     for seen in @everyone key seen.spot.singer.id {
       singer = seen.spot.singer
@@ -86,7 +86,8 @@ view Step(camera: Camera, risers: Risers, row: Int) {
   />
 }
 
-view Church() {
+// `floor` is where the back wall meets the floor.
+view Church(floor: F64) {
   <g aria-hidden="true">
     <rect class="wall" width={picture_width} height={picture_height}/>
     for bay in 0..5 {
@@ -96,6 +97,6 @@ view Church() {
         <circle class="lead" cy="58" r="15"/>
       </g>
     }
-    <rect class="floor" y="272" width={picture_width} height={picture_height - 272.0}/>
+    <rect class="floor" y={floor} width={picture_width} height={picture_height}/>
   </g>
 }

@@ -1,2 +1,14 @@
 .toolbar { display: flex; flex-wrap: wrap; align-items: center; gap: 0.5rem }
-.picture { overflow: hidden; border: 1px solid var(--border); border-radius: 0.9rem; background: var(--card) }
+
+.picture {
+  --walk-time: 0.45s;
+  overflow: hidden;
+  margin: 0;
+  padding: 0;
+  border: 1px solid var(--border);
+  border-radius: 0.9rem;
+  background: var(--card);
+}
+
+/* The risers follow a slider at once, so the singers have to as well. */
+.picture.sliding { --walk-time: 0s }

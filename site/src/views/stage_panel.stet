@@ -1,27 +1,57 @@
 // The picture of the choir, with the controls round it.
 import icons { Icon }
 import extra/zoomable { Zoomable }
+import widgets/tabs
+import ../rules/chart { Chart }
 import ../state
+import ./floor_plan { FloorPlan }
+import ./legend { Legend }
 import ./no_chart { NoChart }
 import ./podium_view { PodiumView }
 import ./review_panel { ReviewPanel }
 
-pub view StagePanel() {
-  live pins = state.plan.seating().pins
+table Viewpoint | label: Str {
+  podium        | "Your view"
+  above         | "Floor plan"
+}
 
+var viewpoint = Viewpoint.podium
+
+pub view StagePanel() {
   <div class="toolbar">
+    <tabs.Tabs
+      id="viewpoints"
+      aria-label="Pictures"
+      items={Viewpoint.all}
+      selected={@viewpoint}
+      on.select={@viewpoint = value}
+    >
+      view label(choice) { {choice.label} }
+    </tabs.Tabs>
     <button class="primary end" on.click={try_again()}>
       <Icon name={icons.shuffle}/>"Try again"
     </button>
   </div>
-  <div class="picture">
+  <tabs.Panel id="viewpoints" class="picture" class.sliding={state.is_trying_room}>
     if state.chart is some(chart) {
-      <Zoomable label="Your view" most={4.0}><PodiumView chart={chart} pins={@pins}/></Zoomable>
+      <Picture chart={chart}/>
     } else {
       <NoChart choir={state.plan.choir}/>
     }
-  </div>
+  </tabs.Panel>
   if state.chart is some(chart) { <ReviewPanel chart={chart}/> }
+}
+
+view Picture(chart: Chart) {
+  live pins = state.plan.seating().pins
+
+  match @viewpoint {
+    :podium => <Zoomable label="Picture of the choir" most={4.0}>
+      <PodiumView chart={chart} pins={@pins}/>
+    </Zoomable>
+    :above => <FloorPlan chart={chart} pins={@pins}/>
+  }
+  <Legend choir={chart.choir} has_signs={@viewpoint == :above}/>
 }
 
 fn try_again() {

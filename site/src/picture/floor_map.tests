@@ -1,0 +1,13 @@
+test "every card is inside the frame, and no two overlap" (choir: Choir) {
+  frame = frame_of(choir)
+  marks = choir.risers.places().map(place => mark_of(choir.risers, place))
+  for at, mark in marks {
+    expect frame.left < mark.x - card_width / 2.0
+      and mark.x + card_width / 2.0 < frame.left + frame.width
+    expect frame.top < mark.y - card_height / 2.0
+      and mark.y + card_height / 2.0 < frame.top + frame.height
+    expect marks[..at].all(
+      other => (other.x - mark.x).abs() >= card_width or (other.y - mark.y).abs() >= card_height
+    )
+  }
+}

@@ -1,0 +1,21 @@
+// The key to the pictures' colors and signs.
+import icons { Icon }
+import ../rules/choir { Choir }
+import ../rules/singer { Part }
+
+pub view Legend(choir: Choir, has_signs: Bool) {
+  <ul class="legend" aria-label="Key">
+    for part in Part.all {
+      <li class="section-size">
+        <span class="swatch part-{part.name}"></span>
+        "{part.plural} {choir.present().count(singer => singer.part == part)}"
+      </li>
+    }
+    if has_signs {
+      <li><Icon name={icons.star}/>"Strong"</li>
+      <li><Icon name={icons.ear}/>"Unsure"</li>
+      <li><Icon name={icons.arrow_down_to_line}/>"No steps"</li>
+      <li><Icon name={icons.armchair}/>"Chair"</li>
+    }
+  </ul>
+}
