@@ -6,7 +6,8 @@ import ./plan/plan { Plan, read_plan }
 import ./plan/sample { sample_choir }
 import ./rules/chart { Chart }
 import ./rules/choir { Director }
-import ./rules/risers { Risers }
+import ./rules/review { moves_since }
+import ./rules/risers { Place, Risers }
 import ./words/units { Units }
 
 pub data Room { risers: Risers, director: Director }
@@ -68,6 +69,20 @@ pub fn rearrange<E>(make_change: fn(edit Plan) fails E) fails E {
       kind: :warning,
       duration: 10s,
     )
+  }
+}
+
+// She's told if the move is refused, or if it took more than a swap.
+pub fn move(id: Int, to: Place) {
+  before = @chart?.places() else return
+  change(next => next.move(id, to)) catch refusal {
+    return toasts.show(refusal.message(), kind: :warning)
+  }
+
+  others =
+    moves_since(before, @chart else return).count(it => it.spot.singer.id != id and it.from != to)
+  if others > 0 {
+    toasts.show("{others.with_noun("other singer", "other singers")} moved to make that work.")
   }
 }
 

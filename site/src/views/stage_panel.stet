@@ -18,6 +18,8 @@ table Viewpoint | label: Str {
 var viewpoint = Viewpoint.podium
 
 pub view StagePanel() {
+  live pinned = state.plan.choir.present().count(singer => state.plan.seating().pins.has(singer.id))
+
   <div class="toolbar">
     <tabs.Tabs
       id="viewpoints"
@@ -28,7 +30,15 @@ pub view StagePanel() {
     >
       view label(choice) { {choice.label} }
     </tabs.Tabs>
-    <button class="primary end" on.click={try_again()}>
+    <span class="end"></span>
+    if @pinned > 0 {
+      <button class="ghost" on.click={state.change(plan => plan.unpin_all())}>
+        <Icon name={icons.pin_off}/>"Clear {@pinned.with_noun("pin", "pins")}"
+      </button>
+    } else {
+      <span class="muted wide-only">"Select a singer to pin or move them."</span>
+    }
+    <button class="primary" on.click={try_again()}>
       <Icon name={icons.shuffle}/>"Try again"
     </button>
   </div>
