@@ -1,4 +1,4 @@
-import test_tabs { css, open_tab }
+import test_tabs { BrowserTab, css, open_tab }
 import ./helpers { cards, names_in_picture, notes, open_with, plan_of, scores }
 import ./plan/plan { Plan }
 
@@ -162,4 +162,51 @@ test "she's told when smaller risers cost someone their pin" {
   tab.click("Fewer places")
   expect tab.is_visible("Unpinned Ann, so that everyone has a place.")
     and tab.is_visible("Clear 1 pin")
+}
+
+fn open_floor_plan(rows: [Str]) -> BrowserTab {
+  tab = open_with(plan_of(rows))
+  tab.click("Floor plan")
+  tab
+}
+
+test "dragging one singer onto another swaps them, and pins the first" {
+  tab = open_floor_plan(["Sue Sal Ann", "Sam . ."])
+  tab.drag("Sue, Floor, place 1", "Sam, Step 1, place 1")
+  expect cards(tab)
+    == ["Sue, Step 1, place 1", "Sal, Floor, place 2", "Ann, Floor, place 3", "Sam, Floor, place 1"]
+  expect tab.is_visible("Clear 1 pin")
+  tab.click("Undo")
+  expect cards(tab)[0] == "Sue, Floor, place 1"
+}
+
+test "she's told when a drag moves others, or would put a chair on a step" {
+  tab = open_floor_plan(["Seth Sal Ann Amy Tom", "Sam . . . ."])
+  before = cards(tab)
+  tab.drag("Seth, Floor, place 1", "Sam, Step 1, place 1")
+  expect tab.is_visible("Seth has to stay on the floor.") and cards(tab) == before
+  tab.drag("Sam, Step 1, place 1", "Amy, Floor, place 4")
+  expect tab.count(css(".toast", showing: "moved to make that work.")) == 1
+}
+
+test "a drag that ends nowhere, or is canceled, changes nothing" {
+  tab = open_floor_plan(["Sue Sal Ann"])
+  tab.drag("Sue, Floor, place 1", css(".you"))
+  tab.point_at(css("#floor-plan"), 0.0, 288.0)
+  tab.pointer_down()
+  tab.point_at(css("#floor-plan"), 80.0, 225.0)
+  expect tab.value("Left or right") == "50"
+  tab.press("escape")
+  tab.pointer_up()
+  expect tab.value("Left or right") == "0" and tab.is_disabled("Undo")
+}
+
+test "the director can be dragged to where she stands" {
+  tab = open_floor_plan(["Sue Sal Ann"])
+  tab.point_at(css("#floor-plan"), 0.0, 288.0)
+  tab.pointer_down()
+  tab.point_at(css("#floor-plan"), -160.0, 225.0)
+  tab.pointer_up()
+  tab.reload()
+  expect (tab.value("Left or right"), tab.value("Distance")) == ("-100", "250")
 }

@@ -14,7 +14,8 @@ pub data Room { risers: Risers, director: Director }
 
 var history = undo.History<Plan>.new(max_steps: 200)
 
-// The room while a slider is being dragged. It's shown at once, and saved as one step at the end.
+// The room while a slider or the director is being dragged. It's shown at once, and saved as one
+// step at the end.
 var trial: Room? = none
 
 live store =
@@ -89,6 +90,8 @@ pub fn move(id: Int, to: Place) {
 pub fn try_room(room: Room) { @trial = room }
 
 pub fn keep_room() { save(@plan) }
+
+pub fn drop_room() { @trial = none }
 
 pub fn set_units(units: Units) { @units_store.set(units) }
 

@@ -53,3 +53,20 @@ pub fn frame_of(choir: Choir) -> Frame {
     height: director.y + 60.0 - top,
   }
 }
+
+// The place that a card would drop into, if it's near one.
+pub fn place_near(risers: Risers, mark: Mark) -> Place? {
+  nearest = try risers.places().min_by(place => distance(mark_of(risers, place), mark))
+  if distance(mark_of(risers, nearest), mark) < 0.7 * card_width { nearest } else { none }
+}
+
+fn distance(a: Mark, b: Mark) -> F64 { (a.x - b.x).hypot(a.y - b.y) }
+
+// The director as near to the mark as she's allowed, to the nearest 10 cm.
+pub fn director_at(director: Director, mark: Mark) -> Director {
+  Director {
+    ..director,
+    across: 10 * (mark.x / across_scale / 10.0).round().to_int_clamped(-50, 50),
+    distance: 10 * (mark.y / depth_scale / 10.0).round().to_int_clamped(20, 80),
+  }
+}

@@ -11,3 +11,14 @@ test "every card is inside the frame, and no two overlap" (choir: Choir) {
     )
   }
 }
+
+test "a card dropped on a place goes to that place" (risers: Risers) {
+  expect risers.places().all(place => place_near(risers, mark_of(risers, place)) == place)
+  expect place_near(risers, director_mark(Director {})) is none
+}
+
+expect director_at(Director {}, Mark { x: -163.0, y: 362.0 })
+  == Director { across: -100, distance: 400 }
+
+expect director_at(Director {}, Mark { x: 9000.0, y: -50.0 })
+  == Director { across: 500, distance: 200 }

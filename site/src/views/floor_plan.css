@@ -24,3 +24,7 @@
 
 .you circle { fill: var(--primary) }
 .you text { font-size: 15px; font-weight: 600; text-anchor: middle; fill: var(--primary-foreground) }
+.you { cursor: grab; touch-action: none }
+
+.carried { --walk-time: 0s; pointer-events: none; opacity: 0.9 }
+.target { fill: none; stroke: var(--primary-text); stroke-width: 6 }

@@ -1,21 +1,72 @@
-// The chart from above, with a card for each singer.
+// The chart from above, with a card for each singer. The cards and the director can be dragged.
+import page
+import extra/sortable/dragging
 import ../picture/floor_map {
-  Mark, card_height, card_width, director_mark, frame_of, mark_of, row_label_mark, row_outline,
+  Frame, Mark, card_height, card_width, director_at, director_mark, frame_of, mark_of, place_near,
+  row_label_mark, row_outline,
 }
 import ../rules/chart { Chart, Places }
 import ../rules/risers { Risers, row_name }
 import ../rules/sight { blocked_views }
 import ../selection
+import ../state { Room }
 import ./place_card { PlaceCard }
 
-pub view FloorPlan(chart: Chart, pins: Places) {
-  live risers = chart.choir.risers
-  live frame = frame_of(chart.choir)
-  live director = director_mark(chart.choir.director)
-  live blocked = blocked_views(chart).map(flag => flag.viewer.singer.id)
+type Piece = singer(id: Int) | director
 
-  <div class="scroller">
+// The frame is kept from the start of a drag, or it would follow the director and shift under her.
+data Held { piece: Piece, frame: Frame, at: Mark? = none }
+
+pub view FloorPlan(chart: Chart, pins: Places) {
+  var held: Held? = none
+
+  live risers = chart.choir.risers
+  live frame = @held?.frame else frame_of(chart.choir)
+  live blocked = blocked_views(chart).map(flag => flag.viewer.singer.id)
+  live drag = dragging.drag<Piece>(
+    on.lift: lift(value),
+    on.follow: follow(),
+    on.drop: drop(),
+    on.cancel: cancel(),
+  )
+
+  fn lift(piece: Piece) {
+    @held = Held { piece, frame: @frame }
+    follow()
+  }
+
+  fn follow() {
+    at = mark_under(@drag.pointer, @frame) else return
+    if edit @held is some(it) { it.at = at }
+    if @held?.piece == :director {
+      state.try_room(Room { risers: @risers, director: director_at(chart.choir.director, at) })
+    }
+  }
+
+  fn drop() {
+    dropped = replace(edit @held, none) else return
+    match dropped.piece {
+      :director => state.keep_room()
+      :singer(id) => state.move(id, place_near(@risers, dropped.at else return) else return)
+    }
+  }
+
+  fn cancel() {
+    @held = none
+    state.drop_room()
+  }
+
+  task cancel_on_escape {
+    run while @held is not none
+
+    await Window.wait_for_key("Escape")
+    @drag.stop()
+    cancel()
+  }
+
+  <div class="scroller" on.touchmove={if @drag.is_lifted { event.prevent_default() }}>
     <svg
+      id="floor-plan"
       class="floor-plan"
       viewBox="{@frame.left} {@frame.top} {@frame.width} {@frame.height}"
       style.--natural-width="{@frame.width}px"
@@ -23,30 +74,62 @@ pub view FloorPlan(chart: Chart, pins: Places) {
       aria-label="The choir, from above"
     >
       <Steps risers={@risers}/>
+      <SightLines chart={chart} blocked={@blocked}/>
       for spot in chart.spots key spot.singer.id {
-        from = mark_of(@risers, spot.place)
-        <line
-          class="sight"
-          class.blocked={@blocked.has(spot.singer.id)}
-          class.selected={selection.is_selected(spot.singer.id)}
-          x1={from.x}
-          y1={from.y}
-          x2={@director.x}
-          y2={@director.y}
-        />
-      }
-      for spot in chart.spots key spot.singer.id {
+        id = spot.singer.id
         <PlaceCard
           chart={chart}
           spot={spot}
           at={mark_of(@risers, spot.place)}
-          is_pinned={pins.has(spot.singer.id)}
-          is_blocked={@blocked.has(spot.singer.id)}
+          is_pinned={pins.has(id)}
+          is_blocked={@blocked.has(id)}
+          on.pointerdown={@drag.begin(:singer(id), event.handle)}
         />
       }
-      <You at={@director}/>
+      <You
+        at={director_mark(chart.choir.director)}
+        on.pointerdown={@drag.begin(:director, event.handle, on_handle: true)}
+      />
+      if @held is some(Held { piece: :singer(id), at: some(at), .. }) {
+        <Carried chart={chart} id={id} at={at}/>
+      }
     </svg>
   </div>
+}
+
+fn mark_under(pointer: dragging.Point, frame: Frame) -> Mark? {
+  box = try page.rect("#floor-plan")
+  scale = frame.width / box.width
+  Mark { x: frame.left + (pointer.x - box.x) * scale, y: frame.top + (pointer.y - box.y) * scale }
+}
+
+// The card that's being dragged, and the place where it would land.
+view Carried(chart: Chart, id: Int, at: Mark) {
+  spot = chart.spot_of(id) else return
+
+  <g class="carried" aria-hidden="true">
+    if place_near(chart.choir.risers, at) is some(place) {
+      <Outline class="target" at={mark_of(chart.choir.risers, place)}/>
+    }
+    <PlaceCard chart={chart} spot={spot} at={at} is_pinned={true} is_blocked={false}/>
+  </g>
+}
+
+view SightLines(chart: Chart, blocked: [Int]) {
+  live to = director_mark(chart.choir.director)
+
+  for spot in chart.spots key spot.singer.id {
+    from = mark_of(chart.choir.risers, spot.place)
+    <line
+      class="sight"
+      class.blocked={blocked.has(spot.singer.id)}
+      class.selected={selection.is_selected(spot.singer.id)}
+      x1={from.x}
+      y1={from.y}
+      x2={@to.x}
+      y2={@to.y}
+    />
+  }
 }
 
 view Steps(risers: Risers) {
@@ -55,17 +138,18 @@ view Steps(risers: Risers) {
     <polygon class="step" class.floor={row == 0} points={row_outline(risers, row)}/>
     <text class="row-name" x={label.x} y={label.y + 4.0}>{row_name(row)}</text>
   }
-  for place in risers.places() key place {
-    at = mark_of(risers, place)
-    <rect
-      class="place"
-      x={at.x - card_width / 2.0}
-      y={at.y - card_height / 2.0}
-      width={card_width}
-      height={card_height}
-      rx="9"
-    />
-  }
+  for place in risers.places() key place { <Outline class="place" at={mark_of(risers, place)}/> }
+}
+
+view Outline(at: Mark, ...rect) {
+  <rect
+    x={at.x - card_width / 2.0}
+    y={at.y - card_height / 2.0}
+    width={card_width}
+    height={card_height}
+    rx="9"
+    ...
+  />
 }
 
 view You(at: Mark, ...g) {

@@ -10,9 +10,9 @@ import ./no_chart { NoChart }
 import ./podium_view { PodiumView }
 import ./review_panel { ReviewPanel }
 
-table Viewpoint | label: Str {
-  podium        | "Your view"
-  above         | "Floor plan"
+table Viewpoint | label: Str   | hint: Str {
+  podium        | "Your view"  | "Select a singer to pin or move them."
+  above         | "Floor plan" | "Drag a singer to a place, or drag yourself."
 }
 
 var viewpoint = Viewpoint.podium
@@ -36,7 +36,7 @@ pub view StagePanel() {
         <Icon name={icons.pin_off}/>"Clear {@pinned.with_noun("pin", "pins")}"
       </button>
     } else {
-      <span class="muted wide-only">"Select a singer to pin or move them."</span>
+      <span class="muted wide-only">{@viewpoint.hint}</span>
     }
     <button class="primary" on.click={try_again()}>
       <Icon name={icons.shuffle}/>"Try again"
