@@ -35,4 +35,5 @@ h1, h2, h3 { margin: 0; font-family: var(--font-heading) }
 @media (max-width: 60rem) {
   :root { --page-margin: 0.75rem }
   .workspace { grid-template-columns: minmax(0, 1fr) }
+  .workspace > .leading { order: -1 }
 }

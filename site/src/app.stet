@@ -1,9 +1,14 @@
 import widgets/shortcuts
+import widgets/tabs
 import widgets/toasts
+import ./screens
 import ./selection
 import ./state
+import ./views/notices { Notices }
+import ./views/roster { Roster }
 import ./views/settings { Settings }
 import ./views/singer_card { SingerCard }
+import ./views/singer_form { AddSinger }
 import ./views/stage_panel { StagePanel }
 import ./views/top_bar { TopBar }
 
@@ -20,17 +25,33 @@ view Page() {
 
   <div on.keydown={if @listener.press(event, commands) is some(shortcut) { run(shortcut) }}>
     <TopBar/>
-    <main class="workspace">
-      <div class="stack"><StagePanel/></div>
-      <aside class="stack">
-        if state.chart is some(chart) and selection.spot is some(spot) {
-          <SingerCard chart={chart} spot={spot}/>
+    <Notices/>
+    <main>
+      <tabs.Panel id="screens" class="workspace">
+        match screens.screen {
+          :singers => <SingersScreen/>
+          :arrange => <StageScreen><div class="card stack"><Settings/></div></StageScreen>
         }
-        <div class="card stack"><Settings/></div>
-      </aside>
+      </tabs.Panel>
     </main>
     <toasts.ToastList/>
   </div>
+}
+
+view SingersScreen() {
+  <div class="stack"><Roster/></div>
+  <aside class="stack leading"><AddSinger/></aside>
+}
+
+// The picture, with a panel beside it.
+view StageScreen(children: view()) {
+  <div class="stack"><StagePanel/></div>
+  <aside class="stack">
+    if state.chart is some(chart) and selection.spot is some(spot) {
+      <SingerCard chart={chart} spot={spot}/>
+    }
+    children()
+  </aside>
 }
 
 fn run(shortcut: Shortcut) {

@@ -1,7 +1,8 @@
-// What's shown in place of a chart that would have to break a rule.
+// What's shown in place of a chart that would be empty, or would have to break a rule.
 import icons { Icon }
 import ../plan/trouble { roomier_risers, trouble_of }
 import ../rules/choir { Choir }
+import ../screens
 import ../state
 
 pub view NoChart(choir: Choir) {
@@ -23,5 +24,14 @@ pub view NoChart(choir: Choir) {
         </button>
       }
     </div>
+  </div>
+}
+
+pub view NoSingers() {
+  <div class="empty">
+    <Icon name={icons.users}/>
+    <h2>"The risers are empty"</h2>
+    <p>"Enter your singers, and they'll be arranged for you."</p>
+    <button class="primary" on.click={screens.open(:singers)}>"Enter singers"</button>
   </div>
 }

@@ -6,7 +6,7 @@ import ../rules/chart { Chart }
 import ../state
 import ./floor_plan { FloorPlan }
 import ./legend { Legend }
-import ./no_chart { NoChart }
+import ./no_chart { NoChart, NoSingers }
 import ./podium_view { PodiumView }
 import ./review_panel { ReviewPanel }
 
@@ -43,13 +43,15 @@ pub view StagePanel() {
     </button>
   </div>
   <tabs.Panel id="viewpoints" class="picture" class.sliding={state.is_trying_room}>
-    if state.chart is some(chart) {
+    if state.plan.choir.singers.is_empty() {
+      <NoSingers/>
+    } else if state.chart is some(chart) {
       <Picture chart={chart}/>
     } else {
       <NoChart choir={state.plan.choir}/>
     }
   </tabs.Panel>
-  if state.chart is some(chart) { <ReviewPanel chart={chart}/> }
+  if state.chart is some(chart) and not chart.spots.is_empty() { <ReviewPanel chart={chart}/> }
 }
 
 view Picture(chart: Chart) {

@@ -11,3 +11,4 @@ header {
 h1 { display: flex; align-items: center; gap: 0.5rem; font-size: 1.35rem; color: var(--primary-text) }
 .tools { display: flex; align-items: center; gap: 0.25rem; margin-inline-start: auto }
 .segmented { margin-inline-end: 0.5rem }
+.screens { border: 0; box-shadow: none; font-size: 1rem }

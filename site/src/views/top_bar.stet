@@ -1,10 +1,23 @@
+// The bar along the top of every screen.
 import icons { Icon }
+import widgets/tabs
+import ../screens { Screen }
 import ../state
 import ../words/units { Units }
 
 pub view TopBar() {
   <header>
     <h1><Icon name={icons.music_4}/>"Choir Risers"</h1>
+    <tabs.Tabs
+      id="screens"
+      class="screens"
+      aria-label="Screens"
+      items={Screen.all}
+      selected={screens.screen}
+      on.select={screens.open(value)}
+    >
+      view label(screen) { {screen.label} }
+    </tabs.Tabs>
     <div class="tools">
       <div class="segmented" role="group" aria-label="Units">
         for units in Units.all {

@@ -1,0 +1,24 @@
+// Things that she should know, whichever screen she's on.
+import ../plan/sample { sample_choir }
+import ../plan/trouble { trouble_of }
+import ../screens
+import ../state
+
+const sample_names = sample_choir().singers.map(singer => singer.name)
+
+pub view Notices() {
+  live singers = state.plan.choir.singers
+
+  if @singers.map(singer => singer.name) == sample_names {
+    <p class="notice">
+      "This is a made-up choir for you to play with."
+      <button class="link" on.click={screens.start_new_choir()}>"Start your own"</button>
+    </p>
+  }
+  if screens.screen == :singers and state.chart is none {
+    <p class="notice" role="status">
+      {trouble_of(state.plan.choir).message()}
+      <button class="link" on.click={screens.open(:arrange)}>"Change the risers"</button>
+    </p>
+  }
+}

@@ -1,0 +1,108 @@
+// The table of singers.
+import fields
+import icons { Icon }
+import extra/data_table
+import widgets/toasts
+import ../plan/plan { Plan }
+import ../rules/singer { Confidence, Mobility, Part }
+import ../state
+import ./singer_form { EditSinger }
+
+data Entry {
+  id: Int,
+  name: Text,
+  part: Part,
+  height: Int,
+  confidence: Confidence,
+  mobility: Mobility,
+  place: Text,
+}
+
+pub Entry is fields.Fields
+
+const columns = [
+  data_table.column("name", "Name"),
+  data_table.column("part", "Part"),
+  data_table.column("height", "Height", searchable: false),
+  data_table.column("confidence", "Confidence"),
+  data_table.column("mobility", "Steps"),
+  data_table.column("place", "Place"),
+  data_table.actions_column("Actions", width: 96),
+]
+
+fn entries_of(plan: Plan) -> List<Entry> {
+  chart = plan.chart()
+  plan.choir.singers.map(singer => Entry {
+    id: singer.id,
+    name: singer.name,
+    part: singer.part,
+    height: singer.height,
+    confidence: singer.confidence,
+    mobility: singer.mobility,
+    place: chart?.spot_of(singer.id)?.place.label()
+      else if singer.is_away { "Away" } else { "No place yet" },
+  })
+}
+
+pub view Roster() {
+  var edited_id: Int? = none
+
+  live entries = entries_of(state.plan)
+  live table = data_table.table(
+    @entries,
+    entry => "{entry.id}",
+    columns,
+    default_sort: "part",
+    is_paged: false,
+  )
+
+  <div class="row">
+    <h2>{@entries.size.with_noun("singer", "singers")}</h2>
+    <div class="end"><data_table.Search table={@table} label="Find a singer"/></div>
+  </div>
+  <data_table.Table
+    table={@table}
+    label="Singers"
+    class="roster"
+    empty="Nobody is in the choir yet. Add your first singer."
+  >
+    view cell(entry, field) {
+      <Cell entry={entry} field={field} on.change={@edited_id = entry.id}/>
+    }
+  </data_table.Table>
+  if @edited_id is some(id) and state.plan.choir.singer(id) is some(singer) {
+    <EditSinger key={id} singer={singer} on.close={@edited_id = none}/>
+  }
+}
+
+view Cell(entry: Entry, field: Str, on.change) {
+  match field {
+    "name" => <strong>{entry.name}</strong>
+    "part" => <span><span class="swatch part-{entry.part.name}"></span>" {entry.part.label}"</span>
+    "height" => "{state.units.height(entry.height)}"
+    "confidence" => <span class={class_of(entry.confidence)}>{entry.confidence.label}</span>
+    "mobility" => <span class={if entry.mobility == :climbs { "muted" } else { "badge primary" }}>
+      {entry.mobility.label}
+    </span>
+    "place" => "{entry.place}"
+    else => {
+      <button class="ghost icon small" aria-label="Edit {entry.name}" on.click={on.change()}>
+        <Icon name={icons.pencil}/>
+      </button>
+      <button class="ghost icon small" aria-label="Remove {entry.name}" on.click={remove(entry)}>
+        <Icon name={icons.trash_2}/>
+      </button>
+    }
+  }
+}
+
+table class_of(confidence: Confidence) -> Literal {
+  :unsure => "badge warning"
+  :steady => "muted"
+  :strong => "badge success"
+}
+
+fn remove(entry: Entry) {
+  state.rearrange(plan => plan.remove(entry.id))
+  toasts.show("Removed {entry.name}. Undo is at the top of the page.")
+}

@@ -1,0 +1,69 @@
+import test_tabs { BrowserTab, css, open_tab, role }
+import ../helpers { names_in_picture, open_with, plan_of }
+
+with test_tabs
+
+fn add_singer(tab: BrowserTab, name: Str, height: Str, part: Str, steps: Str = "Can climb") {
+  tab.type(role(:field, "Name"), name)
+  tab.type(role(:field, "Height"), height)
+  tab.type(role(:field, "Part"), part)
+  tab.type(role(:field, "Steps"), steps)
+  tab.click("Add singer")
+}
+
+fn roster(tab: BrowserTab) -> List<Text> { tab.texts(css(".roster tbody tr:has(strong)")) }
+
+test "she starts her own choir, and everyone she enters gets a place" {
+  tab = open_tab("/")
+  tab.click("Start your own")
+  expect roster(tab) == [] and not tab.is_visible("Start your own")
+  add_singer(tab, "Ben Ode", "6'1", "Bass", steps: "Needs a chair")
+  expect tab.is_focused(role(:field, "Name"))
+    and tab.value(role(:field, "Name")) == ""
+    and tab.value(role(:field, "Steps")) == "climbs"
+  add_singer(tab, "Sue Lam", "1.58", "Soprano")
+  expect roster(tab) == [
+    "Sue Lam Soprano 158 cm Steady Can climb Floor, place 5",
+    "Ben Ode Bass 185 cm Steady Needs a chair Floor, place 6",
+  ]
+
+  tab.reload()
+  expect names_in_picture(tab) == ["Ben", "Sue"]
+}
+
+test "a form with a mistake says what's wrong, and keeps what was typed" {
+  tab = open_with(plan_of(["Sue Sal ."]))
+  tab.click("Singers")
+  add_singer(tab, "sue", "160", "Alto")
+  expect tab.is_visible("There's already a singer called Sue.")
+  add_singer(tab, "Ann", "5.6", "Alto")
+  expect tab.is_visible("Give a height such as 168 or 5'6.")
+    and tab.value(role(:field, "Name")) == "Ann"
+  expect roster(tab).size == 2
+}
+
+test "a newcomer is fitted in without upsetting the chart, or else she's told there's no room" {
+  tab = open_with(plan_of(["Sal Sue ."]))
+  tab.click("Singers")
+  add_singer(tab, "Ann", "160", "Alto")
+  expect roster(tab).map(line => line.cut(',').1)
+    == [some(" place 1"), some(" place 2"), some(" place 3")]
+  add_singer(tab, "Tom", "170", "Tenor")
+  expect tab.has_text(css(".notice"), "There are 4 singers, but only 3 places.")
+  tab.click("Remove Tom")
+  expect roster(tab)[0] == "Sal Soprano 165 cm Steady Can climb Floor, place 1"
+}
+
+test "a singer who can no longer climb comes down to the floor" {
+  tab = open_with(plan_of(["Sue Sal .", "Sam . ."]))
+  tab.click("Singers")
+  tab.click("Edit Sam")
+  tab.type(css("dialog [name=mobility]"), "No steps")
+  tab.click("Cancel")
+  expect roster(tab)[2] == "Sam Soprano 165 cm Steady Can climb Step 1, place 1"
+  tab.click("Edit Sam")
+  expect tab.value(css("dialog [name=mobility]")) == "climbs"
+  tab.type(css("dialog [name=mobility]"), "No steps")
+  tab.click("Save")
+  expect roster(tab)[2] == "Sam Soprano 165 cm Steady No steps Floor, place 3"
+}

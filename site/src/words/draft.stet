@@ -1,0 +1,57 @@
+// A singer as they're typed into the form.
+import unicode
+import ../rules/singer { Confidence, Mobility, Part, Singer }
+import ./units { Units, read_height }
+
+const longest_name = 40
+
+pub data Draft {
+  name: Text = "",
+  part: Part = :soprano,
+  height: Text = "",
+  confidence: Confidence = :steady,
+  mobility: Mobility = :climbs,
+}
+
+pub fn Draft.of(singer: Singer, units: Units) -> Draft {
+  Draft {
+    name: singer.name,
+    part: singer.part,
+    height: units.height(singer.height),
+    confidence: singer.confidence,
+    mobility: singer.mobility,
+  }
+}
+
+pub type Mistake = no_name | long_name | name_taken(Text) | bad_height
+
+pub fn Mistake.message(self) -> Text {
+  match self {
+    :no_name => "Give the singer a name."
+    :long_name => "A name can have up to {longest_name} letters."
+    :name_taken(name) => "There's already a singer called {name}."
+    :bad_height => "Give a height such as 168 or 5'6."
+  }
+}
+
+// Two singers can't share a name, since a flag or a move would then be about either of them. The
+// singer's id is left for the caller to set.
+pub fn Draft.singer(self, others: [Singer]) -> Singer {
+  name = unicode.trim(@name).words().list().join(" ")
+  if name.is_empty() { fail Mistake.no_name }
+  if name.char_count() > longest_name { fail Mistake.long_name }
+  if others.first_where(it => unicode.name_key(it.name) == unicode.name_key(name))
+      is some(namesake) {
+    fail Mistake.name_taken(namesake.name)
+  }
+
+  height = read_height(@height) else fail Mistake.bad_height
+  Singer { id: 0, name, part: @part, height, confidence: @confidence, mobility: @mobility }
+}
+
+// A height that she didn't touch stays as it was, and isn't rounded to the inches that were shown.
+pub fn Draft.changed(self, original: Singer, units: Units, everyone: [Singer]) -> Singer {
+  is_untouched = @height == units.height(original.height)
+  exact = if is_untouched { Draft { ..self, height: "{original.height}" } } else { self }
+  Singer { ..exact.singer(everyone.filter(it => it.id != original.id)), id: original.id }
+}
