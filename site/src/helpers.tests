@@ -33,3 +33,11 @@ pub fn cards(tab: BrowserTab) -> List<Text> {
       else panic("no label")
   })
 }
+
+// Sue looks through the window between Ben and Bob, who are both much taller.
+pub fn tall_basses() -> Plan {
+  var plan = plan_of([". Ben Bob", ". Sue ."])
+  plan.choir.singers[0].height = 180
+  plan.choir.singers[1].height = 180
+  plan
+}

@@ -1,0 +1,45 @@
+import test_tabs { css }
+import ../helpers { names_in_picture, open_with, plan_of }
+
+with test_tabs
+
+test "risers that are too small get an explanation and a way out, but no chart" {
+  tab = open_with(plan_of(["Sue Sal Ann Amy", "Sam Sky Abi ."]))
+  tab.click("Fewer places")
+  expect tab.is_visible("There are 7 singers, but only 6 places.") and names_in_picture(tab) == []
+  expect tab.is_disabled("Fewer places")
+  tab.click("Use 2 rows of 4")
+  expect names_in_picture(tab) == ["Abi", "Amy", "Ann", "Sal", "Sam", "Sky", "Sue"]
+  expect tab.texts(css(".capacity")) == ["8 places, counting a row on the floor."]
+}
+
+test "the floor has to hold everyone who can't climb" {
+  tab = open_with(plan_of(["Sue_ Sal_ Ann_ Amy_", ". . . ."]))
+  tab.click("Fewer places")
+  expect tab.is_visible("4 singers can't use the steps, but the floor has only 3 places.")
+}
+
+test "settings are shown in either units, and outlast a reload" {
+  tab = open_with(plan_of(["Sue Sal Ann"]))
+  tab.type("Left or right", "-150")
+  tab.type("Podium", "30")
+  tab.press("tab")
+  expect tab.texts(css(".amount")) == ["20 cm", "3.2 m", "1.5 m left", "30 cm", "165 cm"]
+  tab.click("ft")
+  tab.reload()
+  expect tab.texts(css(".amount")) == ["8\"", "10'6\"", "4'11\" left", "12\"", "5'5\""]
+}
+
+test "a slider's whole drag is one step to undo" {
+  tab = open_with(plan_of(["Sue Sal Ann"]))
+  slider = tab.bounding_box("Distance")
+  tab.point_at("Distance", slider.width / 2.0, slider.height / 2.0)
+  tab.pointer_down()
+  tab.point_at("Distance", slider.width + 10.0, slider.height / 2.0)
+  expect tab.is_visible("8.0 m") and tab.is_disabled("Undo")
+  tab.pointer_up()
+  tab.press("ctrl+z")
+  expect tab.value("Distance") == "320" and tab.is_disabled("Undo")
+  tab.click("Redo")
+  expect tab.value("Distance") == "800"
+}

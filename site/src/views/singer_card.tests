@@ -1,0 +1,57 @@
+import test_tabs { css, open_tab }
+import ../helpers { cards, open_with, plan_of }
+
+with test_tabs
+
+test "a singer's card says what they see, and who helps them" {
+  var plan = plan_of([". Ben Bob", "Sal! Sue? ."])
+  plan.choir.singers[1].height = 180
+  plan.choir.director.across = 190
+  tab = open_with(plan)
+  tab.click("Sue? can't see you past Bob.")
+  expect tab.texts(css(".singer-card p"))
+    == ["Soprano · 165 cm · Unsure", "Can't see you past Bob.", "Sings next to Sal!."]
+  expect tab.count(css(".passed.blocking")) == 1
+  tab.press("escape")
+  expect tab.count(css(".singer-card")) == 0
+}
+
+test "pinned singers stay where they are through another try" {
+  tab = open_tab("/")
+  tab.click("Floor plan")
+  before = cards(tab)
+  for at in [1, 14, 30] {
+    tab.click(before[at])
+    tab.click("Pin here")
+  }
+
+  tab.click("Try again")
+  after = cards(tab)
+  expect after != before and [1, 14, 30].all(at => after[at] == before[at])
+  expect tab.count(css(".pin")) == 3
+  tab.click("Unpin")
+  tab.click("Clear 2 pins")
+  expect tab.count(css(".pin")) == 0 and cards(tab) == after
+}
+
+test "a singer can be moved by the keyboard, but only to where they can stand" {
+  tab = open_with(plan_of(["Sue_ Sal Ann", "Sam . ."]))
+  tab.click("Floor plan")
+  tab.press_in("Sue_, Floor, place 1", "enter")
+  expect tab.texts(css(".singer-card option"))
+    == ["Move to…", "Floor, place 2: Sal", "Floor, place 3: Ann"]
+  tab.type("New place", "Floor, place 2")
+  tab.click("Move")
+  expect cards(tab)[..2] == ["Sue_, Floor, place 2", "Sal, Floor, place 1"]
+  expect tab.is_visible("Unpin") and tab.is_disabled("Move")
+}
+
+test "she's told when smaller risers cost someone their pin" {
+  var plan = plan_of([". Sue Sal Ann"])
+  plan.pin(1)
+  plan.pin(3)
+  tab = open_with(plan)
+  tab.click("Fewer places")
+  expect tab.is_visible("Unpinned Ann, so that everyone has a place.")
+    and tab.is_visible("Clear 1 pin")
+}
