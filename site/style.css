@@ -5,6 +5,8 @@
 :root {
   --font-heading: "Iowan Old Style", "Palatino Linotype", Palatino, Georgia, serif;
   --flag: #cf2a27;
+  --move: #1553b5;
+  --move-line: light-dark(#1553b5, #9cc3ff);
   --flag-text: light-dark(#b91f1c, #ff8b84);
   --caution: light-dark(#9a5b00, #f2b84b);
   --good: light-dark(#1d7245, #74d39c);

@@ -5,6 +5,7 @@ import ./screens
 import ./selection
 import ./state
 import ./views/notices { Notices }
+import ./views/roll_call { RollCall }
 import ./views/roster { Roster }
 import ./views/settings { Settings }
 import ./views/singer_card { SingerCard }
@@ -31,6 +32,7 @@ view Page() {
         match screens.screen {
           :singers => <SingersScreen/>
           :arrange => <StageScreen><div class="card stack"><Settings/></div></StageScreen>
+          :sunday => <StageScreen><RollCall/></StageScreen>
         }
       </tabs.Panel>
     </main>
@@ -46,7 +48,7 @@ view SingersScreen() {
 // The picture, with a panel beside it.
 view StageScreen(children: view()) {
   <div class="stack"><StagePanel/></div>
-  <aside class="stack">
+  <aside class="stack" class.leading={screens.screen == :sunday}>
     if state.chart is some(chart) and selection.spot is some(spot) {
       <SingerCard chart={chart} spot={spot}/>
     }

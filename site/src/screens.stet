@@ -8,6 +8,7 @@ import ./state
 pub table Screen | label: Str {
   singers        | "Singers"
   arrange        | "Arrange"
+  sunday         | "Sunday"
 }
 
 pub var screen = Screen.arrange

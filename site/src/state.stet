@@ -6,7 +6,7 @@ import ./plan/plan { Plan, read_plan }
 import ./plan/sample { sample_choir }
 import ./rules/chart { Chart }
 import ./rules/choir { Director }
-import ./rules/review { moves_since }
+import ./rules/review { Move, moves_since }
 import ./rules/risers { Place, Risers }
 import ./words/units { Units }
 
@@ -27,6 +27,7 @@ live saved = @store.found else Plan.of(sample_choir())
 
 pub live plan = if @trial is some(room) { with_room(@saved, room) } else { @saved }
 pub live chart: Chart? = @plan.chart()
+pub live moves: List<Move>? = @plan.moves()
 pub live units = @units_store.value
 pub live is_trying_room = @trial is not none
 pub live can_undo = @history.can_undo()
@@ -60,8 +61,11 @@ pub fn change<E>(make_change: fn(edit Plan) fails E) fails E {
 
 // The same, for a change that may move people. She's told if it cost anyone their pin.
 pub fn rearrange<E>(make_change: fn(edit Plan) fails E) fails E {
-  pins = copy @saved.seating().pins
+  (pins, had_absences) = (copy @saved.seating().pins, @saved.has_absences())
   change(make_change)
+
+  // The day's own pins go when the last singer is back, which is no cause for a warning.
+  if had_absences and not @saved.has_absences() { return }
   unpinned =
     @saved.choir.present().filter(it => pins.has(it.id) and not @saved.seating().pins.has(it.id))
   if not unpinned.is_empty() {

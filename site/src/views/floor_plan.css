@@ -13,18 +13,5 @@
   .floor-plan { min-width: calc(var(--natural-width) * 0.68) }
 }
 
-.step { fill: light-dark(#ecdcc3, #3b3138); stroke: light-dark(#d2b890, #57474c); stroke-width: 1.5 }
-.step.floor { fill: none; stroke: none }
-.row-name { font-size: 13px; text-anchor: end; fill: var(--muted-foreground) }
-.place { fill: none; stroke: light-dark(#c4ab85, #6a595c); stroke-dasharray: 3 4 }
-
-.sight { stroke: light-dark(#e6d8c0, #3b3138) }
-.sight.selected { stroke: var(--good); stroke-width: 2.5 }
-.sight.blocked { stroke: var(--flag); stroke-width: 2; stroke-dasharray: 7 4 }
-
-.you circle { fill: var(--primary) }
-.you text { font-size: 15px; font-weight: 600; text-anchor: middle; fill: var(--primary-foreground) }
-.you { cursor: grab; touch-action: none }
-
 .carried { --walk-time: 0s; pointer-events: none; opacity: 0.9 }
 .target { fill: none; stroke: var(--primary-text); stroke-width: 6 }

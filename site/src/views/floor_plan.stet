@@ -2,14 +2,13 @@
 import page
 import extra/sortable/dragging
 import ../picture/floor_map {
-  Frame, Mark, card_height, card_width, director_at, director_mark, frame_of, mark_of, place_near,
-  row_label_mark, row_outline,
+  Frame, Mark, director_at, director_mark, frame_of, mark_of, place_near,
 }
 import ../rules/chart { Chart, Places }
-import ../rules/risers { Risers, row_name }
+import ../rules/review { Move }
 import ../rules/sight { blocked_views }
-import ../selection
 import ../state { Room }
+import ./floor_parts { Arrow, Outline, SightLines, Steps, You }
 import ./place_card { PlaceCard }
 
 type Piece = singer(id: Int) | director
@@ -17,7 +16,7 @@ type Piece = singer(id: Int) | director
 // The frame is kept from the start of a drag, or it would follow the director and shift under her.
 data Held { piece: Piece, frame: Frame, at: Mark? = none }
 
-pub view FloorPlan(chart: Chart, pins: Places) {
+pub view FloorPlan(chart: Chart, pins: Places, moves: [Move]) {
   var held: Held? = none
 
   live risers = chart.choir.risers
@@ -81,10 +80,15 @@ pub view FloorPlan(chart: Chart, pins: Places) {
           chart={chart}
           spot={spot}
           at={mark_of(@risers, spot.place)}
+          class.moved={moves.any(move => move.spot == spot)}
           is_pinned={pins.has(id)}
           is_blocked={@blocked.has(id)}
           on.pointerdown={@drag.begin(:singer(id), event.handle)}
         />
+      }
+      for move in moves key move.spot.singer.id {
+        from = move.from else continue
+        <Arrow from={mark_of(@risers, from)} to={mark_of(@risers, move.spot.place)}/>
       }
       <You
         at={director_mark(chart.choir.director)}
@@ -112,49 +116,5 @@ view Carried(chart: Chart, id: Int, at: Mark) {
       <Outline class="target" at={mark_of(chart.choir.risers, place)}/>
     }
     <PlaceCard chart={chart} spot={spot} at={at} is_pinned={true} is_blocked={false}/>
-  </g>
-}
-
-view SightLines(chart: Chart, blocked: [Int]) {
-  live to = director_mark(chart.choir.director)
-
-  for spot in chart.spots key spot.singer.id {
-    from = mark_of(chart.choir.risers, spot.place)
-    <line
-      class="sight"
-      class.blocked={blocked.has(spot.singer.id)}
-      class.selected={selection.is_selected(spot.singer.id)}
-      x1={from.x}
-      y1={from.y}
-      x2={@to.x}
-      y2={@to.y}
-    />
-  }
-}
-
-view Steps(risers: Risers) {
-  for row in 0..risers.rows {
-    label = row_label_mark(risers, row)
-    <polygon class="step" class.floor={row == 0} points={row_outline(risers, row)}/>
-    <text class="row-name" x={label.x} y={label.y + 4.0}>{row_name(row)}</text>
-  }
-  for place in risers.places() key place { <Outline class="place" at={mark_of(risers, place)}/> }
-}
-
-view Outline(at: Mark, ...rect) {
-  <rect
-    x={at.x - card_width / 2.0}
-    y={at.y - card_height / 2.0}
-    width={card_width}
-    height={card_height}
-    rx="9"
-    ...
-  />
-}
-
-view You(at: Mark, ...g) {
-  <g class="you" transform="translate({at.x} {at.y})" ...>
-    <circle r="25"/>
-    <text y="5">"You"</text>
   </g>
 }

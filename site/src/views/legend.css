@@ -11,3 +11,4 @@
 }
 
 li { display: flex; align-items: center; gap: 0.35rem; margin: 0 }
+.moved { border: 2px solid var(--move-line); background: none }

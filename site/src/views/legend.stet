@@ -17,5 +17,6 @@ pub view Legend(choir: Choir, has_signs: Bool) {
       <li><Icon name={icons.arrow_down_to_line}/>"No steps"</li>
       <li><Icon name={icons.armchair}/>"Chair"</li>
     }
+    if choir.away().size > 0 { <li><span class="swatch moved"></span>"Moves today"</li> }
   </ul>
 }

@@ -15,6 +15,14 @@ pub view Notices() {
       <button class="link" on.click={screens.start_new_choir()}>"Start your own"</button>
     </p>
   }
+  if screens.screen != :sunday and state.plan.has_absences() {
+    <p class="notice">
+      "With {state.plan.choir.away().size} marked away, moves and pins are for today only."
+      <button class="link" on.click={state.change(plan => plan.bring_everyone_back())}>
+        "Everyone's back"
+      </button>
+    </p>
+  }
   if screens.screen == :singers and state.chart is none {
     <p class="notice" role="status">
       {trouble_of(state.plan.choir).message()}

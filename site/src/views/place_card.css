@@ -5,6 +5,7 @@ text { text-anchor: middle; fill: currentColor }
 .letter { font-size: 11px }
 .sign { font-size: 12px }
 
+.moved rect { stroke: var(--move-line); stroke-width: 3 }
 .place-card:hover rect { stroke-width: 3 }
 .place-card[aria-pressed="true"] rect, .place-card:focus-visible rect { stroke: var(--foreground); stroke-width: 3.5 }
 .place-card.blocked:not(:focus-visible) rect { stroke: var(--flag); stroke-width: 3.5 }

@@ -13,6 +13,8 @@
 .placed { cursor: pointer }
 .ring { fill: transparent; stroke-width: 2.2 }
 .marker .name { fill: #fff }
+.moved .tag { fill: var(--move); opacity: 1 }
+.moved .ring { stroke: var(--move) }
 .selected .ring { stroke: #2b1a22 }
 .selected .tag { fill: #2b1a22; opacity: 1 }
 .blocked .ring { stroke: var(--flag) }

@@ -2,6 +2,7 @@
 import ../picture/camera { Camera, Dot, band, picture_height, picture_width }
 import ../words/names { short_name }
 import ../rules/chart { Chart, Places, Spot }
+import ../rules/review { Move }
 import ../rules/risers { Risers }
 import ../rules/sight { blocked_views }
 import ../selection
@@ -11,7 +12,7 @@ import ./pin { Pin }
 
 data Seen { spot: Spot, crown: Dot }
 
-pub view PodiumView(chart: Chart, pins: Places) {
+pub view PodiumView(chart: Chart, pins: Places, moves: [Move]) {
   live risers = chart.choir.risers
   live camera = Camera(chart)
   live blocked = blocked_views(chart).map(flag => flag.viewer.singer.id)
@@ -41,9 +42,15 @@ pub view PodiumView(chart: Chart, pins: Places) {
     for seen in @everyone key seen.spot.singer.id {
       singer = seen.spot.singer
       (is_blocked, is_selected) = (@blocked.has(singer.id), selection.is_selected(singer.id))
-      if not (is_blocked or is_selected) { continue }
+      has_moved = moves.any(move => move.spot == seen.spot)
+      if not (is_blocked or is_selected or has_moved) { continue }
       <Placed at={seen.crown} on.click={selection.toggle(singer.id)}>
-        <g class="marker" class.blocked={is_blocked} class.selected={is_selected}>
+        <g
+          class="marker"
+          class.moved={has_moved}
+          class.blocked={is_blocked}
+          class.selected={is_selected}
+        >
           <circle class="ring" cy="11.5" r="14"/>
           <NameTag name={short_name(chart.choir.singers, singer)} is_pinned={pins.has(singer.id)}/>
         </g>

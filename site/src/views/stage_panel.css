@@ -12,3 +12,5 @@
 
 /* The risers follow a slider at once, so the singers have to as well. */
 .picture.sliding { --walk-time: 0s }
+
+.reports { display: grid; grid-template-columns: repeat(auto-fit, minmax(min(22rem, 100%), 1fr)); align-items: start; gap: 1rem }

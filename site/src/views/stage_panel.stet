@@ -2,10 +2,12 @@
 import icons { Icon }
 import extra/zoomable { Zoomable }
 import widgets/tabs
+import widgets/toasts
 import ../rules/chart { Chart }
 import ../state
 import ./floor_plan { FloorPlan }
 import ./legend { Legend }
+import ./move_list { MoveList }
 import ./no_chart { NoChart, NoSingers }
 import ./podium_view { PodiumView }
 import ./review_panel { ReviewPanel }
@@ -38,7 +40,7 @@ pub view StagePanel() {
     } else {
       <span class="muted wide-only">{@viewpoint.hint}</span>
     }
-    <button class="primary" on.click={try_again()}>
+    <button class="primary" disabled={state.plan.choir.present().is_empty()} on.click={try_again()}>
       <Icon name={icons.shuffle}/>"Try again"
     </button>
   </div>
@@ -51,7 +53,12 @@ pub view StagePanel() {
       <NoChart choir={state.plan.choir}/>
     }
   </tabs.Panel>
-  if state.chart is some(chart) and not chart.spots.is_empty() { <ReviewPanel chart={chart}/> }
+  if state.chart is some(chart) and not chart.spots.is_empty() {
+    <div class="reports">
+      if state.plan.has_absences() { <MoveList chart={chart}/> }
+      <ReviewPanel chart={chart}/>
+    </div>
+  }
 }
 
 view Picture(chart: Chart) {
@@ -59,14 +66,16 @@ view Picture(chart: Chart) {
 
   match @viewpoint {
     :podium => <Zoomable label="Picture of the choir" most={4.0}>
-      <PodiumView chart={chart} pins={@pins}/>
+      <PodiumView chart={chart} pins={@pins} moves={state.moves else []}/>
     </Zoomable>
-    :above => <FloorPlan chart={chart} pins={@pins}/>
+    :above => <FloorPlan chart={chart} pins={@pins} moves={state.moves else []}/>
   }
   <Legend choir={chart.choir} has_signs={@viewpoint == :above}/>
 }
 
 fn try_again() {
   seed = Random.below(1_000_000)
+  before = copy state.chart
   state.rearrange(plan => plan.try_again(seed))
+  if state.chart == before { toasts.show("That try found nothing different.") }
 }

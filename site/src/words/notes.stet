@@ -1,6 +1,8 @@
-// The sentences that tell the director what's wrong with a chart.
+// The sentences that tell the director what's wrong with a chart, and who has to move.
 import ../rules/chart { Chart, Spot }
+import ../rules/review { Move }
 import ../rules/sight { BlockedView }
+import ./names { short_name }
 
 // "A", "A and B", or "A, B and C".
 pub fn listed(words: [Text]) -> Text {
@@ -22,6 +24,21 @@ pub fn alone_note(chart: Chart, spot: Spot) -> Text {
   } else {
     "{spot.singer.name} is unsure, and there's no strong {part} here."
   }
+}
+
+// Singers know their neighbors better than the numbers of their places, so a move names those too.
+pub fn move_note(chart: Chart, move: Move) -> Text {
+  place = move.spot.place
+  neighbors =
+    chart.spots.filter(spot => spot.place.is_beside(place)).sorted_by(spot => spot.place.column)
+  names = listed(neighbors.map(spot => short_name(chart.choir.singers, spot.singer)))
+  company = match neighbors.size {
+    0 => ""
+    1 => ", next to {names}"
+    else => ", between {names}"
+  }
+
+  "{move.spot.singer.name} moves to {place.label()}{company}."
 }
 
 expect listed(["A"]) == "A" and listed(["A", "B", "C"]) == "A, B and C"

@@ -1,0 +1,64 @@
+// The things on the floor plan that are only drawn.
+import ../picture/floor_map {
+  Mark, card_height, card_width, director_mark, mark_of, row_label_mark, row_outline,
+}
+import ../rules/chart { Chart }
+import ../rules/risers { Risers, row_name }
+import ../selection
+
+pub view SightLines(chart: Chart, blocked: [Int]) {
+  live to = director_mark(chart.choir.director)
+
+  for spot in chart.spots key spot.singer.id {
+    from = mark_of(chart.choir.risers, spot.place)
+    <line
+      class="sight"
+      class.blocked={blocked.has(spot.singer.id)}
+      class.selected={selection.is_selected(spot.singer.id)}
+      x1={from.x}
+      y1={from.y}
+      x2={@to.x}
+      y2={@to.y}
+    />
+  }
+}
+
+pub view Steps(risers: Risers) {
+  for row in 0..risers.rows {
+    label = row_label_mark(risers, row)
+    <polygon class="step" class.floor={row == 0} points={row_outline(risers, row)}/>
+    <text class="row-name" x={label.x} y={label.y + 4.0}>{row_name(row)}</text>
+  }
+  for place in risers.places() key place { <Outline class="place" at={mark_of(risers, place)}/> }
+}
+
+pub view Outline(at: Mark, ...rect) {
+  <rect
+    x={at.x - card_width / 2.0}
+    y={at.y - card_height / 2.0}
+    width={card_width}
+    height={card_height}
+    rx="9"
+    ...
+  />
+}
+
+pub view You(at: Mark, ...g) {
+  <g class="you" transform="translate({at.x} {at.y})" ...>
+    <circle r="25"/>
+    <text y="5">"You"</text>
+  </g>
+}
+
+// It stops short at each end, so as to leave the names there clear.
+pub view Arrow(from: Mark, to: Mark) {
+  live length = (to.x - from.x).hypot(to.y - from.y)
+  live heading = (to.y - from.y).atan2(to.x - from.x).to_degrees()
+  live clearance = min(0.3 * @length, 28.0)
+
+  <path
+    class="arrow"
+    transform="translate({from.x} {from.y}) rotate({@heading})"
+    d="M{@clearance} 0 H{@length - @clearance} l-9 -6 m9 6 l-9 6"
+  />
+}

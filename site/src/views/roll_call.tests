@@ -1,0 +1,63 @@
+import test_tabs { BrowserTab, css, open_tab }
+import ../helpers { cards, names_in_picture, notes, open_with, plan_of }
+
+with test_tabs
+
+fn moves(tab: BrowserTab) -> List<Text> { tab.texts(css(".moves h2, .moves li")) }
+
+test "an absence is closed up by a move that's listed, drawn and can be copied" {
+  tab = open_with(plan_of(["Sue Sal Sam Ann Amy Abi"]))
+  tab.click("Sunday")
+  tab.click("Sal is away")
+  expect tab.is_visible("5 here, 1 away")
+    and names_in_picture(tab) == ["Abi", "Amy", "Ann", "Sam", "Sue"]
+  expect moves(tab) == ["1 singer moves", "Sue moves to Floor, place 2, next to Sam."]
+  expect tab.texts(css(".marker.moved .name")) == ["Sue"]
+  tab.click("Copy")
+  expect tab.copied() == "Sue moves to Floor, place 2, next to Sam."
+  tab.click("Floor plan")
+  expect tab.count(css(".arrow")) == 1
+  expect tab.attribute(css(".arrow"), "transform")?.starts_with("translate(-246.4") == true
+}
+
+test "an absence at the end of a row moves nobody" {
+  tab = open_with(plan_of(["Sue Sal Sam"]))
+  tab.click("Sunday")
+  tab.click("Sam is away")
+  expect moves(tab) == ["Nobody has to move"]
+}
+
+test "an unsure singer whose neighbor is away gets another" {
+  tab = open_with(plan_of(["Sky! Sam Sal? Sue!"]))
+  tab.click("Sunday")
+  tab.click("Sue! is away")
+  expect notes(tab) == ["Nothing needs your attention."]
+  expect moves(tab) == ["1 singer moves", "Sky! moves to Floor, place 4, next to Sal?."]
+}
+
+test "absences outlast a reload, and the usual chart returns with everyone" {
+  tab = open_tab("/")
+  tab.click("Floor plan")
+  usual = cards(tab)
+  tab.click("Sunday")
+  for name in ["Wendy Cho", "Daniel Kim", "Grace Okafor"] { tab.click("{name} is away") }
+  tab.click("Try again")
+  expect cards(tab).size == 31
+    and cards(tab).count(card => not usual.has(card)) == moves(tab).size - 1
+  expect moves(tab).size - 1 <= 7 and not notes(tab).any(note => note.contains("gap"))
+  tab.reload()
+  expect tab.has_text(css("body"), "With 3 marked away")
+  tab.click("Everyone's back")
+  tab.click("Floor plan")
+  expect cards(tab) == usual and moves(tab) == []
+}
+
+test "the whole choir can be away" {
+  tab = open_with(plan_of(["Sue Ann ."]))
+  tab.click("Sunday")
+  tab.click("Sue is away")
+  tab.click("Ann is away")
+  expect names_in_picture(tab) == [] and tab.is_disabled("Try again")
+  tab.click("Ann is away")
+  expect names_in_picture(tab) == ["Ann"]
+}
