@@ -5,6 +5,7 @@ import ./screens
 import ./selection
 import ./state
 import ./views/notices { Notices }
+import ./views/paste_list { PasteList }
 import ./views/roll_call { RollCall }
 import ./views/roster { Roster }
 import ./views/settings { Settings }
@@ -42,7 +43,7 @@ view Page() {
 
 view SingersScreen() {
   <div class="stack"><Roster/></div>
-  <aside class="stack leading"><AddSinger/></aside>
+  <aside class="stack leading"><AddSinger/><PasteList/></aside>
 }
 
 // The picture, with a panel beside it.

@@ -4,14 +4,14 @@ import ../plan/plan { TooManySingers, most_singers }
 import ../rules/singer { Confidence, Mobility, Part, Singer }
 import ../screens
 import ../state
-import ../words/draft { Draft }
+import ../words/draft { Draft, Names }
 
 pub view AddSinger() {
   var draft = Draft {}
   var problem = ""
 
   fn add() {
-    singer = @draft.singer(state.plan.choir.singers) catch mistake {
+    singer = @draft.singer(Names.of(state.plan.choir.singers)) catch mistake {
       @problem = mistake.message()
       return
     }

@@ -34,15 +34,23 @@ pub fn Mistake.message(self) -> Text {
   }
 }
 
-// Two singers can't share a name, since a flag or a move would then be about either of them. The
-// singer's id is left for the caller to set.
-pub fn Draft.singer(self, others: [Singer]) -> Singer {
+// The names that are in use. Two singers can't share one, since a flag or a move would then be
+// about either of them.
+pub type Names { by_key: Map<Text, Text> }
+
+pub fn Names.of(singers: [Singer]) -> Names {
+  Names { by_key: Map.of(singers, singer => (unicode.name_key(singer.name), singer.name)) }
+}
+
+pub fn Names.add(edit self, name: Str) { @by_key[unicode.name_key(name)] = name }
+
+// The singer's id is left for the caller to set.
+pub fn Draft.singer(self, taken: Names) -> Singer {
   name = unicode.trim(@name).words().list().join(" ")
   if name.is_empty() { fail Mistake.no_name }
   if name.char_count() > longest_name { fail Mistake.long_name }
-  if others.first_where(it => unicode.name_key(it.name) == unicode.name_key(name))
-      is some(namesake) {
-    fail Mistake.name_taken(namesake.name)
+  if taken.by_key.get(unicode.name_key(name)) is some(namesake) {
+    fail Mistake.name_taken(namesake)
   }
 
   height = read_height(@height) else fail Mistake.bad_height
@@ -53,5 +61,5 @@ pub fn Draft.singer(self, others: [Singer]) -> Singer {
 pub fn Draft.changed(self, original: Singer, units: Units, everyone: [Singer]) -> Singer {
   is_untouched = @height == units.height(original.height)
   exact = if is_untouched { Draft { ..self, height: "{original.height}" } } else { self }
-  Singer { ..exact.singer(everyone.filter(it => it.id != original.id)), id: original.id }
+  Singer { ..exact.singer(Names.of(everyone.filter(it => it.id != original.id))), id: original.id }
 }

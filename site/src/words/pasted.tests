@@ -1,0 +1,29 @@
+test "cells can come in any order, under a heading, with tabs or commas" {
+  pasted = read_list(
+    "Name\tPart\r\nLee, Ann\tA\t1,60\t\tStrong\r\n\r\nBo Ode, no steps, 6'1\", bass\r\n",
+    [],
+  )
+  expect pasted.problems == []
+  expect pasted.singers == [
+    Singer { id: 0, name: "Lee, Ann", part: :alto, height: 160, confidence: :strong },
+    Singer { id: 0, name: "Bo Ode", part: :bass, height: 185, mobility: :no_steps },
+  ]
+}
+
+test "each line that can't be read is reported by its number" {
+  pasted = read_list(
+    "Ann, alto, 160, bad knee\nBo, 180\n\nCy, tenor\nDi, S, 150\ndi, A, 150\nEd, bass, 6, 1",
+    [],
+  )
+  expect pasted.problems == [
+    "Line 1: “bad knee” wasn't understood.",
+    "Line 2: Give a part: soprano, alto, tenor or bass.",
+    "Line 4: Give a height such as 168 or 5'6.",
+    "Line 6: There's already a singer called Di.",
+    "Line 7: “1” wasn't understood.",
+  ]
+}
+
+expect read_list("Ann, alto, 160, chair, no steps, can climb", []).singers[0].mobility == :chair
+
+test "no text makes it panic" (text: Text) { _ = read_list(text, []) }
