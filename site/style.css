@@ -39,3 +39,12 @@ h1, h2, h3 { margin: 0; font-family: var(--font-heading) }
   .workspace { grid-template-columns: minmax(0, 1fr) }
   .workspace > .leading { order: -1 }
 }
+
+@media screen {
+  .print-sheet { display: none }
+}
+
+@media print {
+  @page { size: landscape }
+  .page:has(.print-sheet) > :not(.print-sheet) { display: none }
+}

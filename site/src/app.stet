@@ -1,3 +1,4 @@
+import widgets/dialog
 import widgets/shortcuts
 import widgets/tabs
 import widgets/toasts
@@ -6,6 +7,7 @@ import ./selection
 import ./state
 import ./views/notices { Notices }
 import ./views/paste_list { PasteList }
+import ./views/print_sheet { PrintSheet }
 import ./views/roll_call { RollCall }
 import ./views/roster { Roster }
 import ./views/settings { Settings }
@@ -25,7 +27,10 @@ const commands = [
 view Page() {
   var listener = shortcuts.Listener()
 
-  <div on.keydown={if @listener.press(event, commands) is some(shortcut) { run(shortcut) }}>
+  <div
+    class="page"
+    on.keydown={if @listener.press(event, commands) is some(shortcut) { run(shortcut) }}
+  >
     <TopBar/>
     <Notices/>
     <main>
@@ -37,6 +42,8 @@ view Page() {
         }
       </tabs.Panel>
     </main>
+    if state.chart is some(chart) { <PrintSheet chart={chart}/> }
+    <dialog.ConfirmDialog/>
     <toasts.ToastList/>
   </div>
 }

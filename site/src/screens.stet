@@ -29,6 +29,11 @@ pub fn start_new_choir() {
   open(:singers)
 }
 
+pub fn show_plan(opened: Plan) {
+  state.change(plan => plan = copy opened)
+  open(:arrange)
+}
+
 pub fn add_singers(newcomers: [Singer]) {
   if state.plan.choir.singers.is_empty() { @is_entering_choir = true }
   is_new = @is_entering_choir

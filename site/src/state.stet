@@ -5,10 +5,12 @@ import widgets/toasts
 import ./plan/plan { Plan, read_plan }
 import ./plan/sample { sample_choir }
 import ./rules/chart { Chart }
-import ./rules/choir { Director }
+import ./rules/choir { Choir, Director }
 import ./rules/review { Move, moves_since }
 import ./rules/risers { Place, Risers }
 import ./words/units { Units }
+
+const sample_names = sample_choir().singers.map(singer => singer.name)
 
 pub data Room { risers: Risers, director: Director }
 
@@ -18,8 +20,12 @@ var history = undo.History<Plan>.new(max_steps: 200)
 // step at the end.
 var trial: Room? = none
 
-live store =
-  storage.slot("plan", Plan {}, from_text: read_plan, on.outside_change: forget_history())
+live store = storage.slot(
+  "plan",
+  Plan { choir: Choir {} },
+  from_text: read_plan,
+  on.outside_change: forget_history(),
+)
 
 live units_store = storage.slot("units", Units.metric)
 
@@ -28,6 +34,7 @@ live saved = @store.found else Plan.of(sample_choir())
 pub live plan = if @trial is some(room) { with_room(@saved, room) } else { @saved }
 pub live chart: Chart? = @plan.chart()
 pub live moves: List<Move>? = @plan.moves()
+pub live is_sample = @plan.choir.singers.map(singer => singer.name) == sample_names
 pub live units = @units_store.value
 pub live is_trying_room = @trial is not none
 pub live can_undo = @history.can_undo()

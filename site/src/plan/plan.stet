@@ -11,7 +11,7 @@ pub const most_singers = most_rows * most_columns
 
 // Today's seating is made from the usual one, which absences never change. So it's all still there
 // when everyone is back.
-pub data Plan { choir: Choir = Choir {}, usual: Seating = Seating {}, today: Seating = Seating {} }
+pub data Plan { choir: Choir, usual: Seating = Seating {}, today: Seating = Seating {} }
 
 pub Plan is Json { is_saved = true }
 

@@ -7,7 +7,7 @@
 .sight.selected { stroke: var(--good); stroke-width: 2.5 }
 .sight.blocked { stroke: var(--flag); stroke-width: 2; stroke-dasharray: 7 4 }
 
-.you circle { fill: var(--primary) }
+.you rect { fill: var(--primary) }
 .you text { font-size: 15px; font-weight: 600; text-anchor: middle; fill: var(--primary-foreground) }
 .you { cursor: grab; touch-action: none }
 

@@ -43,10 +43,10 @@ pub view Outline(at: Mark, ...rect) {
   />
 }
 
-pub view You(at: Mark, ...g) {
+pub view You(at: Mark, label: Str = "You", ...g) {
   <g class="you" transform="translate({at.x} {at.y})" ...>
-    <circle r="25"/>
-    <text y="5">"You"</text>
+    <rect x="-36" y="-20" width="72" height="40" rx="20"/>
+    <text y="5">{label}</text>
   </g>
 }
 

@@ -1,15 +1,10 @@
 // Things that she should know, whichever screen she's on.
-import ../plan/sample { sample_choir }
 import ../plan/trouble { trouble_of }
 import ../screens
 import ../state
 
-const sample_names = sample_choir().singers.map(singer => singer.name)
-
 pub view Notices() {
-  live singers = state.plan.choir.singers
-
-  if @singers.map(singer => singer.name) == sample_names {
+  if state.is_sample {
     <p class="notice">
       "This is a made-up choir for you to play with."
       <button class="link" on.click={screens.start_new_choir()}>"Start your own"</button>

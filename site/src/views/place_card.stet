@@ -2,6 +2,7 @@
 import icons { Icon }
 import ../picture/floor_map { Mark, card_height, card_width }
 import ../rules/chart { Chart, Spot }
+import ../rules/singer { Singer }
 import ../selection
 import ../words/names { short_name }
 import ./pin { Pin }
@@ -11,10 +12,9 @@ const most_letters = 9
 
 pub view PlaceCard(chart: Chart, spot: Spot, at: Mark, is_pinned: Bool, is_blocked: Bool, ...g) {
   live singer = spot.singer
-  live name = short_name(chart.choir.singers, @singer)
 
   <g
-    class="place-card part-{@singer.part.name}"
+    class="place-card"
     class.blocked={is_blocked}
     style.transform="translate({at.x}px, {at.y}px)"
     role="button"
@@ -26,22 +26,7 @@ pub view PlaceCard(chart: Chart, spot: Spot, at: Mark, is_pinned: Bool, is_block
     on.keydown.space.prevent={selection.toggle(@singer.id)}
     ...
   >
-    <rect
-      x={-card_width / 2.0}
-      y={-card_height / 2.0}
-      width={card_width}
-      height={card_height}
-      rx="9"
-    />
-    <text
-      class="name"
-      y="-2"
-      textLength={if @name.char_count() > most_letters { some(68) } else { none }}
-      lengthAdjust="spacingAndGlyphs"
-    >
-      {@name}
-    </text>
-    <text class="letter" y="14">{@singer.part.letter}</text>
+    <NamePlate chart={chart} singer={@singer}/>
     match @singer.confidence {
       :strong => <Sign drawing={icons.star} x={-22}/>
       :unsure => <Sign drawing={icons.ear} x={-22}/>
@@ -56,6 +41,28 @@ pub view PlaceCard(chart: Chart, spot: Spot, at: Mark, is_pinned: Bool, is_block
       <Pin x={card_width / 2.0 - 3.0} y={3.0 - card_height / 2.0} size={17.0}/>
     }
   </g>
+}
+
+pub view NamePlate(chart: Chart, singer: Singer) {
+  live name = short_name(chart.choir.singers, singer)
+
+  <rect
+    class="part-{singer.part.name}"
+    x={-card_width / 2.0}
+    y={-card_height / 2.0}
+    width={card_width}
+    height={card_height}
+    rx="9"
+  />
+  <text
+    class="name"
+    y="-2"
+    textLength={if @name.char_count() > most_letters { some(68) } else { none }}
+    lengthAdjust="spacingAndGlyphs"
+  >
+    {@name}
+  </text>
+  <text class="letter" y="14">{singer.part.letter}</text>
 }
 
 view Sign(drawing: icons.Drawing, x: Int) {

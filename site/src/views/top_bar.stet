@@ -4,6 +4,7 @@ import widgets/tabs
 import ../screens { Screen }
 import ../state
 import ../words/units { Units }
+import ./more_menu { MoreMenu }
 
 pub view TopBar() {
   <header>
@@ -44,6 +45,7 @@ pub view TopBar() {
       >
         <Icon name={icons.redo_2}/>
       </button>
+      <MoreMenu/>
     </div>
   </header>
 }

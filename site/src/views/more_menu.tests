@@ -1,0 +1,61 @@
+import test_tabs { BrowserTab, css, open_tab, role }
+import ../helpers { cards, names_in_picture, open_with, plan_of }
+
+with test_tabs
+
+fn choose(tab: BrowserTab, item: Str) {
+  tab.click("More")
+  tab.click(role(:menuitem, item))
+}
+
+test "a backup opens on another device, with its places and pins" {
+  var plan = plan_of(["Sue Sal Ann", "Sam . ."])
+  plan.pin(4)
+  tab = open_with(plan)
+  choose(tab, "Save a backup")
+
+  phone = open_tab("/", browser: "phone")
+  phone.add_file("choir.json", "application/json", tab.downloads()[0].body)
+  choose(phone, "Open a backup")
+  phone.drop_files(css(".drop-zone"), ["choir.json"])
+  phone.click("Floor plan")
+  tab.click("Floor plan")
+  expect cards(phone) == cards(tab) and phone.is_visible("Clear 1 pin")
+}
+
+test "a file that isn't a backup replaces nothing" {
+  tab = open_with(plan_of(["Sue Sal Ann"]))
+  tab.add_file("other.json", "application/json", each(`{"title": "Hymns"}`, "Sue, soprano").bytes)
+  choose(tab, "Open a backup")
+  tab.drop_files(css(".drop-zone"), ["other.json"])
+  expect tab.is_visible("That file isn't a backup from this page.")
+  tab.click("Cancel")
+  expect names_in_picture(tab) == ["Ann", "Sal", "Sue"]
+}
+
+test "she's asked before her own choir is replaced" {
+  tab = open_with(plan_of(["Sue Sal Ann"]))
+  choose(tab, "Start a new choir")
+  tab.click("Cancel")
+  expect names_in_picture(tab).size == 3
+  choose(tab, "Load the sample choir")
+  tab.click("Replace")
+  expect names_in_picture(tab).size == 34
+}
+
+test "the printout lists each row and the day's moves, but not who's unsure" {
+  var plan = plan_of(["Sue Sal Ann Amy", "Sky Sam . ."])
+  plan.choir.singers[4].confidence = :unsure
+  plan.set_away(2, true)
+  tab = open_with(plan)
+  tab.set_printing(true)
+  expect tab.texts(css("p")) == [
+    "Each row is listed from the director's left.",
+    "Step 1: Sky, Sam",
+    "Floor: Sue, Ann, Amy",
+    "Away: Sal",
+    "Sue moves to Floor, place 2, next to Ann.",
+  ]
+
+  expect tab.count(css(".sign")) == 0
+}

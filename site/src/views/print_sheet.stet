@@ -1,0 +1,40 @@
+// What's printed in place of the page. It's for the choir-room wall, so it leaves out heights and
+// who's unsure.
+import ../picture/floor_map { director_mark, frame_of, mark_of }
+import ../rules/chart { Chart }
+import ../rules/risers { row_name }
+import ../state
+import ../words/notes { move_note }
+import ./floor_parts { Steps, You }
+import ./place_card { NamePlate }
+
+pub view PrintSheet(chart: Chart) {
+  live frame = frame_of(chart.choir)
+  live away = chart.choir.away().map(singer => singer.name)
+
+  <article class="print-sheet">
+    <h1>"Where we stand"</h1>
+    <svg
+      viewBox="{@frame.left} {@frame.top} {@frame.width} {@frame.height}"
+      role="img"
+      aria-label="The choir, from above"
+    >
+      <Steps risers={chart.choir.risers}/>
+      for spot in chart.spots key spot.singer.id {
+        at = mark_of(chart.choir.risers, spot.place)
+        <g transform="translate({at.x} {at.y})">
+          <NamePlate chart={chart} singer={spot.singer}/>
+        </g>
+      }
+      <You at={director_mark(chart.choir.director)} label="Director"/>
+    </svg>
+    <p>"Each row is listed from the director's left."</p>
+    for row in reverse 0..chart.choir.risers.rows {
+      spots = chart.spots.filter(spot => spot.place.row == row).sorted_by(spot => spot.place.column)
+      if spots.is_empty() { continue }
+      <p><strong>"{row_name(row)}: "</strong>{spots.map(spot => spot.singer.name).join(", ")}</p>
+    }
+    if not @away.is_empty() { <p><strong>"Away: "</strong>{@away.join(", ")}</p> }
+    for move in state.moves else [] key move.spot.singer.id { <p>{move_note(chart, move)}</p> }
+  </article>
+}
