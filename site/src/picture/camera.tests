@@ -1,14 +1,18 @@
-import ../plan/plan { Plan }
 import ../plan/sample { sample_choir }
-import ../rules/chart { Spot }
+import ../rules/chart { Places, Spot }
 import ../rules/choir { Choir, Director }
 import ../rules/sight { blockers_of }
 import ../rules/stage { eyes_under }
 
-const arranged = Plan.of(sample_choir())
-
+// The sample's singers in the order of the list, whatever their heights, so that many are hidden.
 fn seen_from(director: Director) -> Chart {
-  Chart.of(Choir { ..arranged.choir, director }, arranged.usual.places) else panic("no chart")
+  choir = Choir { ..sample_choir(), director, formation: :mixed }
+  var places = Places()
+  for at, singer in choir.singers.sorted_by(it => it.can_climb()) {
+    places[singer.id] = choir.risers.places()[at]
+  }
+
+  Chart.of(choir, places) else panic("no chart")
 }
 
 test "every head is in the picture, wherever she stands" (director: Director) {
