@@ -52,7 +52,11 @@ fn with_everyone(choir: Choir) -> Choir {
 
 // While anyone is away, this tries another adjustment, and leaves the usual seating alone.
 pub fn Plan.try_again(edit self, seed: Int) {
-  if @has_absences() { @adjust_today(seed) } else { @usual.refit(@choir, :afresh, seed: seed) }
+  if @has_absences() {
+    @adjust_today(:afresh, seed: seed)
+  } else {
+    @usual.refit(@choir, :afresh, seed: seed)
+  }
 }
 
 pub fn Plan.close_gaps(edit self) {
@@ -77,7 +81,7 @@ pub fn Plan.set_away(edit self, id: Int, is_away: Bool) {
   at = @choir.singers.find_where(singer => singer.id == id) else return
   if not @has_absences() { @today = @usual }
   @choir.singers[at].is_away = is_away
-  if @has_absences() { @adjust_today(1) }
+  if @has_absences() { @adjust_today(:close_gaps) }
 }
 
 pub fn Plan.bring_everyone_back(edit self) {
@@ -131,16 +135,17 @@ fn Plan.refit(edit self, reach: Reach) {
   if reach == :if_needed and @usual.places == before {
     @today.refit(@choir, reach)
   } else {
-    @adjust_today(1)
+    @adjust_today(reach)
   }
 }
 
-fn Plan.adjust_today(edit self, seed: Int) {
+// If the whole choir doesn't fit, there's no usual chart to stay near. Today's own is then
+// refitted, as far as `reach` allows.
+fn Plan.adjust_today(edit self, reach: Reach, seed: Int = 1) {
   claim identical(@usual, old @usual)
 
-  // If the whole choir doesn't fit, there's no usual chart to stay near.
   if Chart.of(with_everyone(@choir), @usual.places) is none {
-    return @today.refit(@choir, :afresh, seed: seed)
+    return @today.refit(@choir, reach, seed: seed)
   }
 
   @today.places = @usual.places

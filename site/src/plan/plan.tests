@@ -55,6 +55,14 @@ test "those who are present get a chart even if the whole choir doesn't fit" {
   expect plan.chart()?.spots.size == 3 and plan.moves() is none
 }
 
+test "with no usual chart, one more absence still moves only a few" {
+  var plan = Plan.of(Choir { ..sample_choir(), risers: Risers { rows: 4, columns: 8 } })
+  for id in [1, 13] { plan.set_away(id, true) }
+  before = plan.chart()?.places() else panic("no chart")
+  plan.set_away(26, true)
+  expect moves_since(before, plan.chart() else panic("no chart")).size <= 4
+}
+
 test "a plan reads back as it was saved, but not with an id used twice" {
   var plan = plan_of(["Sue Sal Sam"])
   plan.pin(2)
