@@ -22,6 +22,9 @@
 .swatch { display: inline-block; flex: none; width: 0.7rem; height: 0.7rem; border-radius: 50%; background: var(--part) }
 
 h1, h2, h3 { margin: 0; font-family: var(--font-heading) }
+h2 { font-size: 1.25rem }
+
+.empty { row-gap: 0.75rem }
 
 /* Each screen is a wide column with a panel beside it, which goes below on a narrow window. */
 .workspace {
@@ -45,6 +48,7 @@ h1, h2, h3 { margin: 0; font-family: var(--font-heading) }
 }
 
 @media print {
+  :root { color-scheme: light }
   @page { size: landscape }
   .page:has(.print-sheet) > :not(.print-sheet) { display: none }
 }

@@ -1,3 +1,4 @@
+import site
 import widgets/dialog
 import widgets/shortcuts
 import widgets/tabs
@@ -15,6 +16,9 @@ import ./views/singer_card { SingerCard }
 import ./views/singer_form { AddSinger }
 import ./views/stage_panel { StagePanel }
 import ./views/top_bar { TopBar }
+
+// The released site then works from any folder.
+const config = site.Config { base: "./" }
 
 type Shortcut = undo | redo | deselect
 

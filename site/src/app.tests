@@ -1,4 +1,4 @@
-import test_tabs { css, open_tab }
+import test_tabs { css, open_blank_tab, open_tab }
 import ./helpers { open_with, plan_of }
 
 with test_tabs
@@ -17,4 +17,37 @@ test "Undo can't erase what another tab did" {
   expect first.is_enabled("Undo")
   open_tab("/").click("More steps")
   expect first.texts(css("output")) == ["1", "4"] and first.is_disabled("Undo")
+}
+
+test "every screen fits a phone" {
+  tab = open_tab("/")
+  tab.resize(360, 740)
+  for screen in ["Floor plan", "Singers", "Sunday"] {
+    tab.click(screen)
+    expect not tab.overflows_horizontally(css("html"))
+  }
+}
+
+test "she's told if what was saved can't be read, and it isn't destroyed" {
+  tab = open_blank_tab()
+  tab.store(:local, "plan", "not a plan")
+  tab.visit("/")
+  expect tab.has_text(css("body"), "The choir that was saved here couldn't be read.")
+  tab.click("More places")
+  expect tab.stored(:local, "plan.unread") == "not a plan"
+}
+
+test "she can go on working when nothing can be saved, and is told so" {
+  tab = open_with(plan_of(["Sue Sal Ann"]))
+  tab.set_storage_full(true)
+  tab.click("More places")
+  expect tab.texts(css("output")) == ["0", "4"]
+  expect tab.screen().contains("saved")
+}
+
+test "nothing that's clicked or typed at random breaks the page" {
+  set_time_limit(120s)
+  tab = open_with(plan_of(["Sue_ Sal? Ann! Tom", "Sky! Amy? . Ben"]))
+  tab.click(each("Singers", "Floor plan", "Sunday"))
+  tab.run_random_steps(80)
 }

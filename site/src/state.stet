@@ -35,6 +35,7 @@ pub live plan = if @trial is some(room) { with_room(@saved, room) } else { @save
 pub live chart: Chart? = @plan.chart()
 pub live moves: List<Move>? = @plan.moves()
 pub live is_sample = @plan.choir.singers.map(singer => singer.name) == sample_names
+pub live is_unreadable = @store.is_unreadable
 pub live units = @units_store.value
 pub live is_trying_room = @trial is not none
 pub live can_undo = @history.can_undo()

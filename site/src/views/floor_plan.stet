@@ -55,6 +55,13 @@ pub view FloorPlan(chart: Chart, pins: Places, moves: [Move]) {
     state.drop_room()
   }
 
+  // A plan that's wider than the window opens at its middle.
+  task scroll_to_middle {
+    await next_draw()
+    (plan, scroller) = (page.rect("#floor-plan") else return, page.rect("#scroller") else return)
+    Window.scroll("scroller", ((plan.width - scroller.width) / 2.0).to_int_clamped(0, 10_000), 0)
+  }
+
   task cancel_on_escape {
     run while @held is not none
 
@@ -63,7 +70,7 @@ pub view FloorPlan(chart: Chart, pins: Places, moves: [Move]) {
     cancel()
   }
 
-  <div class="scroller" on.touchmove={if @drag.is_lifted { event.prevent_default() }}>
+  <div id="scroller" class="scroller" on.touchmove={if @drag.is_lifted { event.prevent_default() }}>
     <svg
       id="floor-plan"
       class="floor-plan"

@@ -46,6 +46,7 @@ test "she's asked before her own choir is replaced" {
 test "the printout lists each row and the day's moves, but not who's unsure" {
   var plan = plan_of(["Sue Sal Ann Amy", "Sky Sam . ."])
   plan.choir.singers[4].confidence = :unsure
+  plan.choir.singers[3].mobility = :chair
   plan.set_away(2, true)
   tab = open_with(plan)
   tab.set_printing(true)
@@ -53,6 +54,7 @@ test "the printout lists each row and the day's moves, but not who's unsure" {
     "Each row is listed from the director's left.",
     "Step 1: Sky, Sam",
     "Floor: Sue, Ann, Amy",
+    "Chairs for: Amy",
     "Away: Sal",
     "Sue moves to Floor, place 2, next to Ann.",
   ]

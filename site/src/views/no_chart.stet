@@ -10,7 +10,7 @@ pub view NoChart(choir: Choir) {
 
   <div class="empty" role="alert">
     <Icon name={icons.triangle_alert}/>
-    <h2>"Not everyone can be placed"</h2>
+    <h2>"Not everyone has a place yet"</h2>
     <p>{@trouble.message()}</p>
     <div class="row">
       if roomier_risers(choir) is some(larger) {

@@ -4,6 +4,11 @@ import ../screens
 import ../state
 
 pub view Notices() {
+  if state.is_unreadable {
+    <p class="notice" role="alert">
+      "The choir that was saved here couldn't be read. Open a backup if you have one."
+    </p>
+  }
   if state.is_sample {
     <p class="notice">
       "This is a made-up choir for you to play with."

@@ -2,8 +2,9 @@
 
 .wall { fill: light-dark(#f3e9da, #2b2430) }
 .floor { fill: light-dark(#dcc8aa, #3a3038) }
-.window { fill: light-dark(#fffaf0, #3d3a58); stroke: light-dark(#e3d3ba, #221c27); stroke-width: 5 }
+.window { fill: light-dark(#eef3f4, #3d3a58); stroke: light-dark(#e3d3ba, #221c27); stroke-width: 5 }
 .lead { fill: none; stroke-width: 2.5 }
+.rose { fill: light-dark(#f6dfae, #7a5a62) }
 .tread { fill: light-dark(#c79d6b, #7c5f45) }
 .rise { fill: light-dark(#99703f, #57412f) }
 

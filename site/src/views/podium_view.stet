@@ -101,7 +101,7 @@ view Church(floor: F64) {
       <g class="window" transform="translate({140 + bay * 180} {if bay == 2 { 0 } else { 22 }})">
         <path d="M-38 230 V78 Q-38 36 0 14 Q38 36 38 78 V230Z"/>
         <path class="lead" d="M0 230 V92 M-38 112 Q-19 60 0 112 Q19 60 38 112 M-38 170 H38"/>
-        <circle class="lead" cy="58" r="15"/>
+        <circle class="lead rose" cy="58" r="15"/>
       </g>
     }
     <rect class="floor" y={floor} width={picture_width} height={picture_height}/>

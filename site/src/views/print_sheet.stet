@@ -4,12 +4,14 @@ import ../picture/floor_map { director_mark, frame_of, mark_of }
 import ../rules/chart { Chart }
 import ../rules/risers { row_name }
 import ../state
-import ../words/notes { move_note }
+import ../words/notes { move_note, names_of }
 import ./floor_parts { Steps, You }
 import ./place_card { NamePlate }
 
 pub view PrintSheet(chart: Chart) {
   live frame = frame_of(chart.choir)
+  live seated =
+    chart.spots.filter(spot => spot.singer.mobility == :chair).sorted_by(spot => spot.place.column)
   live away = chart.choir.away().map(singer => singer.name)
 
   <article class="print-sheet">
@@ -34,6 +36,7 @@ pub view PrintSheet(chart: Chart) {
       if spots.is_empty() { continue }
       <p><strong>"{row_name(row)}: "</strong>{spots.map(spot => spot.singer.name).join(", ")}</p>
     }
+    if not @seated.is_empty() { <p><strong>"Chairs for: "</strong>{names_of(@seated)}</p> }
     if not @away.is_empty() { <p><strong>"Away: "</strong>{@away.join(", ")}</p> }
     for move in state.moves else [] key move.spot.singer.id { <p>{move_note(chart, move)}</p> }
   </article>

@@ -15,7 +15,7 @@ pub view ReviewPanel(chart: Chart) {
   live gap_count = gaps(chart).size
 
   <section class="card stack" aria-label="Review">
-    <ul class="scores">
+    <ul class="scores" aria-live="polite">
       <Score good={chart.spots.size - @blocked.size} all={chart.spots.size} label="can see you"/>
       if @unsure > 0 {
         <Score good={@unsure - @alone.size} all={@unsure} label="unsure have a strong neighbor"/>

@@ -88,7 +88,9 @@ view Fields(edit draft: Draft, name_id: HtmlName, problem: Str) {
         <option value={confidence.name}>{confidence.label}</option>
       }
     </select>
-    <small>"An unsure singer is put beside a strong one of the same part."</small>
+    <small>
+      "Where it can, the page puts an unsure singer beside a strong one of the same part."
+    </small>
   </label>
   <label>
     "Steps"

@@ -37,7 +37,7 @@ pub view StagePanel() {
       <button class="ghost" on.click={state.change(plan => plan.unpin_all())}>
         <Icon name={icons.pin_off}/>"Clear {@pinned.with_noun("pin", "pins")}"
       </button>
-    } else {
+    } else if state.chart is some(chart) and not chart.spots.is_empty() {
       <span class="muted wide-only">{@viewpoint.hint}</span>
     }
     <button class="primary" disabled={state.plan.choir.present().is_empty()} on.click={try_again()}>

@@ -1,0 +1,29 @@
+import test_tabs { BoundingBox, BrowserTab, css }
+import ../helpers { open_with, plan_of }
+
+with test_tabs
+
+fn tag_of(tab: BrowserTab, name: Str) -> BoundingBox {
+  tab.bounding_box(css(".podium-view .name", text: name))
+}
+
+test "singers are drawn on the side and at the height where she'd see them" {
+  var plan = plan_of(["Seth Sue Ben", ". Sal ."])
+  plan.choir.singers[2].height = 180
+  tab = open_with(plan)
+  from_left = ["Seth", "Sue", "Sal", "Ben"].map(name => tag_of(tab, name).x)
+  from_top = ["Sal", "Ben", "Sue", "Seth"].map(name => tag_of(tab, name).y)
+  expect from_left[0] < from_left[1] < from_left[2] < from_left[3]
+  expect from_top[0] < from_top[1] < from_top[2] < from_top[3]
+
+  // Sal is the farthest, so she's drawn first.
+  expect tab.texts(css(".podium-view .name"))[0] == "Sal"
+}
+
+test "a singer in the picture can be selected and pinned" {
+  tab = open_with(plan_of(["Sue Sal Ann"]))
+  tab.click(css(".podium-view .name", text: "Ann"))
+  tab.click("Pin here")
+  tab.click("Deselect")
+  expect tab.texts(css(".placed:has(.pin) .name")) == ["Ann"]
+}
