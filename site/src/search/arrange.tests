@@ -48,6 +48,24 @@ test "any one absence from the sample is closed up by at most four moves" {
   }
 }
 
+test "several absences leave no gaps, and move little more than one singer for each" {
+  before = fresh(sample_choir()).places()
+  var rng = random.new(1), absences = 0, moves = 0
+  for sunday in 0..40 {
+    var choir = sample_choir()
+    for at in rng.sample(List.filled_by(34, it => it), 2 + sunday % 9) {
+      choir.singers[at].is_away = true
+    }
+
+    chart = adjust(choir, before, Places(), 1) else panic("no adjustment")
+    expect gaps(chart) == [] and blocked_views(chart) == []
+    absences += choir.away().size
+    moves += moves_since(before, chart).size
+  }
+
+  expect moves <= absences * 5 / 4
+}
+
 test "an adjustment leaves alone a fault that was there before" {
   (choir, before) = drawn(["Sal? Sam Sue!"])
   expect adjust(choir, before, Places(), 1)?.places() == before
