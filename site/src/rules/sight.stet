@@ -88,10 +88,10 @@ pub proof fn a_head_on_the_line(from: Point, to: Point, crown: Point, part: Int,
   (dx, dy, dz) = (to.x - from.x, to.y - from.y, to.z - from.z)
   (x, y, z) = (crown.x - from.x, crown.y - from.y, crown.z - from.z)
   (along, whole) = (x * dx + y * dy, dx * dx + dy * dy)
+
+  // They're the same share of the way along, and not at all to the side.
   prove whole > 0 and along * parts == whole * part
-  prove (x * dy - y * dx) * parts == 0
   prove x * dy - y * dx == 0 and 0 < along < whole
-  prove (z * whole - dz * along) * parts == (z * parts - dz * part) * whole
   proof same_sign(z * whole - dz * along, parts, z * parts - dz * part, whole)
 }
 
