@@ -3,6 +3,7 @@ import widgets/dialog
 import widgets/shortcuts
 import widgets/tabs
 import widgets/toasts
+import widgets/tooltips
 import ./screens
 import ./selection
 import ./state
@@ -49,6 +50,7 @@ view Page() {
     if state.chart is some(chart) { <PrintSheet chart={chart}/> }
     <dialog.ConfirmDialog/>
     <toasts.ToastList/>
+    <tooltips.Tooltips/>
   </div>
 }
 

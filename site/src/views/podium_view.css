@@ -11,7 +11,8 @@
 .tag { fill: #fffdf8; opacity: 0.94 }
 .name { font-size: 8px; font-weight: 600; text-anchor: middle; fill: #33261f }
 
-.placed { cursor: pointer }
+.placed { cursor: pointer; outline: none }
+.placed:focus-visible { filter: drop-shadow(0 0 1px #000) drop-shadow(0 0 3px #fff) }
 .ring { fill: transparent; stroke-width: 2.2 }
 .marker .name { fill: #fff }
 .moved .tag { fill: var(--move); opacity: 1 }

@@ -32,8 +32,17 @@ pub view PodiumView(chart: Chart, pins: Places, moves: [Move]) {
     for row in reverse 1..@risers.rows { <Step camera={@camera} risers={@risers} row={row}/> }
     for seen in @everyone key seen.spot.singer.id {
       singer = seen.spot.singer
-      <Placed at={seen.crown} on.click={selection.toggle(singer.id)}>
-        <title>{singer.name}</title>
+      <Placed
+        at={seen.crown}
+        role="button"
+        tabindex="0"
+        aria-label="{singer.name}, {seen.spot.place.label()}"
+        aria-pressed={selection.is_selected(singer.id)}
+        data-tip={singer.name}
+        on.click={selection.toggle(singer.id)}
+        on.keydown.enter={selection.toggle(singer.id)}
+        on.keydown.space.prevent={selection.toggle(singer.id)}
+      >
         <Figure singer={singer}/>
         <NameTag name={short_name(chart.choir.singers, singer)} is_pinned={pins.has(singer.id)}/>
       </Placed>
@@ -44,7 +53,12 @@ pub view PodiumView(chart: Chart, pins: Places, moves: [Move]) {
       (is_blocked, is_selected) = (@blocked.has(singer.id), selection.is_selected(singer.id))
       has_moved = moves.any(move => move.spot == seen.spot)
       if not (is_blocked or is_selected or has_moved) { continue }
-      <Placed at={seen.crown} on.click={selection.toggle(singer.id)}>
+      <Placed
+        at={seen.crown}
+        role="presentation"
+        aria-hidden="true"
+        on.click={selection.toggle(singer.id)}
+      >
         <g
           class="marker"
           class.moved={has_moved}

@@ -26,4 +26,6 @@ test "a singer in the picture can be selected and pinned" {
   tab.click("Pin here")
   tab.click("Deselect")
   expect tab.texts(css(".placed:has(.pin) .name")) == ["Ann"]
+  tab.press_in("Sal, Floor, place 2", "enter")
+  expect tab.texts(css(".singer-card h2")) == ["Sal"]
 }

@@ -30,7 +30,7 @@ pub view TopBar() {
       <button
         class="ghost icon"
         aria-label="Undo"
-        title="Undo"
+        data-tip="Undo"
         disabled={not state.can_undo}
         on.click={state.undo_change()}
       >
@@ -39,7 +39,7 @@ pub view TopBar() {
       <button
         class="ghost icon"
         aria-label="Redo"
-        title="Redo"
+        data-tip="Redo"
         disabled={not state.can_redo}
         on.click={state.redo_change()}
       >
