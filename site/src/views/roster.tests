@@ -1,5 +1,5 @@
 import test_tabs { BrowserTab, css, open_tab, role }
-import ../helpers { names_in_picture, open_with, plan_of }
+import ../helpers { cards, names_in_picture, open_with, plan_of }
 
 with test_tabs
 
@@ -52,6 +52,16 @@ test "a newcomer is fitted in without upsetting the chart, or else she's told th
   expect tab.has_text(css(".notice"), "There are 4 singers, but only 3 places.")
   tab.click("Remove Tom")
   expect roster(tab)[0] == "Sal Soprano 165 cm Steady Can climb Floor, place 1"
+}
+
+test "a newcomer doesn't undo an order that she chose" {
+  tab = open_with(plan_of(["Ben Ann Sue ."]))
+  tab.click("Singers")
+  add_singer(tab, "Sal", "160", "Soprano")
+  tab.click("Arrange")
+  tab.click("Floor plan")
+  expect cards(tab).map(card => card.replace(", Floor, place", ""))
+    == ["Ben 1", "Ann 2", "Sue 3", "Sal 4"]
 }
 
 test "a singer who can no longer climb comes down to the floor" {

@@ -1,5 +1,5 @@
 import test_tabs { css }
-import ../helpers { names_in_picture, open_with, plan_of }
+import ../helpers { cards, names_in_picture, open_with, plan_of, scores, tall_basses }
 
 with test_tabs
 
@@ -42,4 +42,35 @@ test "a slider's whole drag is one step to undo" {
   expect tab.value("Distance") == "320" and tab.is_disabled("Undo")
   tab.click("Redo")
   expect tab.value("Distance") == "800"
+}
+
+test "each riser setting is kept, and higher steps clear a view" {
+  var plan = tall_basses()
+  plan.choir.director.across = 190
+  tab = open_with(plan)
+  expect scores(tab) == ["2 of 3 can see you"]
+  tab.type("Step height", "35")
+  expect scores(tab) == ["3 of 3 can see you"]
+  tab.click("Curved")
+  tab.reload()
+  expect tab.is_checked("Curved") and tab.value("Step height") == "35"
+  tab.click("Curved")
+  expect not tab.is_checked("Curved")
+}
+
+test "each formation stands the parts as it says" {
+  tab = open_with(plan_of(["Sue Ann Tom Ben"]))
+  tab.click("Floor plan")
+  tab.type("Formation", "Low voices in the middle")
+  expect cards(tab).map(card => card.replace(", Floor, place", ""))
+    == ["Sue 1", "Ann 4", "Tom 3", "Ben 2"]
+
+  pairs = open_with(plan_of(["Sue Sal Ann Amy"]))
+  pairs.click("Floor plan")
+  pairs.type("Formation", "Mixed")
+  letters = cards(pairs)
+    .sorted_by(card => card.cut_last(' ').1 else "")
+    .map(card => card.first_bytes(1))
+    .join("")
+  expect letters is "SASA" | "ASAS"
 }

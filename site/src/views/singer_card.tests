@@ -12,6 +12,10 @@ test "a singer's card says what they see, and who helps them" {
   expect tab.texts(css(".singer-card p"))
     == ["Soprano · 165 cm · Unsure", "Can't see you past Bob.", "Sings next to Sal!."]
   expect tab.count(css(".passed.blocking")) == 1
+
+  // Her eyes are 11 cm below 165, and on a step of 20.
+  expect ["y1", "y2"].map(end => tab.attribute(css(".singer-card line.blocked"), end) else "")
+    == ["-174", "-154"]
   tab.press("escape")
   expect tab.count(css(".singer-card")) == 0
 }
