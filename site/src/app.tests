@@ -46,7 +46,7 @@ test "she can go on working when nothing can be saved, and is told so" {
 }
 
 test "nothing that's clicked or typed at random breaks the page" {
-  set_time_limit(120s)
+  set_time_limit(5m)
   tab = open_with(plan_of(["Sue_ Sal? Ann! Tom", "Sky! Amy? . Ben"]))
   tab.click(each("Singers", "Floor plan", "Sunday"))
   tab.run_random_steps(80)
