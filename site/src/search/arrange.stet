@@ -18,8 +18,12 @@ const adjustment_tries = 4
 
 // Steps are for each place on the risers. A hotter search strays further before it settles.
 const full_effort = Effort { steps: 600, first_temperature: 100.0 }
-const retry_effort = Effort { steps: 400, first_temperature: 600.0 }
 const adjustment_effort = Effort { steps: 200, first_temperature: 120.0 }
+
+// The later retries are hot enough to split a second section on the way to joining up the first.
+fn retry_effort(attempt: Int) -> Effort {
+  Effort { steps: 400, first_temperature: 700.0 * F64(attempt) }
+}
 
 // The chart is for this choir, and has everyone who's pinned at their pin.
 pub spec fn is_answer(chart: Chart, choir: Choir, pins: Places) -> Bool {
@@ -65,7 +69,7 @@ fn search_afresh(choir: Choir, before: Places, pins: Places, seed: Int) -> Found
   for attempt in 0..=retries {
     wishes = fresh_wishes(choir, patches(choir, order))
     board = Board(choir, wishes, try first_occupants(choir, wishes, pins))
-    effort = if attempt == 0 { full_effort } else { retry_effort }
+    effort = if attempt == 0 { full_effort } else { retry_effort(attempt) }
     if anneal(board, pins, effort, edit rng) is some(found) { return found }
     if attempt > 0 { rng.shuffle(edit order) }
   }

@@ -83,6 +83,12 @@ test "the largest risers can be filled, with the whole floor kept for those who 
   expect fresh(Choir { singers, risers: Risers { rows: 6, columns: 20 } }).spots.size == 120
 }
 
+test "two sections can trade sides round a pin" {
+  (choir, places) = drawn(["Tom_ Sue_ Ann_", "Tim Amy Abi"])
+  pins = places.filter((id, _) => id == 2 or id == 6)
+  expect arrange(choir, Places(), pins, each(1..=20))?.places() == places
+}
+
 // The model tries every way of giving the singers places.
 fn can_be_arranged(choir: Choir, places: Places, pins: Places) -> Bool {
   singer = choir.singers.get(places.size) else return checked(choir, places, pins) is not none
