@@ -31,13 +31,26 @@ pub type Chart { pub readonly choir: Choir, pub readonly spots: List<Spot> }
   claim @choir.formation == :mixed or every part: Part { is_one_group(places_of(@spots, part)) }
 
 fn places_of(spots: [Spot], part: Part) -> List<Place> {
+  // "Connected" is about these places, so they have to be all of the section's, and no others.
+  claim every place: Place {
+    result.has(place) == any spot in spots { spot.singer.part == part and spot.place == place }
+  }
+
   spots.filter(spot => spot.singer.part == part).map(spot => spot.place)
+}
+
+// Whether everyone on the chart stands where `places` has them.
+pub spec fn Chart.is_at(self, places: Places) -> Bool {
+  every spot in @spots { places.get(spot.singer.id) == spot.place }
 }
 
 // Returns none if these places would break a rule. Those of singers who are away are ignored.
 pub fn Chart.of(choir: Choir, places: Places) -> Chart? {
-  claim if result is some(chart) {
-    chart.choir == choir and every spot in chart.spots { places.get(spot.singer.id) == spot.place }
+  claim if result is some(chart) { chart.choir == choir and chart.is_at(places) }
+
+  // Places that keep the rules are never refused.
+  claim every chart: Chart {
+    if chart.choir == choir and chart.is_at(places) { result == chart }
   }
 
   present = choir.present()
@@ -69,7 +82,11 @@ fn are_distinct(spots: [Spot]) -> Bool {
   true
 }
 
-pub fn Chart.places(self) -> Places { Map.of(@spots, spot => (spot.singer.id, spot.place)) }
+pub fn Chart.places(self) -> Places {
+  claim @is_at(result)
+
+  Map.of(@spots, spot => (spot.singer.id, spot.place))
+}
 
 pub fn Chart.spot_of(self, id: Int) -> Spot? { @spots.first_where(spot => spot.singer.id == id) }
 

@@ -1,11 +1,11 @@
 // What it means for a section to stand together, and a check of that.
-import ./risers { Place }
+import ./risers { Place, are_neighbors }
 
 // Nobody on this side touches anybody who isn't.
 spec fn is_cut_off(places: [Place], side: Set<Place>) -> Bool {
   every a in places {
     every b in places {
-      if side.has(a) and a.touches(b) { side.has(b) }
+      if side.has(a) and are_neighbors(a, b) { side.has(b) }
     }
   }
 }

@@ -30,12 +30,25 @@ pub fn Risers.places(self) -> List<Place> {
 // How far along its row a place is, in half places, which makes different rows comparable.
 pub fn Place.offset(self) -> Int { 2 * @column + @row % 2 }
 
+// The six places round this one, spelled out. Claims use this and not `touches`, so that a slip in
+// that can't change what they say.
+pub spec fn are_neighbors(a: Place, b: Place) -> Bool {
+  if b.row == a.row { return b.column == a.column - 1 or b.column == a.column + 1 }
+  other_shoulder = if a.row % 2 == 0 { a.column - 1 } else { a.column + 1 }
+  (b.row == a.row - 1 or b.row == a.row + 1)
+    and (b.column == a.column or b.column == other_shoulder)
+}
+
 pub fn Place.is_beside(self, other: Place) -> Bool {
+  claim result == (are_neighbors(self, other) and @row == other.row)
+
   @row == other.row and (@column - other.column).abs() == 1
 }
 
 // Two places touch if they're side by side, or if one is just behind the other's shoulder.
 pub fn Place.touches(self, other: Place) -> Bool {
+  claim result == are_neighbors(self, other) and result == are_neighbors(other, self)
+
   @is_beside(other) or ((@row - other.row).abs() == 1 and (@offset() - other.offset()).abs() == 1)
 }
 

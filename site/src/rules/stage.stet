@@ -72,3 +72,13 @@ test "the ends of curved risers come toward the director" {
 test "the director is always well in front of every place" (risers: Risers, director: Director) {
   expect risers.places().all(place => feet_at(risers, place).y - eyes_of(director).y >= 80)
 }
+
+test "two places touch just when they're within 70 cm of each other on straight risers" {
+  risers = Risers { rows: 6, columns: 20, is_curved: false }
+  for a in risers.places() {
+    for b in risers.places() {
+      (here, there) = (feet_at(risers, a), feet_at(risers, b))
+      expect a.touches(b) == (0.0 < F64(here.x - there.x).hypot(F64(here.y - there.y)) < 70.0)
+    }
+  }
+}
