@@ -4,7 +4,7 @@
 // it: a head, on top of wider shoulders. The view is blocked if the line goes through one.
 import ./chart { Chart, Spot }
 import ./choir { Choir }
-import ./stage { Point, crown_of, eyes_of, eyes_under }
+import ./stage { Point, crown_of, eyes_of, eyes_under, feet_at }
 
 // A head is about 16 cm wide. The rest allows for hair, and for swaying.
 pub const head_radius = 12
@@ -38,7 +38,22 @@ pub fn is_in_the_way(from: Point, to: Point, crown: Point) -> Bool {
   crossing(from, to, crown) is some(passing) and passing.is_blocked(from.z, to.z, crown.z)
 }
 
+// The point that's this far below the top of someone's head, with the sizes that README.md gives.
+spec fn below_crown(choir: Choir, spot: Spot, drop: Int) -> Point {
+  singer = spot.singer
+  stature = if singer.mobility == :chair { 45 + singer.height * 52 / 100 } else { singer.height }
+  Point {
+    ..feet_at(choir.risers, spot.place),
+    z: spot.place.row * choir.risers.rise + stature - drop,
+  }
+}
+
 pub fn blocks(choir: Choir, viewer: Spot, other: Spot) -> Bool {
+  spec her = choir.director
+  spec her_eyes = Point { x: her.across, y: -her.distance, z: her.podium + her.height - 11 }
+  claim result
+    == is_in_the_way(below_crown(choir, viewer, 11), her_eyes, below_crown(choir, other, 0))
+
   eyes = eyes_under(crown_of(choir.risers, viewer.singer, viewer.place))
   is_in_the_way(eyes, eyes_of(choir.director), crown_of(choir.risers, other.singer, other.place))
 }
@@ -61,6 +76,10 @@ pub fn blocked_views(chart: Chart) -> List<BlockedView> {
       chart.spots.has(other) and blocks(chart.choir, view.viewer, other)
     }
   }
+
+  // Nobody is flagged twice, since the page counts the flags to say how many can see.
+  claim result.size
+    == chart.spots.count(viewer => chart.spots.any(other => blocks(chart.choir, viewer, other)))
 
   var views = List<BlockedView>()
   for viewer in chart.spots {
@@ -93,6 +112,51 @@ pub proof fn a_head_on_the_line(from: Point, to: Point, crown: Point, part: Int,
   prove whole > 0 and along * parts == whole * part
   prove x * dy - y * dx == 0 and 0 < along < whole
   proof same_sign(z * whole - dz * along, parts, z * parts - dz * part, whole)
+}
+
+// Wherever someone stands, they're in the way just when the line goes through a head that's 24 cm
+// wide, or through shoulders that are 44 cm wide and 28 cm lower. Seen from above, the line is
+// nearest to them at `part / parts` of the way along, and every length here is scaled by `parts`.
+pub proof fn a_line_to_one_side(from: Point, to: Point, crown: Point, part: Int, parts: Int) {
+  spec x = crown.x * parts - (from.x * parts + (to.x - from.x) * part)
+  spec y = crown.y * parts - (from.y * parts + (to.y - from.y) * part)
+  spec above = crown.z * parts - (from.z * parts + (to.z - from.z) * part)
+
+  require parts > 0 and (from.x != to.x or from.y != to.y)
+  require x * (to.x - from.x) + y * (to.y - from.y) == 0
+
+  spec hits_head = x * x + y * y < 12 * 12 * parts * parts and above > 0
+  spec hits_shoulders = x * x + y * y < 22 * 22 * parts * parts and above > 28 * parts
+  claim is_in_the_way(from, to, crown) == (0 < part < parts and (hits_head or hits_shoulders))
+
+  (dx, dy, dz) = (to.x - from.x, to.y - from.y, to.z - from.z)
+  (along, whole) = ((crown.x - from.x) * dx + (crown.y - from.y) * dy, dx * dx + dy * dy)
+  aside = (crown.x - from.x) * dy - (crown.y - from.y) * dx
+  z = crown.z - from.z
+
+  // The code's lengths are the same ones, scaled by `whole` in place of `parts`.
+  prove whole > 0 and along * parts == whole * part
+  prove aside * parts == x * dy - y * dx
+  proof same_sign(along, parts, part, whole)
+  proof same_sign(whole - along, parts, parts - part, whole)
+  proof same_distance(x, y, parts, dx, dy, aside, 12)
+  proof same_distance(x, y, parts, dx, dy, aside, 22)
+  proof same_sign(z * whole - dz * along, parts, above, whole)
+  proof same_sign((z - 28) * whole - dz * along, parts, above - 28 * parts, whole)
+}
+
+// If (x, y) is at right angles to (dx, dy), their cross product is the product of their lengths.
+proof fn same_distance(x: Int, y: Int, parts: Int, dx: Int, dy: Int, aside: Int, radius: Int) {
+  spec whole = dx * dx + dy * dy
+
+  require parts > 0 and whole > 0 and x * dx + y * dy == 0 and aside * parts == x * dy - y * dx
+
+  claim (aside * aside < radius * radius * whole)
+    == (x * x + y * y < radius * radius * parts * parts)
+
+  prove aside * aside * parts * parts == (x * x + y * y) * whole
+  room = radius * radius * parts * parts - x * x - y * y
+  proof same_sign(radius * radius * whole - aside * aside, parts * parts, room, whole)
 }
 
 proof fn same_sign(a: Int, a_scale: Int, b: Int, b_scale: Int) {

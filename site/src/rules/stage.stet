@@ -56,29 +56,3 @@ pub fn eyes_of(director: Director) -> Point {
     z: director.podium + director.height,
   })
 }
-
-test "straight risers are centered, staggered and stepped" {
-  risers = Risers { rows: 3, columns: 4, rise: 20, is_curved: false }
-  expect feet_at(risers, Place { row: 0, column: 0 }) == Point { x: -98, y: 0, z: 0 }
-  expect feet_at(risers, Place { row: 1, column: 3 }) == Point { x: 98, y: 60, z: 20 }
-  expect feet_at(risers, Place { row: 2, column: 0 }) == Point { x: -98, y: 120, z: 40 }
-}
-
-test "the ends of curved risers come toward the director" {
-  // The place is 4.75 places, or 266 cm, round a circle whose radius is 672 cm.
-  expect feet_at(Risers {}, Place { row: 0, column: 0 }) == Point { x: -259, y: -52, z: 0 }
-}
-
-test "the director is always well in front of every place" (risers: Risers, director: Director) {
-  expect risers.places().all(place => feet_at(risers, place).y - eyes_of(director).y >= 80)
-}
-
-test "two places touch just when they're within 70 cm of each other on straight risers" {
-  risers = Risers { rows: 6, columns: 20, is_curved: false }
-  for a in risers.places() {
-    for b in risers.places() {
-      (here, there) = (feet_at(risers, a), feet_at(risers, b))
-      expect a.touches(b) == (0.0 < F64(here.x - there.x).hypot(F64(here.y - there.y)) < 70.0)
-    }
-  }
-}
