@@ -9,6 +9,16 @@ pub type Trouble =
 
 // This is for a choir that the search has failed on.
 pub fn trouble_of(choir: Choir) -> Trouble {
+  spec here = choir.singers.count(singer => not singer.is_away)
+  spec grounded = choir.singers.count(singer => not singer.is_away and singer.mobility != :climbs)
+  spec room = choir.risers.rows * choir.risers.columns
+  claim match result {
+    :too_few_places(singers, places) => singers == here and places == room and singers > places
+    :too_little_floor(singers, places) =>
+      singers == grounded and places == choir.risers.columns and singers > places
+    :split_sections => here <= room and grounded <= choir.risers.columns
+  }
+
   (present, risers) = (choir.present(), choir.risers)
   if present.size > risers.capacity() { return :too_few_places(present.size, risers.capacity()) }
   if on_floor(choir) > risers.columns { return :too_little_floor(on_floor(choir), risers.columns) }

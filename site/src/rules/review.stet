@@ -3,6 +3,13 @@
 import ./chart { Chart, Places, Spot }
 import ./risers { Place }
 
+// The page counts each of these lists.
+spec fn has_no_repeats<T: Equal>(items: [T]) -> Bool {
+  every later in 0..items.size {
+    every earlier in 0..later { items[earlier] != items[later] }
+  }
+}
+
 // A strong voice helps only if it's singing the same line, and is right at the singer's side.
 pub fn supports(other: Spot, spot: Spot) -> Bool {
   other.singer.confidence == :strong
@@ -29,13 +36,28 @@ pub fn unsupported(chart: Chart) -> List<Spot> {
     }
   }
 
+  claim has_no_repeats(result)
+
   chart.spots.filter(
     spot => spot.singer.confidence == :unsure and supporters_of(chart, spot).is_empty()
   )
 }
 
 // A gap is an empty place that has someone on each side of it, somewhere along its row.
+spec fn is_gap(chart: Chart, place: Place) -> Bool {
+  (every spot in chart.spots { spot.place != place })
+    and (any left in chart.spots {
+      left.place.row == place.row and left.place.column < place.column
+    })
+    and (any right in chart.spots {
+      right.place.row == place.row and right.place.column > place.column
+    })
+}
+
 pub fn gaps(chart: Chart) -> List<Place> {
+  claim every place: Place { result.has(place) == is_gap(chart, place) }
+  claim has_no_repeats(result)
+
   chart.choir.risers.places().filter(place => {
     columns = chart.spots.filter(spot => spot.place.row == place.row).map(spot => spot.place.column)
     not columns.has(place.column)
@@ -58,6 +80,8 @@ pub fn moves_since(before: Places, chart: Chart) -> List<Move> {
       and move.from == before.get(move.spot.singer.id)
       and move.from != move.spot.place
   }
+
+  claim result.size == chart.spots.count(spot => before.get(spot.singer.id) != spot.place)
 
   var moves = List<Move>()
   for spot in chart.spots {

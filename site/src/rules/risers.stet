@@ -24,7 +24,17 @@ pub fn Risers.has(self, place: Place) -> Bool { place.row < @rows and place.colu
 
 // Every place, from the front row to the back, and from left to right.
 pub fn Risers.places(self) -> List<Place> {
-  List.filled_by(@capacity(), at => Place { row: at / @columns, column: at % @columns })
+  claim result.size == @rows * @columns
+  claim every place: Place {
+    result.has(place) == (place.row < @rows and place.column < @columns)
+  }
+
+  places = List.filled_by(@capacity(), at => Place { row: at / @columns, column: at % @columns })
+  prove every place: Place {
+    if @has(place) { places[place.row * @columns + place.column] == place }
+  }
+
+  places
 }
 
 // How far along its row a place is, in half places, which makes different rows comparable.
