@@ -1,9 +1,9 @@
 // Where everyone stands and who's pinned, and how that follows a change to the choir.
-import ../rules/chart { Chart, Places, can_stand }
+import ../rules/chart { Chart, Places, can_stand, has_chart }
 import ../rules/choir { Choir }
 import ../rules/risers { Place }
 import ../rules/singer { Singer }
-import ../search/arrange { adjust, arrange, checked }
+import ../search/arrange { adjust, arrange, checked, is_answer }
 
 // The places outlast a change that leaves no room, so that they're still there once it's put right.
 pub data Seating { places: Places = Places(), pins: Places = Places() }
@@ -11,18 +11,59 @@ pub data Seating { places: Places = Places(), pins: Places = Places() }
 // How much may move: nobody unless a rule needs it, a few so as to close the gaps, or everyone.
 pub type Reach = if_needed | close_gaps | afresh
 
+// If these places make a chart, everyone on it who has a pin is at their pin.
+pub spec fn Seating.keeps_pins(self, choir: Choir) -> Bool {
+  every chart: Chart {
+    if chart.shows(choir, @places) { is_answer(chart, choir, @pins) }
+  }
+}
+
 // A pin gives way if it would leave someone without a place.
 pub fn Seating.refit(edit self, choir: Choir, reach: Reach, seed: Int = 1) {
-  @pins.retain((id, place) => choir.singer(id) is some(singer) and can_stand(choir, singer, place))
+  // A pin that stays in is kept, and it's one that she put there.
+  claim @keeps_pins(choir)
+  claim every id, pin in @pins { (old @pins).get(id) == pin }
+
+  // Nobody moves except to make a chart, so a choir that has one never loses it.
+  claim identical(@places, old @places) or has_chart(choir, @places)
+
+  // A pin that can be stood at comes out only after a search with the pins has failed.
+  spec usable = usable_pins(choir, old @pins)
+  claim if search(choir, old @places, usable, reach, seed) is not none { @pins == usable }
+  claim if reach == :if_needed and checked(choir, old @places, usable) is not none {
+    identical(@places, old @places) and @pins == usable
+  }
+
+  @pins = usable_pins(choir, @pins)
   if reach == :if_needed and checked(choir, @places, @pins) is not none { return }
 
-  found = search(choir, @places, @pins, reach, seed)
-  chart = found else search(choir, @places, Places(), reach, seed) else return
+  if search(choir, @places, @pins, reach, seed) is some(chart) {
+    @places = chart.places()
+    return
+  }
+
+  // If this search fails too, the places may still make a chart, whose pins have to match it.
+  chart = search(choir, @places, Places(), reach, seed) else Chart.of(choir, @places) else return
   @places = chart.places()
   @pins.retain((id, place) => (chart.spot_of(id)?.place else place) == place)
 }
 
+fn usable_pins(choir: Choir, pins: Places) -> Places {
+  claim every id, pin in result { pins.get(id) == pin }
+  claim every id, pin in pins {
+    result.has(id)
+      == (choir.singer(id) is some(singer)
+        and pin.row < choir.risers.rows
+        and pin.column < choir.risers.columns
+        and (pin.row == 0 or singer.mobility == :climbs))
+  }
+
+  pins.filter((id, place) => choir.singer(id) is some(singer) and can_stand(choir, singer, place))
+}
+
 fn search(choir: Choir, before: Places, pins: Places, reach: Reach, seed: Int) -> Chart? {
+  claim if result is some(chart) { is_answer(chart, choir, pins) }
+
   if reach == :afresh {
     arrange(choir, before, pins, seed)
   } else {
@@ -50,6 +91,13 @@ pub fn Refusal.message(self) -> Text {
 // Pins a singer at a place, in exchange for whoever's there. Others move only if a rule needs it.
 pub fn Seating.move(edit self, choir: Choir, id: Int, to: Place) {
   claim if fails { identical(self, old self) } else { @pins.get(id) == to }
+  claim if succeeds {
+    has_chart(choir, @places) and @keeps_pins(choir) and @places.get(id) == to
+  }
+
+  // No other pin is added or moved. One comes out only if it's at that very place.
+  claim every other, pin in @pins { other == id or (old @pins).get(other) == pin }
+  claim every other, pin in old @pins { other == id or pin == to or @pins.get(other) == pin }
 
   chart = Chart.of(choir, @places) else fail Refusal.no_place
   mover = chart.spot_of(id) else fail Refusal.no_place

@@ -39,18 +39,25 @@ fn places_of(spots: [Spot], part: Part) -> List<Place> {
   spots.filter(spot => spot.singer.part == part).map(spot => spot.place)
 }
 
-// Whether everyone on the chart stands where `places` has them.
-pub spec fn Chart.is_at(self, places: Places) -> Bool {
-  every spot in @spots { places.get(spot.singer.id) == spot.place }
+// Whether the chart is of this choir, with everyone where `places` has them.
+pub spec fn Chart.shows(self, choir: Choir, places: Places) -> Bool {
+  @choir == choir and every spot in @spots { places.get(spot.singer.id) == spot.place }
+}
+
+// Whether these places keep all of a chart's rules.
+pub spec fn has_chart(choir: Choir, places: Places) -> Bool {
+  any chart: Chart { chart.shows(choir, places) }
 }
 
 // Returns none if these places would break a rule. Those of singers who are away are ignored.
 pub fn Chart.of(choir: Choir, places: Places) -> Chart? {
-  claim if result is some(chart) { chart.choir == choir and chart.is_at(places) }
+  claim never panics
+  claim terminates
+  claim if result is some(chart) { chart.shows(choir, places) }
 
   // Places that keep the rules are never refused.
   claim every chart: Chart {
-    if chart.choir == choir and chart.is_at(places) { result == chart }
+    if chart.shows(choir, places) { result == chart }
   }
 
   present = choir.present()
@@ -83,12 +90,19 @@ fn are_distinct(spots: [Spot]) -> Bool {
 }
 
 pub fn Chart.places(self) -> Places {
-  claim @is_at(result)
+  claim @shows(@choir, result)
 
   Map.of(@spots, spot => (spot.singer.id, spot.place))
 }
 
-pub fn Chart.spot_of(self, id: Int) -> Spot? { @spots.first_where(spot => spot.singer.id == id) }
+pub fn Chart.spot_of(self, id: Int) -> Spot? {
+  claim if result is some(spot) { @spots.has(spot) and spot.singer.id == id }
+  claim every spot in @spots {
+    if spot.singer.id == id { result == spot }
+  }
+
+  @spots.first_where(spot => spot.singer.id == id)
+}
 
 pub fn Chart.spot_at(self, place: Place) -> Spot? {
   @spots.first_where(spot => spot.place == place)

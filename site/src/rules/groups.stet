@@ -25,6 +25,7 @@ pub fn are_connected(places: [Place]) -> Bool {
   var reached = Set<Place>()
   reached.add(places.first() else return true)
   while next_to_reach(places, reached) is some(next) {
+    decreases places.count(place => not reached.has(place))
     invariant reached.has(places[0])
     invariant every side: Set<Place> {
       if is_cut_off(places, side) {

@@ -54,7 +54,10 @@ pub fn adjust(choir: Choir, before: Places, pins: Places, seed: Int) -> Chart? {
 
 // The chart that has just these places, if they keep the rules and the pins.
 pub fn checked(choir: Choir, places: Places, pins: Places) -> Chart? {
-  claim if result is some(chart) { is_answer(chart, choir, pins) }
+  claim if result is some(chart) { is_answer(chart, choir, pins) and chart.shows(choir, places) }
+  claim every chart: Chart {
+    if chart.shows(choir, places) and is_answer(chart, choir, pins) { result == chart }
+  }
 
   chart = try Chart.of(choir, places)
   if chart.spots.all(spot => (pins.get(spot.singer.id) else spot.place) == spot.place) {
