@@ -8,7 +8,7 @@ import ./rules/helpers { drawn }
 // A plan whose singers stand as they're drawn. `drawn` explains the notation.
 pub fn plan_of(rows: [Str]) -> Plan {
   (choir, places) = drawn(rows)
-  Plan { choir, usual: Seating { places } }
+  Plan { choir, usual: Seating(places: places) }
 }
 
 pub fn open_with(plan: Plan) -> BrowserTab {

@@ -11,7 +11,7 @@ pub const most_singers = most_rows * most_columns
 
 // Today's seating is made from the usual one, which absences never change. So it's all still there
 // when everyone is back.
-pub data Plan { choir: Choir, usual: Seating = Seating {}, today: Seating = Seating {} }
+pub data Plan { choir: Choir, usual: Seating = Seating(), today: Seating = Seating() }
 
 pub Plan is Json { is_saved = true }
 
@@ -71,9 +71,9 @@ pub fn Plan.move(edit self, id: Int, to: Place) {
 
 pub fn Plan.pin(edit self, id: Int) { @move(id, @chart()?.spot_of(id)?.place else return) }
 
-pub fn Plan.unpin(edit self, id: Int) { @seating().pins.swap_remove(id) }
+pub fn Plan.unpin(edit self, id: Int) { @seating().unpin(id) }
 
-pub fn Plan.unpin_all(edit self) { @seating().pins.clear() }
+pub fn Plan.unpin_all(edit self) { @seating().unpin_all() }
 
 pub fn Plan.set_away(edit self, id: Int, is_away: Bool) {
   claim identical(@usual, old @usual)
@@ -148,6 +148,5 @@ fn Plan.adjust_today(edit self, reach: Reach, seed: Int = 1) {
     return @today.refit(@choir, reach, seed: seed)
   }
 
-  @today.places = @usual.places
-  @today.refit(@choir, :close_gaps, seed: seed)
+  @today.search_from(@usual.places, @choir, :close_gaps, seed)
 }

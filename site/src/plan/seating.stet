@@ -6,46 +6,74 @@ import ../rules/singer { Singer }
 import ../search/arrange { adjust, arrange, checked, is_answer }
 
 // The places outlast a change that leaves no room, so that they're still there once it's put right.
-pub data Seating { places: Places = Places(), pins: Places = Places() }
+pub type Seating { pub readonly places: Places = Places(), pub readonly pins: Places = Places() }
+  // Whoever has a pin and a place is at their pin, whatever has been done to the seating.
+  claim every id, pin in @pins { (@places.get(id) else pin) == pin }
+
+// Leaves out any pin that isn't where its singer stands.
+pub fn Seating.new(places: Places = Places(), pins: Places = Places()) -> Seating {
+  claim identical(result.places, places)
+  claim every id, pin in pins { result.pins.has(id) == ((places.get(id) else pin) == pin) }
+
+  Seating { places, pins: pins.filter((id, pin) => (places.get(id) else pin) == pin) }
+}
+
+pub data SavedSeating { places: Places = Places(), pins: Places = Places() }
+
+// A stray pin in what was saved costs her that pin, and not her whole choir.
+pub Seating is StandIn {
+  fn stand_in(self) -> SavedSeating { SavedSeating { places: @places, pins: @pins } }
+
+  fn from_stand_in(take saved: SavedSeating) -> Seating? {
+    Seating(places: saved.places, pins: saved.pins)
+  }
+}
 
 // How much may move: nobody unless a rule needs it, a few so as to close the gaps, or everyone.
 pub type Reach = if_needed | close_gaps | afresh
 
-// If these places make a chart, everyone on it who has a pin is at their pin.
-pub spec fn Seating.keeps_pins(self, choir: Choir) -> Bool {
-  every chart: Chart {
-    if chart.shows(choir, @places) { is_answer(chart, choir, @pins) }
-  }
-}
-
-// A pin gives way if it would leave someone without a place.
+// Follows a change to the choir. The first three claims are those of `search_from`.
 pub fn Seating.refit(edit self, choir: Choir, reach: Reach, seed: Int = 1) {
-  // A pin that stays in is kept, and it's one that she put there.
-  claim @keeps_pins(choir)
-  claim every id, pin in @pins { (old @pins).get(id) == pin }
-
-  // Nobody moves except to make a chart, so a choir that has one never loses it.
-  claim identical(@places, old @places) or has_chart(choir, @places)
-
-  // A pin that can be stood at comes out only after a search with the pins has failed.
   spec usable = usable_pins(choir, old @pins)
-  claim if search(choir, old @places, usable, reach, seed) is not none { @pins == usable }
+  claim every id, pin in @pins { usable.get(id) == pin }
+  claim identical(@places, old @places) or has_chart(choir, @places)
+  claim if search(choir, old @places, usable, reach, seed) is not none {
+    @pins == usable and has_chart(choir, @places)
+  }
+
+  // If the rules and the pins are still kept, then nobody has to move.
   claim if reach == :if_needed and checked(choir, old @places, usable) is not none {
     identical(@places, old @places) and @pins == usable
   }
 
-  @pins = usable_pins(choir, @pins)
-  if reach == :if_needed and checked(choir, @places, @pins) is not none { return }
+  pins = usable_pins(choir, @pins)
+  if reach == :if_needed and checked(choir, @places, pins) is not none {
+    @pins = pins
+  } else {
+    @search_from(copy @places, choir, reach, seed)
+  }
+}
 
-  if search(choir, @places, @pins, reach, seed) is some(chart) {
-    @places = chart.places()
-    return
+// Looks for new places, starting from `start`. A pin gives way if it would leave someone without a
+// place.
+pub fn Seating.search_from(edit self, start: Places, choir: Choir, reach: Reach, seed: Int) {
+  // Nobody moves except to make a chart, so a choir that has one never loses it.
+  claim identical(@places, old @places) or has_chart(choir, @places)
+
+  // No pin is added or moved. One that can be stood at comes out only after a search with the pins
+  // has failed.
+  spec usable = usable_pins(choir, old @pins)
+  claim every id, pin in @pins { usable.get(id) == pin }
+  claim if search(choir, start, usable, reach, seed) is some(chart) {
+    @pins == usable and chart.shows(choir, @places)
   }
 
-  // If this search fails too, the places may still make a chart, whose pins have to match it.
-  chart = search(choir, @places, Places(), reach, seed) else Chart.of(choir, @places) else return
-  @places = chart.places()
-  @pins.retain((id, place) => (chart.spot_of(id)?.place else place) == place)
+  @pins = usable_pins(choir, @pins)
+  if search(choir, start, @pins, reach, seed) is some(chart) {
+    @places = chart.places()
+  } else if search(choir, start, Places(), reach, seed) is some(chart) {
+    self = Seating(places: chart.places(), pins: @pins)
+  }
 }
 
 fn usable_pins(choir: Choir, pins: Places) -> Places {
@@ -76,6 +104,10 @@ pub fn Seating.forget(edit self, id: Int) {
   @pins.swap_remove(id)
 }
 
+pub fn Seating.unpin(edit self, id: Int) { @pins.swap_remove(id) }
+
+pub fn Seating.unpin_all(edit self) { @pins.clear() }
+
 pub type Refusal = no_place | cannot_climb(Singer) | pinned_there(Singer) | would_split(Singer)
 
 pub fn Refusal.message(self) -> Text {
@@ -91,9 +123,7 @@ pub fn Refusal.message(self) -> Text {
 // Pins a singer at a place, in exchange for whoever's there. Others move only if a rule needs it.
 pub fn Seating.move(edit self, choir: Choir, id: Int, to: Place) {
   claim if fails { identical(self, old self) } else { @pins.get(id) == to }
-  claim if succeeds {
-    has_chart(choir, @places) and @keeps_pins(choir) and @places.get(id) == to
-  }
+  claim if succeeds { has_chart(choir, @places) and @places.get(id) == to }
 
   // No other pin is added or moved. One comes out only if it's at that very place.
   claim every other, pin in @pins { other == id or (old @pins).get(other) == pin }

@@ -8,14 +8,14 @@ fn names(choir: Choir, seating: Seating) -> List<Text> {
 
 test "a move within a section swaps two singers, and pins the one who was moved" {
   (choir, places) = drawn(["Sue Sal Ann", "Sam . ."])
-  var seating = Seating { places }
+  var seating = Seating(places: places)
   seating.move(choir, 1, Place { row: 1, column: 0 })
   expect names(choir, seating) == ["Sam Sal Ann", "Sue . ."] and seating.pins.keys() == [1]
 }
 
 test "a move into another section brings along as few as it needs" {
   (choir, places) = drawn(["Sue Sal Ann Amy Tom"])
-  var seating = Seating { places }
+  var seating = Seating(places: places)
   seating.move(choir, 5, Place { row: 0, column: 2 })
   expect names(choir, seating) == ["Sue Sal Tom Amy Ann"]
   seating.move(choir, 3, Place { row: 0, column: 0 })
@@ -26,14 +26,14 @@ test "a move into another section brings along as few as it needs" {
 
 test "a swap never sends a chair up a step" {
   (choir, places) = drawn(["Seth Sal Sue", "Sam . ."])
-  var seating = Seating { places }
+  var seating = Seating(places: places)
   seating.move(choir, 4, Place { row: 0, column: 0 })
   expect seating.places[1].row == 0 and seating.places[4] == Place { row: 0, column: 0 }
 }
 
 test "a move is refused if it would break a rule or a pin" {
   (choir, places) = drawn(["Sue_ Sal Ann Amy", ". . . ."])
-  var seating = Seating { places, pins: places.filter((id, _) => id == 1) }
+  var seating = Seating(places: places, pins: places.filter((id, _) => id == 1))
   expect seating.move(choir, 1, Place { row: 1, column: 0 }) fails :cannot_climb(_)
   expect seating.move(choir, 2, Place { row: 0, column: 0 }) fails :pinned_there(_)
   expect seating.move(choir, 2, Place { row: 1, column: 3 }) fails :would_split(_)
@@ -42,7 +42,7 @@ test "a move is refused if it would break a rule or a pin" {
 
 test "a pin on a step comes out when its singer can no longer climb" {
   (before, places) = drawn(["Sue Sal .", "Sam . ."])
-  var choir = copy before, seating = Seating { places, pins: places }
+  var choir = copy before, seating = Seating(places: places, pins: places)
   choir.singers[2].mobility = :chair
   seating.refit(choir, :if_needed)
   expect names(choir, seating) == ["Sue Sal Sam", ". . ."] and seating.pins.keys() == [1, 2]
@@ -50,7 +50,7 @@ test "a pin on a step comes out when its singer can no longer climb" {
 
 test "a pin comes out if the section can't be joined up round it" {
   (before, places) = drawn(["Sue Sal Sam"])
-  var choir = copy before, seating = Seating { places, pins: places }
+  var choir = copy before, seating = Seating(places: places, pins: places)
   choir.singers[1].is_away = true
   seating.refit(choir, :close_gaps)
   expect Chart.of(choir, seating.places) is not none

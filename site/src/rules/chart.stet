@@ -91,6 +91,9 @@ fn are_distinct(spots: [Spot]) -> Bool {
 
 pub fn Chart.places(self) -> Places {
   claim @shows(@choir, result)
+  claim every id, place in result {
+    any spot in @spots { spot.singer.id == id and spot.place == place }
+  }
 
   Map.of(@spots, spot => (spot.singer.id, spot.place))
 }
