@@ -1,10 +1,11 @@
 // The whole document: a choir, its usual seating, and today's while anyone is away.
 import json { Json }
-import ../rules/chart { Chart }
+import ../rules/chart { Chart, has_chart }
 import ../rules/choir { Choir, Director, Formation }
 import ../rules/review { Move, moves_since }
 import ../rules/risers { Place, Risers, most_columns, most_rows }
 import ../rules/singer { Singer }
+import ../search/arrange { is_answer }
 import ./seating { Reach, Seating }
 
 pub const most_singers = most_rows * most_columns
@@ -31,27 +32,73 @@ pub fn read_plan(text: Str) -> Plan? {
   if is_sound { plan } else { none }
 }
 
-pub fn Plan.has_absences(self) -> Bool { @choir.singers.any(singer => singer.is_away) }
+pub fn Plan.has_absences(self) -> Bool {
+  claim result == any singer in @choir.singers { singer.is_away }
+
+  @choir.singers.any(singer => singer.is_away)
+}
 
 // The seating that's on show.
 pub fn Plan.seating(self) -> edit Seating {
   if @has_absences() { @today } else { @usual }
 }
 
-pub fn Plan.chart(self) -> Chart? { Chart.of(@choir, @seating().places) }
+pub fn Plan.chart(self) -> Chart? {
+  spec shown = if @has_absences() { @today } else { @usual }
+
+  // It's of the singers who are here today, at today's places and pins.
+  claim if result is some(chart) {
+    chart.spots.map(spot => spot.singer) == @choir.singers.filter(singer => not singer.is_away)
+      and chart.shows(@choir, shown.places)
+      and is_answer(chart, @choir, shown.pins)
+  }
+
+  claim (result is not none) == has_chart(@choir, shown.places)
+
+  Chart.of(@choir, @seating().places)
+}
+
+// The chart of the whole choir.
+fn Plan.usual_chart(self) -> Chart? { Chart.of(with_everyone(@choir), @usual.places) }
 
 // Who stands somewhere other than usual today. It's none if there's no usual chart to compare with.
 pub fn Plan.moves(self) -> List<Move>? {
-  usual = try Chart.of(with_everyone(@choir), @usual.places)
-  moves_since(usual.places(), try @chart())
+  claim (result is not none) == (@usual_chart() is not none and @chart() is not none)
+  claim if result is some(moves) and @chart() is some(today) {
+    every spot in today.spots {
+      (any move in moves { move.spot == spot }) == (@usual.places.get(spot.singer.id) != spot.place)
+    }
+  }
+
+  claim if result is some(moves) and @chart() is some(today) {
+    every move in moves {
+      today.spots.has(move.spot) and move.from == @usual.places.get(move.spot.singer.id)
+    }
+  }
+
+  if @usual_chart() is none { return none }
+  moves_since(@usual.places, try @chart())
 }
 
 fn with_everyone(choir: Choir) -> Choir {
+  claim result == Choir { ..choir, singers: result.singers }
+    and result.singers.size == choir.singers.size
+  claim every at, singer in choir.singers {
+    result.singers[at] == Singer { ..singer, is_away: false }
+  }
+
   Choir { ..choir, singers: choir.singers.map(singer => Singer { ..singer, is_away: false }) }
+}
+
+// The choir is as it was. While anyone is away, so is the usual seating.
+pub spec fn Plan.is_reseating_of(self, before: Plan) -> Bool {
+  @choir == before.choir and if before.has_absences() { identical(@usual, before.usual) }
 }
 
 // While anyone is away, this tries another adjustment, and leaves the usual seating alone.
 pub fn Plan.try_again(edit self, seed: Int) {
+  claim @is_reseating_of(old self)
+
   if @has_absences() {
     @adjust_today(:afresh, seed: seed)
   } else {
@@ -60,23 +107,69 @@ pub fn Plan.try_again(edit self, seed: Int) {
 }
 
 pub fn Plan.close_gaps(edit self) {
+  claim @is_reseating_of(old self)
+
   choir = copy @choir
   @seating().refit(choir, :close_gaps)
 }
 
 pub fn Plan.move(edit self, id: Int, to: Place) {
+  claim @is_reseating_of(old self)
+  claim if fails {
+    identical(self, old self)
+  } else {
+    @seating().pins.get(id) == to
+      and @seating().places.get(id) == to
+      and has_chart(@choir, @seating().places)
+  }
+
   choir = copy @choir
   @seating().move(choir, id, to)
 }
 
-pub fn Plan.pin(edit self, id: Int) { @move(id, @chart()?.spot_of(id)?.place else return) }
+pub fn Plan.pin(edit self, id: Int) {
+  claim @is_reseating_of(old self)
 
-pub fn Plan.unpin(edit self, id: Int) { @seating().unpin(id) }
+  @move(id, @chart()?.spot_of(id)?.place else return)
+}
 
-pub fn Plan.unpin_all(edit self) { @seating().unpin_all() }
+pub fn Plan.unpin(edit self, id: Int) {
+  claim @is_reseating_of(old self) and identical(@seating().places, old @seating().places)
+  claim every other: Int {
+    @seating().pins.get(other) == if other == id { none } else { (old @seating().pins).get(other) }
+  }
+
+  @seating().unpin(id)
+}
+
+pub fn Plan.unpin_all(edit self) {
+  claim @is_reseating_of(old self) and identical(@seating().places, old @seating().places)
+  claim @seating().pins.is_empty()
+
+  @seating().unpin_all()
+}
 
 pub fn Plan.set_away(edit self, id: Int, is_away: Bool) {
-  claim identical(@usual, old @usual)
+  // The usual chart never changes, and it's on show again once the last singer is back.
+  claim identical(@usual, old @usual) and @usual_chart() == old @usual_chart()
+  claim if not @has_absences() { @chart() == old @usual_chart() }
+
+  // That singer is marked, and nothing else about the choir changes.
+  claim @choir == Choir { ..old @choir, singers: @choir.singers }
+    and @choir.singers.size == old @choir.singers.size
+  claim every at, singer in old @choir.singers {
+    @choir.singers[at] == singer
+      or (singer.id == id and @choir.singers[at] == Singer { ..singer, is_away })
+  }
+
+  claim if old @choir.singer(id) is some(singer) {
+    @choir.singer(id) == Singer { ..singer, is_away }
+  }
+
+  // The first absence starts from the usual pins, and not from those of an earlier Sunday.
+  claim if @has_absences() and not old @has_absences() {
+    every pinned, pin in @today.pins { @usual.pins.get(pinned) == pin }
+  }
 
   at = @choir.singers.find_where(singer => singer.id == id) else return
   if not @has_absences() { @today = @usual }
@@ -86,20 +179,32 @@ pub fn Plan.set_away(edit self, id: Int, is_away: Bool) {
 
 pub fn Plan.bring_everyone_back(edit self) {
   claim identical(@usual, old @usual) and not @has_absences()
+  claim @chart() == old @usual_chart()
 
   @choir = with_everyone(@choir)
 }
 
 // Nobody moves for this, so that she can see what it does to the sight lines.
-pub fn Plan.set_director(edit self, director: Director) { @choir.director = director }
+pub fn Plan.set_director(edit self, director: Director) {
+  claim identical(self, Plan { ..old self, choir: Choir { ..old @choir, director } })
+
+  @choir.director = director
+}
 
 pub fn Plan.set_risers(edit self, risers: Risers) {
+  claim @choir == Choir { ..old @choir, risers }
+  claim if risers.rows == old @choir.risers.rows and risers.columns == old @choir.risers.columns {
+    identical(@usual, old @usual) and identical(@today, old @today)
+  }
+
   is_same_size = risers.rows == @choir.risers.rows and risers.columns == @choir.risers.columns
   @choir.risers = risers
   if not is_same_size { @refit(:afresh) }
 }
 
 pub fn Plan.set_formation(edit self, formation: Formation) {
+  claim @choir == Choir { ..old @choir, formation }
+
   @choir.formation = formation
   @refit(:afresh)
 }
@@ -129,6 +234,8 @@ pub fn Plan.remove(edit self, id: Int) {
 }
 
 fn Plan.refit(edit self, reach: Reach) {
+  claim @choir == old @choir
+
   before = copy @usual.places
   @usual.refit(with_everyone(@choir), reach)
   if not @has_absences() { return }
@@ -142,11 +249,10 @@ fn Plan.refit(edit self, reach: Reach) {
 // If the whole choir doesn't fit, there's no usual chart to stay near. Today's own is then
 // refitted, as far as `reach` allows.
 fn Plan.adjust_today(edit self, reach: Reach, seed: Int = 1) {
-  claim identical(@usual, old @usual)
+  claim identical(@usual, old @usual) and @choir == old @choir
+  claim every id, pin in @today.pins { (old @today.pins).get(id) == pin }
 
-  if Chart.of(with_everyone(@choir), @usual.places) is none {
-    return @today.refit(@choir, reach, seed: seed)
-  }
+  if @usual_chart() is none { return @today.refit(@choir, reach, seed: seed) }
 
   @today.search_from(@usual.places, @choir, :close_gaps, seed)
 }
