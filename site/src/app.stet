@@ -21,6 +21,9 @@ import ./views/top_bar { TopBar }
 // The released site then works from any folder.
 const config = site.Config { base: "./" }
 
+// Every change to the plan says whose pins it took out, unless that's what she asked for.
+claim never uses state.save except [state.change, state.unpin, state.unpin_all, state.replace_plan]
+
 type Shortcut = undo | redo | deselect
 
 const commands = [

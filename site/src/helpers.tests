@@ -24,6 +24,10 @@ pub fn names_in_picture(tab: BrowserTab) -> List<Text> {
 
 pub fn notes(tab: BrowserTab) -> List<Text> { tab.texts(css(".notes li")) }
 
+pub fn toasts(tab: BrowserTab) -> List<Text> {
+  tab.texts(css(".toast")).map(text => text.replace(" ×", ""))
+}
+
 pub fn scores(tab: BrowserTab) -> List<Text> { tab.texts(css(".scores li")) }
 
 // Each card on the floor plan, as "Sue, Floor, place 1", in the order of the singers' ids.

@@ -25,17 +25,17 @@ pub fn open(next: Screen) {
 
 // Keeps the risers and where she stands.
 pub fn start_new_choir() {
-  state.change(plan => plan = Plan { choir: Choir { ..plan.choir, singers: [] } })
+  state.replace_plan(Plan { choir: Choir { ..state.plan.choir, singers: [] } })
   open(:singers)
 }
 
 pub fn show_plan(opened: Plan) {
-  state.change(plan => plan = copy opened)
+  state.replace_plan(opened)
   open(:arrange)
 }
 
 pub fn add_singers(newcomers: [Singer]) {
   if state.plan.choir.singers.is_empty() { @is_entering_choir = true }
   is_new = @is_entering_choir
-  state.rearrange(plan => plan.add(newcomers, if is_new { :afresh } else { :if_needed }))
+  state.change(plan => plan.add(newcomers, if is_new { :afresh } else { :if_needed }))
 }

@@ -2,6 +2,7 @@
 import storage
 import extra/undo
 import widgets/toasts
+import ./plan/lost_pins { lost_pins }
 import ./plan/plan { Plan, read_plan }
 import ./plan/sample { sample_choir }
 import ./rules/chart { Chart }
@@ -60,30 +61,37 @@ fn save(next: Plan) {
   @store.set(next)
 }
 
-// Makes a change as one step that can be undone. If it fails, nothing changes.
+// Makes a change as one step that can be undone. If it fails, nothing changes. She's told if it
+// cost anyone their pin.
 pub fn change<E>(make_change: fn(edit Plan) fails E) fails E {
   var next = copy @saved
   make_change(edit next)
+  unpinned = lost_pins(@saved, next).map(singer => singer.name)
   save(next)
-}
-
-// The same, for a change that may move people. She's told if it cost anyone their pin.
-pub fn rearrange<E>(make_change: fn(edit Plan) fails E) fails E {
-  (pins, had_absences) = (copy @saved.seating().pins, @saved.has_absences())
-  change(make_change)
-
-  // The day's own pins go when the last singer is back, which is no cause for a warning.
-  if had_absences and not @saved.has_absences() { return }
-  unpinned =
-    @saved.choir.present().filter(it => pins.has(it.id) and not @saved.seating().pins.has(it.id))
   if not unpinned.is_empty() {
     toasts.show(
-      "Unpinned {unpinned.map(it => it.name).join(", ")}, so that everyone has a place.",
+      "Unpinned {unpinned.join(", ")}, so that everyone has a place.",
       kind: :warning,
       duration: 10s,
     )
   }
 }
+
+// These three take out pins without a word, since that's what she asked for.
+
+pub fn unpin(id: Int) {
+  var next = copy @saved
+  next.unpin(id)
+  save(next)
+}
+
+pub fn unpin_all() {
+  var next = copy @saved
+  next.unpin_all()
+  save(next)
+}
+
+pub fn replace_plan(next: Plan) { save(next) }
 
 // She's told if the move is refused, or if it took more than a swap.
 pub fn move(id: Int, to: Place) {
@@ -101,7 +109,10 @@ pub fn move(id: Int, to: Place) {
 
 pub fn try_room(room: Room) { @trial = room }
 
-pub fn keep_room() { save(@plan) }
+pub fn keep_room() {
+  tried = copy @plan
+  change(next => next = copy tried)
+}
 
 pub fn drop_room() { @trial = none }
 

@@ -14,12 +14,12 @@ pub view NoChart(choir: Choir) {
     <p>{@trouble.message()}</p>
     <div class="row">
       if roomier_risers(choir) is some(larger) {
-        <button class="primary" on.click={state.rearrange(plan => plan.set_risers(larger))}>
+        <button class="primary" on.click={state.change(plan => plan.set_risers(larger))}>
           "Use {larger.rows.with_noun("row", "rows")} of {larger.columns}"
         </button>
       }
       if @trouble == :split_sections {
-        <button on.click={state.rearrange(plan => plan.set_formation(:mixed))}>
+        <button on.click={state.change(plan => plan.set_formation(:mixed))}>
           "Use a mixed formation"
         </button>
       }

@@ -54,7 +54,7 @@ pub view ReviewPanel(chart: Chart) {
 
 fn close_gaps() {
   before = copy state.chart
-  state.rearrange(plan => plan.close_gaps())
+  state.change(plan => plan.close_gaps())
   if state.chart == before {
     toasts.show("No way was found to close up. Taking out a pin may help.")
   }

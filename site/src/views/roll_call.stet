@@ -40,5 +40,5 @@ pub view RollCall() {
 }
 
 fn toggle(singer: Singer) {
-  state.rearrange(plan => plan.set_away(singer.id, not singer.is_away))
+  state.change(plan => plan.set_away(singer.id, not singer.is_away))
 }

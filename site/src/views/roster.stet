@@ -103,6 +103,6 @@ table class_of(confidence: Confidence) -> Literal {
 }
 
 fn remove(entry: Entry) {
-  state.rearrange(plan => plan.remove(entry.id))
+  state.change(plan => plan.remove(entry.id))
   toasts.show("Removed {entry.name}. Undo is at the top of the page.")
 }

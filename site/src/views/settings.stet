@@ -13,7 +13,7 @@ pub view Settings() {
     <select
       aria-label="Formation"
       value={@formation}
-      on.change={state.rearrange(plan => plan.set_formation(value))}
+      on.change={state.change(plan => plan.set_formation(value))}
     >
       for choice in Formation.all { <option value={choice.name}>{choice.label}</option> }
     </select>
@@ -24,7 +24,7 @@ pub view Settings() {
 }
 
 view RiserSettings(risers: Risers) {
-  fn set(changed: Risers) { state.rearrange(plan => plan.set_risers(changed)) }
+  fn set(changed: Risers) { state.change(plan => plan.set_risers(changed)) }
 
   <section>
     <h2>"Risers"</h2>

@@ -55,7 +55,11 @@ pub view SingerCard(chart: Chart, spot: Spot) {
 }
 
 fn toggle_pin(id: Int) {
-  state.change(plan => if plan.seating().pins.has(id) { plan.unpin(id) } else { plan.pin(id) })
+  if state.plan.seating().pins.has(id) {
+    state.unpin(id)
+  } else {
+    state.change(plan => plan.pin(id))
+  }
 }
 
 view MoveForm(chart: Chart, spot: Spot) {

@@ -1,5 +1,6 @@
 import test_tabs { css, open_tab }
-import ../helpers { cards, open_with, plan_of }
+import ../helpers { cards, open_with, plan_of, toasts }
+import ../plan/plan { Plan }
 
 with test_tabs
 
@@ -58,4 +59,66 @@ test "she's told when smaller risers cost someone their pin" {
   tab.click("Fewer places")
   expect tab.is_visible("Unpinned Ann, so that everyone has a place.")
     and tab.is_visible("Clear 1 pin")
+}
+
+// Sam is pinned on the top step, and the floor has room for everyone.
+fn pinned_on_top() -> Plan {
+  var plan = plan_of(["Sue Sal Sky . .", "Sam . . . ."])
+  plan.pin(4)
+  plan
+}
+
+test "she's told when someone who's away loses their usual pin" {
+  tab = open_with(pinned_on_top())
+  tab.click("Sunday")
+  tab.click("Sam is away")
+  tab.click("Arrange")
+  expect toasts(tab) == []
+  tab.click("Fewer steps")
+  expect toasts(tab) == ["Unpinned Sam, so that everyone has a place."]
+}
+
+test "she's told when a usual pin goes that she had taken out for the day" {
+  var plan = pinned_on_top()
+  plan.set_away(3, true)
+  tab = open_with(plan)
+  tab.click("Clear 1 pin")
+  expect toasts(tab) == []
+  tab.click("Fewer steps")
+  expect toasts(tab) == ["Unpinned Sam, so that everyone has a place."]
+}
+
+test "she's told when a move takes the pinned place of someone who's away" {
+  var plan = pinned_on_top()
+  plan.set_away(4, true)
+  tab = open_with(plan)
+  tab.click("Floor plan")
+  tab.press_in("Sue, Floor, place 1", "enter")
+  tab.type("New place", "Step 1, place 1")
+  tab.click("Move")
+  expect toasts(tab) == ["Unpinned Sam, so that everyone has a place."]
+}
+
+test "she's told when removing the only one who's away costs a usual pin" {
+  var plan = plan_of(["Sue Sal Sam"])
+  plan.pin(1)
+  plan.pin(3)
+  plan.set_away(2, true)
+  tab = open_with(plan)
+  tab.click("Singers")
+  tab.click("Remove Sal")
+  expect toasts(tab).count(toast => toast.starts_with("Unpinned")) == 1
+}
+
+test "nothing is said of a pin that she takes out, or that was only for the day" {
+  var plan = pinned_on_top()
+  plan.set_away(3, true)
+  plan.pin(1)
+  tab = open_with(plan)
+  tab.click("Sunday")
+  tab.click(each("Sky is away", "Everyone's back"))
+  tab.click("Floor plan")
+  tab.press_in("Sam, Step 1, place 1", "enter")
+  tab.click("Unpin")
+  expect toasts(tab) == [] and tab.count(css(".pin")) == 0
 }

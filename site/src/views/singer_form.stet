@@ -44,7 +44,7 @@ pub view EditSinger(singer: Singer, on.close) {
       return
     }
 
-    state.rearrange(plan => plan.update(changed))
+    state.change(plan => plan.update(changed))
     on.close()
   }
 

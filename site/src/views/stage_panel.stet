@@ -34,7 +34,7 @@ pub view StagePanel() {
     </tabs.Tabs>
     <span class="end"></span>
     if @pinned > 0 {
-      <button class="ghost" on.click={state.change(plan => plan.unpin_all())}>
+      <button class="ghost" on.click={state.unpin_all()}>
         <Icon name={icons.pin_off}/>"Clear {@pinned.with_noun("pin", "pins")}"
       </button>
     } else if state.chart is some(chart) and not chart.spots.is_empty() {
@@ -76,6 +76,6 @@ view Picture(chart: Chart) {
 fn try_again() {
   seed = Random.below(1_000_000)
   before = copy state.chart
-  state.rearrange(plan => plan.try_again(seed))
+  state.change(plan => plan.try_again(seed))
   if state.chart == before { toasts.show("That try found nothing different.") }
 }
