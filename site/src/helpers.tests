@@ -4,11 +4,19 @@ import test_tabs { BrowserTab, css, open_blank_tab }
 import ./plan/plan { Plan }
 import ./plan/seating { Seating }
 import ./rules/helpers { drawn }
+import ./rules/singer { Singer }
 
 // A plan whose singers stand as they're drawn. `drawn` explains the notation.
 pub fn plan_of(rows: [Str]) -> Plan {
   (choir, places) = drawn(rows)
-  Plan { choir, usual: Seating(places: places) }
+  Plan(choir, usual: Seating(places: places))
+}
+
+pub fn change_singer(edit plan: Plan, name: Str, change: fn(edit Singer)) {
+  var singer =
+    copy plan.choir.singers.first_where(it => it.name == name) else panic("no such singer")
+  change(edit singer)
+  plan.update(singer)
 }
 
 pub fn open_with(plan: Plan) -> BrowserTab {
@@ -41,7 +49,6 @@ pub fn cards(tab: BrowserTab) -> List<Text> {
 // Sue looks through the window between Ben and Bob, who are both much taller.
 pub fn tall_basses() -> Plan {
   var plan = plan_of([". Ben Bob", ". Sue ."])
-  plan.choir.singers[0].height = 180
-  plan.choir.singers[1].height = 180
+  for name in ["Ben", "Bob"] { change_singer(edit plan, name, it => it.height = 180) }
   plan
 }

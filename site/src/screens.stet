@@ -25,7 +25,7 @@ pub fn open(next: Screen) {
 
 // Keeps the risers and where she stands.
 pub fn start_new_choir() {
-  state.replace_plan(Plan { choir: Choir { ..state.plan.choir, singers: [] } })
+  state.replace_plan(Plan(Choir { ..state.plan.choir, singers: [] }))
   open(:singers)
 }
 

@@ -21,12 +21,8 @@ var history = undo.History<Plan>.new(max_steps: 200)
 // step at the end.
 var trial: Room? = none
 
-live store = storage.slot(
-  "plan",
-  Plan { choir: Choir {} },
-  from_text: read_plan,
-  on.outside_change: forget_history(),
-)
+live store =
+  storage.slot("plan", Plan(Choir {}), from_text: read_plan, on.outside_change: forget_history())
 
 live units_store = storage.slot("units", Units.metric)
 

@@ -3,34 +3,50 @@ import json { Json }
 import ../rules/chart { Chart, has_chart }
 import ../rules/choir { Choir, Director, Formation }
 import ../rules/review { Move, moves_since }
-import ../rules/risers { Place, Risers, most_columns, most_rows }
+import ../rules/risers { Place, Risers }
+import ../rules/roster { is_roster, is_sound, most_singers }
 import ../rules/singer { Singer }
 import ../search/arrange { is_answer }
 import ./seating { Reach, Seating }
 
-pub const most_singers = most_rows * most_columns
-
 // Today's seating is made from the usual one, which absences never change. So it's all still there
 // when everyone is back.
-pub data Plan { choir: Choir, usual: Seating = Seating(), today: Seating = Seating() }
+pub type Plan {
+  pub readonly choir: Choir,
+  pub readonly usual: Seating = Seating(),
+  pub readonly today: Seating = Seating(),
+}
+  // No change, and nothing that's read, can give two singers one name.
+  claim is_roster(@choir.singers)
+
+pub data SavedPlan { choir: Choir, usual: Seating = Seating(), today: Seating = Seating() }
+
+pub Plan is StandIn {
+  fn stand_in(self) -> SavedPlan { SavedPlan { choir: @choir, usual: @usual, today: @today } }
+
+  fn from_stand_in(take saved: SavedPlan) -> Plan? {
+    if not is_sound(saved.choir.singers) { return none }
+    Plan { choir: saved.choir, usual: saved.usual, today: saved.today }
+  }
+}
 
 pub Plan is Json { is_saved = true }
 
+pub fn Plan.new(choir: Choir, usual: Seating = Seating()) -> Plan {
+  require is_sound(choir.singers)
+
+  Plan { choir, usual }
+}
+
+// A plan in which everyone has been arranged.
 pub fn Plan.of(choir: Choir) -> Plan {
-  var plan = Plan { choir }
+  var plan = Plan(choir)
   plan.refit(:afresh)
   plan
 }
 
 // Returns none for text that this page couldn't have saved.
-pub fn read_plan(text: Str) -> Plan? {
-  plan = try json.try_decode<Plan>(text)
-  ids = plan.choir.singers.map(singer => singer.id)
-  is_sound = ids.size <= most_singers
-    and Set.of(ids).size == ids.size
-    and ids.all(id => 0 <= id < 1_000_000_000)
-  if is_sound { plan } else { none }
-}
+pub fn read_plan(text: Str) -> Plan? { json.try_decode<Plan>(text) }
 
 pub fn Plan.has_absences(self) -> Bool {
   claim result == any singer in @choir.singers { singer.is_away }
@@ -158,12 +174,7 @@ pub fn Plan.set_away(edit self, id: Int, is_away: Bool) {
   claim @choir == Choir { ..old @choir, singers: @choir.singers }
     and @choir.singers.size == old @choir.singers.size
   claim every at, singer in old @choir.singers {
-    @choir.singers[at] == singer
-      or (singer.id == id and @choir.singers[at] == Singer { ..singer, is_away })
-  }
-
-  claim if old @choir.singer(id) is some(singer) {
-    @choir.singer(id) == Singer { ..singer, is_away }
+    @choir.singers[at] == if singer.id == id { Singer { ..singer, is_away } } else { singer }
   }
 
   // The first absence starts from the usual pins, and not from those of an earlier Sunday.
@@ -211,22 +222,58 @@ pub fn Plan.set_formation(edit self, formation: Formation) {
 
 pub data TooManySingers {}
 
+// The name is blank, or is someone else's.
+pub data BadName {}
+
 // Gives each newcomer an id, in place of the one that they come with.
 pub fn Plan.add(edit self, newcomers: [Singer], reach: Reach) {
+  claim if fails {
+    identical(self, old self)
+  } else {
+    @choir.singers.size == old @choir.singers.size + newcomers.size
+      and @choir.singers[..old @choir.singers.size] == old @choir.singers
+  }
+
   if @choir.singers.size + newcomers.size > most_singers { fail TooManySingers {} }
-  next_id = (@choir.singers.map(singer => singer.id).max() else 0) + 1
-  for at, singer in newcomers { @choir.singers.push(Singer { ..singer, id: next_id + at }) }
+  var singers = copy @choir.singers
+  for singer in newcomers { singers.push(Singer { ..singer, id: unused_id(singers) }) }
+  if not is_sound(singers) { fail BadName {} }
+  @choir.singers = singers
   @refit(reach)
+}
+
+fn unused_id(singers: [Singer]) -> Int {
+  var id = 1
+  while singers.any(singer => singer.id == id) { id += 1 }
+  id
 }
 
 // Changes all but whether they're away.
 pub fn Plan.update(edit self, changed: Singer) {
+  claim if fails {
+    identical(self, old self)
+  } else {
+    @choir.singers.size == old @choir.singers.size and every at, singer in old @choir.singers {
+      @choir.singers[at]
+        == if singer.id == changed.id {
+          Singer { ..changed, is_away: singer.is_away }
+        } else {
+          singer
+        }
+    }
+  }
+
   at = @choir.singers.find_where(singer => singer.id == changed.id) else return
-  @choir.singers[at] = Singer { ..changed, is_away: @choir.singers[at].is_away }
+  var singers = copy @choir.singers
+  singers[at] = Singer { ..changed, is_away: singers[at].is_away }
+  if not is_sound(singers) { fail BadName {} }
+  @choir.singers = singers
   @refit(:if_needed)
 }
 
 pub fn Plan.remove(edit self, id: Int) {
+  claim @choir.singers == (old @choir.singers).filter(singer => singer.id != id)
+
   @choir.singers.retain(singer => singer.id != id)
   @usual.forget(id)
   @today.forget(id)

@@ -4,7 +4,7 @@ import ./sample { sample_choir }
 
 fn plan_of(rows: [Str]) -> Plan {
   (choir, places) = drawn(rows)
-  Plan { choir, usual: Seating(places: places) }
+  Plan(choir, usual: Seating(places: places))
 }
 
 fn movers(plan: Plan) -> List<Text> {
@@ -67,8 +67,31 @@ test "a plan reads back as it was saved, but not with an id used twice" {
   var plan = plan_of(["Sue Sal Sam"])
   plan.pin(2)
   expect read_plan(json.encode(plan)) == plan
-  plan.choir.singers[0].id = 2
-  expect read_plan(json.encode(plan)) is none
+  expect read_plan(json.encode(plan).replace(`"id":1`, `"id":2`)) is none
+}
+
+test "a saved plan isn't read if a name is blank or is used twice" {
+  saved = json.encode(plan_of(["Sue Sal Sam"])).replace("Sue", "Zoë Hart")
+  expect read_plan(saved.replace("Sal", "Zoe Hart")) is not none
+  name = each("", "  ", "Zoë Hart", "ZOË HART", " Zoë  Hart", "Zoe\u{308} Hart")
+  expect read_plan(saved.replace("Sal", name)) is none
+}
+
+test "no change can give a singer a blank name, or someone else's" {
+  var plan = plan_of(["Sue Sal ."])
+  singer = Singer { id: 2, name: each(" ", "sue"), part: :alto, height: 160 }
+  expect plan.add([singer], :if_needed) fails BadName {}
+  expect plan.update(singer) fails BadName {}
+  ann = Singer { ..singer, name: "Ann" }
+  expect plan.add([ann, ann], :if_needed) fails BadName {}
+  expect plan == plan_of(["Sue Sal ."])
+}
+
+test "a plan still reads back after a newcomer joins the largest id that can be read" {
+  saved = json.encode(plan_of(["Sue . ."])).replace(`"id":1`, `"id":999999999`)
+  var plan = read_plan(saved) else panic("unreadable")
+  plan.add([Singer { id: 0, name: "Ann", part: :alto, height: 160 }], :if_needed)
+  expect read_plan(json.encode(plan)) == plan
 }
 
 // The first release saved this, with Sal away, Sue pinned, and Ann pinned for the day.
@@ -103,15 +126,15 @@ type Step =
   | try_again(u8)
   | close_gaps
 
-fn take_step(edit plan: Plan, step: Step) {
+fn take_step(edit plan: Plan, step: Step, new_name: Str) {
   match step {
     :add(part, mobility) => {
-      newcomers = [Singer { id: 0, name: "New", part, height: 170, mobility }]
+      newcomers = [Singer { id: 0, name: new_name, part, height: 170, mobility }]
       if plan.choir.singers.size < 120 { return plan.add(newcomers, :if_needed) }
       expect plan.add(newcomers, :if_needed) fails TooManySingers {}
     }
     :update(id, part, mobility) =>
-      plan.update(Singer { id, name: "Changed", part, height: 150, mobility })
+      plan.update(Singer { id, name: new_name, part, height: 150, mobility })
     :remove(id) => plan.remove(id)
     :set_away(id, is_away) => plan.set_away(id, is_away)
     :everyone_back => plan.bring_everyone_back()
@@ -128,9 +151,9 @@ test "whatever she does, there's a chart that keeps the pins, unless there can't
   steps: List<Step>,
 ) {
   set_time_limit(120s)
-  var plan = plan_of(["Sh S A! T_", "S A? A B"])
-  for step in steps {
-    take_step(edit plan, step)
+  var plan = plan_of(["Seth Sue Ann! Tom_", "Sal Amy? Abi Ben"])
+  for at, step in steps {
+    take_step(edit plan, step, "Singer {at}")
     if plan.chart() is some(chart) {
       expect chart.spots.all(
         spot => (plan.seating().pins.get(spot.singer.id) else spot.place) == spot.place

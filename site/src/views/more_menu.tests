@@ -1,5 +1,6 @@
+import json
 import test_tabs { BrowserTab, css, open_tab, role }
-import ../helpers { cards, names_in_picture, open_with, plan_of }
+import ../helpers { cards, change_singer, names_in_picture, open_with, plan_of }
 
 with test_tabs
 
@@ -33,6 +34,17 @@ test "a file that isn't a backup replaces nothing" {
   expect names_in_picture(tab) == ["Ann", "Sal", "Sue"]
 }
 
+test "a backup with one name twice, or a blank one, replaces nothing" {
+  tab = open_with(plan_of(["Sue Sal Ann"]))
+  backup = json.encode(plan_of(["Tom Tim Ben"])).replace("Tim", each("Tom", ""))
+  tab.add_file("choir.json", "application/json", backup.bytes)
+  choose(tab, "Open a backup")
+  tab.drop_files(css(".drop-zone"), ["choir.json"])
+  expect tab.is_visible("That file isn't a backup from this page.")
+  tab.click("Cancel")
+  expect names_in_picture(tab) == ["Ann", "Sal", "Sue"]
+}
+
 test "she's asked before her own choir is replaced" {
   tab = open_with(plan_of(["Sue Sal Ann"]))
   choose(tab, "Start a new choir")
@@ -45,8 +57,8 @@ test "she's asked before her own choir is replaced" {
 
 test "the printout lists each row and the day's moves, but not who's unsure" {
   var plan = plan_of(["Sue Sal Ann Amy", "Sky Sam . ."])
-  plan.choir.singers[4].confidence = :unsure
-  plan.choir.singers[3].mobility = :chair
+  change_singer(edit plan, "Sky", it => it.confidence = :unsure)
+  change_singer(edit plan, "Amy", it => it.mobility = :chair)
   plan.set_away(2, true)
   tab = open_with(plan)
   tab.set_printing(true)

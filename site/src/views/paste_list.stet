@@ -1,7 +1,7 @@
 // Adds many singers at once.
 import icons { Icon }
 import widgets/dialog
-import ../plan/plan { most_singers }
+import ../rules/roster { most_singers }
 import ../screens
 import ../state
 import ../words/pasted { read_list }

@@ -1,5 +1,5 @@
 import test_tabs { BoundingBox, BrowserTab, css }
-import ../helpers { open_with, plan_of }
+import ../helpers { change_singer, open_with, plan_of }
 
 with test_tabs
 
@@ -9,7 +9,7 @@ fn tag_of(tab: BrowserTab, name: Str) -> BoundingBox {
 
 test "singers are drawn on the side and at the height where she'd see them" {
   var plan = plan_of(["Seth Sue Ben", ". Sal ."])
-  plan.choir.singers[2].height = 180
+  change_singer(edit plan, "Ben", it => it.height = 180)
   tab = open_with(plan)
   from_left = ["Seth", "Sue", "Sal", "Ben"].map(name => tag_of(tab, name).x)
   from_top = ["Sal", "Ben", "Sue", "Seth"].map(name => tag_of(tab, name).y)

@@ -1,5 +1,6 @@
 import test_tabs { css }
 import ../helpers { cards, names_in_picture, open_with, plan_of, scores, tall_basses }
+import ../rules/choir { Director }
 
 with test_tabs
 
@@ -46,7 +47,7 @@ test "a slider's whole drag is one step to undo" {
 
 test "each riser setting is kept, and higher steps clear a view" {
   var plan = tall_basses()
-  plan.choir.director.across = 190
+  plan.set_director(Director { across: 190 })
   tab = open_with(plan)
   expect scores(tab) == ["2 of 3 can see you"]
   tab.type("Step height", "35")

@@ -1,13 +1,14 @@
 import test_tabs { css, open_tab }
-import ../helpers { cards, open_with, plan_of, toasts }
+import ../helpers { cards, change_singer, open_with, plan_of, toasts }
 import ../plan/plan { Plan }
+import ../rules/choir { Director }
 
 with test_tabs
 
 test "a singer's card says what they see, and who helps them" {
   var plan = plan_of([". Ben Bob", "Sal! Sue? ."])
-  plan.choir.singers[1].height = 180
-  plan.choir.director.across = 190
+  change_singer(edit plan, "Bob", it => it.height = 180)
+  plan.set_director(Director { across: 190 })
   tab = open_with(plan)
   tab.click("Sue? can't see you past Bob.")
   expect tab.texts(css(".singer-card p"))

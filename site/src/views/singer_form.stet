@@ -1,6 +1,7 @@
 // The forms for adding a singer and for changing one.
 import widgets/dialog
-import ../plan/plan { TooManySingers, most_singers }
+import ../plan/plan { TooManySingers }
+import ../rules/roster { most_singers }
 import ../rules/singer { Confidence, Mobility, Part, Singer }
 import ../screens
 import ../state

@@ -1,5 +1,5 @@
 // A singer as they're typed into the form.
-import unicode
+import ../rules/roster { name_key, tidy_name }
 import ../rules/singer { Confidence, Mobility, Part, Singer }
 import ./units { Units, read_height }
 
@@ -34,24 +34,22 @@ pub fn Mistake.message(self) -> Text {
   }
 }
 
-// The names that are in use. Two singers can't share one, since a flag or a move would then be
-// about either of them.
+// The names that are in use.
 pub type Names { by_key: Map<Text, Text> }
 
 pub fn Names.of(singers: [Singer]) -> Names {
-  Names { by_key: Map.of(singers, singer => (unicode.name_key(singer.name), singer.name)) }
+  Names { by_key: Map.of(singers, singer => (name_key(singer.name), singer.name)) }
 }
 
-pub fn Names.add(edit self, name: Str) { @by_key[unicode.name_key(name)] = name }
+pub fn Names.add(edit self, name: Str) { @by_key[name_key(name)] = name }
 
 // The singer's id is left for the caller to set.
 pub fn Draft.singer(self, taken: Names) -> Singer {
-  name = unicode.trim(@name).words().list().join(" ")
+  // Text that's copied from a page or a spreadsheet often has no-break spaces, which look the same.
+  name = tidy_name(@name.replace("\u{a0}", " "))
   if name.is_empty() { fail Mistake.no_name }
   if name.char_count() > longest_name { fail Mistake.long_name }
-  if taken.by_key.get(unicode.name_key(name)) is some(namesake) {
-    fail Mistake.name_taken(namesake)
-  }
+  if taken.by_key.get(name_key(name)) is some(namesake) { fail Mistake.name_taken(namesake) }
 
   height = read_height(@height) else fail Mistake.bad_height
   Singer { id: 0, name, part: @part, height, confidence: @confidence, mobility: @mobility }

@@ -1,3 +1,5 @@
+import ../rules/roster { is_sound }
+
 const zoe = Singer { id: 7, name: "Zoë Hart", part: :alto, height: 169 }
 
 expect Draft { name: "  Al   Li ", height: "6'" }.singer(Names.of([zoe]))
@@ -9,6 +11,17 @@ expect Draft { name: "a".repeat(41), height: "160" }.singer(Names.of([])) fails 
 expect Draft { name: "ZOË  hart", height: "160" }.singer(Names.of([zoe])) fails :name_taken(
   "Zoë Hart"
 )
+
+expect Draft { name: "Zoë\u{a0}Hart", height: "160" }.singer(Names.of([zoe])) fails :name_taken(_)
+
+test "the form accepts a name only if a plan will take it" (first: Text, second: Text) {
+  var singers: List<Singer> = [zoe]
+  for id, name in [first, second, "{first} "] {
+    singer = Draft { name, height: "160" }.singer(Names.of(singers)) catch _ { continue }
+    singers.push(Singer { ..singer, id })
+    expect is_sound(singers)
+  }
+}
 
 expect Draft { name: "Al" }.singer(Names.of([])) fails :bad_height
 
