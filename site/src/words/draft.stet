@@ -1,7 +1,8 @@
 // A singer as they're typed into the form.
 import ../rules/roster { name_key, tidy_name }
 import ../rules/singer { Confidence, Mobility, Part, Singer }
-import ./units { Units, read_height }
+import ./heights { read_height }
+import ./units { Units }
 
 const longest_name = 40
 

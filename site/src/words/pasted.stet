@@ -1,7 +1,7 @@
 // Reads a list of singers that was pasted from a spreadsheet, or typed with commas.
 import ../rules/singer { Confidence, Mobility, Part, Singer }
 import ./draft { Draft, Names }
-import ./units { read_height }
+import ./heights { read_height }
 
 pub data Pasted { singers: List<Singer> = [], problems: List<Text> = [] }
 

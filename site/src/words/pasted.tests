@@ -24,6 +24,13 @@ test "each line that can't be read is reported by its number" {
   ]
 }
 
+test "a height that's only right in some other unit is reported" {
+  pasted = read_list("Ann, alto, 2 ft\nBo, bass, 6 m", [])
+  expect pasted.singers == []
+  expect pasted.problems
+    == ["Line 1: “2 ft” wasn't understood.", "Line 2: “6 m” wasn't understood."]
+}
+
 expect read_list("Ann, alto, 160, chair, no steps, can climb", []).singers[0].mobility == :chair
 
 test "no text makes it panic" (text: Text) { _ = read_list(text, []) }
