@@ -1,7 +1,6 @@
-// Which of the page's screens is showing, and the changes to the roster that depend on that.
+// Which of the page's screens is showing, and the changes of choir that open another.
 import ./plan/plan { Plan }
 import ./rules/choir { Choir }
-import ./rules/singer { Singer }
 import ./selection
 import ./state
 
@@ -13,13 +12,9 @@ pub table Screen | label: Str {
 
 pub var screen = Screen.arrange
 
-// While she's entering a new choir, there's no chart that she's seen and might want to keep. So
-// each newcomer gets everyone arranged afresh, and later ones are only fitted in.
-var is_entering_choir = false
-
 pub fn open(next: Screen) {
   @screen = next
-  @is_entering_choir = false
+  state.finish_entering()
   selection.clear()
 }
 
@@ -32,10 +27,4 @@ pub fn start_new_choir() {
 pub fn show_plan(opened: Plan) {
   state.replace_plan(opened)
   open(:arrange)
-}
-
-pub fn add_singers(newcomers: [Singer]) {
-  if state.plan.choir.singers.is_empty() { @is_entering_choir = true }
-  is_new = @is_entering_choir
-  state.change(plan => plan.add(newcomers, if is_new { :afresh } else { :if_needed }))
 }

@@ -5,10 +5,12 @@ import widgets/toasts
 import ./plan/lost_pins { lost_pins }
 import ./plan/plan { Plan, read_plan }
 import ./plan/sample { sample_choir }
+import ./plan/seating { Reach }
 import ./rules/chart { Chart }
 import ./rules/choir { Choir, Director }
 import ./rules/review { Move, moves_since }
 import ./rules/risers { Place, Risers }
+import ./rules/singer { Singer }
 import ./words/units { Units }
 
 const sample_names = sample_choir().singers.map(singer => singer.name)
@@ -20,6 +22,10 @@ var history = undo.History<Plan>.new(max_steps: 200)
 // The room while a slider or the director is being dragged. It's shown at once, and saved as one
 // step at the end.
 var trial: Room? = none
+
+// While she's entering a new choir, there's no chart that she's seen and might want to keep. So
+// each newcomer gets everyone arranged afresh, and later ones are only fitted in.
+var is_entering_choir = false
 
 live store =
   storage.slot("plan", Plan(Choir {}), from_text: read_plan, on.outside_change: forget_history())
@@ -47,6 +53,7 @@ fn with_room(take changed: Plan, room: Room) -> Plan {
 // Undo would otherwise erase what was done in another tab.
 fn forget_history() {
   @history.clear()
+  finish_entering()
   @trial = none
 }
 
@@ -89,6 +96,14 @@ pub fn unpin_all() {
 
 pub fn replace_plan(next: Plan) { save(next) }
 
+pub fn add_singers(newcomers: [Singer]) {
+  if @saved.choir.singers.is_empty() { @is_entering_choir = true }
+  reach: Reach = if @is_entering_choir { :afresh } else { :if_needed }
+  change(next => next.add(newcomers, reach))
+}
+
+pub fn finish_entering() { @is_entering_choir = false }
+
 // She's told if the move is refused, or if it took more than a swap.
 pub fn move(id: Int, to: Place) {
   before = @chart?.places() else return
@@ -118,6 +133,9 @@ pub fn undo_change() {
   var earlier = copy @saved
   @trial = none
   if @history.undo(edit earlier) { @store.set(earlier) }
+
+  // One more step back may bring back a choir that she has already arranged.
+  if earlier.choir.singers.is_empty() { finish_entering() }
 }
 
 pub fn redo_change() {

@@ -2,7 +2,6 @@
 import icons { Icon }
 import widgets/dialog
 import ../rules/roster { most_singers }
-import ../screens
 import ../state
 import ../words/pasted { read_list }
 
@@ -18,7 +17,7 @@ pub view PasteList() {
   live is_too_many = state.plan.choir.singers.size + @pasted.singers.size > most_singers
 
   fn add() {
-    screens.add_singers(@pasted.singers)
+    state.add_singers(@pasted.singers)
     @text = ""
     @is_open = false
   }

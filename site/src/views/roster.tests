@@ -64,6 +64,26 @@ test "a newcomer doesn't undo an order that she chose" {
     == ["Ben 1", "Ann 2", "Sue 3", "Sal 4"]
 }
 
+test "a choir that comes back while she's entering a new one isn't arranged afresh" {
+  mine = plan_of(["Ben Ann Sue ."])
+  tab = open_with(mine)
+  tab.click("More")
+  tab.click(role(:menuitem, "Start a new choir"))
+  tab.click("Replace")
+  add_singer(tab, "Tom", "170", "Tenor")
+  if each("by undo", "from another tab") == "by undo" {
+    for _ in 0..2 { tab.click("Undo") }
+  } else {
+    _ = open_with(mine)
+  }
+
+  add_singer(tab, "Sal", "160", "Soprano")
+  tab.click("Arrange")
+  tab.click("Floor plan")
+  expect cards(tab).map(card => card.replace(", Floor, place", ""))
+    == ["Ben 1", "Ann 2", "Sue 3", "Sal 4"]
+}
+
 test "a singer who can no longer climb comes down to the floor" {
   tab = open_with(plan_of(["Sue Sal .", "Sam . ."]))
   tab.click("Singers")

@@ -3,7 +3,6 @@ import widgets/dialog
 import ../plan/plan { TooManySingers }
 import ../rules/roster { most_singers }
 import ../rules/singer { Confidence, Mobility, Part, Singer }
-import ../screens
 import ../state
 import ../words/draft { Draft, Names }
 
@@ -17,7 +16,7 @@ pub view AddSinger() {
       return
     }
 
-    screens.add_singers([singer]) catch TooManySingers(_) {
+    state.add_singers([singer]) catch TooManySingers(_) {
       @problem = "A choir can have up to {most_singers} singers."
       return
     }
