@@ -1,5 +1,7 @@
+import random
 import ../rules/helpers { drawn }
-import ../rules/singer { Mobility, Part }
+import ../rules/review { gaps }
+import ../rules/singer { Confidence, Mobility, Part }
 import ./sample { sample_choir }
 
 fn plan_of(rows: [Str]) -> Plan {
@@ -38,6 +40,74 @@ test "a move on Sunday lasts through the next absence, but not past the day" {
   expect movers(plan).has("Sue to Floor, place 2")
   plan.bring_everyone_back()
   expect plan.chart() == usual and plan.seating().pins.is_empty()
+}
+
+test "a pin from one Sunday is gone by the next" {
+  var plan = plan_of(["Sue Sal Sam Sky"])
+  plan.set_away(4, true)
+  plan.move(1, Place { row: 0, column: 1 })
+  plan.set_away(4, false)
+  plan.set_away(4, true)
+  expect movers(plan) == [] and plan.seating().pins.is_empty()
+}
+
+test "someone who turns up late gets their usual place back, while others are still away" {
+  var plan = plan_of(["Sue Sal Sam Sky Sia"])
+  for id in [2, 5] { plan.set_away(id, true) }
+  plan.set_away(2, false)
+  expect movers(plan) == []
+}
+
+test "a change to the choir on Sunday reaches today's chart and the usual one" {
+  var plan = plan_of(["Sue Sal Sky .", "Sam . . ."])
+  plan.set_away(1, true)
+  plan.update(Singer { id: 4, name: "Sam", part: :soprano, height: 165, mobility: :chair })
+  expect plan.chart()?.spot_of(4)?.place.row == 0 and plan.chart()?.spots.size == 3
+  plan.bring_everyone_back()
+  expect plan.chart()?.spot_of(4)?.place.row == 0 and plan.chart()?.spots.size == 4
+}
+
+test "editing someone who's away leaves them away, and moves nobody" {
+  var plan = plan_of(["Sue Sal Sam . Ann"])
+  plan.set_away(1, true)
+  before = copy plan
+  plan.update(Singer { id: 1, name: "Susan", part: :soprano, height: 150 })
+  expect plan.choir.away().map(singer => singer.name) == ["Susan"]
+  expect plan.usual == before.usual and plan.today == before.today
+}
+
+test "someone who leaves takes their pin along, and their gap is closed from the nearer end" {
+  var plan = plan_of(["Sue Sal Sam Ann Amy Abi"])
+  plan.pin(2)
+  plan.remove(2)
+  expect plan.chart()?.spots.map(spot => spot.place.column) == [1, 2, 3, 4, 5]
+  plan.add([Singer { id: 0, name: "Sky", part: :soprano, height: 160 }], :if_needed)
+  expect plan.usual.pins.is_empty() and plan.chart()?.spot_of(2)?.place.column == 0
+}
+
+// Choirs other than the sample: 8 to 31 singers, on risers with little room to spare.
+fn random_choir(edit rng: random.Rng) -> Choir {
+  risers = Risers { rows: 2 + rng.below(3), columns: 5 + rng.below(4) }
+  singers = List.filled_by(risers.capacity() - 1 - rng.below(2), id => Singer {
+    id,
+    name: "Singer {id}",
+    part: Part.all[rng.below(4)],
+    height: 150 + rng.below(45),
+    confidence: Confidence.all[rng.below(3)],
+    mobility: if id < 3 { Mobility.all[rng.below(3)] } else { :climbs },
+  })
+
+  Choir { singers, risers, formation: Formation.all[rng.below(4)] }
+}
+
+test "whoever is away, the rest get a chart with no gaps" (seed: u32) {
+  set_time_limit(120s)
+  var rng = random.new(seed)
+  var plan = Plan.of(random_choir(edit rng))
+  for id in rng.sample(plan.choir.singers.map(singer => singer.id), 4) {
+    plan.set_away(id, true)
+    expect gaps(plan.chart() else panic("no chart")) == []
+  }
 }
 
 test "the order in which absences are marked makes no difference" {
@@ -154,6 +224,7 @@ test "whatever she does, there's a chart that keeps the pins, unless there can't
   var plan = plan_of(["Seth Sue Ann! Tom_", "Sal Amy? Abi Ben"])
   for at, step in steps {
     take_step(edit plan, step, "Singer {at}")
+    expect read_plan(json.encode(plan)) == plan
     if plan.chart() is some(chart) {
       expect chart.spots.all(
         spot => (plan.seating().pins.get(spot.singer.id) else spot.place) == spot.place

@@ -30,3 +30,12 @@ test "a name is only as long as it has to be" {
   expect singers.map(singer => short_name(singers, singer))
     == ["Ann", "Jo A.", "Jo É.", "Sam Bell", "Sam Boyd", "Sam"]
 }
+
+test "no two singers get the same short name" {
+  names = ["Jo", "Jo A.", "Jo Ames", "Jo Abel", "Jo Ann Ames", "Jo B.", "Jo Bell", "Joy"]
+  chosen = each(0..256)
+  singers = List
+    .filled_by(names.size, id => Singer { id, name: names[id], part: :alto, height: 160 })
+    .filter(singer => (chosen >> singer.id) % 2 == 1)
+  expect Set.of(singers.map(singer => short_name(singers, singer))).size == singers.size
+}
