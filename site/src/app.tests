@@ -1,3 +1,4 @@
+import json
 import test_tabs { css, open_blank_tab, open_tab }
 import ./helpers { open_with, plan_of }
 
@@ -17,6 +18,27 @@ test "Undo can't erase what another tab did" {
   expect first.is_enabled("Undo")
   open_tab("/").click("More steps")
   expect first.texts(css("output")) == ["1", "4"] and first.is_disabled("Undo")
+}
+
+test "the last 200 changes can be undone, and then redone" {
+  set_time_limit(120s)
+  tab = open_with(plan_of(["Sue Sal Ann"]))
+  for _ in 0..201 { tab.click("Curved") }
+  for _ in 0..199 { tab.press("ctrl+z") }
+  tab.click("Undo")
+  expect tab.is_checked("Curved") and tab.is_disabled("Undo")
+  tab.press("ctrl+shift+z")
+  expect not tab.is_checked("Curved")
+}
+
+test "a saved choir with one name twice isn't shown, or destroyed" {
+  saved = json.encode(plan_of(["Sue Sal Ann"])).replace("Sal", "Sue")
+  tab = open_blank_tab()
+  tab.store(:local, "plan", saved)
+  tab.visit("/")
+  expect tab.has_text(css("body"), "The choir that was saved here couldn't be read.")
+  tab.click("More places")
+  expect tab.stored(:local, "plan.unread") == saved
 }
 
 test "every screen fits a phone" {

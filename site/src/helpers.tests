@@ -3,12 +3,13 @@ import json
 import test_tabs { BrowserTab, css, open_blank_tab }
 import ./plan/plan { Plan }
 import ./plan/seating { Seating }
+import ./rules/choir { Formation }
 import ./rules/helpers { drawn }
 import ./rules/singer { Singer }
 
 // A plan whose singers stand as they're drawn. `drawn` explains the notation.
-pub fn plan_of(rows: [Str]) -> Plan {
-  (choir, places) = drawn(rows)
+pub fn plan_of(rows: [Str], formation: Formation = :side_by_side) -> Plan {
+  (choir, places) = drawn(rows, formation: formation)
   Plan(choir, usual: Seating(places: places))
 }
 

@@ -45,6 +45,19 @@ test "she's told when a drag moves others, or would put a chair on a step" {
   expect tab.count(css(".toast", showing: "moved to make that work.")) == 1
 }
 
+test "a drag onto a pin, or out of the section's reach, is refused with the reason" {
+  var plan = plan_of(["Sue Sal Ann Amy"])
+  plan.pin(1)
+  tab = open_with(plan)
+  tab.click("Floor plan")
+  before = cards(tab)
+  tab.drag("Sal, Floor, place 2", "Sue, Floor, place 1")
+  expect tab.is_visible("Sue is pinned there. Take out that pin first.")
+  tab.drag("Sal, Floor, place 2", "Amy, Floor, place 4")
+  expect tab.is_visible("No way was found to keep the sections together with Sal there.")
+  expect cards(tab) == before and tab.is_disabled("Undo")
+}
+
 test "a drag that ends nowhere, or is canceled, changes nothing" {
   tab = open_floor_plan(["Sue Sal Ann"])
   tab.drag("Sue, Floor, place 1", css(".you"))

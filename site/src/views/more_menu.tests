@@ -1,6 +1,7 @@
 import json
 import test_tabs { BrowserTab, css, open_tab, role }
 import ../helpers { cards, change_singer, names_in_picture, open_with, plan_of }
+import ../plan/plan { Plan }
 
 with test_tabs
 
@@ -72,4 +73,31 @@ test "the printout lists each row and the day's moves, but not who's unsure" {
   ]
 
   expect tab.count(css(".sign")) == 0
+}
+
+test "nothing on the printout depends on heights, or on who's unsure" {
+  var plan = plan_of(["Sue Sal Ann Amy", "Sky Sam . ."])
+  plan.set_away(2, true)
+  var other = copy plan
+  change_singer(edit other, "Sky", it => {
+    it.height = 100
+    it.confidence = :unsure
+  })
+
+  change_singer(edit other, "Sue", it => {
+    it.height = 210
+    it.confidence = :strong
+  })
+
+  expect printout(plan) == printout(other)
+}
+
+// All of its text, and how many shapes it has.
+fn printout(plan: Plan) -> (Text, Int) {
+  tab = open_with(plan)
+  tab.set_printing(true)
+  expect tab.screen().contains("Where we stand")
+  printed = (tab.screen(), tab.count(css(".print-sheet *")))
+  tab.close()
+  printed
 }

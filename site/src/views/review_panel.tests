@@ -1,5 +1,5 @@
 import test_tabs { css }
-import ../helpers { notes, open_with, plan_of, scores, tall_basses }
+import ../helpers { change_singer, notes, open_with, plan_of, scores, tall_basses }
 
 with test_tabs
 
@@ -13,6 +13,24 @@ test "a blocked view is flagged with whoever blocks it, as the director moves" {
   expect notes(tab) == ["Sue can't see you past Ben."]
   tab.click("Try again")
   expect scores(tab) == ["3 of 3 can see you"] and tab.count(css(".marker.blocked")) == 0
+}
+
+test "each blocked view names everyone who's in the way" {
+  var plan = plan_of([". Ben .", ". . .", ". Bob .", ". . .", ". Sue ."], formation: :mixed)
+  change_singer(edit plan, "Ben", it => it.height = 215)
+  change_singer(edit plan, "Bob", it => it.height = 180)
+  change_singer(edit plan, "Sue", it => it.height = 140)
+  tab = open_with(plan)
+  expect notes(tab) == ["Bob can't see you past Ben.", "Sue can't see you past Ben and Bob."]
+  expect scores(tab) == ["1 of 3 can see you"]
+}
+
+test "a split section gets a reason and a way out, but no chart" {
+  tab = open_with(plan_of(["Sue Ann Sal"]))
+  expect tab.is_visible("No way was found to keep each section together on these risers.")
+  expect scores(tab) == []
+  tab.click("Use a mixed formation")
+  expect scores(tab) == ["3 of 3 can see you"]
 }
 
 test "unsure singers on their own are listed, and gaps can be closed" {

@@ -97,3 +97,16 @@ test "a singer who can no longer climb comes down to the floor" {
   tab.click("Save")
   expect roster(tab)[2] == "Sam Soprano 165 cm Steady No steps Floor, place 3"
 }
+
+test "an edit can change a height, but can't take another singer's name" {
+  tab = open_with(plan_of(["Sue Sal ."]))
+  tab.click("Singers")
+  tab.click("Edit Sal")
+  tab.type(css("dialog [name=name]"), "SUE")
+  tab.type(css("dialog [name=height]"), "5 ft 1")
+  tab.click("Save")
+  expect tab.is_visible("There's already a singer called Sue.")
+  tab.type(css("dialog [name=name]"), "SAL")
+  tab.click("Save")
+  expect roster(tab)[1] == "SAL Soprano 155 cm Steady Can climb Floor, place 2"
+}
