@@ -234,6 +234,13 @@ pub fn Plan.add(edit self, newcomers: [Singer], reach: Reach) {
       and @choir.singers[..old @choir.singers.size] == old @choir.singers
   }
 
+  claim if succeeds {
+    every at, singer in newcomers {
+      spec added = @choir.singers[old @choir.singers.size + at]
+      added == Singer { ..singer, id: added.id }
+    }
+  }
+
   if @choir.singers.size + newcomers.size > most_singers { fail TooManySingers {} }
   var singers = copy @choir.singers
   for singer in newcomers { singers.push(Singer { ..singer, id: unused_id(singers) }) }

@@ -67,6 +67,30 @@ test "a change to the choir on Sunday reaches today's chart and the usual one" {
   expect plan.chart()?.spot_of(4)?.place.row == 0 and plan.chart()?.spots.size == 4
 }
 
+test "a newcomer on Sunday stands at their usual place, so that nobody has to move" {
+  var plan = plan_of(["Sue Sal Sam ."])
+  plan.set_away(1, true)
+  plan.add([Singer { id: 0, name: "Sky", part: :soprano, height: 160 }], :if_needed)
+  expect movers(plan) == [] and plan.chart()?.spot_of(4)?.place.column == 3
+}
+
+test "risers of another size get everyone arranged afresh" {
+  var plan = plan_of(["Ben Ann Sue"])
+  plan.set_risers(Risers { rows: 1, columns: 4 })
+  spots = plan.chart()?.spots else panic("no chart")
+  expect spots.sorted_by(spot => spot.place.column).map(spot => spot.singer.name)
+    == ["Sue", "Ann", "Ben"]
+}
+
+test "a choir can have 120 singers, and no more" {
+  var plan = plan_of(["Sue . ."])
+  altos = List.filled_by(120, id => Singer { id, name: "Alto {id}", part: :alto, height: 160 })
+  plan.add(altos[1..], :if_needed)
+  expect plan.add(altos[..1], :if_needed) fails TooManySingers {}
+  expect read_plan(json.encode(plan))?.choir.singers.size == 120
+  expect not is_sound(plan.choir.singers + altos[..1])
+}
+
 test "editing someone who's away leaves them away, and moves nobody" {
   var plan = plan_of(["Sue Sal Sam . Ann"])
   plan.set_away(1, true)

@@ -2,6 +2,7 @@ import json
 import test_tabs { BrowserTab, css, open_tab, role }
 import ../helpers { cards, change_singer, names_in_picture, open_with, plan_of }
 import ../plan/plan { Plan }
+import ../rules/risers { Place }
 
 with test_tabs
 
@@ -73,6 +74,12 @@ test "the printout lists each row and the day's moves, but not who's unsure" {
   ]
 
   expect tab.count(css(".sign")) == 0
+}
+
+test "the printout lists a row as it stands, and not in the roster's order" {
+  var plan = plan_of(["Sue Sal Sam"])
+  plan.move(1, Place { row: 0, column: 2 })
+  expect printout(plan).0.contains("Floor: Sam, Sal, Sue")
 }
 
 test "nothing on the printout depends on heights, or on who's unsure" {

@@ -13,6 +13,13 @@ fn add_singer(tab: BrowserTab, name: Str, height: Str, part: Str, steps: Str = "
 
 fn roster(tab: BrowserTab) -> List<Text> { tab.texts(css(".roster tbody tr:has(strong)")) }
 
+// Opens the floor plan, and reads where each singer stands on the floor.
+fn places(tab: BrowserTab) -> List<Text> {
+  tab.click("Arrange")
+  tab.click("Floor plan")
+  cards(tab).map(card => card.replace(", Floor, place", ""))
+}
+
 test "she starts her own choir, and everyone she enters gets a place" {
   tab = open_tab("/")
   tab.click("Start your own")
@@ -58,10 +65,23 @@ test "a newcomer doesn't undo an order that she chose" {
   tab = open_with(plan_of(["Ben Ann Sue ."]))
   tab.click("Singers")
   add_singer(tab, "Sal", "160", "Soprano")
-  tab.click("Arrange")
-  tab.click("Floor plan")
-  expect cards(tab).map(card => card.replace(", Floor, place", ""))
-    == ["Ben 1", "Ann 2", "Sue 3", "Sal 4"]
+  expect places(tab) == ["Ben 1", "Ann 2", "Sue 3", "Sal 4"]
+}
+
+test "a new choir keeps her room, and is arranged afresh only until she has looked at it" {
+  tab = open_with(plan_of(["Amy . . ."]))
+  tab.click("More")
+  tab.click(role(:menuitem, "Start a new choir"))
+  tab.click("Replace")
+  add_singer(tab, "Ben", "180", "Bass")
+  add_singer(tab, "Sue", "160", "Soprano")
+  add_singer(tab, "Tom", "170", "Tenor")
+  expect places(tab) == ["Ben 4", "Sue 2", "Tom 3"]
+  expect tab.texts(css("output")) == ["0", "4"]
+
+  tab.click("Singers")
+  add_singer(tab, "Ann", "160", "Alto")
+  expect places(tab) == ["Ben 4", "Sue 2", "Tom 3", "Ann 1"]
 }
 
 test "a choir that comes back while she's entering a new one isn't arranged afresh" {
@@ -78,10 +98,7 @@ test "a choir that comes back while she's entering a new one isn't arranged afre
   }
 
   add_singer(tab, "Sal", "160", "Soprano")
-  tab.click("Arrange")
-  tab.click("Floor plan")
-  expect cards(tab).map(card => card.replace(", Floor, place", ""))
-    == ["Ben 1", "Ann 2", "Sue 3", "Sal 4"]
+  expect places(tab) == ["Ben 1", "Ann 2", "Sue 3", "Sal 4"]
 }
 
 test "a singer who can no longer climb comes down to the floor" {

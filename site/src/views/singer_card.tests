@@ -123,3 +123,14 @@ test "nothing is said of a pin that she takes out, or that was only for the day"
   tab.click("Unpin")
   expect toasts(tab) == [] and tab.count(css(".pin")) == 0
 }
+
+test "both pictures show the day's pins while someone is away" {
+  var plan = pinned_on_top()
+  plan.set_away(3, true)
+  plan.unpin(4)
+  plan.pin(1)
+  tab = open_with(plan)
+  expect tab.texts(css(".placed:has(.pin) .name")) == ["Sue"]
+  tab.click("Floor plan")
+  expect tab.texts(css(".place-card:has(.pin) .name")) == ["Sue"]
+}

@@ -31,6 +31,23 @@ test "a height that's only right in some other unit is reported" {
     == ["Line 1: “2 ft” wasn't understood.", "Line 2: “6 m” wasn't understood."]
 }
 
+fn ann_with(cells: Str) -> Singer { read_list("Ann, 160, {cells}", []).singers[0] }
+
+test "each word for a part or a need is read as that" {
+  expect ["S", "sop", "Soprano", "A", "alto", "T", "tenor", "B", "bass", "baritone"]
+      .map(word => ann_with(word).part.letter)
+      .join("")
+    == "SSSAATTBBB"
+  expect ["no steps", "No stairs", "can't climb", "floor"].all(
+    word => ann_with("alto, {word}").mobility == :no_steps
+  )
+  expect ["chair", "Needs a chair", "seated", "wheelchair"].all(
+    word => ann_with("alto, {word}").mobility == :chair
+  )
+  expect ann_with("alto, can climb").mobility == :climbs
+    and ann_with("alto, unsure").confidence == :unsure
+}
+
 expect read_list("Ann, alto, 160, chair, no steps, can climb", []).singers[0].mobility == :chair
 
 test "no text makes it panic" (text: Text) { _ = read_list(text, []) }
