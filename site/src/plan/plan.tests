@@ -68,10 +68,11 @@ test "a change to the choir on Sunday reaches today's chart and the usual one" {
 }
 
 test "a newcomer on Sunday stands at their usual place, so that nobody has to move" {
-  var plan = plan_of(["Sue Sal Sam ."])
-  plan.set_away(1, true)
+  (row, away, free) = each(("Sue Sal Sam .", 1, 3), (". Sue Sal Sam", 3, 0))
+  var plan = plan_of([row])
+  plan.set_away(away, true)
   plan.add([Singer { id: 0, name: "Sky", part: :soprano, height: 160 }], :if_needed)
-  expect movers(plan) == [] and plan.chart()?.spot_of(4)?.place.column == 3
+  expect movers(plan) == [] and plan.chart()?.spot_of(4)?.place.column == free
 }
 
 test "risers of another size get everyone arranged afresh" {
