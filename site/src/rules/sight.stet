@@ -136,7 +136,6 @@ pub proof fn a_line_to_one_side(from: Point, to: Point, crown: Point, part: Int,
 
   // The code's lengths are the same ones, scaled by `whole` in place of `parts`.
   prove whole > 0 and along * parts == whole * part
-  prove aside * parts == x * dy - y * dx
   proof same_sign(along, parts, part, whole)
   proof same_sign(whole - along, parts, parts - part, whole)
   proof same_distance(x, y, parts, dx, dy, aside, 12)
@@ -154,7 +153,6 @@ proof fn same_distance(x: Int, y: Int, parts: Int, dx: Int, dy: Int, aside: Int,
   claim (aside * aside < radius * radius * whole)
     == (x * x + y * y < radius * radius * parts * parts)
 
-  prove aside * aside * parts * parts == (x * x + y * y) * whole
   room = radius * radius * parts * parts - x * x - y * y
   proof same_sign(radius * radius * whole - aside * aside, parts * parts, room, whole)
 }
