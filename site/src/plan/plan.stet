@@ -75,7 +75,12 @@ pub fn Plan.chart(self) -> Chart? {
 }
 
 // The chart of the whole choir.
-fn Plan.usual_chart(self) -> Chart? { Chart.of(with_everyone(@choir), @usual.places) }
+fn Plan.usual_chart(self) -> Chart? {
+  claim if result is some(chart) { chart.shows(with_everyone(@choir), @usual.places) }
+  claim (result is not none) == has_chart(with_everyone(@choir), @usual.places)
+
+  Chart.of(with_everyone(@choir), @usual.places)
+}
 
 // Who stands somewhere other than usual today. It's none if there's no usual chart to compare with.
 pub fn Plan.moves(self) -> List<Move>? {
@@ -145,6 +150,9 @@ pub fn Plan.move(edit self, id: Int, to: Place) {
 
 pub fn Plan.pin(edit self, id: Int) {
   claim @is_reseating_of(old self)
+  claim if old @chart() is some(chart) and chart.spot_of(id) is some(spot) {
+    succeeds and @seating().pins.get(id) == spot.place and chart.shows(@choir, @seating().places)
+  }
 
   @move(id, @chart()?.spot_of(id)?.place else return)
 }

@@ -125,6 +125,11 @@ pub fn Seating.move(edit self, choir: Choir, id: Int, to: Place) {
   claim if fails { identical(self, old self) } else { @pins.get(id) == to }
   claim if succeeds { has_chart(choir, @places) and @places.get(id) == to }
 
+  // Pinning someone where they stand is never refused, and moves nobody.
+  claim if Chart.of(choir, old @places) is some(chart) and chart.spot_of(id)?.place == to {
+    succeeds and chart.shows(choir, @places)
+  }
+
   // No other pin is added or moved. One comes out only if it's at that very place.
   claim every other, pin in @pins { other == id or (old @pins).get(other) == pin }
   claim every other, pin in old @pins { other == id or pin == to or @pins.get(other) == pin }
@@ -143,8 +148,13 @@ pub fn Seating.move(edit self, choir: Choir, id: Int, to: Place) {
   // Someone who's away may still have a pin at this place.
   var pins = @pins.filter((_, place) => place != to)
   pins[id] = to
+  prove if mover.place == to {
+    chart.shows(choir, swapped) and is_answer(chart, choir, pins)
+  }
+
   moved = checked(choir, swapped, pins)
     else adjust(choir, @places, pins, 1)
     else fail Refusal.would_split(mover.singer)
+  prove if mover.place == to { moved == chart }
   self = Seating { places: moved.places(), pins }
 }

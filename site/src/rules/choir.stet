@@ -32,4 +32,12 @@ pub fn Choir.present(self) -> List<Singer> { @singers.filter(singer => not singe
 
 pub fn Choir.away(self) -> List<Singer> { @singers.filter(singer => singer.is_away) }
 
-pub fn Choir.singer(self, id: Int) -> Singer? { @singers.first_where(singer => singer.id == id) }
+pub fn Choir.singer(self, id: Int) -> Singer? {
+  claim if result is some(singer) {
+    @singers.has(singer) and singer.id == id
+  } else {
+    every singer in @singers { singer.id != id }
+  }
+
+  @singers.first_where(singer => singer.id == id)
+}
