@@ -24,6 +24,14 @@ const config = site.Config { base: "./" }
 // Every change to the plan says whose pins it took out, unless that's what she asked for.
 claim never uses state.save except [state.change, state.unpin, state.unpin_all, state.replace_plan]
 
+// Nor can a change go round that, and write to the browser's storage itself.
+claim never uses Storage.set except [
+  state.save,
+  state.undo_change,
+  state.redo_change,
+  state.set_units,
+]
+
 type Shortcut = undo | redo | deselect
 
 const commands = [
