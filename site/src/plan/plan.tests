@@ -42,6 +42,19 @@ test "a move on Sunday lasts through the next absence, but not past the day" {
   expect plan.chart() == usual and plan.seating().pins.is_empty()
 }
 
+test "trying again on Sunday keeps the day's pins, however hard they were to arrange" {
+  var plan = Plan.of(sample_choir())
+  plan.set_away(11, true)
+  for (id, row, column) in [(22, 2, 3), (15, 0, 7), (17, 1, 0)] {
+    plan.move(id, Place { row, column })
+  }
+
+  for seed in 1..=3 {
+    plan.try_again(seed)
+    expect plan.today.pins.keys().sorted() == [15, 17, 22]
+  }
+}
+
 test "a pin from one Sunday is gone by the next" {
   var plan = plan_of(["Sue Sal Sam Sky"])
   plan.set_away(4, true)
