@@ -116,9 +116,18 @@ pub spec fn Plan.is_reseating_of(self, before: Plan) -> Bool {
   @choir == before.choir and if before.has_absences() { identical(@usual, before.usual) }
 }
 
+// If a chart was on show, one still is, and whoever was pinned on it has the same pin.
+pub spec fn Plan.keeps_pins_of(self, before: Plan) -> Bool {
+  if before.chart() is some(chart) {
+    @chart() is not none and every spot in chart.spots {
+      @seating().pins.get(spot.singer.id) == before.seating().pins.get(spot.singer.id)
+    }
+  }
+}
+
 // While anyone is away, this tries another adjustment, and leaves the usual seating alone.
 pub fn Plan.try_again(edit self, seed: Int) {
-  claim @is_reseating_of(old self)
+  claim @is_reseating_of(old self) and @keeps_pins_of(old self)
 
   if @has_absences() {
     @adjust_today(:afresh, seed: seed)
@@ -128,7 +137,7 @@ pub fn Plan.try_again(edit self, seed: Int) {
 }
 
 pub fn Plan.close_gaps(edit self) {
-  claim @is_reseating_of(old self)
+  claim @is_reseating_of(old self) and @keeps_pins_of(old self)
 
   choir = copy @choir
   @seating().refit(choir, :close_gaps)

@@ -32,12 +32,16 @@ pub Seating is StandIn {
 // How much may move: nobody unless a rule needs it, a few so as to close the gaps, or everyone.
 pub type Reach = if_needed | close_gaps | afresh
 
-// Follows a change to the choir. The first three claims are those of `search_from`.
+// Follows a change to the choir. The first four claims are those of `search_from`.
 pub fn Seating.refit(edit self, choir: Choir, reach: Reach, seed: Int = 1) {
   spec usable = usable_pins(choir, old @pins)
   claim every id, pin in @pins { usable.get(id) == pin }
   claim identical(@places, old @places) or has_chart(choir, @places)
   claim if search(choir, old @places, usable, reach, seed) is not none {
+    @pins == usable and has_chart(choir, @places)
+  }
+
+  claim if checked(choir, old @places, usable) is not none {
     @pins == usable and has_chart(choir, @places)
   }
 
@@ -66,6 +70,11 @@ pub fn Seating.search_from(edit self, start: Places, choir: Choir, reach: Reach,
   claim every id, pin in @pins { usable.get(id) == pin }
   claim if search(choir, start, usable, reach, seed) is some(chart) {
     @pins == usable and chart.shows(choir, @places)
+  }
+
+  // However the search fares, no pin comes out if the places already keep them all.
+  claim if checked(choir, old @places, usable) is not none {
+    @pins == usable and has_chart(choir, @places)
   }
 
   @pins = usable_pins(choir, @pins)
