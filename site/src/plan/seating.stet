@@ -3,7 +3,7 @@ import ../rules/chart { Chart, Places, can_stand, has_chart }
 import ../rules/choir { Choir }
 import ../rules/risers { Place }
 import ../rules/singer { Singer }
-import ../search/arrange { adjust, arrange, checked, is_answer }
+import ../search/arrange { adjust, arrange, checked, is_answer, nudge }
 
 // The places outlast a change that leaves no room, so that they're still there once it's put right.
 pub type Seating { pub readonly places: Places = Places(), pub readonly pins: Places = Places() }
@@ -58,8 +58,8 @@ pub fn Seating.refit(edit self, choir: Choir, reach: Reach, seed: Int = 1) {
   }
 }
 
-// Looks for new places, starting from `start`. A pin gives way if it would leave someone without a
-// place.
+// Looks for new places, starting from `start`, or failing that from where everyone stands now. A
+// pin gives way if it would leave someone without a place.
 pub fn Seating.search_from(edit self, start: Places, choir: Choir, reach: Reach, seed: Int) {
   // Nobody moves except to make a chart, so a choir that has one never loses it.
   claim identical(@places, old @places) or has_chart(choir, @places)
@@ -79,6 +79,8 @@ pub fn Seating.search_from(edit self, start: Places, choir: Choir, reach: Reach,
 
   @pins = usable_pins(choir, @pins)
   if search(choir, start, @pins, reach, seed) is some(chart) {
+    @places = chart.places()
+  } else if nudge(choir, @places, @pins, seed) is some(chart) {
     @places = chart.places()
   } else if search(choir, start, Places(), reach, seed) is some(chart) {
     self = Seating(places: chart.places(), pins: @pins)

@@ -1,4 +1,4 @@
-// The two searches: for a new arrangement, and for a small adjustment to one. Nothing about how
+// The searches, for a new arrangement and for a small adjustment to one. Nothing about how
 // they search is proved. Each answer has to get past `Chart.of`, and the check of the pins here.
 import random
 import ../rules/chart { Chart, Places }
@@ -50,6 +50,21 @@ pub fn adjust(choir: Choir, before: Places, pins: Places, seed: Int) -> Chart? {
   if choir.present().size > choir.risers.capacity() { return none }
   found = search_near(choir, before, pins, seed) else return arrange(choir, before, pins, seed)
   checked(choir, found.places, pins)
+}
+
+// A quick adjustment, which gives up if there's none close by. It always finds a chart if `before`
+// is one.
+pub fn nudge(choir: Choir, before: Places, pins: Places, seed: Int) -> Chart? {
+  claim if result is some(chart) { is_answer(chart, choir, pins) }
+  claim if checked(choir, before, pins) is not none { result is not none }
+
+  if choir.present().size <= choir.risers.capacity()
+      and search_near(choir, before, pins, seed) is some(found)
+      and checked(choir, found.places, pins) is some(chart) {
+    return chart
+  }
+
+  checked(choir, before, pins)
 }
 
 // The chart that has just these places, if they keep the rules and the pins.
