@@ -148,6 +148,15 @@ test "whoever is away, the rest get a chart with no gaps" (seed: u32) {
   }
 }
 
+test "one absence doesn't rearrange the choir if it cuts a pinned singer off from their section" {
+  var plan = Plan.of(sample_choir())
+
+  // Theo is the only other tenor whom Isaac then touches.
+  plan.move(25, Place { row: 1, column: 8 })
+  plan.set_away(27, true)
+  expect movers(plan).size <= 8 and plan.today.pins.keys() == [25]
+}
+
 test "the order in which absences are marked makes no difference" {
   var first = Plan.of(sample_choir()), second = copy first
   for id in [4, 16, 25] { first.set_away(id, true) }
