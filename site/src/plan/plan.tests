@@ -157,6 +157,18 @@ test "one absence doesn't rearrange the choir if it cuts a pinned singer off fro
   expect movers(plan).size <= 8 and plan.today.pins.keys() == [25]
 }
 
+test "wherever she has dragged someone, an absence from their section moves few singers" {
+  set_time_limit(120s)
+  var plan = Plan.of(sample_choir())
+  dragged = plan.choir.singer(each(4, 20, 24, 32)) else panic("no such singer")
+  plan.move(dragged.id, Place { row: each(1, 2, 3), column: each(1, 4, 8) })
+  for singer in plan.choir.singers.filter(singer => singer.part == dragged.part) {
+    var sunday = copy plan
+    sunday.set_away(singer.id, true)
+    expect movers(sunday).size <= 11 and sunday.today.pins.has(dragged.id)
+  }
+}
+
 test "the order in which absences are marked makes no difference" {
   var first = Plan.of(sample_choir()), second = copy first
   for id in [4, 16, 25] { first.set_away(id, true) }
