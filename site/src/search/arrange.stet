@@ -13,17 +13,18 @@ import ./wishes { fresh_wishes, staying_wishes }
 // after the first of those.
 const retries = 5
 
-// An adjustment is the best of this many short searches.
-const adjustment_tries = 4
-
 // Steps are for each place on the risers. A hotter search strays further before it settles.
 const full_effort = Effort { steps: 600, first_temperature: 100.0 }
-const adjustment_effort = Effort { steps: 200, first_temperature: 120.0 }
 
 // The later retries are hot enough to split a second section on the way to joining up the first.
 fn retry_effort(attempt: Int) -> Effort {
   Effort { steps: 400, first_temperature: 700.0 * F64(attempt) }
 }
+
+// An adjustment is the best of a few short searches, or if those all fail, of some hotter ones.
+// Hotter still would forget where everyone stood.
+const quick_efforts: List<Effort> = List.filled(4, Effort { steps: 200, first_temperature: 120.0 })
+const hot_efforts: List<Effort> = List.filled(retries, retry_effort(1))
 
 // The chart is for this choir, and has everyone who's pinned at their pin.
 pub spec fn is_answer(chart: Chart, choir: Choir, pins: Places) -> Bool {
@@ -48,7 +49,9 @@ pub fn adjust(choir: Choir, before: Places, pins: Places, seed: Int) -> Chart? {
   claim if result is some(chart) { is_answer(chart, choir, pins) }
 
   if choir.present().size > choir.risers.capacity() { return none }
-  found = search_near(choir, before, pins, seed) else return arrange(choir, before, pins, seed)
+  found = search_near(choir, before, pins, quick_efforts, seed)
+    else search_near(choir, before, pins, hot_efforts, seed)
+    else try search_back(choir, before, pins, seed)
   checked(choir, found.places, pins)
 }
 
@@ -59,7 +62,7 @@ pub fn nudge(choir: Choir, before: Places, pins: Places, seed: Int) -> Chart? {
   claim if checked(choir, before, pins) is not none { result is not none }
 
   if choir.present().size <= choir.risers.capacity()
-      and search_near(choir, before, pins, seed) is some(found)
+      and search_near(choir, before, pins, quick_efforts, seed) is some(found)
       and checked(choir, found.places, pins) is some(chart) {
     return chart
   }
@@ -97,13 +100,23 @@ fn search_afresh(choir: Choir, before: Places, pins: Places, seed: Int) -> Found
   anneal(Board(choir, fresh_wishes(choir, outline), occupants), pins, full_effort, edit rng)
 }
 
-fn search_near(choir: Choir, before: Places, pins: Places, seed: Int) -> Found? {
+fn search_near(choir: Choir, before: Places, pins: Places, efforts: [Effort], seed: Int) -> Found? {
   wishes = staying_wishes(choir, patches(choir, usual_order(choir)), before)
   board = Board(choir, wishes, try first_occupants(choir, wishes, pins))
   var rng = random.new(seed), results = List<Found>()
-  for _ in 0..adjustment_tries {
-    if anneal(board, pins, adjustment_effort, edit rng) is some(found) { results.push(found) }
+  for effort in efforts {
+    if anneal(board, pins, effort, edit rng) is some(found) { results.push(found) }
   }
 
   results.min_by(found => found.cost)
+}
+
+// An adjustment's last resort is to arrange afresh, and then send back as many as it can.
+fn search_back(choir: Choir, before: Places, pins: Places, seed: Int) -> Found? {
+  fresh = try search_afresh(choir, before, pins, seed)
+  outline = patches(choir, usual_order(choir))
+  occupants = try first_occupants(choir, staying_wishes(choir, outline, fresh.places), pins)
+  board = Board(choir, staying_wishes(choir, outline, before), occupants)
+  var rng = random.new(seed)
+  anneal(board, pins, retry_effort(1), edit rng)
 }
