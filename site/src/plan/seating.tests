@@ -56,3 +56,10 @@ test "a pin comes out if the section can't be joined up round it" {
   expect Chart.of(choir, seating.places) is not none
   expect seating.pins.has(1) != seating.pins.has(3)
 }
+
+test "an awkward pin doesn't cost her the harmless ones" {
+  (choir, places) = drawn(["Ben Tom Sue Ann Sal"])
+  var seating = Seating(places: places, pins: places.filter((id, _) => id != 4))
+  seating.refit(choir, :afresh)
+  expect names(choir, seating)[0].starts_with("Ben Tom") and seating.pins.size == 3
+}
