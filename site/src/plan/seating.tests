@@ -1,4 +1,6 @@
+import random
 import ../rules/helpers { drawn }
+import ../search/small_choirs { Entries, can_be_arranged, small_choir }
 
 fn names(choir: Choir, seating: Seating) -> List<Text> {
   chart = Chart.of(choir, seating.places) else panic("no chart")
@@ -62,4 +64,27 @@ test "an awkward pin doesn't cost her the harmless ones" {
   var seating = Seating(places: places, pins: places.filter((id, _) => id != 4))
   seating.refit(choir, :afresh)
   expect names(choir, seating)[0].starts_with("Ben Tom") and seating.pins.size == 3
+}
+
+test "on small risers, a pin comes out only if no chart has it along with those that stay" (
+  entries: Entries,
+  seed: u32,
+  reach: Reach,
+) {
+  set_time_limit(120s)
+  choir = small_choir(entries)
+  var rng = random.new(seed)
+  shuffled = rng.sample(choir.risers.places(), 6)
+  places = Map.of(choir.singers, singer => (singer.id, shuffled[singer.id]))
+  var pins = copy places
+  for _ in 0..rng.below(3) { pins.swap_remove(rng.below(6)) }
+
+  var seating = Seating(places: places, pins: pins)
+  seating.refit(choir, reach)
+  expect (Chart.of(choir, seating.places) is not none) == can_be_arranged(choir, Places(), Places())
+  for id, pin in pins {
+    var wanted = copy seating.pins
+    wanted[id] = pin
+    expect seating.pins.has(id) or not can_be_arranged(choir, Places(), wanted)
+  }
 }

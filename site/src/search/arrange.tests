@@ -5,6 +5,7 @@ import ../rules/review { gaps, moves_since, unsupported }
 import ../rules/risers { Place, Risers }
 import ../rules/sight { blocked_views }
 import ../rules/singer { Part, Singer }
+import ./small_choirs { Entries, can_be_arranged, small_choir }
 
 fn fresh(choir: Choir, seed: Int = 1) -> Chart {
   arrange(choir, Places(), Places(), seed) else panic("no arrangement")
@@ -89,34 +90,12 @@ test "two sections can trade sides round a pin" {
   expect arrange(choir, Places(), pins, each(1..=20))?.places() == places
 }
 
-// The model tries every way of giving the singers places.
-fn can_be_arranged(choir: Choir, places: Places, pins: Places) -> Bool {
-  singer = choir.singers.get(places.size) else return checked(choir, places, pins) is not none
-  choir.risers.places().any(place => {
-    if places.values().has(place) { return false }
-    var more = copy places
-    more[singer.id] = place
-    can_be_arranged(choir, more, pins)
-  })
-}
-
-type Entry { part: Part, can_climb: Bool }
-type Entries = List<Entry> where it.size <= 6
-
 test "on small risers, it finds a chart whenever there is one" (
   entries: Entries,
   pinned: (u8?, u8?),
 ) {
   set_time_limit(120s)
-  singers = List.filled_by(entries.size, id => Singer {
-    id,
-    name: "Singer",
-    part: entries[id].part,
-    height: 165,
-    mobility: if entries[id].can_climb { :climbs } else { :chair },
-  })
-
-  choir = Choir { singers, risers: Risers { rows: 2, columns: 3 } }
+  choir = small_choir(entries)
   var pins = Places()
   if pinned.0 is some(at) { pins[0] = choir.risers.places()[at % 6] }
   if pinned.1 is some(at) { pins[1] = choir.risers.places()[at % 6] }
