@@ -96,6 +96,15 @@ test "risers of another size get everyone arranged afresh" {
     == ["Sue", "Ann", "Ben"]
 }
 
+test "most pins from a mixed formation outlast a change to sections, on small risers or large" {
+  set_time_limit(120s)
+  risers = Risers { rows: 4, columns: each(10, 13) }
+  var plan = Plan.of(Choir { ..sample_choir(), risers, formation: :mixed })
+  for at in 0..11 { plan.pin(1 + 3 * at) }
+  plan.set_formation(:side_by_side)
+  expect plan.chart() is not none and 8 <= plan.usual.pins.size < 11
+}
+
 test "a choir can have 120 singers, and no more" {
   var plan = plan_of(["Sue . ."])
   altos = List.filled_by(120, id => Singer { id, name: "Alto {id}", part: :alto, height: 160 })

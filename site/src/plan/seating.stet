@@ -82,7 +82,7 @@ pub fn Seating.search_from(edit self, start: Places, choir: Choir, reach: Reach,
     @places = chart.places()
   } else if nudge(choir, @places, @pins, seed) is some(chart) {
     @places = chart.places()
-  } else if search(choir, start, Places(), reach, seed) is some(chart) {
+  } else if search_with_fewer_pins(choir, start, @pins, reach, seed) is some(chart) {
     self = Seating(places: chart.places(), pins: @pins)
   }
 }
@@ -108,6 +108,44 @@ fn search(choir: Choir, before: Places, pins: Places, reach: Reach, seed: Int) -
   } else {
     adjust(choir, before, pins, seed)
   }
+}
+
+// On the largest risers a long search takes seconds to fail, which is too slow for every pin.
+const most_places_for_long_searches = 50
+
+// For pins that can't all be kept. It mends the chart without them, and then puts back one at a
+// time those that this cost, so that an awkward pin doesn't take harmless ones with it.
+fn search_with_fewer_pins(
+  choir: Choir,
+  start: Places,
+  pins: Places,
+  reach: Reach,
+  seed: Int,
+) -> Chart? {
+  claim if result is some(chart) { chart.choir == choir }
+
+  var mended = try adjust(choir, start, Places(), seed)
+  for id, pin in pins {
+    invariant mended.choir == choir
+
+    places = mended.places()
+    var wanted = pins_kept(mended, pins)
+    if wanted.has(id) { continue }
+    wanted[id] = pin
+    found = if choir.risers.capacity() <= most_places_for_long_searches {
+      adjust(choir, places, wanted, seed)
+    } else {
+      nudge(choir, places, wanted, seed)
+    }
+
+    mended = found else continue
+  }
+
+  search(choir, start, pins_kept(mended, pins), reach, seed) else mended
+}
+
+fn pins_kept(chart: Chart, pins: Places) -> Places {
+  Seating(places: chart.places(), pins: pins).pins
 }
 
 pub fn Seating.forget(edit self, id: Int) {
