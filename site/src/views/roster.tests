@@ -127,3 +127,19 @@ test "an edit can change a height, but can't take another singer's name" {
   tab.click("Save")
   expect roster(tab)[1] == "SAL Soprano 155 cm Steady Can climb Floor, place 2"
 }
+
+test "a form that was left open doesn't erase what another tab said of that singer" {
+  tab = open_with(plan_of(["Sue Sal .", "Sam . ."]))
+  tab.click("Singers")
+  tab.click("Edit Sam")
+
+  other = open_tab("/")
+  other.click("Singers")
+  other.click("Edit Sam")
+  other.type(css("dialog [name=mobility]"), "No steps")
+  other.click("Save")
+
+  tab.type(css("dialog [name=height]"), "170")
+  tab.click("Save")
+  expect roster(other)[2] == "Sam Soprano 165 cm Steady No steps Floor, place 3"
+}
