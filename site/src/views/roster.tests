@@ -1,5 +1,6 @@
+import json
 import test_tabs { BrowserTab, css, open_tab, role }
-import ../helpers { cards, names_in_picture, open_with, plan_of }
+import ../helpers { cards, change_singer, names_in_picture, open_with, plan_of }
 
 with test_tabs
 
@@ -142,4 +143,33 @@ test "a form that was left open doesn't erase what another tab said of that sing
   tab.type(css("dialog [name=height]"), "170")
   tab.click("Save")
   expect roster(other)[2] == "Sam Soprano 165 cm Steady No steps Floor, place 3"
+}
+
+test "an edit is saved just when no other tab has changed that singer since the form opened" {
+  var plan = plan_of(["Sue Sal Sam"])
+  tab = open_with(plan)
+  tab.click("Singers")
+  tab.click("Edit Sam")
+  tab.type(css("dialog [name=height]"), "170")
+
+  elsewhere = each(0..9)
+  match elsewhere {
+    0 => change_singer(edit plan, "Sue", it => it.height = 150)
+    1 => plan.set_away(3, true)
+    2 => change_singer(edit plan, "Sam", it => it.name = "Samantha")
+    3 => change_singer(edit plan, "Sam", it => it.height = 150)
+    4 => change_singer(edit plan, "Sam", it => it.part = :alto)
+    5 => change_singer(edit plan, "Sam", it => it.confidence = :unsure)
+    6 => change_singer(edit plan, "Sam", it => it.mobility = :chair)
+    7 => plan.remove(3)
+    else => plan = plan_of(["Ann Amy Abi"])
+  }
+
+  tab.store(:local, "plan", json.encode(plan))
+  tab.click("Save")
+  is_unchanged = elsewhere <= 1
+  if is_unchanged { change_singer(edit plan, "Sam", it => it.height = 170) }
+  expect tab.stored(:local, "plan") == json.encode(plan)
+  expect tab.is_visible("Sam has been changed in another tab. Cancel, and look again.")
+    != is_unchanged
 }
