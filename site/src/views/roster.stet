@@ -4,7 +4,7 @@ import icons { Icon }
 import extra/data_table
 import widgets/toasts
 import ../plan/plan { Plan }
-import ../rules/singer { Confidence, Mobility, Part }
+import ../rules/singer { Confidence, Mobility, Part, Singer }
 import ../state
 import ./singer_form { EditSinger }
 
@@ -45,7 +45,8 @@ fn entries_of(plan: Plan) -> List<Entry> {
 }
 
 pub view Roster() {
-  var edited_id: Int? = none
+  // The singer as they were when the form opened.
+  var edited: Singer? = none
 
   live entries = entries_of(state.plan)
   live table = data_table.table(
@@ -67,11 +68,11 @@ pub view Roster() {
     empty="Nobody is in the choir yet. Add your first singer."
   >
     view cell(entry, field) {
-      <Cell entry={entry} field={field} on.change={@edited_id = entry.id}/>
+      <Cell entry={entry} field={field} on.change={@edited = state.plan.choir.singer(entry.id)}/>
     }
   </data_table.Table>
-  if @edited_id is some(id) and state.plan.choir.singer(id) is some(singer) {
-    <EditSinger key={id} singer={singer} on.close={@edited_id = none}/>
+  if @edited is some(singer) {
+    <EditSinger key={singer.id} singer={singer} on.close={@edited = none}/>
   }
 }
 

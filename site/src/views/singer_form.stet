@@ -39,6 +39,12 @@ pub view EditSinger(singer: Singer, on.close) {
   var problem = ""
 
   fn save() {
+    // The form writes back every field but whether they're away.
+    if not state.plan.choir.singers.any(it => Singer { ..it, is_away: singer.is_away } == singer) {
+      @problem = "{singer.name} has been changed in another tab. Cancel, and look again."
+      return
+    }
+
     changed = @draft.changed(singer, state.units, state.plan.choir.singers) catch mistake {
       @problem = mistake.message()
       return
