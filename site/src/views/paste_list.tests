@@ -28,3 +28,13 @@ test "a list that would make the choir too large is refused" {
   expect tab.texts(css(".problems p")) == ["A choir can have up to 120 singers."]
   expect tab.is_disabled("Add 120 singers")
 }
+
+test "a list that she hasn't added yet outlasts a look at the risers" {
+  tab = open_with(plan_of(["Sue . ."]))
+  tab.click("Singers")
+  tab.click("Paste a list")
+  tab.type(css("textarea"), "Ann, alto, 160")
+  tab.press("escape")
+  for step in ["Arrange", "Singers", "Paste a list"] { tab.click(step) }
+  expect tab.value(css("textarea")) == "Ann, alto, 160"
+}
