@@ -173,3 +173,22 @@ test "an edit is saved just when no other tab has changed that singer since the 
   expect tab.is_visible("Sam has been changed in another tab. Cancel, and look again.")
     != is_unchanged
 }
+
+test "whatever she has typed about new singers is still there after she's been elsewhere" {
+  tab = open_with(plan_of(["Sue . ."]))
+  tab.click("Singers")
+  typed = [
+    ("name", "Ann"), ("height", "160"), ("part", "alto"), ("confidence", "unsure"),
+    ("mobility", "chair"),
+  ]
+
+  for (field, text) in typed { tab.type(css("[name={field}]"), text) }
+  tab.click("Paste a list")
+  tab.type(css("textarea"), "Ben, bass, 180")
+  tab.click("Cancel")
+  tab.click(each("Arrange", "Sunday", "ft", "Remove Sue"))
+  tab.click("Singers")
+  for (field, text) in typed { expect tab.value(css("[name={field}]")) == text }
+  tab.click("Paste a list")
+  expect tab.value(css("textarea")) == "Ben, bass, 180"
+}
