@@ -7,11 +7,11 @@ import ../words/pasted { read_list }
 
 const example = "Grace Okafor, soprano, 170, strong\nWalter Boyd, bass, 6'0, no steps\nDot Fisher, alto, 155, unsure, chair"
 
+// It's kept here, so that neither closing the dialog nor leaving the screen loses a long list.
+var text = ""
+
 pub view PasteList() {
   var is_open = false
-
-  // It's kept here, so that a stray click outside the dialog doesn't lose a long list.
-  var text = ""
 
   live pasted = read_list(@text, state.plan.choir.singers)
   live is_too_many = state.plan.choir.singers.size + @pasted.singers.size > most_singers

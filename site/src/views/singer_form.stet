@@ -6,12 +6,14 @@ import ../rules/singer { Confidence, Mobility, Part, Singer }
 import ../state
 import ../words/draft { Draft, Names }
 
+// It's kept here, so that leaving the screen doesn't lose it.
+var newcomer = Draft {}
+
 pub view AddSinger() {
-  var draft = Draft {}
   var problem = ""
 
   fn add() {
-    singer = @draft.singer(Names.of(state.plan.choir.singers)) catch mistake {
+    singer = @newcomer.singer(Names.of(state.plan.choir.singers)) catch mistake {
       @problem = mistake.message()
       return
     }
@@ -22,14 +24,14 @@ pub view AddSinger() {
     }
 
     // People tend to enter one section at a time, so the part stays.
-    @draft = Draft { part: singer.part }
+    @newcomer = Draft { part: singer.part }
     @problem = ""
     Window.focus("new-name")
   }
 
   <form class="card" aria-label="Add a singer" on.submit={add()}>
     <h2>"Add a singer"</h2>
-    <Fields draft={edit @draft} name_id="new-name" problem={@problem}/>
+    <Fields draft={edit @newcomer} name_id="new-name" problem={@problem}/>
     <footer><button class="primary">"Add singer"</button></footer>
   </form>
 }
