@@ -46,6 +46,8 @@ test "two numbers are only ever feet and then inches" {
     == 168
 }
 
+test "the stop after ft isn't a decimal point" { expect read_height("5ft.10in") is none }
+
 test "a unit has to follow its number, and only once" {
   expect read_height(each("ft 168", "m 6", "168 cm in", "6 ft m", "168 mm", "1.6.8")) is none
 }
