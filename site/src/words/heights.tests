@@ -48,6 +48,17 @@ test "two numbers are only ever feet and then inches" {
 
 test "the stop after ft isn't a decimal point" { expect read_height("5ft.10in") is none }
 
+test "however feet and inches are parted, they're read as that or else refused" {
+  between = each("", " ", "'", "ft", " ft", " feet", "-") + each("", ".", ",", "-") + each("", " ")
+  if between.is_empty() { return }
+  for (inches, cm) in [(1, 155), (6, 168), (10, 178)] {
+    for unit in ["", "in", "\""] {
+      height = read_height("5{between}{inches}{unit}")
+      expect height is none or height == cm
+    }
+  }
+}
+
 test "a unit has to follow its number, and only once" {
   expect read_height(each("ft 168", "m 6", "168 cm in", "6 ft m", "168 mm", "1.6.8")) is none
 }
