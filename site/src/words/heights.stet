@@ -81,6 +81,8 @@ fn measures_in(text: Str) -> List<Measure>? {
   plain = text.trim().lower_ascii()
   var measures = List<Measure>(), rest = plain[..]
   while not rest.is_empty() {
+    // The stop in "5ft.10" isn't the start of a fraction.
+    if not rest[0].is_digit() { return none }
     number_end = rest.bytes.skip(0, number_bytes)
     number = try rest[..number_end].replace(",", ".").to_float()
     amount = try Amount.of(try (number * F64(one)).round().to_int())
