@@ -14,6 +14,12 @@ expect Draft { name: "ZOË  hart", height: "160" }.singer(Names.of([zoe])) fails
 
 expect Draft { name: "Zoë\u{a0}Hart", height: "160" }.singer(Names.of([zoe])) fails :name_taken(_)
 
+test "a name that's typed with a wide space is the same name" {
+  hanako = Singer { ..zoe, name: "田中 花子" }
+  draft = Draft { name: "田中\u{3000}花子", height: "160" }
+  expect draft.singer(Names.of([hanako])) fails :name_taken(_)
+}
+
 test "the form accepts a name only if a plan will take it" (first: Text, second: Text) {
   var singers: List<Singer> = [zoe]
   for id, name in [first, second, "{first} "] {
