@@ -20,6 +20,18 @@ test "a name that's typed with a wide space is the same name" {
   expect draft.singer(Names.of([hanako])) fails :name_taken(_)
 }
 
+test "no kind of space makes a name different, whether it's typed now or was saved before" {
+  for code in 0..=0x3000 {
+    space = Char(code)
+    if not space.is_space() { continue }
+    spaced = "Zoë{space}Hart"
+    for (typed, saved) in [(spaced[..], zoe.name[..]), (zoe.name[..], spaced[..])] {
+      taken = Names.of([Singer { ..zoe, name: saved }])
+      expect Draft { name: typed, height: "160" }.singer(taken) fails :name_taken(_)
+    }
+  }
+}
+
 test "the form accepts a name only if a plan will take it" (first: Text, second: Text) {
   var singers: List<Singer> = [zoe]
   for id, name in [first, second, "{first} "] {
