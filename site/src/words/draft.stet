@@ -35,19 +35,31 @@ pub fn Mistake.message(self) -> Text {
   }
 }
 
+// Text that's copied from a page or a spreadsheet often has other spaces, which look much the same.
+// `name_key` can't ignore them, or a choir that was saved with both spellings wouldn't open.
+fn with_plain_spaces(name: Str) -> Text {
+  var plain = ""
+  for letter in name.chars {
+    plain.push_char(if letter.is_space() { ' ' } else { letter })
+  }
+
+  plain
+}
+
 // The names that are in use.
 pub type Names { by_key: Map<Text, Text> }
 
 pub fn Names.of(singers: [Singer]) -> Names {
-  Names { by_key: Map.of(singers, singer => (name_key(singer.name), singer.name)) }
+  Names {
+    by_key: Map.of(singers, singer => (name_key(with_plain_spaces(singer.name)), singer.name)),
+  }
 }
 
 pub fn Names.add(edit self, name: Str) { @by_key[name_key(name)] = name }
 
 // The singer's id is left for the caller to set.
 pub fn Draft.singer(self, taken: Names) -> Singer {
-  // Text that's copied from a page or a spreadsheet often has no-break spaces, which look the same.
-  name = tidy_name(@name.replace("\u{a0}", " "))
+  name = tidy_name(with_plain_spaces(@name))
   if name.is_empty() { fail Mistake.no_name }
   if name.char_count() > longest_name { fail Mistake.long_name }
   if taken.by_key.get(name_key(name)) is some(namesake) { fail Mistake.name_taken(namesake) }
