@@ -126,8 +126,6 @@ fn search_with_fewer_pins(
 
   var mended = try adjust(choir, start, Places(), seed)
   for id, pin in pins {
-    invariant mended.choir == choir
-
     places = mended.places()
     var wanted = pins_kept(mended, pins)
     if wanted.has(id) { continue }

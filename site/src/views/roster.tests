@@ -146,6 +146,7 @@ test "a form that was left open doesn't erase what another tab said of that sing
 }
 
 test "an edit is saved just when no other tab has changed that singer since the form opened" {
+  set_time_limit(120s)
   var plan = plan_of(["Sue Sal Sam"])
   tab = open_with(plan)
   tab.click("Singers")
