@@ -47,6 +47,22 @@ pub fn cards(tab: BrowserTab) -> List<Text> {
   })
 }
 
+// These three need the floor plan to be showing.
+
+pub fn select(tab: BrowserTab, name: Str) {
+  tab.press_in(css(".place-card[aria-label^='{name},']"), "enter")
+}
+
+// Pins a singer at a place such as "Step 1, place 2", and moves them there if need be.
+pub fn pin_at(tab: BrowserTab, name: Str, place: Str) {
+  select(tab, name)
+  if tab.texts(css(".singer-card strong")) == [place] { return tab.click("Pin here") }
+  tab.type("New place", place)
+  tab.click("Move")
+}
+
+pub fn pinned_cards(tab: BrowserTab) -> List<Text> { tab.texts(css(".place-card:has(.pin) .name")) }
+
 // Sue looks through the window between Ben and Bob, who are both much taller.
 pub fn tall_basses() -> Plan {
   var plan = plan_of([". Ben Bob", ". Sue ."])

@@ -1,5 +1,7 @@
-import test_tabs { css }
-import ../helpers { cards, names_in_picture, open_with, plan_of, scores, tall_basses }
+import test_tabs { css, open_tab }
+import ../helpers {
+  cards, names_in_picture, open_with, pin_at, pinned_cards, plan_of, scores, tall_basses, toasts,
+}
 import ../rules/choir { Director }
 
 with test_tabs
@@ -12,6 +14,42 @@ test "risers that are too small get an explanation and a way out, but no chart" 
   tab.click("Use 2 rows of 4")
   expect names_in_picture(tab) == ["Abi", "Amy", "Ann", "Sal", "Sam", "Sky", "Sue"]
   expect tab.texts(css(".capacity")) == ["8 places, counting a row on the floor."]
+}
+
+test "a slip of the risers' size costs her nothing, even after a reload" {
+  tab = open_tab("/")
+  tab.click("Floor plan")
+  tab.click("Try again")
+  tab.click(cards(tab).first_where(card => card.contains("Step 3")) else panic("nobody is there"))
+  tab.click("Pin here")
+  before = (cards(tab), pinned_cards(tab))
+  tab.click("Fewer steps")
+  expect tab.is_visible("There are 34 singers, but only 30 places.") and toasts(tab) == []
+  tab.reload()
+  tab.click("More steps")
+  tab.click("Floor plan")
+  expect (cards(tab), pinned_cards(tab)) == before and tab.is_visible("Clear 1 pin")
+}
+
+test "a pin whose place is gone comes out only once there's a chart without it" {
+  tab = open_tab("/")
+  tab.click("Floor plan")
+  pin_at(tab, "Nora Quinn", "Step 3, place 2")
+  tab.click("Fewer steps")
+  tab.click("More places")
+  expect tab.is_visible("There are 34 singers, but only 33 places.") and toasts(tab) == []
+  tab.click("More places")
+  expect cards(tab).size == 34 and pinned_cards(tab) == []
+  expect toasts(tab) == ["Unpinned Nora Quinn, so that everyone has a place."]
+}
+
+test "a pin whose place is gone comes out at once if the choir still fits" {
+  tab = open_tab("/")
+  tab.click("Floor plan")
+  pin_at(tab, "Carl Jensen", "Floor, place 10")
+  tab.click("Fewer places")
+  expect cards(tab).size == 34 and pinned_cards(tab) == []
+  expect toasts(tab).has("Unpinned Carl Jensen, so that everyone has a place.")
 }
 
 test "the floor has to hold everyone who can't climb" {
