@@ -225,9 +225,31 @@ pub fn Plan.set_risers(edit self, risers: Risers) {
     identical(@usual, old @usual) and identical(@today, old @today)
   }
 
+  // If the whole choir is left with no chart, its places and pins wait for one.
+  claim if @usual_chart() is none { identical(@usual, old @usual) }
+
+  // They're the chart again as soon as they keep the rules.
+  claim if old @usual_chart() is none and has_chart(with_everyone(@choir), old @usual.places) {
+    identical(@usual, old @usual) and @usual_chart() is not none
+  }
+
   is_same_size = risers.rows == @choir.risers.rows and risers.columns == @choir.risers.columns
   @choir.risers = risers
   if not is_same_size { @refit(:afresh) }
+}
+
+// A resize that leaves no chart, and is then reversed, costs her no place and no pin.
+pub proof fn a_slip_costs_nothing(before: Plan, slip: Risers) {
+  spec slipped = resized(before, slip)
+  spec reversed = resized(slipped, before.choir.risers)
+  claim if before.usual_chart() is not none and slipped.usual_chart() is none {
+    identical(reversed.usual, before.usual) and reversed.usual_chart() == before.usual_chart()
+  }
+}
+
+fn resized(take plan: Plan, risers: Risers) -> Plan {
+  plan.set_risers(risers)
+  plan
 }
 
 pub fn Plan.set_formation(edit self, formation: Formation) {

@@ -302,3 +302,42 @@ test "whatever she does, there's a chart that keeps the pins, unless there can't
     }
   }
 }
+
+test "whatever she does, nobody is moved or unpinned except to make a chart" (steps: List<Step>) {
+  set_time_limit(120s)
+  var plan = plan_of(["Seth Sue Ann! Tom_", "Sal Amy? Abi Ben"])
+  for id in [2, 4, 5, 8] { plan.pin(id) }
+  for at, step in steps {
+    var usual = copy plan.usual, shown = copy plan.seating()
+    take_step(edit plan, step, "Singer {at}")
+    if step is :remove(id) {
+      usual.forget(id)
+      shown.forget(id)
+    }
+
+    expect plan.usual_chart() is not none or plan.usual == usual
+    expect plan.chart() is not none or not plan.has_absences() or plan.today == shown
+  }
+}
+
+test "her last chart comes back on any risers that it fits, even if some were away meanwhile" {
+  var plan = plan_of(["Ben Tom Ann Sue", "Bob Tim Amy Sal"])
+  plan.pin(8)
+  usual = copy plan.usual
+  for id in 0..each(0, 1, 5) { plan.set_away(id + 1, true) }
+  plan.set_risers(Risers { rows: 1, columns: 4 })
+  plan.try_again(7)
+  plan.set_risers(Risers { rows: 2, columns: 3 })
+  plan = read_plan(json.encode(plan)) else panic("unreadable")
+  plan.set_risers(Risers { rows: each(2, 3), columns: each(4, 5) })
+  expect plan.usual == usual and plan.moves() is not none
+}
+
+test "risers that have room for the choir, but not for her last chart, get a new one" {
+  var plan = plan_of(["Ben Tom .", "Bob Tim ."])
+  plan.set_risers(Risers { rows: 1, columns: 3 })
+  plan.set_risers(Risers { rows: 1, columns: 4 })
+  spots = plan.chart()?.spots else panic("no chart")
+  expect spots.sorted_by(spot => spot.place.column).map(spot => spot.singer.part)
+    == [:tenor, :tenor, :bass, :bass]
+}

@@ -36,7 +36,7 @@ pub type Reach = if_needed | close_gaps | afresh
 pub fn Seating.refit(edit self, choir: Choir, reach: Reach, seed: Int = 1) {
   spec usable = usable_pins(choir, old @pins)
   claim every id, pin in @pins { usable.get(id) == pin }
-  claim identical(@places, old @places) or has_chart(choir, @places)
+  claim identical(self, old self) or has_chart(choir, @places)
   claim if search(choir, old @places, usable, reach, seed) is not none {
     @pins == usable and has_chart(choir, @places)
   }
@@ -61,8 +61,8 @@ pub fn Seating.refit(edit self, choir: Choir, reach: Reach, seed: Int = 1) {
 // Looks for new places, starting from `start`, or failing that from where everyone stands now. A
 // pin gives way if it would leave someone without a place.
 pub fn Seating.search_from(edit self, start: Places, choir: Choir, reach: Reach, seed: Int) {
-  // Nobody moves except to make a chart, so a choir that has one never loses it.
-  claim identical(@places, old @places) or has_chart(choir, @places)
+  // Nobody is moved or unpinned except to make a chart, so a choir that has one never loses it.
+  claim identical(self, old self) or has_chart(choir, @places)
 
   // No pin is added or moved. One that can be stood at comes out only after a search with the pins
   // has failed.

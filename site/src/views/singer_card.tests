@@ -79,6 +79,18 @@ test "she's told when someone who's away loses their usual pin" {
   expect toasts(tab) == ["Unpinned Sam, so that everyone has a place."]
 }
 
+test "risers that fit only those who are here cost a pin only for the day" {
+  var plan = plan_of(["Sue Sal Sky", "Sam . ."])
+  plan.pin(4)
+  plan.set_away(1, true)
+  tab = open_with(plan)
+  tab.click("Fewer steps")
+  expect toasts(tab) == ["Unpinned Sam, so that everyone has a place."]
+  tab.click("Everyone's back")
+  tab.click("More steps")
+  expect tab.texts(css(".placed:has(.pin) .name")) == ["Sam"]
+}
+
 test "she's told when a usual pin goes that she had taken out for the day" {
   var plan = pinned_on_top()
   plan.set_away(3, true)
