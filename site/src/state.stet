@@ -11,6 +11,7 @@ import ./rules/choir { Choir, Director }
 import ./rules/review { Move, moves_since }
 import ./rules/risers { Place, Risers }
 import ./rules/singer { Singer }
+import ./words/notes { unpinned_note }
 import ./words/units { Units }
 
 const sample_names = sample_choir().singers.map(singer => singer.name)
@@ -72,11 +73,7 @@ pub fn change<E>(make_change: fn(edit Plan) fails E) fails E {
   unpinned = lost_pins(@saved, next).map(singer => singer.name)
   save(next)
   if not unpinned.is_empty() {
-    toasts.show(
-      "Unpinned {unpinned.join(", ")}, so that everyone has a place.",
-      kind: :warning,
-      duration: 10s,
-    )
+    toasts.show(unpinned_note(unpinned, @chart is not none), kind: :warning, duration: 10s)
   }
 }
 

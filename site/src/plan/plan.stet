@@ -226,7 +226,7 @@ pub fn Plan.set_risers(edit self, risers: Risers) {
   }
 
   // If the whole choir is left with no chart, its places and pins wait for one.
-  claim if @usual_chart() is none { identical(@usual, old @usual) }
+  claim if not has_chart(with_everyone(@choir), @usual.places) { identical(@usual, old @usual) }
 
   // They're the chart again as soon as they keep the rules.
   claim if old @usual_chart() is none and has_chart(with_everyone(@choir), old @usual.places) {
@@ -234,15 +234,22 @@ pub fn Plan.set_risers(edit self, risers: Risers) {
   }
 
   is_same_size = risers.rows == @choir.risers.rows and risers.columns == @choir.risers.columns
+  had_chart = @usual_chart() is not none
   @choir.risers = risers
-  if not is_same_size { @refit(:afresh) }
+  if is_same_size { return }
+  if had_chart or @usual_chart() is none {
+    @refit(:afresh)
+  } else if @has_absences() {
+    @adjust_today(:close_gaps)
+  }
 }
 
 // A resize that leaves no chart, and is then reversed, costs her no place and no pin.
 pub proof fn a_slip_costs_nothing(before: Plan, slip: Risers) {
-  spec slipped = resized(before, slip)
-  spec reversed = resized(slipped, before.choir.risers)
-  claim if before.usual_chart() is not none and slipped.usual_chart() is none {
+  claim if resized(before, slip) returns slipped
+      and resized(slipped, before.choir.risers) returns reversed
+      and before.usual_chart() is not none
+      and slipped.usual_chart() is none {
     identical(reversed.usual, before.usual) and reversed.usual_chart() == before.usual_chart()
   }
 }
@@ -328,6 +335,7 @@ pub fn Plan.remove(edit self, id: Int) {
 
 fn Plan.refit(edit self, reach: Reach) {
   claim @choir == old @choir
+  claim identical(@usual, old @usual) or has_chart(with_everyone(@choir), @usual.places)
 
   before = copy @usual.places
   @usual.refit(with_everyone(@choir), reach)

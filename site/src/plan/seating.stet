@@ -35,7 +35,7 @@ pub type Reach = if_needed | close_gaps | afresh
 // Follows a change to the choir. The first four claims are those of `search_from`.
 pub fn Seating.refit(edit self, choir: Choir, reach: Reach, seed: Int = 1) {
   spec usable = usable_pins(choir, old @pins)
-  claim every id, pin in @pins { usable.get(id) == pin }
+  claim identical(self, old self) or every id, pin in @pins { usable.get(id) == pin }
   claim identical(self, old self) or has_chart(choir, @places)
   claim if search(choir, old @places, usable, reach, seed) is not none {
     @pins == usable and has_chart(choir, @places)
@@ -67,7 +67,7 @@ pub fn Seating.search_from(edit self, start: Places, choir: Choir, reach: Reach,
   // No pin is added or moved. One that can be stood at comes out only after a search with the pins
   // has failed.
   spec usable = usable_pins(choir, old @pins)
-  claim every id, pin in @pins { usable.get(id) == pin }
+  claim identical(self, old self) or every id, pin in @pins { usable.get(id) == pin }
   claim if search(choir, start, usable, reach, seed) is some(chart) {
     @pins == usable and chart.shows(choir, @places)
   }
@@ -77,13 +77,12 @@ pub fn Seating.search_from(edit self, start: Places, choir: Choir, reach: Reach,
     @pins == usable and has_chart(choir, @places)
   }
 
-  @pins = usable_pins(choir, @pins)
-  if search(choir, start, @pins, reach, seed) is some(chart) {
-    @places = chart.places()
-  } else if nudge(choir, @places, @pins, seed) is some(chart) {
-    @places = chart.places()
-  } else if search_with_fewer_pins(choir, start, @pins, reach, seed) is some(chart) {
-    self = Seating(places: chart.places(), pins: @pins)
+  pins = usable_pins(choir, @pins)
+  if (search(choir, start, pins, reach, seed) else nudge(choir, @places, pins, seed))
+      is some(chart) {
+    self = Seating { places: chart.places(), pins }
+  } else if search_with_fewer_pins(choir, start, pins, reach, seed) is some(chart) {
+    self = Seating(places: chart.places(), pins: pins)
   }
 }
 

@@ -41,4 +41,11 @@ pub fn move_note(chart: Chart, move: Move) -> Text {
   "{move.spot.singer.name} moves to {place.label()}{company}."
 }
 
+// The usual chart can lose a pin on a day when none is found for those who are here.
+pub fn unpinned_note(names: [Text], has_chart: Bool) -> Text {
+  "Unpinned {names.join(", ")}"
+    + if has_chart { ", so that everyone has a place." } else { " in the usual chart." }
+}
+
+expect unpinned_note(["Ann", "Bea"], false) == "Unpinned Ann, Bea in the usual chart."
 expect listed(["A"]) == "A" and listed(["A", "B", "C"]) == "A, B and C"
