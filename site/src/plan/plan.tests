@@ -55,6 +55,30 @@ test "trying again on Sunday keeps the day's pins, however hard they were to arr
   }
 }
 
+test "trying again on Sunday finds another small adjustment" {
+  var plan = Plan.of(sample_choir())
+  for id in [1, 15, 25, 11, 29, 19] { plan.set_away(id, true) }
+  var lists = Set.of([movers(plan)])
+  for seed in 2..=6 {
+    plan.try_again(seed)
+    lists.add(movers(plan))
+  }
+
+  expect lists.size >= 3 and lists.all(list => list.size <= 14)
+}
+
+test "on Sunday, Close up closes the gap that a pin had kept open, wherever it is" {
+  var plan = plan_of(["Sue Sal Sam Sky Sia Sol"])
+  for id in [1, 6] { plan.pin(id) }
+  plan.set_formation(:mixed)
+  plan.set_away(each(2..=5), true)
+  (freed, kept) = each((1, 6), (6, 1))
+  plan.unpin(freed)
+  expect gaps(plan.chart() else panic("no chart")).size == 1
+  plan.close_gaps()
+  expect gaps(plan.chart() else panic("no chart")) == [] and plan.today.pins.keys() == [kept]
+}
+
 test "a pin from one Sunday is gone by the next" {
   var plan = plan_of(["Sue Sal Sam Sky"])
   plan.set_away(4, true)

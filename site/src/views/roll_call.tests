@@ -1,5 +1,7 @@
 import test_tabs { BrowserTab, css, open_tab }
-import ../helpers { cards, names_in_picture, notes, open_with, plan_of }
+import ../helpers {
+  cards, change_singer, names_in_picture, notes, open_with, pin_at, plan_of, select,
+}
 
 with test_tabs
 
@@ -58,6 +60,49 @@ test "absences outlast a reload, and the usual chart returns with everyone" {
   tab.click("Everyone's back")
   tab.click("Floor plan")
   expect cards(tab) == usual and moves(tab) == []
+}
+
+test "on Sunday, Try again looks for another adjustment, and leaves the usual chart alone" {
+  set_time_limit(120s)
+  tab = open_tab("/")
+  tab.click("Floor plan")
+  usual = cards(tab)
+  tab.click("Sunday")
+  for name in [
+    "Grace Okafor", "Olive Hart", "Isaac Bell", "Beth Ames", "Sam Mensah", "Leah Stern",
+  ] {
+    tab.click("{name} is away")
+  }
+
+  var charts = Set.of([cards(tab)])
+  for _ in 0..5 {
+    tab.click("Try again")
+    charts.add(cards(tab))
+  }
+
+  expect charts.size > 1
+  tab.click("Everyone's back")
+  expect cards(tab) == usual
+}
+
+test "on Sunday, Close up closes a gap once the pin that kept it open is out" {
+  var plan = plan_of(["Sue Sal Sam"], formation: :mixed)
+  for (drawn, name) in [("Sue", "Ann"), ("Sal", "Bea"), ("Sam", "Cath")] {
+    change_singer(edit plan, drawn, it => it.name = name)
+  }
+
+  tab = open_with(plan)
+  tab.click("Floor plan")
+  pin_at(tab, "Ann", "Floor, place 1")
+  pin_at(tab, "Cath", "Floor, place 3")
+  tab.click("Sunday")
+  tab.click("Bea is away")
+  select(tab, "Ann")
+  tab.click("Unpin")
+  expect notes(tab) == ["The rows have 1 gap. Close up"]
+  tab.click("Close up")
+  expect cards(tab) == ["Ann, Floor, place 2", "Cath, Floor, place 3"]
+  expect notes(tab) == ["Nothing needs your attention."]
 }
 
 test "the whole choir can be away" {
