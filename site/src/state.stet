@@ -2,6 +2,7 @@
 import storage
 import extra/undo
 import widgets/toasts
+import ./plan/change { Change, Room, outcome_of, with_room }
 import ./plan/lost_pins { lost_pins }
 import ./plan/plan { Plan, read_plan }
 import ./plan/sample { sample_choir }
@@ -9,14 +10,12 @@ import ./plan/seating { Reach }
 import ./rules/chart { Chart }
 import ./rules/choir { Choir, Director }
 import ./rules/review { Move, moves_since }
-import ./rules/risers { Place, Risers }
 import ./rules/singer { Singer }
+import ./words/changes { news_of }
 import ./words/notes { unpinned_note }
 import ./words/units { Units }
 
 const sample_names = sample_choir().singers.map(singer => singer.name)
-
-pub data Room { risers: Risers, director: Director }
 
 var history = undo.History<Plan>.new(max_steps: 200)
 
@@ -45,12 +44,6 @@ pub live is_trying_room = @trial is not none
 pub live can_undo = @history.can_undo()
 pub live can_redo = @history.can_redo()
 
-fn with_room(take changed: Plan, room: Room) -> Plan {
-  changed.set_director(room.director)
-  changed.set_risers(room.risers)
-  changed
-}
-
 // Undo would otherwise erase what was done in another tab.
 fn forget_history() {
   @history.clear()
@@ -65,15 +58,21 @@ fn save(next: Plan) {
   @store.set(next)
 }
 
-// Makes a change as one step that can be undone. If it fails, nothing changes. She's told if it
-// cost anyone their pin.
-pub fn change<E>(make_change: fn(edit Plan) fails E) fails E {
-  var next = copy @saved
-  make_change(edit next)
-  unpinned = lost_pins(@saved, next).map(singer => singer.name)
-  save(next)
-  if not unpinned.is_empty() {
-    toasts.show(unpinned_note(unpinned, @chart is not none), kind: :warning, duration: 10s)
+// Makes a change as one step that can be undone. She's told if it's refused, or if it cost anyone
+// their pin.
+pub fn change(asked: Change) {
+  before = copy @saved
+  match outcome_of(asked, before) {
+    :refused(reason) => toasts.show(reason, kind: :warning)
+    :made(next) => {
+      save(next)
+      unpinned = lost_pins(before, next).map(singer => singer.name)
+      if not unpinned.is_empty() {
+        toasts.show(unpinned_note(unpinned, @chart is not none), kind: :warning, duration: 10s)
+      }
+
+      if news_of(asked, before, next) is some(news) { toasts.show(news) }
+    }
   }
 }
 
@@ -96,31 +95,14 @@ pub fn replace_plan(next: Plan) { save(next) }
 pub fn add_singers(newcomers: [Singer]) {
   if @saved.choir.singers.is_empty() { @is_entering_choir = true }
   reach: Reach = if @is_entering_choir { :afresh } else { :if_needed }
-  change(next => next.add(newcomers, reach))
+  change(:add(newcomers, reach))
 }
 
 pub fn finish_entering() { @is_entering_choir = false }
 
-// She's told if the move is refused, or if it took more than a swap.
-pub fn move(id: Int, to: Place) {
-  before = @chart?.places() else return
-  change(next => next.move(id, to)) catch refusal {
-    return toasts.show(refusal.message(), kind: :warning)
-  }
-
-  others =
-    moves_since(before, @chart else return).count(it => it.spot.singer.id != id and it.from != to)
-  if others > 0 {
-    toasts.show("{others.with_noun("other singer", "other singers")} moved to make that work.")
-  }
-}
-
 pub fn try_room(room: Room) { @trial = room }
 
-pub fn keep_room() {
-  tried = copy @plan
-  change(next => next = copy tried)
-}
+pub fn keep_room() { change(:set_room(@trial else return)) }
 
 pub fn drop_room() { @trial = none }
 

@@ -4,10 +4,11 @@ import extra/sortable/dragging
 import ../picture/floor_map {
   Frame, Mark, director_at, director_mark, frame_of, mark_of, place_near,
 }
+import ../plan/change { Room }
 import ../rules/chart { Chart, Places }
 import ../rules/review { Move }
 import ../rules/sight { blocked_views }
-import ../state { Room }
+import ../state
 import ./floor_parts { Arrow, Outline, SightLines, Steps, You }
 import ./place_card { PlaceCard }
 
@@ -38,7 +39,7 @@ pub view FloorPlan(chart: Chart, pins: Places, moves: [Move]) {
     at = mark_under(@drag.pointer, @frame) else return
     if edit @held is some(it) { it.at = at }
     if @held?.piece == :director {
-      state.try_room(Room { risers: @risers, director: director_at(chart.choir.director, at) })
+      state.try_room(Room { rise: @risers.rise, director: director_at(chart.choir.director, at) })
     }
   }
 
@@ -46,7 +47,10 @@ pub view FloorPlan(chart: Chart, pins: Places, moves: [Move]) {
     dropped = replace(edit @held, none) else return
     match dropped.piece {
       :director => state.keep_room()
-      :singer(id) => state.move(id, place_near(@risers, dropped.at else return) else return)
+      :singer(id) => {
+        to = place_near(@risers, dropped.at else return) else return
+        state.change(:move(chart.choir.singer(id) else return, to))
+      }
     }
   }
 

@@ -14,14 +14,12 @@ pub view NoChart(choir: Choir) {
     <p>{@trouble.message()}</p>
     <div class="row">
       if roomier_risers(choir) is some(larger) {
-        <button class="primary" on.click={state.change(plan => plan.set_risers(larger))}>
+        <button class="primary" on.click={state.change(:resize(larger.rows, larger.columns))}>
           "Use {larger.rows.with_noun("row", "rows")} of {larger.columns}"
         </button>
       }
       if @trouble == :split_sections {
-        <button on.click={state.change(plan => plan.set_formation(:mixed))}>
-          "Use a mixed formation"
-        </button>
+        <button on.click={state.change(:set_formation(:mixed))}>"Use a mixed formation"</button>
       }
     </div>
   </div>

@@ -1,6 +1,5 @@
 // How good the chart is, in figures, with a line for each thing that's wrong.
 import icons { Icon }
-import widgets/toasts
 import ../rules/chart { Chart }
 import ../rules/review { gaps, unsupported }
 import ../rules/sight { blocked_views }
@@ -42,7 +41,7 @@ pub view ReviewPanel(chart: Chart) {
         <li>
           <Icon name={icons.fold_horizontal}/>
           <span>"The rows have {@gap_count.with_noun("gap", "gaps")}."</span>
-          <button class="link" on.click={close_gaps()}>"Close up"</button>
+          <button class="link" on.click={state.change(:close_gaps)}>"Close up"</button>
         </li>
       }
       if @blocked.is_empty() and @alone.is_empty() and @gap_count == 0 {
@@ -50,14 +49,6 @@ pub view ReviewPanel(chart: Chart) {
       }
     </ul>
   </section>
-}
-
-fn close_gaps() {
-  before = copy state.chart
-  state.change(plan => plan.close_gaps())
-  if state.chart == before {
-    toasts.show("No way was found to close up. Taking out a pin may help.")
-  }
 }
 
 view Score(good: Int, all: Int, label: Str) {

@@ -29,16 +29,11 @@ pub view RollCall() {
         }
       </div>
     }
-    <button
-      disabled={not state.plan.has_absences()}
-      on.click={state.change(plan => plan.bring_everyone_back())}
-    >
+    <button disabled={not state.plan.has_absences()} on.click={state.change(:bring_everyone_back)}>
       "Everyone's back"
     </button>
     <small class="muted">"Your usual chart is kept, and returns when everyone does."</small>
   </section>
 }
 
-fn toggle(singer: Singer) {
-  state.change(plan => plan.set_away(singer.id, not singer.is_away))
-}
+fn toggle(singer: Singer) { state.change(:set_away(singer, not singer.is_away)) }

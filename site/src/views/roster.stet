@@ -2,7 +2,6 @@
 import fields
 import icons { Icon }
 import extra/data_table
-import widgets/toasts
 import ../plan/plan { Plan }
 import ../rules/singer { Confidence, Mobility, Part, Singer }
 import ../state
@@ -104,6 +103,5 @@ table class_of(confidence: Confidence) -> Literal {
 }
 
 fn remove(entry: Entry) {
-  state.change(plan => plan.remove(entry.id))
-  toasts.show("Removed {entry.name}. Undo is at the top of the page.")
+  state.change(:remove(state.plan.choir.singer(entry.id) else return))
 }

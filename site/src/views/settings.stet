@@ -1,9 +1,10 @@
 // The panel in which she sets the formation, the risers and where she stands.
 import icons { Icon }
+import ../plan/change { Room }
 import ../rules/choir { Director, Formation }
 import ../rules/risers { Risers, least_columns, most_columns, most_rows }
 import ../rules/singer { least_height, most_height }
-import ../state { Room }
+import ../state
 
 pub view Settings() {
   live formation = state.plan.choir.formation
@@ -13,7 +14,7 @@ pub view Settings() {
     <select
       aria-label="Formation"
       value={@formation}
-      on.change={state.change(plan => plan.set_formation(value))}
+      on.change={state.change(:set_formation(value))}
     >
       for choice in Formation.all { <option value={choice.name}>{choice.label}</option> }
     </select>
@@ -24,8 +25,6 @@ pub view Settings() {
 }
 
 view RiserSettings(risers: Risers) {
-  fn set(changed: Risers) { state.change(plan => plan.set_risers(changed)) }
-
   <section>
     <h2>"Risers"</h2>
     <Stepper
@@ -34,7 +33,7 @@ view RiserSettings(risers: Risers) {
       count={risers.rows - 1}
       least={0}
       most={most_rows - 1}
-      on.pick={set(Risers { ..risers, rows: value + 1 })}
+      on.pick={state.change(:resize(value + 1, none))}
     />
     <Stepper
       label="Places in a row"
@@ -42,7 +41,7 @@ view RiserSettings(risers: Risers) {
       count={risers.columns}
       least={least_columns}
       most={most_columns}
-      on.pick={set(Risers { ..risers, columns: value })}
+      on.pick={state.change(:resize(none, value))}
     />
     <Slider
       label="Step height"
@@ -50,10 +49,7 @@ view RiserSettings(risers: Risers) {
       shown={state.units.short(risers.rise)}
       least={10}
       most={40}
-      on.slide={state.try_room(Room {
-        risers: Risers { ..risers, rise: value },
-        director: state.plan.choir.director,
-      })}
+      on.slide={state.try_room(Room { rise: value, director: state.plan.choir.director })}
     />
     <label class="setting">
       "Curved"
@@ -61,7 +57,7 @@ view RiserSettings(risers: Risers) {
         type="checkbox"
         role="switch"
         checked={risers.is_curved}
-        on.change={set(Risers { ..risers, is_curved: checked })}
+        on.change={state.change(:set_curved(checked))}
       />
     </label>
     <small class="muted capacity">"{risers.capacity()} places, counting a row on the floor."</small>
@@ -70,7 +66,7 @@ view RiserSettings(risers: Risers) {
 
 view DirectorSettings(director: Director) {
   fn try_out(changed: Director) {
-    state.try_room(Room { risers: state.plan.choir.risers, director: changed })
+    state.try_room(Room { rise: state.plan.choir.risers.rise, director: changed })
   }
 
   <section>

@@ -3,6 +3,7 @@ import icons { Icon }
 import ../rules/chart { Chart, Spot, can_stand }
 import ../rules/review { supporters_of }
 import ../rules/sight { blockers_of }
+import ../rules/singer { Singer }
 import ../selection
 import ../state
 import ../words/notes { names_of }
@@ -42,7 +43,7 @@ pub view SingerCard(chart: Chart, spot: Spot) {
     }
     <div class="row">
       <strong>{spot.place.label()}</strong>
-      <button class="end" on.click={toggle_pin(@singer.id)}>
+      <button class="end" on.click={toggle_pin(@singer)}>
         if @is_pinned {
           <Icon name={icons.pin_off}/>"Unpin"
         } else {
@@ -54,11 +55,11 @@ pub view SingerCard(chart: Chart, spot: Spot) {
   </section>
 }
 
-fn toggle_pin(id: Int) {
-  if state.plan.seating().pins.has(id) {
-    state.unpin(id)
+fn toggle_pin(singer: Singer) {
+  if state.plan.seating().pins.has(singer.id) {
+    state.unpin(singer.id)
   } else {
-    state.change(plan => plan.pin(id))
+    state.change(:pin(singer))
   }
 }
 
@@ -69,7 +70,7 @@ view MoveForm(chart: Chart, spot: Spot) {
   live target = @places.first_where(place => place.label() == @choice)
 
   fn move() {
-    state.move(spot.singer.id, @target else return)
+    state.change(:move(spot.singer, @target else return))
     @choice = ""
   }
 

@@ -18,10 +18,12 @@ pub view AddSinger() {
       return
     }
 
-    state.add_singers([singer]) catch TooManySingers(_) {
+    if state.plan.choir.singers.size >= most_singers {
       @problem = "A choir can have up to {most_singers} singers."
       return
     }
+
+    state.add_singers([singer])
 
     // People tend to enter one section at a time, so the part stays.
     @newcomer = Draft { part: singer.part }
@@ -52,7 +54,7 @@ pub view EditSinger(singer: Singer, on.close) {
       return
     }
 
-    state.change(plan => plan.update(changed))
+    state.change(:update(singer, changed))
     on.close()
   }
 

@@ -2,7 +2,6 @@
 import icons { Icon }
 import extra/zoomable { Zoomable }
 import widgets/tabs
-import widgets/toasts
 import ../rules/chart { Chart }
 import ../state
 import ./floor_plan { FloorPlan }
@@ -73,9 +72,4 @@ view Picture(chart: Chart) {
   <Legend choir={chart.choir} has_signs={@viewpoint == :above}/>
 }
 
-fn try_again() {
-  seed = Random.below(1_000_000)
-  before = copy state.chart
-  state.change(plan => plan.try_again(seed))
-  if state.chart == before { toasts.show("That try found nothing different.") }
-}
+fn try_again() { state.change(:try_again(Random.below(1_000_000))) }

@@ -1,0 +1,39 @@
+import ../rules/helpers { drawn }
+import ./seating { Seating }
+
+fn trio() -> Plan {
+  (choir, places) = drawn(["Sue Sal Sam"])
+  Plan(choir, usual: Seating(places: places))
+}
+
+test "a change that's meant for someone who has left never reaches whoever got their id" {
+  var plan = trio()
+  sal = copy plan.choir.singers[1]
+  plan.remove(sal.id)
+  plan.add([Singer { ..sal, name: "Sky" }], :if_needed)
+  expect plan.choir.singer(sal.id)?.name == "Sky"
+  changes: List<Change> = [
+    :move(sal, Place { row: 0, column: 0 }),
+    :pin(sal),
+    :set_away(sal, true),
+    :update(sal, sal),
+    :remove(sal),
+  ]
+
+  expect outcome_of(each(changes), plan)
+    == :refused("Sal was changed or removed meanwhile, so that wasn't done.")
+}
+
+test "a newer edit of a singer stops an edit or a removal, but not an absence" {
+  var plan = trio()
+  sal = copy plan.choir.singers[1]
+  plan.update(Singer { ..sal, mobility: :chair })
+  expect outcome_of(:update(sal, Singer { ..sal, height: 150 }), plan) is :refused(_)
+  expect outcome_of(:remove(sal), plan) is :refused(_)
+  expect outcome_of(:set_away(sal, true), plan) is :made(_)
+}
+
+test "a newcomer whose name has been taken meanwhile is refused" {
+  expect outcome_of(:add([trio().choir.singers[0]], :if_needed), trio())
+    == :refused("That would give two singers the same name, so it wasn't done.")
+}
