@@ -4,7 +4,10 @@ import widgets/shortcuts
 import widgets/tabs
 import widgets/toasts
 import widgets/tooltips
+import worker
+import ./plan/plan { Plan }
 import ./screens
+import ./search/anneal
 import ./selection
 import ./state
 import ./views/notices { Notices }
@@ -31,6 +34,9 @@ claim never uses Storage.set except [
   state.redo_change,
   state.set_units,
 ]
+
+// A search can take minutes, so it goes to a worker. Only the sample is arranged on the spot.
+claim never uses anneal.anneal except [worker.run, Plan.of]
 
 type Shortcut = undo | redo | deselect
 

@@ -1,6 +1,6 @@
 // Helpers for the tests of the page.
 import json
-import test_tabs { BrowserTab, css, open_blank_tab }
+import test_tabs { BrowserTab, css, open_blank_tab, wait }
 import ./plan/plan { Plan }
 import ./plan/seating { Seating }
 import ./rules/choir { Formation }
@@ -25,6 +25,11 @@ pub fn open_with(plan: Plan) -> BrowserTab {
   tab.store(:local, "plan", json.encode(plan))
   tab.visit("/")
   tab
+}
+
+// Waits for the searches that the page has begun, and any changes behind them.
+pub fn finish(tab: BrowserTab) {
+  while tab.count(css(".work-bar")) > 0 { wait(10ms) }
 }
 
 pub fn names_in_picture(tab: BrowserTab) -> List<Text> {

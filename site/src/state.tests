@@ -1,6 +1,6 @@
 import json
 import test_tabs { BrowserTab, css, open_tab, wait }
-import ./helpers { open_with, toasts }
+import ./helpers { change_singer, finish, open_with, plan_of, toasts }
 import ./plan/seating { Seating }
 import ./rules/risers { Place, Risers }
 import ./rules/singer { Part }
@@ -56,4 +56,77 @@ test "a singer who's renamed in another tab during that work keeps the new name"
   expect tab.value("Formation") == "mixed" and working(tab) == []
   expect toasts(tab)
     == ["Another tab changed the choir, so this one stopped changing the formation."]
+}
+
+// It has a gap, a pin, and a note by which Sal can be selected.
+fn small_choir() -> Plan {
+  var small = plan_of(["Ann Sue Sal? . Sam", ". . . . ."], formation: :mixed)
+  small.pin(2)
+  small
+}
+
+// Each way in which she can begin a search.
+type Search = try_again | close_up | move | formation | steps | places | away | add | paste | rename | remove
+
+fn begin(tab: BrowserTab, search: Search) {
+  if search is :add | :paste | :rename | :remove { tab.click("Singers") }
+  match search {
+    :try_again => tab.click("Try again")
+    :close_up => tab.click("Close up")
+    :move => {
+      tab.click(css(".notes .alone button"))
+      tab.type("New place", "Floor, place 4")
+      tab.click("Move")
+    }
+    :formation => tab.type("Formation", "Side by side")
+    :steps => tab.click("Fewer steps")
+    :places => tab.click("More places")
+    :away => for step in ["Sunday", "Sam is away"] { tab.click(step) }
+    :add => {
+      tab.type(css("[name=name]"), "Amy")
+      tab.type(css("[name=height]"), "160")
+      tab.click("Add singer")
+    }
+    :paste => {
+      tab.click("Paste a list")
+      tab.paste(css("textarea"), "Amy, alto, 160")
+      tab.click("Add 1 singer")
+    }
+    :rename => {
+      tab.click("Edit Sam")
+      tab.type(css("dialog [name=name]"), "Sky")
+      tab.click("Save")
+    }
+    :remove => tab.click("Remove Sam")
+  }
+}
+
+fn cancel(tab: BrowserTab) { tab.press_in(css(".work-bar button"), "enter") }
+
+test "every search says that it's working, and Cancel leaves the plan, Undo and Redo as they were" {
+  set_time_limit(5m)
+  tab = open_with(small_choir())
+  for step in ["Curved", "Undo"] { tab.click(step) }
+  before = tab.screen()
+  begin(tab, each(Search.all))
+  expect working(tab).size == 1
+  cancel(tab)
+  expect working(tab) == [] and toasts(tab).count(it => it.starts_with("Canceled ")) == 1
+  wait(20s)
+  for screen in ["Sunday", "Arrange"] { tab.click(screen) }
+  expect tab.screen() == before and stored(tab) == small_choir()
+}
+
+test "no search overwrites another tab's change, and each one is either made or reported" {
+  set_time_limit(5m)
+  tab = open_with(small_choir())
+  search = each(Search.all)
+  begin(tab, search)
+  var newer = small_choir()
+  change_singer(edit newer, "Ann", it => it.name = "Zoe")
+  tab.store(:local, "plan", json.encode(newer), is_heard: each(true, false))
+  finish(tab)
+  is_stopped = toasts(tab).any(it => it.starts_with("Another tab changed the choir"))
+  expect is_stopped != (search is :away | :add | :paste | :rename | :remove)
+  expect stored(tab).choir.singers[0].name == "Zoe" and (stored(tab) == newer) == is_stopped
 }
