@@ -4,7 +4,6 @@ import widgets/shortcuts
 import widgets/tabs
 import widgets/toasts
 import widgets/tooltips
-import worker
 import ./plan/plan { Plan }
 import ./screens
 import ./search/anneal
@@ -20,12 +19,14 @@ import ./views/singer_card { SingerCard }
 import ./views/singer_form { AddSinger }
 import ./views/stage_panel { StagePanel }
 import ./views/top_bar { TopBar }
+import ./views/work_bar { WorkBar }
+import ./work
 
 // The released site then works from any folder.
 const config = site.Config { base: "./" }
 
 // Every change to the plan says whose pins it took out, unless that's what she asked for.
-claim never uses state.save except [state.change, state.unpin, state.unpin_all, state.replace_plan]
+claim never uses state.save except [state.settle, state.unpin, state.unpin_all, state.replace_plan]
 
 // Nor can a change go round that, and write to the browser's storage itself.
 claim never uses Storage.set except [
@@ -36,7 +37,7 @@ claim never uses Storage.set except [
 ]
 
 // A search can take minutes, so it goes to a worker. Only the sample is arranged on the spot.
-claim never uses anneal.anneal except [worker.run, Plan.of]
+claim never uses anneal.anneal except [work.outcome_in_worker, Plan.of]
 
 type Shortcut = undo | redo | deselect
 
@@ -54,6 +55,7 @@ view Page() {
     on.keydown={if @listener.press(event, commands) is some(shortcut) { run(shortcut) }}
   >
     <TopBar/>
+    <WorkBar/>
     <Notices/>
     <main>
       <tabs.Panel id="screens" class="workspace">

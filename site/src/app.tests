@@ -1,6 +1,6 @@
 import json
 import test_tabs { css, open_blank_tab, open_tab }
-import ./helpers { open_with, plan_of }
+import ./helpers { finish, open_with, plan_of }
 
 with test_tabs
 
@@ -9,14 +9,18 @@ test "the first visit shows a sample choir, and trying again keeps everyone" {
   before = tab.texts(css(".name"))
   expect before.size == 34
   tab.click("Try again")
+  finish(tab)
   expect tab.texts(css(".name")) != before and tab.texts(css(".name")).sorted() == before.sorted()
 }
 
 test "Undo can't erase what another tab did" {
   first = open_with(plan_of(["Sue Sal Ann"]))
   first.click("More places")
+  finish(first)
   expect first.is_enabled("Undo")
-  open_tab("/").click("More steps")
+  second = open_tab("/")
+  second.click("More steps")
+  finish(second)
   expect first.texts(css("output")) == ["1", "4"] and first.is_disabled("Undo")
 }
 
@@ -38,6 +42,7 @@ test "a saved choir with one name twice isn't shown, or destroyed" {
   tab.visit("/")
   expect tab.has_text(css("body"), "The choir that was saved here couldn't be read.")
   tab.click("More places")
+  finish(tab)
   expect tab.stored(:local, "plan.unread") == saved
 }
 
@@ -56,6 +61,7 @@ test "she's told if what was saved can't be read, and it isn't destroyed" {
   tab.visit("/")
   expect tab.has_text(css("body"), "The choir that was saved here couldn't be read.")
   tab.click("More places")
+  finish(tab)
   expect tab.stored(:local, "plan.unread") == "not a plan"
 }
 
@@ -63,8 +69,12 @@ test "she can go on working when nothing can be saved, and is told so" {
   tab = open_with(plan_of(["Sue Sal Ann"]))
   tab.set_storage_full(true)
   tab.click("More places")
+  finish(tab)
   expect tab.texts(css("output")) == ["0", "4"]
   expect tab.screen().contains("saved")
+  tab.click("More places")
+  finish(tab)
+  expect tab.texts(css("output")) == ["0", "5"]
 }
 
 test "nothing that's clicked or typed at random breaks the page" {

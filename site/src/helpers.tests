@@ -64,6 +64,7 @@ pub fn pin_at(tab: BrowserTab, name: Str, place: Str) {
   if tab.texts(css(".singer-card strong")) == [place] { return tab.click("Pin here") }
   tab.type("New place", place)
   tab.click("Move")
+  finish(tab)
 }
 
 pub fn pinned_cards(tab: BrowserTab) -> List<Text> { tab.texts(css(".place-card:has(.pin) .name")) }

@@ -2,7 +2,9 @@
 import storage
 import extra/undo
 import widgets/toasts
-import ./plan/change { Change, Room, outcome_of, with_room }
+import ./plan/change {
+  Change, Outcome, Room, after_quick_change, expected_choir, outcome_of, with_room,
+}
 import ./plan/lost_pins { lost_pins }
 import ./plan/plan { Plan, read_plan }
 import ./plan/sample { sample_choir }
@@ -14,6 +16,7 @@ import ./rules/singer { Singer }
 import ./words/changes { news_of }
 import ./words/notes { unpinned_note }
 import ./words/units { Units }
+import ./work
 
 const sample_names = sample_choir().singers.map(singer => singer.name)
 
@@ -28,13 +31,19 @@ var trial: Room? = none
 var is_entering_choir = false
 
 live store =
-  storage.slot("plan", Plan(Choir {}), from_text: read_plan, on.outside_change: forget_history())
+  storage.slot("plan", Plan(Choir {}), from_text: read_plan, on.outside_change: follow_other_tab())
 
 live units_store = storage.slot("units", Units.metric)
 
 live saved = @store.found else Plan.of(sample_choir())
 
-pub live plan = if @trial is some(room) { with_room(@saved, room) } else { @saved }
+live expected = expected_choir(@saved.choir, work.changes)
+live room = @trial else Room { rise: @expected.risers.rise, director: @expected.director }
+
+// For the controls, which show what she has asked for before the chart has caught up.
+pub live asked_choir = expected_choir(@expected, [:quick(:set_room(@room))])
+
+pub live plan = with_room(@saved, @room)
 pub live chart: Chart? = @plan.chart()
 pub live moves: List<Move>? = @plan.moves()
 pub live is_sample = @plan.choir.singers.map(singer => singer.name) == sample_names
@@ -44,36 +53,77 @@ pub live is_trying_room = @trial is not none
 pub live can_undo = @history.can_undo()
 pub live can_redo = @history.can_redo()
 
-// Undo would otherwise erase what was done in another tab.
-fn forget_history() {
+// Undo, or a late result, would otherwise erase what was done in another tab.
+fn follow_other_tab() {
   @history.clear()
   finish_entering()
   @trial = none
+  work.give_way_to_other_tab()
 }
 
 fn save(next: Plan) {
-  @trial = none
   if next == @saved { return }
   @history.record(@saved)
   @store.set(next)
 }
 
-// Makes a change as one step that can be undone. She's told if it's refused, or if it cost anyone
-// their pin.
-pub fn change(asked: Change) {
-  before = copy @saved
-  match outcome_of(asked, before) {
+pub action change(asked: Change) {
+  overlap if running
+
+  _ = await make(asked)
+}
+
+// Makes a change in its turn, as one step that can be undone. Returns false if it's refused,
+// canceled or overtaken, and then nothing has changed.
+fn make(asked: Change) -> Bool {
+  @trial = none
+  job = work.add(asked)
+  on_exit(() => work.remove(job))
+  loop {
+    wanted = await work.wait_for_turn(job) else return false
+    before = copy @saved
+    outcome = if wanted is :quick(quick) {
+      Outcome.made(after_quick_change(quick, before))
+    } else {
+      await search(job, wanted, before) else continue
+    }
+
+    // A tab that's been asleep may not have heard of another's change.
+    @store.read_again()
+    if is_current(job, before) { return settle(wanted, outcome) }
+  }
+}
+
+fn is_current(job: Int, before: Plan) -> Bool { work.has(job) and @saved == before }
+
+// Stops the worker, and returns none, as soon as its answer would be of no use.
+fn search(job: Int, wanted: Change, before: Plan) -> Outcome? {
+  await race(
+    () => some(await work.outcome_in_worker(wanted, before)),
+    () => {
+      await until not is_current(job, before)
+      none
+    },
+  )
+}
+
+// She's told if the change was refused, or if it cost anyone their pin.
+fn settle(wanted: Change, outcome: Outcome) -> Bool {
+  match outcome {
     :refused(reason) => toasts.show(reason, kind: :warning)
     :made(next) => {
+      unpinned = lost_pins(@saved, next).map(singer => singer.name)
+      news = news_of(wanted, @saved, next)
       save(next)
-      unpinned = lost_pins(before, next).map(singer => singer.name)
       if not unpinned.is_empty() {
         toasts.show(unpinned_note(unpinned, @chart is not none), kind: :warning, duration: 10s)
       }
 
-      if news_of(asked, before, next) is some(news) { toasts.show(news) }
+      if news is some(text) { toasts.show(text) }
     }
   }
+
+  outcome is :made(_)
 }
 
 // These three take out pins without a word, since that's what she asked for.
@@ -90,25 +140,34 @@ pub fn unpin_all() {
   save(next)
 }
 
-pub fn replace_plan(next: Plan) { save(next) }
+pub fn replace_plan(next: Plan) {
+  work.give_way_to_other_choir()
+  @trial = none
+  save(next)
+}
 
-pub fn add_singers(newcomers: [Singer]) {
+// Returns whether they were added.
+pub fn add_singers(newcomers: [Singer]) -> Bool {
   if @saved.choir.singers.is_empty() { @is_entering_choir = true }
   reach: Reach = if @is_entering_choir { :afresh } else { :if_needed }
-  change(:add(newcomers, reach))
+  await make(:add(newcomers, reach))
 }
 
 pub fn finish_entering() { @is_entering_choir = false }
 
-pub fn try_room(room: Room) { @trial = room }
+pub fn try_room(tried: Room) { @trial = tried }
 
-pub fn keep_room() { change(:set_room(@trial else return)) }
+pub fn keep_room() { change(:quick(:set_room(@trial else return))) }
 
 pub fn drop_room() { @trial = none }
 
 pub fn set_units(units: Units) { @units_store.set(units) }
 
 pub fn undo_change() {
+  if work.is_busy {
+    return toasts.show("To undo, wait for the page to finish, or press Cancel.")
+  }
+
   var earlier = copy @saved
   @trial = none
   if @history.undo(edit earlier) { @store.set(earlier) }
@@ -118,6 +177,7 @@ pub fn undo_change() {
 }
 
 pub fn redo_change() {
+  if work.is_busy { return toasts.show("To redo, press Cancel first.") }
   var later = copy @saved
   @trial = none
   if @history.redo(edit later) { @store.set(later) }

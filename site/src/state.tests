@@ -14,12 +14,13 @@ fn stored(tab: BrowserTab) -> Plan {
   read_plan(tab.stored(:local, "plan") else panic("unsaved")) else panic("unreadable")
 }
 
-// 114 singers in a mixed formation on six rows of 20, of whom 38 are pinned.
+// 114 singers in a mixed formation on six rows of 20, of whom 38 are pinned. The pins suit
+// sections, since a test sits through the whole of a search even if it's canceled.
 fn large_choir() -> Plan {
   singers = List.filled_by(114, id => Singer {
     id,
     name: "Singer {id}",
-    part: Part.all[id % 4],
+    part: Part.all[id % 20 / 5],
     height: 150 + id % 41,
   })
 
@@ -66,7 +67,18 @@ fn small_choir() -> Plan {
 }
 
 // Each way in which she can begin a search.
-type Search = try_again | close_up | move | formation | steps | places | away | add | paste | rename | remove
+type Search =
+  | try_again
+  | close_up
+  | move
+  | formation
+  | steps
+  | places
+  | away
+  | add
+  | paste
+  | rename
+  | remove
 
 fn begin(tab: BrowserTab, search: Search) {
   if search is :add | :paste | :rename | :remove { tab.click("Singers") }

@@ -1,5 +1,5 @@
 // A change to the plan as a value, so that it can wait its turn, and be made on another thread.
-import ../rules/choir { Director, Formation }
+import ../rules/choir { Choir, Director, Formation }
 import ../rules/risers { Columns, Place, Rise, Risers, Rows }
 import ../rules/roster { most_singers }
 import ../rules/singer { Singer }
@@ -14,16 +14,16 @@ pub type Change =
   | try_again(seed: Int)
   | close_gaps
   | move(singer: Singer, to: Place)
-  | pin(Singer)
   | set_away(singer: Singer, is_away: Bool)
-  | bring_everyone_back
   | set_formation(Formation)
   | resize(rows: Rows?, columns: Columns?)
-  | set_curved(Bool)
-  | set_room(Room)
   | add(newcomers: List<Singer>, reach: Reach)
   | update(singer: Singer, changed: Singer)
   | remove(Singer)
+  | quick(QuickChange)
+
+// These need no search.
+pub type QuickChange = pin(id: Int) | bring_everyone_back | set_curved(Bool) | set_room(Room)
 
 pub type Outcome = made(Plan) | refused(reason: Text)
 
@@ -55,7 +55,7 @@ fn mistaken_singer(change: Change, plan: Plan) -> Singer? {
     } else {
       seen
     }
-    :move(seen, _) | :pin(seen) | :set_away(seen, _) => if singers.any(
+    :move(seen, _) | :set_away(seen, _) => if singers.any(
       it => it.id == seen.id and it.name == seen.name
     ) {
       none
@@ -67,21 +67,68 @@ fn mistaken_singer(change: Change, plan: Plan) -> Singer? {
 }
 
 fn apply(change: Change, edit plan: Plan) {
-  risers = plan.choir.risers
   match change {
     :try_again(seed) => plan.try_again(seed)
     :close_gaps => plan.close_gaps()
     :move(singer, to) => plan.move(singer.id, to)
-    :pin(singer) => plan.pin(singer.id)
     :set_away(singer, is_away) => plan.set_away(singer.id, is_away)
-    :bring_everyone_back => plan.bring_everyone_back()
-    :set_formation(formation) => plan.set_formation(formation)
-    :resize(rows, columns) => plan.set_risers(resized(risers, rows, columns))
-    :set_curved(is_curved) => plan.set_risers(Risers { ..risers, is_curved })
-    :set_room(room) => plan = with_room(plan, room)
+    // It's the same if she went back to it, and then canceled the change that led away.
+    :set_formation(formation) => if formation != plan.choir.formation {
+      plan.set_formation(formation)
+    }
+    :resize(rows, columns) => plan.set_risers(resized(plan.choir.risers, rows, columns))
     :add(newcomers, reach) => plan.add(newcomers, reach)
     :update(_, changed) => plan.update(changed)
     :remove(singer) => plan.remove(singer.id)
+    :quick(quick) => plan = after_quick_change(quick, plan)
+  }
+}
+
+pub fn after_quick_change(change: QuickChange, take plan: Plan) -> Plan {
+  match change {
+    :pin(id) => plan.pin(id)
+    :bring_everyone_back => plan.bring_everyone_back()
+    :set_curved(is_curved) => plan.set_shape(plan.choir.risers.rise, is_curved)
+    :set_room(room) => return with_room(plan, room)
+  }
+
+  plan
+}
+
+// The choir as the controls show it while these changes are on their way, so that her next press
+// follows on from her last. A newcomer has no id yet, and is left out.
+pub fn expected_choir(take choir: Choir, changes: [Change]) -> Choir {
+  for change in changes {
+    match change {
+      :set_away(singer, is_away) => for edit it in choir.singers {
+        if it.id == singer.id { it.is_away = is_away }
+      }
+      :update(singer, changed) => for edit it in choir.singers {
+        if it.id == singer.id { it = Singer { ..changed, is_away: it.is_away } }
+      }
+      :remove(singer) => choir.singers.retain(it => it.id != singer.id)
+      :set_formation(formation) => choir.formation = formation
+      :resize(rows, columns) => choir.risers = resized(choir.risers, rows, columns)
+      :quick(:bring_everyone_back) => for edit it in choir.singers { it.is_away = false }
+      :quick(:set_curved(is_curved)) => choir.risers.is_curved = is_curved
+      :quick(:set_room(room)) => {
+        choir.risers.rise = room.rise
+        choir.director = room.director
+      }
+      :try_again(_) | :close_gaps | :move(_, _) | :add(_, _) | :quick(:pin(_)) => {}
+    }
+  }
+
+  choir
+}
+
+// What's still to be done of a change, once another tab has changed the plan. What she has said
+// about a singer stands. Anything else could undo what the other tab did.
+pub fn after_other_tab(change: Change) -> Change? {
+  match change {
+    :set_away(_, _) | :update(_, _) | :remove(_) => change
+    :add(newcomers, _) => Change.add(newcomers, :if_needed)
+    else => none
   }
 }
 
@@ -91,6 +138,6 @@ fn resized(risers: Risers, rows: Rows?, columns: Columns?) -> Risers {
 
 pub fn with_room(take plan: Plan, room: Room) -> Plan {
   plan.set_director(room.director)
-  plan.set_risers(Risers { ..plan.choir.risers, rise: room.rise })
+  plan.set_shape(room.rise, plan.choir.risers.is_curved)
   plan
 }

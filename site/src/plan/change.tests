@@ -14,7 +14,6 @@ test "a change that's meant for someone who has left never reaches whoever got t
   expect plan.choir.singer(sal.id)?.name == "Sky"
   changes: List<Change> = [
     :move(sal, Place { row: 0, column: 0 }),
-    :pin(sal),
     :set_away(sal, true),
     :update(sal, sal),
     :remove(sal),

@@ -3,7 +3,7 @@ import json { Json }
 import ../rules/chart { Chart, has_chart }
 import ../rules/choir { Choir, Director, Formation }
 import ../rules/review { Move, moves_since }
-import ../rules/risers { Place, Risers }
+import ../rules/risers { Place, Rise, Risers }
 import ../rules/roster { is_roster, is_sound, most_singers }
 import ../rules/singer { Singer }
 import ../search/arrange { is_answer }
@@ -160,10 +160,10 @@ pub fn Plan.move(edit self, id: Int, to: Place) {
 pub fn Plan.pin(edit self, id: Int) {
   claim @is_reseating_of(old self)
   claim if old @chart() is some(chart) and chart.spot_of(id) is some(spot) {
-    succeeds and @seating().pins.get(id) == spot.place and chart.shows(@choir, @seating().places)
+    @seating().pins.get(id) == spot.place and chart.shows(@choir, @seating().places)
   }
 
-  @move(id, @chart()?.spot_of(id)?.place else return)
+  if @chart()?.spot_of(id) is not none { @seating().pin(id) }
 }
 
 pub fn Plan.unpin(edit self, id: Int) {
@@ -217,6 +217,13 @@ pub fn Plan.set_director(edit self, director: Director) {
   claim identical(self, Plan { ..old self, choir: Choir { ..old @choir, director } })
 
   @choir.director = director
+}
+
+pub fn Plan.set_shape(edit self, rise: Rise, is_curved: Bool) {
+  spec risers = Risers { ..old @choir.risers, rise, is_curved }
+  claim identical(self, Plan { ..old self, choir: Choir { ..old @choir, risers } })
+
+  @choir.risers = Risers { ..@choir.risers, rise, is_curved }
 }
 
 pub fn Plan.set_risers(edit self, risers: Risers) {

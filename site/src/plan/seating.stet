@@ -150,6 +150,16 @@ pub fn Seating.forget(edit self, id: Int) {
   @pins.swap_remove(id)
 }
 
+// Pins a singer where they stand. Someone who's away may have had a pin there, which comes out.
+pub fn Seating.pin(edit self, id: Int) {
+  claim identical(@places, old @places)
+  claim every other, pin in old @pins { pin == @places.get(id) or @pins.get(other) == pin }
+
+  here = copy @places.get(id) else return
+  @pins.retain((_, place) => place != here)
+  @pins[id] = here
+}
+
 pub fn Seating.unpin(edit self, id: Int) { @pins.swap_remove(id) }
 
 pub fn Seating.unpin_all(edit self) { @pins.clear() }

@@ -1,5 +1,5 @@
 import test_tabs { BrowserTab, css }
-import ../helpers { cards, open_with, plan_of, tall_basses }
+import ../helpers { cards, finish, open_with, plan_of, tall_basses }
 
 with test_tabs
 
@@ -29,6 +29,7 @@ fn open_floor_plan(rows: [Str]) -> BrowserTab {
 test "dragging one singer onto another swaps them, and pins the first" {
   tab = open_floor_plan(["Sue Sal Ann", "Sam . ."])
   tab.drag("Sue, Floor, place 1", "Sam, Step 1, place 1")
+  finish(tab)
   expect cards(tab)
     == ["Sue, Step 1, place 1", "Sal, Floor, place 2", "Ann, Floor, place 3", "Sam, Floor, place 1"]
   expect tab.is_visible("Clear 1 pin")
@@ -40,8 +41,10 @@ test "she's told when a drag moves others, or would put a chair on a step" {
   tab = open_floor_plan(["Seth Sal Ann Amy Tom", "Sam . . . ."])
   before = cards(tab)
   tab.drag("Seth, Floor, place 1", "Sam, Step 1, place 1")
+  finish(tab)
   expect tab.is_visible("Seth has to stay on the floor.") and cards(tab) == before
   tab.drag("Sam, Step 1, place 1", "Amy, Floor, place 4")
+  finish(tab)
   expect tab.count(css(".toast", showing: "moved to make that work.")) == 1
 }
 
@@ -52,8 +55,10 @@ test "a drag onto a pin, or out of the section's reach, is refused with the reas
   tab.click("Floor plan")
   before = cards(tab)
   tab.drag("Sal, Floor, place 2", "Sue, Floor, place 1")
+  finish(tab)
   expect tab.is_visible("Sue is pinned there. Take out that pin first.")
   tab.drag("Sal, Floor, place 2", "Amy, Floor, place 4")
+  finish(tab)
   expect tab.is_visible("No way was found to keep the sections together with Sal there.")
   expect cards(tab) == before and tab.is_disabled("Undo")
 }
@@ -61,6 +66,7 @@ test "a drag onto a pin, or out of the section's reach, is refused with the reas
 test "a drag that ends nowhere, or is canceled, changes nothing" {
   tab = open_floor_plan(["Sue Sal Ann"])
   tab.drag("Sue, Floor, place 1", css(".you"))
+  finish(tab)
   tab.point_at(css("#floor-plan"), 0.0, 288.0)
   tab.pointer_down()
   tab.point_at(css("#floor-plan"), 80.0, 225.0)

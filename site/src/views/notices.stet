@@ -18,7 +18,9 @@ pub view Notices() {
   if screens.screen != :sunday and state.plan.has_absences() {
     <p class="notice">
       "With {state.plan.choir.away().size} marked away, moves and pins are for today only."
-      <button class="link" on.click={state.change(:bring_everyone_back)}>"Everyone's back"</button>
+      <button class="link" on.click={state.change(:quick(:bring_everyone_back))}>
+        "Everyone's back"
+      </button>
     </p>
   }
   if screens.screen == :singers and state.chart is none {

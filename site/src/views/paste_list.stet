@@ -13,13 +13,18 @@ var text = ""
 pub view PasteList() {
   var is_open = false
 
-  live pasted = read_list(@text, state.plan.choir.singers)
-  live is_too_many = state.plan.choir.singers.size + @pasted.singers.size > most_singers
+  live pasted = read_list(@text, state.asked_choir.singers)
+  live is_too_many = state.asked_choir.singers.size + @pasted.singers.size > most_singers
 
-  fn add() {
-    state.add_singers(@pasted.singers)
-    @text = ""
+  action add() {
+    overlap if running
+
+    singers = copy @pasted.singers
+    typed = replace(edit @text, "")
     @is_open = false
+    if not await state.add_singers(singers) {
+      @text = if @text.is_empty() { typed } else { "{typed}\n{@text}" }
+    }
   }
 
   <button on.click={@is_open = true}><Icon name={icons.clipboard_list}/>"Paste a list"</button>

@@ -1,5 +1,5 @@
 import test_tabs { css }
-import ../helpers { names_in_picture, open_with, plan_of }
+import ../helpers { finish, names_in_picture, open_with, plan_of }
 
 with test_tabs
 
@@ -14,6 +14,7 @@ test "a list is added only once all of it can be read, and is one step to undo" 
   tab.click("Paste a list")
   tab.type(css("textarea"), tab.value(css("textarea")).replace("cane", "no steps"))
   tab.click("Add 2 singers")
+  finish(tab)
   tab.click("Arrange")
   expect names_in_picture(tab) == ["Ann", "Ben", "Sue"]
   tab.click("Undo")

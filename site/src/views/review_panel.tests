@@ -1,5 +1,5 @@
 import test_tabs { css }
-import ../helpers { change_singer, notes, open_with, plan_of, scores, tall_basses }
+import ../helpers { change_singer, finish, notes, open_with, plan_of, scores, tall_basses }
 
 with test_tabs
 
@@ -12,6 +12,7 @@ test "a blocked view is flagged with whoever blocks it, as the director moves" {
   tab.type("Left or right", "-160")
   expect notes(tab) == ["Sue can't see you past Ben."]
   tab.click("Try again")
+  finish(tab)
   expect scores(tab) == ["3 of 3 can see you"] and tab.count(css(".marker.blocked")) == 0
 }
 
@@ -30,6 +31,7 @@ test "a split section gets a reason and a way out, but no chart" {
   expect tab.is_visible("No way was found to keep each section together on these risers.")
   expect scores(tab) == []
   tab.click("Use a mixed formation")
+  finish(tab)
   expect scores(tab) == ["3 of 3 can see you"]
 }
 
@@ -43,5 +45,6 @@ test "unsure singers on their own are listed, and gaps can be closed" {
   ]
 
   tab.click("Close up")
+  finish(tab)
   expect notes(tab).size == 2
 }

@@ -4,7 +4,7 @@ import ../state
 import ../words/names { short_name }
 
 pub view RollCall() {
-  live choir = state.plan.choir
+  live choir = state.asked_choir
 
   <section class="card stack roll-call">
     <div>
@@ -29,7 +29,10 @@ pub view RollCall() {
         }
       </div>
     }
-    <button disabled={not state.plan.has_absences()} on.click={state.change(:bring_everyone_back)}>
+    <button
+      disabled={@choir.away().is_empty()}
+      on.click={state.change(:quick(:bring_everyone_back))}
+    >
       "Everyone's back"
     </button>
     <small class="muted">"Your usual chart is kept, and returns when everyone does."</small>

@@ -1,6 +1,6 @@
 import test_tabs { BrowserTab, css, open_tab }
 import ../helpers {
-  cards, change_singer, names_in_picture, notes, open_with, pin_at, plan_of, select,
+  cards, change_singer, finish, names_in_picture, notes, open_with, pin_at, plan_of, select,
 }
 
 with test_tabs
@@ -11,6 +11,7 @@ test "an absence is closed up by a move that's listed, drawn and can be copied" 
   tab = open_with(plan_of(["Sue Sal Sam Ann Amy Abi"]))
   tab.click("Sunday")
   tab.click("Sal is away")
+  finish(tab)
   expect tab.is_visible("5 here, 1 away")
     and names_in_picture(tab) == ["Abi", "Amy", "Ann", "Sam", "Sue"]
   expect moves(tab) == ["1 singer moves", "Sue moves to Floor, place 2, next to Sam."]
@@ -34,6 +35,7 @@ test "an absence at the end of a row moves nobody" {
   tab = open_with(plan_of(["Sue Sal Sam"]))
   tab.click("Sunday")
   tab.click("Sam is away")
+  finish(tab)
   expect moves(tab) == ["Nobody has to move"]
 }
 
@@ -41,6 +43,7 @@ test "an unsure singer whose neighbor is away gets another" {
   tab = open_with(plan_of(["Sky! Sam Sal? Sue!"]))
   tab.click("Sunday")
   tab.click("Sue! is away")
+  finish(tab)
   expect notes(tab) == ["Nothing needs your attention."]
   expect moves(tab) == ["1 singer moves", "Sky! moves to Floor, place 4, next to Sal?."]
 }
@@ -52,6 +55,7 @@ test "absences outlast a reload, and the usual chart returns with everyone" {
   tab.click("Sunday")
   for name in ["Wendy Cho", "Daniel Kim", "Grace Okafor"] { tab.click("{name} is away") }
   tab.click("Try again")
+  finish(tab)
   expect cards(tab).size == 31
     and cards(tab).count(card => not usual.has(card)) == moves(tab).size - 1
   expect moves(tab).size - 1 <= 7 and not notes(tab).any(note => note.contains("gap"))
@@ -72,11 +76,13 @@ test "on Sunday, Try again looks for another adjustment, and leaves the usual ch
     "Grace Okafor", "Olive Hart", "Isaac Bell", "Beth Ames", "Sam Mensah", "Leah Stern",
   ] {
     tab.click("{name} is away")
+    finish(tab)
   }
 
   var charts = Set.of([cards(tab)])
   for _ in 0..5 {
     tab.click("Try again")
+    finish(tab)
     charts.add(cards(tab))
   }
 
@@ -97,10 +103,12 @@ test "on Sunday, Close up closes a gap once the pin that kept it open is out" {
   pin_at(tab, "Cath", "Floor, place 3")
   tab.click("Sunday")
   tab.click("Bea is away")
+  finish(tab)
   select(tab, "Ann")
   tab.click("Unpin")
   expect notes(tab) == ["The rows have 1 gap. Close up"]
   tab.click("Close up")
+  finish(tab)
   expect cards(tab) == ["Ann, Floor, place 2", "Cath, Floor, place 3"]
   expect notes(tab) == ["Nothing needs your attention."]
 }
@@ -110,7 +118,9 @@ test "the whole choir can be away" {
   tab.click("Sunday")
   tab.click("Sue is away")
   tab.click("Ann is away")
+  finish(tab)
   expect names_in_picture(tab) == [] and tab.is_disabled("Try again")
   tab.click("Ann is away")
+  finish(tab)
   expect names_in_picture(tab) == ["Ann"]
 }

@@ -2,7 +2,7 @@
 import fields
 import icons { Icon }
 import extra/data_table
-import ../plan/plan { Plan }
+import ../rules/chart { Chart }
 import ../rules/singer { Confidence, Mobility, Part, Singer }
 import ../state
 import ./singer_form { EditSinger }
@@ -29,9 +29,8 @@ const columns = [
   data_table.actions_column("Actions", width: 96),
 ]
 
-fn entries_of(plan: Plan) -> List<Entry> {
-  chart = plan.chart()
-  plan.choir.singers.map(singer => Entry {
+fn entries_of(singers: [Singer], chart: Chart?) -> List<Entry> {
+  singers.map(singer => Entry {
     id: singer.id,
     name: singer.name,
     part: singer.part,
@@ -47,7 +46,7 @@ pub view Roster() {
   // The singer as they were when the form opened.
   var edited: Singer? = none
 
-  live entries = entries_of(state.plan)
+  live entries = entries_of(state.asked_choir.singers, state.chart)
   live table = data_table.table(
     @entries,
     entry => "{entry.id}",
@@ -67,7 +66,7 @@ pub view Roster() {
     empty="Nobody is in the choir yet. Add your first singer."
   >
     view cell(entry, field) {
-      <Cell entry={entry} field={field} on.change={@edited = state.plan.choir.singer(entry.id)}/>
+      <Cell entry={entry} field={field} on.change={@edited = state.asked_choir.singer(entry.id)}/>
     }
   </data_table.Table>
   if @edited is some(singer) {
@@ -103,5 +102,5 @@ table class_of(confidence: Confidence) -> Literal {
 }
 
 fn remove(entry: Entry) {
-  state.change(:remove(state.plan.choir.singer(entry.id) else return))
+  state.change(:remove(state.asked_choir.singer(entry.id) else return))
 }

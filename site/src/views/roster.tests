@@ -1,6 +1,6 @@
 import json
 import test_tabs { BrowserTab, css, open_tab, role }
-import ../helpers { cards, change_singer, names_in_picture, open_with, plan_of }
+import ../helpers { cards, change_singer, finish, names_in_picture, open_with, plan_of }
 
 with test_tabs
 
@@ -10,6 +10,7 @@ fn add_singer(tab: BrowserTab, name: Str, height: Str, part: Str, steps: Str = "
   tab.type(role(:field, "Part"), part)
   tab.type(role(:field, "Steps"), steps)
   tab.click("Add singer")
+  finish(tab)
 }
 
 fn roster(tab: BrowserTab) -> List<Text> { tab.texts(css(".roster tbody tr:has(strong)")) }
@@ -59,6 +60,7 @@ test "a newcomer is fitted in without upsetting the chart, or else she's told th
   add_singer(tab, "Tom", "170", "Tenor")
   expect tab.has_text(css(".notice"), "There are 4 singers, but only 3 places.")
   tab.click("Remove Tom")
+  finish(tab)
   expect roster(tab)[0] == "Sal Soprano 165 cm Steady Can climb Floor, place 1"
 }
 
@@ -113,6 +115,7 @@ test "a singer who can no longer climb comes down to the floor" {
   expect tab.value(css("dialog [name=mobility]")) == "climbs"
   tab.type(css("dialog [name=mobility]"), "No steps")
   tab.click("Save")
+  finish(tab)
   expect roster(tab)[2] == "Sam Soprano 165 cm Steady No steps Floor, place 3"
 }
 
@@ -123,9 +126,11 @@ test "an edit can change a height, but can't take another singer's name" {
   tab.type(css("dialog [name=name]"), "SUE")
   tab.type(css("dialog [name=height]"), "5 ft 1")
   tab.click("Save")
+  finish(tab)
   expect tab.is_visible("There's already a singer called Sue.")
   tab.type(css("dialog [name=name]"), "SAL")
   tab.click("Save")
+  finish(tab)
   expect roster(tab)[1] == "SAL Soprano 155 cm Steady Can climb Floor, place 2"
 }
 
@@ -139,9 +144,11 @@ test "a form that was left open doesn't erase what another tab said of that sing
   other.click("Edit Sam")
   other.type(css("dialog [name=mobility]"), "No steps")
   other.click("Save")
+  finish(other)
 
   tab.type(css("dialog [name=height]"), "170")
   tab.click("Save")
+  finish(tab)
   expect roster(other)[2] == "Sam Soprano 165 cm Steady No steps Floor, place 3"
 }
 
@@ -168,6 +175,7 @@ test "an edit is saved just when no other tab has changed that singer since the 
 
   tab.store(:local, "plan", json.encode(plan))
   tab.click("Save")
+  finish(tab)
   is_unchanged = elsewhere <= 1
   if is_unchanged { change_singer(edit plan, "Sam", it => it.height = 170) }
   expect tab.stored(:local, "plan") == json.encode(plan)

@@ -7,7 +7,7 @@ import ../rules/singer { least_height, most_height }
 import ../state
 
 pub view Settings() {
-  live formation = state.plan.choir.formation
+  live formation = state.asked_choir.formation
 
   <section>
     <h2>"Formation"</h2>
@@ -20,8 +20,8 @@ pub view Settings() {
     </select>
     <small class="muted">{@formation.hint}</small>
   </section>
-  <RiserSettings risers={state.plan.choir.risers}/>
-  <DirectorSettings director={state.plan.choir.director}/>
+  <RiserSettings risers={state.asked_choir.risers}/>
+  <DirectorSettings director={state.asked_choir.director}/>
 }
 
 view RiserSettings(risers: Risers) {
@@ -49,7 +49,7 @@ view RiserSettings(risers: Risers) {
       shown={state.units.short(risers.rise)}
       least={10}
       most={40}
-      on.slide={state.try_room(Room { rise: value, director: state.plan.choir.director })}
+      on.slide={state.try_room(Room { rise: value, director: state.asked_choir.director })}
     />
     <label class="setting">
       "Curved"
@@ -57,7 +57,7 @@ view RiserSettings(risers: Risers) {
         type="checkbox"
         role="switch"
         checked={risers.is_curved}
-        on.change={state.change(:set_curved(checked))}
+        on.change={state.change(:quick(:set_curved(checked)))}
       />
     </label>
     <small class="muted capacity">"{risers.capacity()} places, counting a row on the floor."</small>
@@ -66,7 +66,7 @@ view RiserSettings(risers: Risers) {
 
 view DirectorSettings(director: Director) {
   fn try_out(changed: Director) {
-    state.try_room(Room { rise: state.plan.choir.risers.rise, director: changed })
+    state.try_room(Room { rise: state.asked_choir.risers.rise, director: changed })
   }
 
   <section>

@@ -1,6 +1,7 @@
 import test_tabs { css, open_tab }
 import ../helpers {
-  cards, names_in_picture, open_with, pin_at, pinned_cards, plan_of, scores, tall_basses, toasts,
+  cards, finish, names_in_picture, open_with, pin_at, pinned_cards, plan_of, scores, tall_basses,
+  toasts,
 }
 import ../rules/choir { Director }
 
@@ -9,9 +10,11 @@ with test_tabs
 test "risers that are too small get an explanation and a way out, but no chart" {
   tab = open_with(plan_of(["Sue Sal Ann Amy", "Sam Sky Abi ."]))
   tab.click("Fewer places")
+  finish(tab)
   expect tab.is_visible("There are 7 singers, but only 6 places.") and names_in_picture(tab) == []
   expect tab.is_disabled("Fewer places")
   tab.click("Use 2 rows of 4")
+  finish(tab)
   expect names_in_picture(tab) == ["Abi", "Amy", "Ann", "Sal", "Sam", "Sky", "Sue"]
   expect tab.texts(css(".capacity")) == ["8 places, counting a row on the floor."]
 }
@@ -20,13 +23,16 @@ test "a slip of the risers' size costs her nothing, even after a reload" {
   tab = open_tab("/")
   tab.click("Floor plan")
   tab.click("Try again")
+  finish(tab)
   tab.click(cards(tab).first_where(card => card.contains("Step 3")) else panic("nobody is there"))
   tab.click("Pin here")
   before = (cards(tab), pinned_cards(tab))
   tab.click("Fewer steps")
+  finish(tab)
   expect tab.is_visible("There are 34 singers, but only 30 places.") and toasts(tab) == []
   tab.reload()
   tab.click("More steps")
+  finish(tab)
   tab.click("Floor plan")
   expect (cards(tab), pinned_cards(tab)) == before and tab.is_visible("Clear 1 pin")
 }
@@ -37,8 +43,10 @@ test "a pin whose place is gone comes out only once there's a chart without it" 
   pin_at(tab, "Nora Quinn", "Step 3, place 2")
   tab.click("Fewer steps")
   tab.click("More places")
+  finish(tab)
   expect tab.is_visible("There are 34 singers, but only 33 places.") and toasts(tab) == []
   tab.click("More places")
+  finish(tab)
   expect cards(tab).size == 34 and pinned_cards(tab) == []
   expect toasts(tab) == ["Unpinned Nora Quinn, so that everyone has a place."]
 }
@@ -48,6 +56,7 @@ test "a pin whose place is gone comes out at once if the choir still fits" {
   tab.click("Floor plan")
   pin_at(tab, "Carl Jensen", "Floor, place 10")
   tab.click("Fewer places")
+  finish(tab)
   expect cards(tab).size == 34 and pinned_cards(tab) == []
   expect toasts(tab).has("Unpinned Carl Jensen, so that everyone has a place.")
 }
@@ -55,6 +64,7 @@ test "a pin whose place is gone comes out at once if the choir still fits" {
 test "the floor has to hold everyone who can't climb" {
   tab = open_with(plan_of(["Sue_ Sal_ Ann_ Amy_", ". . . ."]))
   tab.click("Fewer places")
+  finish(tab)
   expect tab.is_visible("4 singers can't use the steps, but the floor has only 3 places.")
 }
 
@@ -101,12 +111,14 @@ test "each formation stands the parts as it says" {
   tab = open_with(plan_of(["Sue Ann Tom Ben"]))
   tab.click("Floor plan")
   tab.type("Formation", "Low voices in the middle")
+  finish(tab)
   expect cards(tab).map(card => card.replace(", Floor, place", ""))
     == ["Sue 1", "Ann 4", "Tom 3", "Ben 2"]
 
   pairs = open_with(plan_of(["Sue Sal Ann Amy"]))
   pairs.click("Floor plan")
   pairs.type("Formation", "Mixed")
+  finish(pairs)
   letters = cards(pairs)
     .sorted_by(card => card.cut_last(' ').1 else "")
     .map(card => card.first_bytes(1))

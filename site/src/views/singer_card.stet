@@ -3,9 +3,9 @@ import icons { Icon }
 import ../rules/chart { Chart, Spot, can_stand }
 import ../rules/review { supporters_of }
 import ../rules/sight { blockers_of }
-import ../rules/singer { Singer }
 import ../selection
 import ../state
+import ../work
 import ../words/notes { names_of }
 import ./side_view { SideView }
 
@@ -43,7 +43,7 @@ pub view SingerCard(chart: Chart, spot: Spot) {
     }
     <div class="row">
       <strong>{spot.place.label()}</strong>
-      <button class="end" on.click={toggle_pin(@singer)}>
+      <button class="end" disabled={work.is_busy} on.click={toggle_pin(@singer.id)}>
         if @is_pinned {
           <Icon name={icons.pin_off}/>"Unpin"
         } else {
@@ -55,12 +55,8 @@ pub view SingerCard(chart: Chart, spot: Spot) {
   </section>
 }
 
-fn toggle_pin(singer: Singer) {
-  if state.plan.seating().pins.has(singer.id) {
-    state.unpin(singer.id)
-  } else {
-    state.change(:pin(singer))
-  }
+fn toggle_pin(id: Int) {
+  if state.plan.seating().pins.has(id) { state.unpin(id) } else { state.change(:quick(:pin(id))) }
 }
 
 view MoveForm(chart: Chart, spot: Spot) {

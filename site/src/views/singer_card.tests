@@ -1,5 +1,5 @@
 import test_tabs { css, open_tab }
-import ../helpers { cards, change_singer, open_with, plan_of, toasts }
+import ../helpers { cards, change_singer, finish, open_with, plan_of, toasts }
 import ../plan/plan { Plan }
 import ../rules/choir { Director }
 
@@ -32,6 +32,7 @@ test "pinned singers stay where they are through another try" {
   }
 
   tab.click("Try again")
+  finish(tab)
   after = cards(tab)
   expect after != before and [1, 14, 30].all(at => after[at] == before[at])
   expect tab.count(css(".pin")) == 3
@@ -48,6 +49,7 @@ test "a singer can be moved by the keyboard, but only to where they can stand" {
     == ["Move to…", "Floor, place 2: Sal", "Floor, place 3: Ann"]
   tab.type("New place", "Floor, place 2")
   tab.click("Move")
+  finish(tab)
   expect cards(tab)[..2] == ["Sue_, Floor, place 2", "Sal, Floor, place 1"]
   expect tab.is_visible("Unpin") and tab.is_disabled("Move")
 }
@@ -58,6 +60,7 @@ test "she's told when smaller risers cost someone their pin" {
   plan.pin(3)
   tab = open_with(plan)
   tab.click("Fewer places")
+  finish(tab)
   expect tab.is_visible("Unpinned Ann, so that everyone has a place.")
     and tab.is_visible("Clear 1 pin")
 }
@@ -73,9 +76,11 @@ test "she's told when someone who's away loses their usual pin" {
   tab = open_with(pinned_on_top())
   tab.click("Sunday")
   tab.click("Sam is away")
+  finish(tab)
   tab.click("Arrange")
   expect toasts(tab) == []
   tab.click("Fewer steps")
+  finish(tab)
   expect toasts(tab) == ["Unpinned Sam, so that everyone has a place."]
 }
 
@@ -85,9 +90,11 @@ test "risers that fit only those who are here cost a pin only for the day" {
   plan.set_away(1, true)
   tab = open_with(plan)
   tab.click("Fewer steps")
+  finish(tab)
   expect toasts(tab) == ["Unpinned Sam, so that everyone has a place."]
   tab.click("Everyone's back")
   tab.click("More steps")
+  finish(tab)
   expect tab.texts(css(".placed:has(.pin) .name")) == ["Sam"]
 }
 
@@ -98,6 +105,7 @@ test "she's told when a usual pin goes that she had taken out for the day" {
   tab.click("Clear 1 pin")
   expect toasts(tab) == []
   tab.click("Fewer steps")
+  finish(tab)
   expect toasts(tab) == ["Unpinned Sam, so that everyone has a place."]
 }
 
@@ -109,6 +117,7 @@ test "she's told when a move takes the pinned place of someone who's away" {
   tab.press_in("Sue, Floor, place 1", "enter")
   tab.type("New place", "Step 1, place 1")
   tab.click("Move")
+  finish(tab)
   expect toasts(tab) == ["Unpinned Sam, so that everyone has a place."]
 }
 
@@ -120,6 +129,7 @@ test "she's told when removing the only one who's away costs a usual pin" {
   tab = open_with(plan)
   tab.click("Singers")
   tab.click("Remove Sal")
+  finish(tab)
   expect toasts(tab).count(toast => toast.starts_with("Unpinned")) == 1
 }
 
@@ -130,6 +140,7 @@ test "nothing is said of a pin that she takes out, or that was only for the day"
   tab = open_with(plan)
   tab.click("Sunday")
   tab.click(each("Sky is away", "Everyone's back"))
+  finish(tab)
   tab.click("Floor plan")
   tab.press_in("Sam, Step 1, place 1", "enter")
   tab.click("Unpin")

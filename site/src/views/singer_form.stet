@@ -12,23 +12,25 @@ var newcomer = Draft {}
 pub view AddSinger() {
   var problem = ""
 
-  fn add() {
-    singer = @newcomer.singer(Names.of(state.plan.choir.singers)) catch mistake {
+  action add() {
+    overlap if running
+
+    singer = @newcomer.singer(Names.of(state.asked_choir.singers)) catch mistake {
       @problem = mistake.message()
       return
     }
 
-    if state.plan.choir.singers.size >= most_singers {
+    if state.asked_choir.singers.size >= most_singers {
       @problem = "A choir can have up to {most_singers} singers."
       return
     }
 
-    state.add_singers([singer])
-
     // People tend to enter one section at a time, so the part stays.
-    @newcomer = Draft { part: singer.part }
+    blank = Draft { part: singer.part }
+    typed = replace(edit @newcomer, blank)
     @problem = ""
     Window.focus("new-name")
+    if not await state.add_singers([singer]) and @newcomer == blank { @newcomer = typed }
   }
 
   <form class="card" aria-label="Add a singer" on.submit={add()}>
@@ -44,12 +46,12 @@ pub view EditSinger(singer: Singer, on.close) {
 
   fn save() {
     // The form writes back every field but whether they're away.
-    if not state.plan.choir.singers.any(it => Singer { ..it, is_away: singer.is_away } == singer) {
+    if not state.asked_choir.singers.any(it => Singer { ..it, is_away: singer.is_away } == singer) {
       @problem = "{singer.name} has been changed in another tab. Cancel, and look again."
       return
     }
 
-    changed = @draft.changed(singer, state.units, state.plan.choir.singers) catch mistake {
+    changed = @draft.changed(singer, state.units, state.asked_choir.singers) catch mistake {
       @problem = mistake.message()
       return
     }

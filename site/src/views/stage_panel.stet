@@ -4,6 +4,7 @@ import extra/zoomable { Zoomable }
 import widgets/tabs
 import ../rules/chart { Chart }
 import ../state
+import ../work
 import ./floor_plan { FloorPlan }
 import ./legend { Legend }
 import ./move_list { MoveList }
@@ -33,7 +34,7 @@ pub view StagePanel() {
     </tabs.Tabs>
     <span class="end"></span>
     if @pinned > 0 {
-      <button class="ghost" on.click={state.unpin_all()}>
+      <button class="ghost" disabled={work.is_busy} on.click={state.unpin_all()}>
         <Icon name={icons.pin_off}/>"Clear {@pinned.with_noun("pin", "pins")}"
       </button>
     } else if state.chart is some(chart) and not chart.spots.is_empty() {

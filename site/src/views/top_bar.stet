@@ -3,6 +3,7 @@ import icons { Icon }
 import widgets/tabs
 import ../screens { Screen }
 import ../state
+import ../work
 import ../words/units { Units }
 import ./more_menu { MoreMenu }
 
@@ -31,7 +32,7 @@ pub view TopBar() {
         class="ghost icon"
         aria-label="Undo"
         data-tip="Undo"
-        disabled={not state.can_undo}
+        disabled={work.is_busy or not state.can_undo}
         on.click={state.undo_change()}
       >
         <Icon name={icons.undo_2}/>
@@ -40,7 +41,7 @@ pub view TopBar() {
         class="ghost icon"
         aria-label="Redo"
         data-tip="Redo"
-        disabled={not state.can_redo}
+        disabled={work.is_busy or not state.can_redo}
         on.click={state.redo_change()}
       >
         <Icon name={icons.redo_2}/>

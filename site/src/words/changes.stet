@@ -3,6 +3,26 @@ import ../plan/change { Change }
 import ../plan/plan { Plan }
 import ../rules/review { moves_since }
 
+// It follows "Working on" or "Canceled".
+pub fn name_of(change: Change) -> Text {
+  match change {
+    :try_again(_) => "looking for another chart"
+    :close_gaps => "closing up"
+    :move(singer, _) => "moving {singer.name}"
+    :set_away(singer, is_away) => "marking {singer.name} {if is_away { "away" } else { "back" }}"
+    :set_formation(_) => "changing the formation"
+    :resize(_, _) => "resizing the risers"
+    :add([singer], _) => "adding {singer.name}"
+    :add(newcomers, _) => "adding {newcomers.size} singers"
+    :update(singer, _) => "editing {singer.name}"
+    :remove(singer) => "removing {singer.name}"
+    :quick(:pin(_)) => "pinning a singer"
+    :quick(:bring_everyone_back) => "bringing everyone back"
+    :quick(:set_curved(_)) => "changing the curve"
+    :quick(:set_room(_)) => "changing the step height or where you stand"
+  }
+}
+
 // What she's told once a change has been made, if the chart doesn't speak for itself.
 pub fn news_of(change: Change, before: Plan, after: Plan) -> Text? {
   match change {
