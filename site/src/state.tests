@@ -1,5 +1,5 @@
 import json
-import test_tabs { BrowserTab, css, open_tab, wait }
+import test_tabs { BrowserTab, css, open_tab, role, wait }
 import ./helpers { change_singer, finish, open_with, plan_of, toasts }
 import ./plan/seating { Seating }
 import ./rules/risers { Place, Risers }
@@ -141,4 +141,109 @@ test "no search overwrites another tab's change, and each one is either made or 
   is_stopped = toasts(tab).any(it => it.starts_with("Another tab changed the choir"))
   expect is_stopped != (search is :away | :add | :paste | :rename | :remove)
   expect stored(tab).choir.singers[0].name == "Zoe" and (stored(tab) == newer) == is_stopped
+}
+
+fn away(tab: BrowserTab) -> List<Text> { stored(tab).choir.away().map(singer => singer.name) }
+
+test "a quick roll call loses no tap, and each is a step of Undo" {
+  tab = open_with(small_choir())
+  tab.click("Sunday")
+  for step in ["Ann is away", "Everyone's back", "Sue is away", "Sam is away", "Sue is away"] {
+    tab.click(step)
+  }
+
+  expect tab.texts(css(".roll-call [aria-pressed=true]")) == ["Sam"] and away(tab) == []
+  expect working(tab) == ["Working on marking Ann away… 4 more changes are waiting."]
+  finish(tab)
+  expect away(tab) == ["Sam"]
+  tab.click("Undo")
+  expect away(tab) == ["Sue", "Sam"]
+}
+
+test "two tabs can take the roll at once, however their taps fall" {
+  set_time_limit(120s)
+  tabs = [open_with(small_choir()), open_tab("/")]
+  for tab in tabs { tab.click("Sunday") }
+  pause = each(0ms, 3ms, 7ms, 12ms)
+  for at, name in ["Ann", "Sue", "Sal?", "Sam"] {
+    tabs[at % 2].click("{name} is away")
+    wait(pause)
+  }
+
+  for tab in tabs { finish(tab) }
+  expect tabs.all(tab => tab.is_visible("0 here, 4 away")) and away(tabs[0]).size == 4
+}
+
+test "changes that wait behind a canceled one go ahead, and don't bring it back" {
+  tab = open_with(small_choir())
+  for step in ["More steps", "More places", "More places", "Curved"] { tab.click(step) }
+  expect tab.texts(css("output")) == ["2", "7"] and tab.is_checked("Curved")
+  cancel(tab)
+  finish(tab)
+  expect stored(tab).choir.risers == Risers { rows: 2, columns: 7 }
+}
+
+test "going back to the formation that she had, and then canceling, moves nobody" {
+  tab = open_with(small_choir())
+  for formation in ["Side by side", "Mixed"] { tab.type("Formation", formation) }
+  cancel(tab)
+  finish(tab)
+  expect stored(tab) == small_choir() and tab.is_disabled("Undo")
+}
+
+test "a slider that's held through a resize neither undoes it nor is lost" {
+  tab = open_with(small_choir())
+  slider = tab.bounding_box("Distance")
+  tab.click("More places")
+  tab.point_at("Distance", slider.width / 2.0, slider.height / 2.0)
+  tab.pointer_down()
+  tab.point_at("Distance", slider.width + 10.0, slider.height / 2.0)
+  expect working(tab) != []
+  if each(true, false) { finish(tab) }
+  tab.pointer_up()
+  expect tab.is_visible("8.0 m")
+  finish(tab)
+  expect stored(tab).choir.director.distance == 800 and stored(tab).choir.risers.columns == 6
+}
+
+test "what can't wait its turn is disabled, or says why not" {
+  tab = open_with(small_choir())
+  for step in ["Curved", "Curved", "Undo", css(".notes .alone button"), "Try again"] {
+    tab.click(step)
+  }
+
+  expect ["Undo", "Redo", "Pin here", "Clear 1 pin"].all(control => tab.is_disabled(control))
+  tab.press(each("ctrl+z", "ctrl+shift+z"))
+  expect toasts(tab).size == 1 and stored(tab).choir.risers.is_curved
+  cancel(tab)
+  expect ["Undo", "Redo", "Pin here", "Clear 1 pin"].all(control => tab.is_enabled(control))
+}
+
+test "canceling gives back what she typed about new singers" {
+  tab = open_with(small_choir())
+  begin(tab, :add)
+  begin(tab, :paste)
+  expect tab.value(css("[name=name]")) == ""
+  for _ in 0..2 { cancel(tab) }
+  expect tab.value(css("[name=name]")) == "Amy"
+  tab.click("Paste a list")
+  expect tab.value(css("textarea")) == "Amy, alto, 160"
+}
+
+test "work on a choir doesn't reach the one that replaces it" {
+  tab = open_tab("/")
+  tab.click("Fewer places")
+  tab.click("Start your own")
+  wait(1s)
+  expect stored(tab).choir.singers == [] and stored(tab).choir.risers.columns == 10
+  expect toasts(tab) == ["The choir was replaced, so the page stopped resizing the risers."]
+}
+
+test "the browser asks before a reload, but only while a change is unfinished" {
+  tab = open_with(small_choir())
+  tab.click("Try again")
+  is_finished = each(true, false)
+  if is_finished { finish(tab) }
+  tab.reload()
+  expect tab.browser_messages().is_empty() == is_finished
 }
