@@ -115,6 +115,7 @@ fn settle(wanted: Change, outcome: Outcome) -> Bool {
       unpinned = lost_pins(@saved, next).map(singer => singer.name)
       news = news_of(wanted, @saved, next)
       save(next)
+      if wanted is :add(_, :afresh) { @is_entering_choir = true }
       if not unpinned.is_empty() {
         toasts.show(unpinned_note(unpinned, @chart is not none), kind: :warning, duration: 10s)
       }
@@ -148,9 +149,8 @@ pub fn replace_plan(next: Plan) {
 
 // Returns whether they were added.
 pub fn add_singers(newcomers: [Singer]) -> Bool {
-  if @saved.choir.singers.is_empty() { @is_entering_choir = true }
-  reach: Reach = if @is_entering_choir { :afresh } else { :if_needed }
-  await make(:add(newcomers, reach))
+  is_new = @is_entering_choir or @saved.choir.singers.is_empty()
+  await make(:add(newcomers, if is_new { :afresh } else { :if_needed }))
 }
 
 pub fn finish_entering() { @is_entering_choir = false }

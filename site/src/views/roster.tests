@@ -104,6 +104,18 @@ test "a choir that comes back while she's entering a new one isn't arranged afre
   expect places(tab) == ["Ben 1", "Ann 2", "Sue 3", "Sal 4"]
 }
 
+test "nor is one that comes back after she has canceled the new choir's first singer" {
+  tab = open_with(plan_of(["Ben Ann Sue ."]))
+  for step in ["More", role(:menuitem, "Start a new choir"), "Replace"] { tab.click(step) }
+  tab.type(role(:field, "Name"), "Tom")
+  tab.type(role(:field, "Height"), "170")
+  tab.click("Add singer")
+  tab.press_in("Cancel", "enter")
+  tab.click("Undo")
+  add_singer(tab, "Sal", "160", "Soprano")
+  expect places(tab) == ["Ben 1", "Ann 2", "Sue 3", "Sal 4"]
+}
+
 test "a singer who can no longer climb comes down to the floor" {
   tab = open_with(plan_of(["Sue Sal .", "Sam . ."]))
   tab.click("Singers")
