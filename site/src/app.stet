@@ -4,6 +4,7 @@ import widgets/shortcuts
 import widgets/tabs
 import widgets/toasts
 import widgets/tooltips
+import ./offers
 import ./plan/plan { Plan }
 import ./screens
 import ./search/anneal
@@ -26,7 +27,13 @@ import ./work
 const config = site.Config { base: "./" }
 
 // Every change to the plan says whose pins it took out, unless that's what she asked for.
-claim never uses state.save except [state.settle, state.unpin, state.unpin_all, state.replace_plan]
+claim never uses state.save except [
+  state.settle,
+  state.unpin,
+  state.unpin_all,
+  state.accept,
+  state.replace_plan,
+]
 
 // Nor can a change go round that, and write to the browser's storage itself.
 claim never uses Storage.set except [
@@ -37,7 +44,7 @@ claim never uses Storage.set except [
 ]
 
 // A search can take minutes, so it goes to a worker. Only the sample is arranged on the spot.
-claim never uses anneal.anneal except [work.outcome_in_worker, Plan.of]
+claim never uses anneal.anneal except [work.outcome_in_worker, offers.offer_in_worker, Plan.of]
 
 type Shortcut = undo | redo | deselect
 

@@ -6,6 +6,7 @@ import ./plan/change {
   Change, Outcome, Room, after_quick_change, expected_choir, outcome_of, with_room,
 }
 import ./plan/lost_pins { lost_pins }
+import ./plan/offer { Offer }
 import ./plan/plan { Plan, read_plan }
 import ./plan/sample { sample_choir }
 import ./plan/seating { Reach }
@@ -35,7 +36,7 @@ live store =
 
 live units_store = storage.slot("units", Units.metric)
 
-live saved = @store.found else Plan.of(sample_choir())
+pub live saved = @store.found else Plan.of(sample_choir())
 
 live expected = expected_choir(@saved.choir, work.changes)
 live room = @trial else Room { rise: @expected.risers.rise, director: @expected.director }
@@ -127,7 +128,7 @@ fn settle(wanted: Change, outcome: Outcome) -> Bool {
   outcome is :made(_)
 }
 
-// These three take out pins without a word, since that's what she asked for.
+// These four take out pins without a word, since that's what she asked for.
 
 pub fn unpin(id: Int) {
   var next = copy @saved
@@ -139,6 +140,15 @@ pub fn unpin_all() {
   var next = copy @saved
   next.unpin_all()
   save(next)
+}
+
+pub fn accept(offer: Offer) {
+  @store.read_again()
+  if @saved != offer.before {
+    return toasts.show("The chart has changed since that offer.")
+  }
+
+  save(offer.after)
 }
 
 pub fn replace_plan(next: Plan) {

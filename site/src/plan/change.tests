@@ -40,10 +40,19 @@ test "a newcomer whose name has been taken meanwhile is refused" {
 test "the controls show the choir that the waiting changes will make" {
   sal = copy trio().choir.singers[1]
   choices: List<Change> = [
-    :try_again(1), :close_gaps, :move(sal, Place { row: 0, column: 0 }), :set_away(sal, true),
-    :set_away(sal, false), :set_formation(:mixed), :resize(2, none), :resize(none, 4),
-    :update(sal, Singer { ..sal, height: 150 }), :remove(sal), :quick(:pin(1)),
-    :quick(:bring_everyone_back), :quick(:set_curved(true)),
+    :try_again(1),
+    :close_gaps,
+    :move(sal, Place { row: 0, column: 0 }),
+    :set_away(sal, true),
+    :set_away(sal, false),
+    :set_formation(:mixed),
+    :resize(2, none),
+    :resize(none, 4),
+    :update(sal, Singer { ..sal, height: 150 }),
+    :remove(sal),
+    :quick(:pin(1)),
+    :quick(:bring_everyone_back),
+    :quick(:set_curved(true)),
     :quick(:set_room(Room { rise: 30, director: Director { podium: 10 } })),
   ]
 

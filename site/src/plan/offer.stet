@@ -20,4 +20,32 @@ pub type Offer {
     @after.today.pins.get(id) == if id == @singer.id { none } else { @before.today.pins.get(id) }
   }
 
-pub fn best_offer(_plan: Plan) -> Offer? { none }
+const long_list = 10
+
+// Those whose pins are worth trying without. This takes no search.
+pub fn candidates(plan: Plan) -> List<Singer> {
+  if plan.has_absences() and plan.moves() is some(moves) and moves.size >= long_list {
+    plan.choir.present().filter(singer => plan.today.pins.has(singer.id))
+  } else {
+    []
+  }
+}
+
+// Of two that save as much, it's whoever joined the choir first.
+pub fn best_offer(plan: Plan) -> Offer? {
+  claim if result is some(offer) { identical(offer.before, plan) }
+
+  offers = candidates(plan).filter_map(singer => offer_for(plan, singer))
+  prove every offer in offers { identical(offer.before, plan) }
+  offers.min_by(offer => offer.move_count)
+}
+
+fn offer_for(before: Plan, singer: Singer) -> Offer? {
+  proved require candidates(before).has(singer)
+  claim if result is some(offer) { identical(offer.before, before) }
+
+  after = try before.without_pin_today(singer.id)
+  move_count = try after.moves()?.size
+  if 2 * move_count > try before.moves()?.size { return none }
+  Offer { singer, move_count, before, after }
+}

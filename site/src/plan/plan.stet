@@ -175,6 +175,19 @@ pub fn Plan.unpin(edit self, id: Int) {
   @seating().unpin(id)
 }
 
+// Today's chart adjusted again without one pin. It's none if no chart is found with all the others.
+pub fn Plan.without_pin_today(self, id: Int) -> Plan? {
+  claim if result is some(plan) {
+    plan.choir == @choir and identical(plan.usual, @usual) and every other: Int {
+      plan.today.pins.get(other) == if other == id { none } else { @today.pins.get(other) }
+    }
+  }
+
+  var today = copy @today
+  today.unpin(id)
+  Plan { ..self, today: try today.adjusted_from(@usual.places, @choir) }
+}
+
 pub fn Plan.unpin_all(edit self) {
   claim @is_reseating_of(old self) and identical(@seating().places, old @seating().places)
   claim @seating().pins.is_empty()

@@ -86,6 +86,13 @@ pub fn Seating.search_from(edit self, start: Places, choir: Choir, reach: Reach,
   }
 }
 
+// An adjustment in which no pin gives way.
+pub fn Seating.adjusted_from(self, start: Places, choir: Choir) -> Seating? {
+  claim if result is some(seating) { identical(seating.pins, @pins) }
+
+  Seating { places: try adjust(choir, start, @pins, 1)?.places(), pins: @pins }
+}
+
 fn usable_pins(choir: Choir, pins: Places) -> Places {
   claim every id, pin in result { pins.get(id) == pin }
   claim every id, pin in pins {

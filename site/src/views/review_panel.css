@@ -9,6 +9,7 @@ ul { margin: 0; padding: 0; list-style: none }
 .notes :global(svg) { flex: none }
 .notes .plain { text-align: start; color: var(--foreground) }
 .notes .plain:hover { text-decoration: underline }
+.offer button { flex: none }
 
 .blocked { color: var(--flag-text) }
 .alone { color: var(--caution) }

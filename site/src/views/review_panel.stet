@@ -1,17 +1,21 @@
 // How good the chart is, in figures, with a line for each thing that's wrong.
 import icons { Icon }
+import ../offers
 import ../rules/chart { Chart }
 import ../rules/review { gaps, unsupported }
 import ../rules/sight { blocked_views }
 import ../selection
 import ../state
-import ../words/notes { alone_note, blocked_note }
+import ../words/notes { alone_note, blocked_note, offer_note }
+import ../work
 
 pub view ReviewPanel(chart: Chart) {
   live blocked = blocked_views(chart)
   live alone = unsupported(chart)
   live unsure = chart.spots.count(spot => spot.singer.confidence == :unsure)
   live gap_count = gaps(chart).size
+  live may_offer = offers.is_looking or offers.current is not none
+  live is_fine = @blocked.is_empty() and @alone.is_empty() and @gap_count == 0 and not @may_offer
 
   <section class="card stack" aria-label="Review">
     <ul class="scores" aria-live="polite">
@@ -21,6 +25,15 @@ pub view ReviewPanel(chart: Chart) {
       }
     </ul>
     <ul class="notes">
+      if offers.current is some(offer) {
+        <li class="offer">
+          <Icon name={icons.pin_off}/>
+          <span>{offer_note(offer.singer.name, offer.move_count)}</span>
+          <button class="link" disabled={work.is_busy} on.click={state.accept(offer)}>
+            "Unpin for today"
+          </button>
+        </li>
+      }
       for flag in @blocked key flag.viewer.singer.id {
         <li class="blocked">
           <Icon name={icons.eye_off}/>
@@ -44,7 +57,7 @@ pub view ReviewPanel(chart: Chart) {
           <button class="link" on.click={state.change(:close_gaps)}>"Close up"</button>
         </li>
       }
-      if @blocked.is_empty() and @alone.is_empty() and @gap_count == 0 {
+      if @is_fine {
         <li class="fine"><Icon name={icons.circle_check}/>"Nothing needs your attention."</li>
       }
     </ul>

@@ -1,4 +1,5 @@
 // Says what the page is working on, and lets her cancel it.
+import ../offers
 import ../words/changes { name_of }
 import ../work
 
@@ -6,6 +7,8 @@ pub view WorkBar() {
   <div role="status">
     if work.changes.first() is some(change) {
       <Bar job={name_of(change)} waiting={work.changes.size - 1} on.stop={work.cancel_first()}/>
+    } else if offers.is_looking {
+      <Bar job="a way to move fewer singers" waiting={0} on.stop={offers.stop_looking()}/>
     }
   </div>
 }

@@ -41,6 +41,10 @@ pub fn move_note(chart: Chart, move: Move) -> Text {
   "{move.spot.singer.name} moves to {place.label()}{company}."
 }
 
+pub fn offer_note(name: Str, move_count: Int) -> Text {
+  "Without {name}'s pin, {move_count.with_noun("singer", "singers")} would move."
+}
+
 // The usual chart can lose a pin on a day when none is found for those who are here.
 pub fn unpinned_note(names: [Text], has_chart: Bool) -> Text {
   "Unpinned {names.join(", ")}"
