@@ -160,6 +160,22 @@ test "a quick roll call loses no tap, and each is a step of Undo" {
   expect away(tab) == ["Sue", "Sam"]
 }
 
+test "a double click on Cancel doesn't cost the next tap too" {
+  tab = open_with(small_choir())
+  for step in ["Sunday", "Ann is away", "Sam is away"] { tab.click(step) }
+  tab.double_click("Cancel")
+  finish(tab)
+  expect away(tab) == ["Sam"]
+}
+
+test "the card of someone who's marked away goes at once, and not in the middle of the roll call" {
+  tab = open_with(small_choir())
+  for step in ["Sunday", css(".notes .alone button")] { tab.click(step) }
+  expect tab.count(css(".singer-card")) == 1
+  tab.click("Sal? is away")
+  expect tab.count(css(".singer-card")) == 0
+}
+
 test "two tabs can take the roll at once, however their taps fall" {
   set_time_limit(120s)
   tabs = [open_with(small_choir()), open_tab("/")]

@@ -25,6 +25,7 @@ view Bar(job: Str, waiting: Int, on.stop) {
         </small>
       }
     </p>
-    <button class="small" on.click={on.stop()}>"Cancel"</button>
+    // With a key, the second half of a double click can't cancel the next job too.
+    <button key={job} class="small" on.click={on.stop()}>"Cancel"</button>
   </div>
 }
