@@ -88,6 +88,14 @@ test "a pin from one Sunday is gone by the next" {
   expect movers(plan) == [] and plan.seating().pins.is_empty()
 }
 
+test "a pin that an absence took out stays out for the day" {
+  var plan = plan_of(["Sue Sal Sam Ann"])
+  for id in [1, 3] { plan.pin(id) }
+  for id in [4, 2] { plan.set_away(id, true) }
+  plan.set_away(2, false)
+  expect plan.today.pins.size == 1 and plan.usual.pins.size == 2
+}
+
 test "someone who turns up late gets their usual place back, while others are still away" {
   var plan = plan_of(["Sue Sal Sam Sky Sia"])
   for id in [2, 5] { plan.set_away(id, true) }
