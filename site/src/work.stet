@@ -1,5 +1,5 @@
 // The changes that she has asked for and that haven't been made yet. They take turns.
-import router
+import browser { window }
 import worker
 import widgets/toasts
 import ./plan/change { Change, Outcome, after_other_tab, outcome_of }
@@ -16,11 +16,11 @@ var last_number = 0
 pub live changes = @jobs.map(job => job.change)
 pub live is_busy = not @jobs.is_empty()
 
-// Nothing here is saved yet.
+// Nothing here is saved yet. The router could ask too, but with it the page can shift under her
+// first click after a reload.
 task ask_before_leaving {
-  run while @is_busy
-
-  await router.ask_before_leaving("Leave before your last change has been made?")
+  window.on_beforeunload(event => if @is_busy { event.prevent_default() })
+  await until false
 }
 
 // Returns the job's number.
