@@ -13,7 +13,7 @@ pub type Offer {
   claim @before.moves() is some(moves) and moves.size >= 10 and 2 * @move_count <= moves.size
   claim @after.moves()?.size == @move_count
   // It's for today only.
-  claim @before.has_absences() and @after.is_reseating_of(@before)
+  claim @before.has_own_chart() and @after.is_reseating_of(@before)
   // It takes out that singer's pin, and no other.
   claim @before.choir.singers.has(@singer) and @before.today.pins.has(@singer.id)
   claim every id: Int {
@@ -24,7 +24,7 @@ const long_list = 10
 
 // Those whose pins are worth trying without. This takes no search.
 pub fn candidates(plan: Plan) -> List<Singer> {
-  if plan.has_absences() and plan.moves() is some(moves) and moves.size >= long_list {
+  if plan.has_own_chart() and plan.moves() is some(moves) and moves.size >= long_list {
     plan.choir.present().filter(singer => plan.today.pins.has(singer.id))
   } else {
     []

@@ -1,4 +1,4 @@
-// The whole document: a choir, its usual seating, and today's while anyone is away.
+// The whole document: a choir, its usual seating, and today's while that's another.
 import json { Json }
 import ../rules/chart { Chart, has_chart }
 import ../rules/choir { Choir, Director, Formation }
@@ -6,6 +6,7 @@ import ../rules/review { Move, moves_since }
 import ../rules/risers { Place, Rise, Risers }
 import ../rules/roster { is_roster, is_sound, most_singers }
 import ../rules/singer { Singer }
+import ../rules/told { Told }
 import ../search/arrange { is_answer }
 import ./seating { Reach, Seating }
 
@@ -15,18 +16,36 @@ pub type Plan {
   pub readonly choir: Choir,
   pub readonly usual: Seating = Seating(),
   pub readonly today: Seating = Seating(),
+  pub readonly told: Told? = none,
 }
   // No change, and nothing that's read, can give two singers one name.
   claim is_roster(@choir.singers)
+  // An id that's free for a new singer is never on the told chart.
+  claim if @told is some(told) {
+    every id, _ in told.places {
+      any singer in @choir.singers { singer.id == id }
+    }
+  }
 
-pub data SavedPlan { choir: Choir, usual: Seating = Seating(), today: Seating = Seating() }
+pub data SavedPlan {
+  choir: Choir,
+  usual: Seating = Seating(),
+  today: Seating = Seating(),
+  told: Told? = none,
+}
 
 pub Plan is StandIn {
-  fn stand_in(self) -> SavedPlan { SavedPlan { choir: @choir, usual: @usual, today: @today } }
+  fn stand_in(self) -> SavedPlan {
+    SavedPlan { choir: @choir, usual: @usual, today: @today, told: @told }
+  }
 
   fn from_stand_in(take saved: SavedPlan) -> Plan? {
     if not is_sound(saved.choir.singers) { return none }
-    Plan { choir: saved.choir, usual: saved.usual, today: saved.today }
+    if edit saved.told is some(told) {
+      told.places.retain((id, _) => saved.choir.singer(id) is not none)
+    }
+
+    Plan { choir: saved.choir, usual: saved.usual, today: saved.today, told: saved.told }
   }
 }
 
@@ -54,13 +73,16 @@ pub fn Plan.has_absences(self) -> Bool {
   @choir.singers.any(singer => singer.is_away)
 }
 
+// Whether today has a chart of its own. Once they've been told, it has one even with nobody away.
+pub fn Plan.has_own_chart(self) -> Bool { @has_absences() or @told is not none }
+
 // The seating that's on show.
 pub fn Plan.seating(self) -> edit Seating {
-  if @has_absences() { @today } else { @usual }
+  if @has_own_chart() { @today } else { @usual }
 }
 
 pub fn Plan.chart(self) -> Chart? {
-  spec shown = if @has_absences() { @today } else { @usual }
+  spec shown = if @has_absences() or @told is not none { @today } else { @usual }
 
   // It's of the singers who are here today, at today's places and pins.
   claim if result is some(chart) {
@@ -111,9 +133,11 @@ fn with_everyone(choir: Choir) -> Choir {
   Choir { ..choir, singers: choir.singers.map(singer => Singer { ..singer, is_away: false }) }
 }
 
-// The choir is as it was. While anyone is away, so is the usual seating.
+// The choir and the told chart are as they were. While today has its own, so is the usual seating.
 pub spec fn Plan.is_reseating_of(self, before: Plan) -> Bool {
-  @choir == before.choir and if before.has_absences() { identical(@usual, before.usual) }
+  @choir == before.choir
+    and identical(@told, before.told)
+    and if before.has_own_chart() { identical(@usual, before.usual) }
 }
 
 // If a chart was on show, one still is, and whoever was pinned on it has the same pin.
@@ -125,11 +149,11 @@ pub spec fn Plan.keeps_pins_of(self, before: Plan) -> Bool {
   }
 }
 
-// While anyone is away, this tries another adjustment, and leaves the usual seating alone.
+// While today has its own chart, this tries another adjustment, and leaves the usual seating alone.
 pub fn Plan.try_again(edit self, seed: Int) {
   claim @is_reseating_of(old self) and @keeps_pins_of(old self)
 
-  if @has_absences() {
+  if @has_own_chart() {
     @adjust_today(:afresh, seed: seed)
   } else {
     @usual.refit(@choir, :afresh, seed: seed)
@@ -195,10 +219,27 @@ pub fn Plan.unpin_all(edit self) {
   @seating().unpin_all()
 }
 
+// Records today's chart as the one that the choir has been told.
+pub fn Plan.tell(edit self) {
+  // Nobody is moved or unpinned, today or in the usual chart.
+  claim identical(self, Plan { ..old self, told: @told }) and @chart() == old @chart()
+  claim if old @has_own_chart() and old @chart() is some(chart) {
+    @told is some(told) and chart.shows(@choir, told.places) and every id, _ in told.places {
+      any spot in chart.spots { spot.singer.id == id }
+    }
+  } else {
+    identical(self, old self)
+  }
+
+  if @has_own_chart() and @chart() is some(chart) { @told = Told.of(chart) }
+}
+
 pub fn Plan.set_away(edit self, id: Int, is_away: Bool) {
-  // The usual chart never changes, and it's on show again once the last singer is back.
+  // The usual chart and the told one never change. Unless they've been told, the usual one is on
+  // show again once the last singer is back.
   claim identical(@usual, old @usual) and @usual_chart() == old @usual_chart()
-  claim if not @has_absences() { @chart() == old @usual_chart() }
+  claim identical(@told, old @told)
+  claim if not @has_absences() and @told is none { @chart() == old @usual_chart() }
 
   // That singer is marked, and nothing else about the choir changes.
   claim @choir == Choir { ..old @choir, singers: @choir.singers }
@@ -208,20 +249,22 @@ pub fn Plan.set_away(edit self, id: Int, is_away: Bool) {
   }
 
   // The first absence starts from the usual pins, and not from those of an earlier Sunday.
-  claim if @has_absences() and not old @has_absences() {
+  claim if @has_own_chart() and not old @has_own_chart() {
     every pinned, pin in @today.pins { @usual.pins.get(pinned) == pin }
   }
 
   at = @choir.singers.find_where(singer => singer.id == id) else return
-  if not @has_absences() { @today = @usual }
+  if not @has_own_chart() { @today = @usual }
   @choir.singers[at].is_away = is_away
-  if @has_absences() { @adjust_today(:close_gaps) }
+  if @has_own_chart() { @adjust_today(:close_gaps) }
 }
 
+// This ends the day.
 pub fn Plan.bring_everyone_back(edit self) {
-  claim identical(@usual, old @usual) and not @has_absences()
-  claim @chart() == old @usual_chart()
+  claim identical(@usual, old @usual) and not @has_absences() and @told is none
+  claim @chart() == old @usual_chart() and identical(@seating(), old @usual)
 
+  @told = none
   @choir = with_everyone(@choir)
 }
 
@@ -242,7 +285,9 @@ pub fn Plan.set_shape(edit self, rise: Rise, is_curved: Bool) {
 pub fn Plan.set_risers(edit self, risers: Risers) {
   claim @choir == Choir { ..old @choir, risers }
   claim if risers.rows == old @choir.risers.rows and risers.columns == old @choir.risers.columns {
-    identical(@usual, old @usual) and identical(@today, old @today)
+    identical(@usual, old @usual) and identical(@today, old @today) and identical(@told, old @told)
+  } else {
+    @told is none
   }
 
   // If the whole choir is left with no chart, its places and pins wait for one.
@@ -257,6 +302,7 @@ pub fn Plan.set_risers(edit self, risers: Risers) {
   had_chart = @usual_chart() is not none
   @choir.risers = risers
   if is_same_size { return }
+  @told = none
   if had_chart or @usual_chart() is none {
     @refit(:afresh)
   } else if @has_absences() {
@@ -280,9 +326,10 @@ fn resized(take plan: Plan, risers: Risers) -> Plan {
 }
 
 pub fn Plan.set_formation(edit self, formation: Formation) {
-  claim @choir == Choir { ..old @choir, formation }
+  claim @choir == Choir { ..old @choir, formation } and @told is none
 
   @choir.formation = formation
+  @told = none
   @refit(:afresh)
 }
 
@@ -304,6 +351,14 @@ pub fn Plan.add(edit self, newcomers: [Singer], reach: Reach) {
     every at, singer in newcomers {
       spec added = @choir.singers[old @choir.singers.size + at]
       added == Singer { ..singer, id: added.id }
+    }
+  }
+
+  // The told chart is as it was, and has none of them.
+  claim identical(@told, old @told)
+  claim if @told is some(told) {
+    every at in old @choir.singers.size..@choir.singers.size {
+      not told.places.has(@choir.singers[at].id)
     }
   }
 
@@ -336,42 +391,64 @@ pub fn Plan.update(edit self, changed: Singer) {
     }
   }
 
+  claim identical(@told, old @told)
+
   at = @choir.singers.find_where(singer => singer.id == changed.id) else return
+  before = copy @choir.singers[at]
   var singers = copy @choir.singers
-  singers[at] = Singer { ..changed, is_away: singers[at].is_away }
+  singers[at] = Singer { ..changed, is_away: before.is_away }
   if not is_sound(singers) { fail BadName {} }
   @choir.singers = singers
-  @refit(:if_needed)
+  has_same_needs = changed.part == before.part and changed.can_climb() == before.can_climb()
+  @refit(:if_needed, affects_today: not (before.is_away or has_same_needs))
 }
 
 pub fn Plan.remove(edit self, id: Int) {
   claim @choir.singers == (old @choir.singers).filter(singer => singer.id != id)
 
+  // They leave the told chart, and nobody else's place on it changes.
+  claim (@told is none) == (old @told is none)
+  claim if @told is some(told) and old @told is some(before) {
+    every other: Int {
+      told.places.get(other) == if other == id { none } else { before.places.get(other) }
+    }
+  }
+
+  was_here = @choir.singer(id)?.is_away == false
+  if edit @told is some(told) { told.places.swap_remove(id) }
   @choir.singers.retain(singer => singer.id != id)
   @usual.forget(id)
   @today.forget(id)
-  @refit(:close_gaps)
+  @refit(:close_gaps, affects_today: was_here)
 }
 
-fn Plan.refit(edit self, reach: Reach) {
-  claim @choir == old @choir
+// Once they've been told, a change that doesn't affect who can stand where today moves nobody
+// today, whatever it does to the usual chart.
+fn Plan.refit(edit self, reach: Reach, affects_today: Bool = true) {
+  claim @choir == old @choir and identical(@told, old @told)
   claim identical(@usual, old @usual) or has_chart(with_everyone(@choir), @usual.places)
 
   before = copy @usual.places
   @usual.refit(with_everyone(@choir), reach)
-  if not @has_absences() { return }
-  if reach == :if_needed and @usual.places == before {
-    @today.refit(@choir, reach)
+  if not @has_own_chart() { return }
+  may_stay = if @told is none {
+    reach == :if_needed and @usual.places == before
   } else {
-    @adjust_today(reach)
+    not affects_today
   }
+
+  if may_stay { @today.refit(@choir, :if_needed) } else { @adjust_today(reach) }
 }
 
-// If the whole choir doesn't fit, there's no usual chart to stay near. Today's own is then
-// refitted, as far as `reach` allows.
+// Stays near the told chart, or else the usual one. If the whole choir doesn't fit, there may be
+// neither. Today's own is then refitted, as far as `reach` allows.
 fn Plan.adjust_today(edit self, reach: Reach, seed: Int = 1) {
-  claim identical(@usual, old @usual) and @choir == old @choir
+  claim identical(@usual, old @usual) and @choir == old @choir and identical(@told, old @told)
   claim every id, pin in @today.pins { (old @today.pins).get(id) == pin }
+
+  if @told is some(told) {
+    return @today.search_from(told.places, @choir, :close_gaps, seed)
+  }
 
   if @usual_chart() is none { return @today.refit(@choir, reach, seed: seed) }
 

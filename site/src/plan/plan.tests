@@ -295,6 +295,7 @@ type Step =
   | set_formation(Formation)
   | try_again(u8)
   | close_gaps
+  | tell
 
 fn take_step(edit plan: Plan, step: Step, new_name: Str) {
   match step {
@@ -314,6 +315,7 @@ fn take_step(edit plan: Plan, step: Step, new_name: Str) {
     :set_formation(formation) => plan.set_formation(formation)
     :try_again(seed) => plan.try_again(seed)
     :close_gaps => plan.close_gaps()
+    :tell => plan.tell()
   }
 }
 
@@ -348,7 +350,7 @@ test "whatever she does, nobody is moved or unpinned except to make a chart" (st
     }
 
     expect plan.usual_chart() is not none or plan.usual == usual
-    expect plan.chart() is not none or not plan.has_absences() or plan.today == shown
+    expect plan.chart() is not none or not plan.has_own_chart() or plan.today == shown
   }
 }
 
@@ -372,4 +374,100 @@ test "risers that have room for the choir, but not for her last chart, get a new
   spots = plan.chart()?.spots else panic("no chart")
   expect spots.sorted_by(spot => spot.place.column).map(spot => spot.singer.part)
     == [:tenor, :tenor, :bass, :bass]
+}
+
+// Each row from the floor up, in the notation of `drawn`.
+fn rows_of(plan: Plan) -> List<Text> {
+  chart = plan.chart() else panic("no chart")
+  words = plan.choir.risers.places().map(place => chart.spot_at(place)?.singer.name else ".")
+  words.chunks(plan.choir.risers.columns).map(row => row.join(" "))
+}
+
+// The choir has been told to stand as it's drawn. Those in `away` weren't here, and have no usual
+// places.
+fn told_plan(rows: [Str], away: [Str] = [], formation: Formation = :side_by_side) -> Plan {
+  (here, places) = drawn(rows, formation: formation)
+  absent =
+    drawn([away.join(" ")]).0.singers.map(it => Singer { ..it, id: it.id + 50, is_away: true })
+  choir = Choir { ..here, singers: here.singers + absent }
+  seating = Seating(places: places)
+  Plan {
+    choir,
+    usual: seating,
+    today: seating,
+    told: Told.of(Chart.of(choir, places) else panic("no chart")),
+  }
+}
+
+fn id_of(plan: Plan, name: Str) -> Int {
+  plan.choir.singers.first_where(it => it.name == name)?.id else panic("no such singer")
+}
+
+test "there's nothing to tell unless today has a chart of its own" {
+  var plan = plan_of(["Sue Sal Sam Sky Sia"])
+  plan.tell()
+  expect plan.told is none
+  plan.set_risers(Risers { rows: 1, columns: 3 })
+  plan.set_away(1, true)
+  plan.tell()
+  expect plan.told is none
+}
+
+test "a late absence is closed up from where they were told to stand" {
+  var plan = plan_of(["Sue Sal Sam Sky Sia Sol"])
+  plan.set_away(2, true)
+  plan.move(1, Place { row: 0, column: 5 })
+  plan.unpin(1)
+  plan.tell()
+  expect rows_of(plan) == [". Sol Sam Sky Sia Sue"]
+  plan.set_away(5, true)
+  expect rows_of(plan) == [". Sol Sam Sky Sue ."]
+}
+
+test "once they've been told, the day's chart and pins outlast the last absence" {
+  var plan = plan_of(["Sue Sal Sam Sky"])
+  usual = copy plan.usual
+  plan.set_away(2, true)
+  plan.tell()
+  plan.set_away(2, false)
+  plan.pin(2)
+  plan.set_away(4, true)
+  expect rows_of(plan) == ["Sal Sue Sam ."]
+    and plan.today.pins.keys() == [2]
+    and plan.usual == usual
+  plan.bring_everyone_back()
+  expect rows_of(plan) == ["Sue Sal Sam Sky"]
+    and plan.seating().pins.is_empty()
+    and plan.told is none
+}
+
+test "a new singer isn't taken for the one whose id they get, even in a backup that was edited" {
+  var plan = told_plan(["Sue Sal Sam"])
+  if each(true, false) {
+    plan.remove(3)
+  } else {
+    plan = read_plan(json.encode(plan).replace(`"id":3`, `"id":9`)) else panic("unreadable")
+  }
+
+  plan.add([Singer { id: 0, name: "Sky", part: :soprano, height: 165 }], :if_needed)
+  expect id_of(plan, "Sky") == 3 and plan.told?.places.keys().sorted() == [1, 2]
+}
+
+test "an edit that needs a move is adjusted from the told chart, and so is taking it back" {
+  var plan = told_plan(["Sue Sal Sam", "Sky Sia Sol"])
+  sky = copy plan.choir.singers[3]
+  plan.update(Singer { ..sky, mobility: :no_steps })
+  expect plan.today.places[sky.id].row == 0 and plan.usual.places[sky.id].row == 0
+  plan.update(sky)
+  expect rows_of(plan) == ["Sue Sal Sam", "Sky Sia Sol"]
+}
+
+test "a new name, or a change to someone who's away, moves nobody who has been told" {
+  var plan = told_plan(["Sue Sal Sam Sky"], away: ["Ann", "Amy"])
+  plan.move(1, Place { row: 0, column: 1 })
+  plan.unpin(1)
+  plan.update(Singer { id: 4, name: "Sia", part: :soprano, height: 150 })
+  plan.update(Singer { id: id_of(plan, "Ann"), name: "Ann", part: :bass, height: 150 })
+  plan.remove(id_of(plan, "Amy"))
+  expect rows_of(plan) == ["Sal Sue Sam Sia"]
 }
