@@ -164,7 +164,12 @@ pub fn Plan.close_gaps(edit self) {
   claim @is_reseating_of(old self) and @keeps_pins_of(old self)
 
   choir = copy @choir
-  @seating().refit(choir, :close_gaps)
+  if @told is some(told) {
+    // She no longer puts up with the gaps that it had.
+    @today.follow_told(Told { ..told, gaps: [] }, @usual.places, choir, 1)
+  } else {
+    @seating().refit(choir, :close_gaps)
+  }
 }
 
 pub fn Plan.move(edit self, id: Int, to: Place) {
@@ -177,8 +182,8 @@ pub fn Plan.move(edit self, id: Int, to: Place) {
       and has_chart(@choir, @seating().places)
   }
 
-  choir = copy @choir
-  @seating().move(choir, id, to)
+  (choir, told) = (copy @choir, copy @told)
+  @seating().move(choir, id, to, told: told)
 }
 
 pub fn Plan.pin(edit self, id: Int) {
@@ -446,9 +451,7 @@ fn Plan.adjust_today(edit self, reach: Reach, seed: Int = 1) {
   claim identical(@usual, old @usual) and @choir == old @choir and identical(@told, old @told)
   claim every id, pin in @today.pins { (old @today.pins).get(id) == pin }
 
-  if @told is some(told) {
-    return @today.search_from(told.places, @choir, :close_gaps, seed)
-  }
+  if @told is some(told) { return @today.follow_told(told, @usual.places, @choir, seed) }
 
   if @usual_chart() is none { return @today.refit(@choir, reach, seed: seed) }
 

@@ -471,3 +471,65 @@ test "a new name, or a change to someone who's away, moves nobody who has been t
   plan.remove(id_of(plan, "Amy"))
   expect rows_of(plan) == ["Sal Sue Sam Sia"]
 }
+
+test "the told places return exactly, even with a gap that could be closed" {
+  var plan = told_plan(["Sue Sal . Ann Amy Abi"], away: ["Sky"])
+  id = id_of(plan, each("Sue", "Amy", "Sky"))
+  is_away = plan.choir.singer(id)?.is_away == true
+  for mark in [not is_away, is_away] { plan.set_away(id, mark) }
+  expect rows_of(plan) == ["Sue Sal . Ann Amy Abi"]
+  plan.try_again(each(1, 2))
+  expect rows_of(plan) == ["Sue Sal . Ann Amy Abi"]
+}
+
+test "a gap that they were told is left alone until she closes it up" {
+  var plan = told_plan(["Sue . Ann Amy Abi"])
+  plan.set_away(id_of(plan, "Abi"), true)
+  expect rows_of(plan) == ["Sue . Ann Amy ."]
+  plan.close_gaps()
+  expect rows_of(plan) == [". Sue Ann Amy ."]
+}
+
+test "the gap that's left by someone who's removed is closed" {
+  var plan = told_plan(["Sue Sal Sam Sky"])
+  plan.remove(id_of(plan, "Sam"))
+  expect rows_of(plan) == ["Sue Sal Sky ."]
+}
+
+test "a latecomer fills the gap that a late absence left, though their usual place is empty" {
+  var plan = plan_of(["Sue Sal Sam Sky Sia"])
+  plan.set_away(1, true)
+  plan.tell()
+  plan.set_away(4, true)
+  plan.set_away(1, false)
+  expect rows_of(plan) == [". Sal Sam Sue Sia"]
+}
+
+test "a late absence that cuts off a pin takes it out, and moves as few as it then can" {
+  var plan = told_plan(["Sue Sal Sam Ann"])
+  for id in [1, 3] { plan.pin(id) }
+  plan.set_away(2, true)
+  expect rows_of(plan) == [". Sue Sam Ann"] and plan.today.pins.keys() == [3]
+  plan.set_away(2, false)
+  expect rows_of(plan) == ["Sue Sal Sam Ann"]
+}
+
+test "once they've been told, Try again stays as near to the told chart" {
+  var plan = Plan.of(sample_choir())
+  for id in [1, 15, 25, 11, 29, 19] { plan.set_away(id, true) }
+  plan.tell()
+  told = plan.told?.places else panic("not told")
+  plan.set_away(20, true)
+  for seed in 2..=6 {
+    plan.try_again(seed)
+    expect moves_since(told, plan.chart() else panic("no chart")).size <= 3
+  }
+}
+
+test "a move that needs others to shift shifts as few as it can from the told chart" {
+  var plan = told_plan(["Sue Sal Sam Sky Ann Amy"])
+  plan.move(id_of(plan, "Sal"), Place { row: 0, column: 2 })
+  plan.unpin_all()
+  plan.move(id_of(plan, "Amy"), Place { row: 0, column: 0 })
+  expect rows_of(plan)[0].starts_with("Amy Ann Sam Sky")
+}

@@ -3,7 +3,9 @@ import ../rules/chart { Chart, Places, can_stand, has_chart }
 import ../rules/choir { Choir }
 import ../rules/risers { Place }
 import ../rules/singer { Singer }
+import ../rules/told { Told }
 import ../search/arrange { adjust, arrange, checked, is_answer, nudge }
+import ../search/late { adjust_late }
 
 // The places outlast a change that leaves no room, so that they're still there once it's put right.
 pub type Seating { pub readonly places: Places = Places(), pub readonly pins: Places = Places() }
@@ -83,6 +85,35 @@ pub fn Seating.search_from(edit self, start: Places, choir: Choir, reach: Reach,
     self = Seating { places: chart.places(), pins }
   } else if search_with_fewer_pins(choir, start, pins, reach, seed) is some(chart) {
     self = Seating(places: chart.places(), pins: pins)
+  }
+}
+
+// Follows a late change, with as few moves from the told chart as it can find. Its claims are those
+// of `search_from`.
+pub fn Seating.follow_told(edit self, told: Told, usual: Places, choir: Choir, seed: Int) {
+  spec usable = usable_pins(choir, old @pins)
+  claim identical(self, old self) or has_chart(choir, @places)
+  claim identical(self, old self) or every id, pin in @pins { usable.get(id) == pin }
+  claim if adjust_late(choir, told, usual, old @places, usable, seed) is some(chart) {
+    @pins == usable and chart.shows(choir, @places)
+  }
+
+  claim if checked(choir, old @places, usable) is not none {
+    @pins == usable and has_chart(choir, @places)
+  }
+
+  pins = usable_pins(choir, @pins)
+  if adjust_late(choir, told, usual, @places, pins, seed) is some(chart) {
+    self = Seating { places: chart.places(), pins }
+    return
+  }
+
+  @search_from(told.places, choir, :close_gaps, seed)
+
+  // With a pin out of the way, there may be a chart close by after all.
+  if @pins.size < pins.size
+      and adjust_late(choir, told, usual, @places, @pins, seed) is some(chart) {
+    self = Seating { places: chart.places(), pins: @pins }
   }
 }
 
@@ -183,8 +214,9 @@ pub fn Refusal.message(self) -> Text {
   }
 }
 
-// Pins a singer at a place, in exchange for whoever's there. Others move only if a rule needs it.
-pub fn Seating.move(edit self, choir: Choir, id: Int, to: Place) {
+// Pins a singer at a place, in exchange for whoever's there. Others move only if a rule needs it,
+// and then as few as can be from the told chart, if there is one.
+pub fn Seating.move(edit self, choir: Choir, id: Int, to: Place, told: Told? = none) {
   claim if fails { identical(self, old self) } else { @pins.get(id) == to }
   claim if succeeds { has_chart(choir, @places) and @places.get(id) == to }
 
@@ -216,6 +248,11 @@ pub fn Seating.move(edit self, choir: Choir, id: Int, to: Place) {
   }
 
   moved = checked(choir, swapped, pins)
+    else (if told is some(start) {
+      adjust_late(choir, start, @places, @places, pins, 1)
+    } else {
+      none
+    })
     else adjust(choir, @places, pins, 1)
     else fail Refusal.would_split(mover.singer)
   prove if mover.place == to { moved == chart }

@@ -1,5 +1,6 @@
 // Where the choir was told to stand.
 import ./chart { Chart, Places }
+import ./choir { Choir }
 import ./review { gaps }
 import ./risers { Place }
 
@@ -7,3 +8,8 @@ import ./risers { Place }
 pub data Told { places: Places, gaps: List<Place> }
 
 pub fn Told.of(chart: Chart) -> Told { Told { places: chart.places(), gaps: gaps(chart) } }
+
+// Whether anyone who was told has gone home.
+pub fn Told.has_leavers(self, choir: Choir) -> Bool {
+  choir.singers.any(singer => singer.is_away and @places.has(singer.id))
+}

@@ -14,7 +14,7 @@ pub data Found { places: Places, cost: Int }
 // Returns the best places it saw in which no section was split, if there were any.
 pub fn anneal(take board: Board, pins: Places, effort: Effort, edit rng: Rng) -> Found? {
   is_pinned = board.occupants.map(it => it is some(who) and pins.has(board.wishes[who].singer.id))
-  free = List.filled_by(is_pinned.size, cell => cell).filter(cell => not is_pinned[cell])
+  free = board.free_cells(pins)
   var cost = board.cost(), best: Found? = none
   keep_if_best(edit best, board, cost)
 
@@ -34,7 +34,7 @@ pub fn anneal(take board: Board, pins: Places, effort: Effort, edit rng: Rng) ->
   best
 }
 
-fn keep_if_best(edit best: Found?, board: Board, cost: Int) {
+pub fn keep_if_best(edit best: Found?, board: Board, cost: Int) {
   if board.split_cost() > 0 or (best is some(found) and found.cost <= cost) { return }
   best = Found { places: board.places(), cost }
 }

@@ -102,7 +102,10 @@ fn search_afresh(choir: Choir, before: Places, pins: Places, seed: Int) -> Found
 
 fn search_near(choir: Choir, before: Places, pins: Places, efforts: [Effort], seed: Int) -> Found? {
   wishes = staying_wishes(choir, patches(choir, usual_order(choir)), before)
-  board = Board(choir, wishes, try first_occupants(choir, wishes, pins))
+  best_of(Board(choir, wishes, try first_occupants(choir, wishes, pins)), pins, efforts, seed)
+}
+
+pub fn best_of(board: Board, pins: Places, efforts: [Effort], seed: Int) -> Found? {
   var rng = random.new(seed), results = List<Found>()
   for effort in efforts {
     if anneal(board, pins, effort, edit rng) is some(found) { results.push(found) }

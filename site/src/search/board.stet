@@ -5,9 +5,7 @@ import ../rules/risers { Place, Risers }
 import ../rules/singer { Part }
 import ../rules/stage { eyes_of, forehead }
 import ./grid { Cell, cells_of, missing_links }
-import ./wishes {
-  Wish, gap_cost, gap_depth_cost, hidden_chin_cost, missing_link_cost, same_part_beside_cost,
-}
+import ./wishes { Wish, gap_cost, gap_depth_cost, missing_link_cost }
 
 // How far the chin is below the eyes. A view is only flagged at the eyes, but it's better to see a
 // whole face.
@@ -21,11 +19,18 @@ pub type Board {
   pub readonly risers: Risers,
   is_mixed: Bool,
   director_eyes: Int,
+  // The gaps that the director has put up with, which cost nothing.
+  kept_gaps: List<Place>,
   // The links that each part is missing.
   links: List<Int>,
 }
 
-pub fn Board.new(choir: Choir, wishes: List<Wish>, occupants: List<Int?>) -> Board {
+pub fn Board.new(
+  choir: Choir,
+  wishes: List<Wish>,
+  occupants: List<Int?>,
+  kept_gaps: [Place] = [],
+) -> Board {
   var board = Board {
     cells: cells_of(choir),
     wishes,
@@ -33,6 +38,7 @@ pub fn Board.new(choir: Choir, wishes: List<Wish>, occupants: List<Int?>) -> Boa
     risers: choir.risers,
     is_mixed: choir.formation == :mixed,
     director_eyes: eyes_of(choir.director).z,
+    kept_gaps,
     links: List.filled(Part.all.size, 0),
   }
 
@@ -50,11 +56,7 @@ pub fn Board.try_swap(edit self, a: Int, b: Int, allowance: Int) -> Int {
   // Counting links is slow, so it's skipped if the swap is too dear however they turn out.
   if around - before <= allowance {
     links_before = copy @links
-    if @part_in(a) != @part_in(b) {
-      if @part_in(a) is some(part) { @count_links(part) }
-      if @part_in(b) is some(part) { @count_links(part) }
-    }
-
+    @recount_links(a, b)
     change = around + @split_cost() - before
     if change <= allowance { return change }
     @links = links_before
@@ -62,6 +64,33 @@ pub fn Board.try_swap(edit self, a: Int, b: Int, allowance: Int) -> Int {
 
   @occupants.swap(a, b)
   0
+}
+
+// Swaps two cells whatever it costs, and even if someone can't stand where that leaves them.
+pub fn Board.swap(edit self, a: Int, b: Int) {
+  @occupants.swap(a, b)
+  @recount_links(a, b)
+}
+
+fn Board.recount_links(edit self, a: Int, b: Int) {
+  if @part_in(a) == @part_in(b) { return }
+  if @part_in(a) is some(part) { @count_links(part) }
+  if @part_in(b) is some(part) { @count_links(part) }
+}
+
+pub fn Board.can_all_stand(self) -> Bool {
+  for cell, occupant in @occupants {
+    if not @can_stand(occupant, cell) { return false }
+  }
+
+  true
+}
+
+// The cells in which nobody is pinned.
+pub fn Board.free_cells(self, pins: Places) -> List<Int> {
+  List.filled_by(@cells.size, cell => cell).filter(cell => {
+    not (@occupants[cell] is some(who) and pins.has(@wishes[who].singer.id))
+  })
 }
 
 fn Board.part_in(self, cell: Int) -> Part? { @wishes[try @occupants[cell]].singer.part }
@@ -123,7 +152,7 @@ fn Board.view_cost(self, cell: Int, wish: Wish) -> Int {
     crown = @cells[obstacle.cell].floor_height + other.head_height()
     if obstacle.crossing.is_blocked(eyes, @director_eyes, crown) { return wish.blocked_cost }
     if obstacle.crossing.is_blocked(eyes - eyes_to_chin, @director_eyes, crown) {
-      cost = hidden_chin_cost
+      cost = wish.hidden_chin_cost
     }
   }
 
@@ -141,7 +170,7 @@ fn Board.company_cost(self, cell: Int, wish: Wish) -> Int {
 
   is_alone = wish.singer.confidence == :unsure and not is_supported
   (if is_alone { wish.alone_cost } else { 0 })
-    + (if @is_mixed { same_part * same_part_beside_cost } else { 0 })
+    + (if @is_mixed { same_part * wish.same_part_beside_cost } else { 0 })
 }
 
 // A gap costs more the deeper it is in its row, which leads the search to pass it toward an end.
@@ -151,7 +180,7 @@ fn Board.gaps_cost(self, row: Int) -> Int {
   last = line.find_last_where(it => it is not none) else return 0
   var cost = 0
   for at in first..last {
-    if line[at] is none {
+    if line[at] is none and not @kept_gaps.has(@cells[row * @risers.columns + at].place) {
       cost += gap_cost + gap_depth_cost * (min(at - first, last - at) - 1)
     }
   }

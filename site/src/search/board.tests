@@ -3,7 +3,7 @@ import ../rules/singer { Singer }
 import ../rules/helpers { drawn }
 import ./outline { patches, usual_order }
 import ./start { first_occupants }
-import ./wishes { staying_wishes }
+import ./wishes { same_part_beside_cost, staying_wishes }
 
 fn board_of(rows: [Str], formation: Formation = :side_by_side) -> Board {
   (level, places) = drawn(rows, formation: formation)

@@ -5,14 +5,15 @@ import ../rules/review { supports }
 import ../rules/risers { Place }
 import ../rules/sight { blocks }
 import ../rules/singer { Part, Singer }
-import ./outline { Patch }
+import ../rules/told { Told }
+import ./outline { Patch, patches, usual_order }
 
 pub const missing_link_cost = 2500
 pub const gap_cost = 1000
 pub const gap_depth_cost = 130
-pub const hidden_chin_cost = 25
-pub const same_part_beside_cost = 40  // This counts only in a mixed formation.
 
+const hidden_chin_cost = 25
+pub const same_part_beside_cost = 40  // This counts only in a mixed formation.
 const blocked_cost = 500
 const alone_cost = 380
 const move_cost = 110
@@ -22,6 +23,11 @@ const outside_outline_cost = 90
 // small adjustment doesn't set out to mend it.
 const accepted_cost = 30
 
+// In a late change, nobody is moved for the sake of these last two.
+const late_move_cost = 140
+const late_alone_cost = 30
+const slight_cost = 2
+
 // One singer's side of the search.
 pub data Wish {
   singer: Singer,
@@ -29,6 +35,8 @@ pub data Wish {
   cell_costs: List<Int>,
   blocked_cost: Int = blocked_cost,
   alone_cost: Int = alone_cost,
+  hidden_chin_cost: Int = hidden_chin_cost,
+  same_part_beside_cost: Int = same_part_beside_cost,
   // Where they'd have to stand so as not to move.
   home: Place? = none,
 }
@@ -58,6 +66,32 @@ pub fn staying_wishes(choir: Choir, patches: [Patch], before: Places) -> List<Wi
       },
       alone_cost: if spots.any(it => supports(it, spot)) { alone_cost } else { accepted_cost },
       home: spot.place,
+    }
+  })
+}
+
+// For a late change, it's how many move that counts. All that's worth less than a move is made so
+// small that several such things together aren't worth one either.
+pub fn late_wishes(choir: Choir, told: Told, usual: Places) -> List<Wish> {
+  places = choir.risers.places()
+  is_making_room = not told.has_leavers(choir) and choir.present().any(it => not told.places.has(it.id))
+  staying_wishes(choir, patches(choir, usual_order(choir)), told.places).map(wish => {
+    near = wish.home else usual.get(wish.singer.id)
+    Wish {
+      ..wish,
+      cell_costs: places.map(place => {
+        (if (wish.home else place) == place { 0 } else { late_move_cost }) + (near else place).steps_to(place)
+      }),
+      blocked_cost: if wish.blocked_cost == accepted_cost { slight_cost } else { blocked_cost },
+      alone_cost: if wish.alone_cost == accepted_cost {
+        slight_cost
+      } else if is_making_room or wish.home is none {
+        late_alone_cost
+      } else {
+        alone_cost
+      },
+      hidden_chin_cost: slight_cost,
+      same_part_beside_cost: slight_cost,
     }
   })
 }
