@@ -1,6 +1,7 @@
 import random
 import ../rules/helpers { drawn }
 import ../rules/risers { Place }
+import ../rules/told { Told }
 import ./plan { SavedPlan }
 import ./sample { sample_choir }
 import ./seating { Seating }
@@ -57,4 +58,17 @@ test "an offer needs a list of ten moves, and has to halve it" {
   expect best_offer(row_with_moves(10, 1))?.move_count == 1
   expect best_offer(row_with_moves(11, 6)) is none
   expect best_offer(row_with_moves(12, 6))?.move_count == 6
+}
+
+test "once they've been told, an offer goes by what's new, and counts those who join" {
+  var plan = row_with_moves(12, 2)
+  plan.tell()
+  expect plan.moves_from_usual()?.size == 12 and best_offer(plan) is none
+
+  // The first wasn't on the told chart, and nine others have traded places since.
+  var saved = row_with_moves(9, 0).stand_in()
+  saved.told = Told { places: saved.usual.places.filter((id, _) => id != 1), gaps: [] }
+  plan = Plan.from_stand_in(saved) else panic("unreadable")
+  offer = best_offer(plan) else panic("no offer")
+  expect move_count(plan) == 10 and offer.move_count == 1 and offer.after.told == plan.told
 }

@@ -6,7 +6,7 @@ import ../rules/review { Move, moves_since }
 import ../rules/risers { Place, Rise, Risers }
 import ../rules/roster { is_roster, is_sound, most_singers }
 import ../rules/singer { Singer }
-import ../rules/told { Told }
+import ../rules/told { Told, in_reading_order, is_in_reading_order }
 import ../search/arrange { is_answer }
 import ./seating { Reach, Seating }
 
@@ -105,7 +105,7 @@ fn Plan.usual_chart(self) -> Chart? {
 }
 
 // Who stands somewhere other than usual today. It's none if there's no usual chart to compare with.
-pub fn Plan.moves(self) -> List<Move>? {
+pub fn Plan.moves_from_usual(self) -> List<Move>? {
   claim (result is not none) == (@usual_chart() is not none and @chart() is not none)
   claim if result is some(moves) and @chart() is some(today) {
     every spot in today.spots {
@@ -121,6 +121,37 @@ pub fn Plan.moves(self) -> List<Move>? {
 
   if @usual_chart() is none { return none }
   moves_since(@usual.places, try @chart())
+}
+
+// What she has to read out. Once they've been told, that's only what has changed since.
+pub fn Plan.moves(self) -> List<Move>? {
+  claim if @told is none {
+    result == @moves_from_usual()
+  } else {
+    (result is none) == (@chart() is none)
+  }
+
+  // Whoever has no line is at their told place, and each line sends someone to their place on show.
+  claim if @told is some(told) and result is some(moves) and @chart() is some(today) {
+    every spot in today.spots {
+      told.places.get(spot.singer.id) == spot.place or any move in moves { move.spot == spot }
+    }
+  }
+
+  // No line is needless, or comes twice.
+  claim if @told is some(told) and result is some(moves) and @chart() is some(today) {
+    moves.size == today.spots.count(spot => told.places.get(spot.singer.id) != spot.place)
+      and every move in moves {
+        today.spots.has(move.spot)
+          and move.from == told.places.get(move.spot.singer.id)
+          and move.from != move.spot.place
+      }
+  }
+
+  claim if @told is not none and result is some(moves) { is_in_reading_order(moves) }
+
+  told = @told else return @moves_from_usual()
+  in_reading_order(moves_since(told.places, try @chart()))
 }
 
 fn with_everyone(choir: Choir) -> Choir {
@@ -207,14 +238,17 @@ pub fn Plan.unpin(edit self, id: Int) {
 // Today's chart adjusted again without one pin. It's none if no chart is found with all the others.
 pub fn Plan.without_pin_today(self, id: Int) -> Plan? {
   claim if result is some(plan) {
-    plan.choir == @choir and identical(plan.usual, @usual) and every other: Int {
-      plan.today.pins.get(other) == if other == id { none } else { @today.pins.get(other) }
-    }
+    plan.choir == @choir
+      and identical(plan.usual, @usual)
+      and identical(plan.told, @told)
+      and every other: Int {
+        plan.today.pins.get(other) == if other == id { none } else { @today.pins.get(other) }
+      }
   }
 
   var today = copy @today
   today.unpin(id)
-  Plan { ..self, today: try today.adjusted_from(@usual.places, @choir) }
+  Plan { ..self, today: try today.adjusted_from(@usual.places, @told, @choir) }
 }
 
 pub fn Plan.unpin_all(edit self) {

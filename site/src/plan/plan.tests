@@ -533,3 +533,31 @@ test "a move that needs others to shift shifts as few as it can from the told ch
   plan.move(id_of(plan, "Amy"), Place { row: 0, column: 0 })
   expect rows_of(plan)[0].starts_with("Amy Ann Sam Sky")
 }
+
+test "following the list from the told chart gives the chart on show" (steps: List<Step>) {
+  set_time_limit(120s)
+  var plan = plan_of(["Seth Sue Ann! Tom_", "Sal Amy? Abi Ben"])
+
+  // The model knows singers by name, since an id can pass to someone else.
+  var told = Map<Text, Place>()
+  for at, step in [Step.set_away(2, true), :set_away(7, true), :tell] + steps {
+    before = copy plan
+    take_step(edit plan, step, "Singer {at}")
+    if step is :tell and before.has_own_chart() and before.chart() is some(chart) {
+      told = Map.of(chart.spots, spot => (spot.singer.name, spot.place))
+    } else if step is :update(id, _, _) and before.choir.singer(id) is some(renamed) {
+      if told.swap_remove(renamed.name) is some(place) { told["Singer {at}"] = place }
+    }
+
+    if plan.told is none { continue }
+    chart = plan.chart() else continue
+    var standing = told.filter((name, _) => chart.spots.any(spot => spot.singer.name == name))
+    for move in plan.moves() else panic("no list") {
+      (name, to) = (move.spot.singer.name, move.spot.place)
+      expect standing.get(name) != to and move.from == told.get(name)
+      standing[name] = to
+    }
+
+    expect standing == Map.of(chart.spots, spot => (spot.singer.name, spot.place))
+  }
+}

@@ -117,11 +117,16 @@ pub fn Seating.follow_told(edit self, told: Told, usual: Places, choir: Choir, s
   }
 }
 
-// An adjustment in which no pin gives way.
-pub fn Seating.adjusted_from(self, start: Places, choir: Choir) -> Seating? {
+// An adjustment in which no pin gives way, from the told chart if there is one.
+pub fn Seating.adjusted_from(self, usual: Places, told: Told?, choir: Choir) -> Seating? {
   claim if result is some(seating) { identical(seating.pins, @pins) }
 
-  Seating { places: try adjust(choir, start, @pins, 1)?.places(), pins: @pins }
+  chart = match told {
+    some(start) => adjust_late(choir, start, usual, @places, @pins, 1) else adjust(choir, start.places, @pins, 1)
+    none => adjust(choir, usual, @pins, 1)
+  }
+
+  Seating { places: try chart?.places(), pins: @pins }
 }
 
 fn usable_pins(choir: Choir, pins: Places) -> Places {

@@ -38,7 +38,8 @@ pub fn move_note(chart: Chart, move: Move) -> Text {
     else => ", between {names}"
   }
 
-  "{move.spot.singer.name} moves to {place.label()}{company}."
+  verb = if move.from is none { "joins at" } else { "moves to" }
+  "{move.spot.singer.name} {verb} {place.label()}{company}."
 }
 
 pub fn offer_note(name: Str, move_count: Int) -> Text {
