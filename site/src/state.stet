@@ -48,6 +48,7 @@ pub live plan = with_room(@saved, @room)
 pub live chart: Chart? = @plan.chart()
 pub live moves: List<Move>? = @plan.moves()
 pub live moves_from_usual: List<Move>? = @plan.moves_from_usual()
+pub live is_told = @saved.told is not none
 pub live is_sample = @plan.choir.singers.map(singer => singer.name) == sample_names
 pub live is_unreadable = @store.is_unreadable
 pub live units = @units_store.value

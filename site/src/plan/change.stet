@@ -23,7 +23,7 @@ pub type Change =
   | quick(QuickChange)
 
 // These need no search.
-pub type QuickChange = pin(id: Int) | bring_everyone_back | set_curved(Bool) | set_room(Room)
+pub type QuickChange = pin(id: Int) | tell | bring_everyone_back | set_curved(Bool) | set_room(Room)
 
 pub type Outcome = made(Plan) | refused(reason: Text)
 
@@ -87,6 +87,7 @@ fn apply(change: Change, edit plan: Plan) {
 pub fn after_quick_change(change: QuickChange, take plan: Plan) -> Plan {
   match change {
     :pin(id) => plan.pin(id)
+    :tell => plan.tell()
     :bring_everyone_back => plan.bring_everyone_back()
     :set_curved(is_curved) => plan.set_shape(plan.choir.risers.rise, is_curved)
     :set_room(room) => return with_room(plan, room)
@@ -115,7 +116,7 @@ pub fn expected_choir(take choir: Choir, changes: [Change]) -> Choir {
         choir.risers.rise = room.rise
         choir.director = room.director
       }
-      :try_again(_) | :close_gaps | :move(_, _) | :add(_, _) | :quick(:pin(_)) => {}
+      :try_again(_) | :close_gaps | :move(_, _) | :add(_, _) | :quick(:pin(_) | :tell) => {}
     }
   }
 

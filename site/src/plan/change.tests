@@ -51,6 +51,7 @@ test "the controls show the choir that the waiting changes will make" {
     :update(sal, Singer { ..sal, height: 150 }),
     :remove(sal),
     :quick(:pin(1)),
+    :quick(:tell),
     :quick(:bring_everyone_back),
     :quick(:set_curved(true)),
     :quick(:set_room(Room { rise: 30, director: Director { podium: 10 } })),

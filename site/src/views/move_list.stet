@@ -2,30 +2,58 @@
 import icons { Icon }
 import widgets/toasts
 import ../rules/chart { Chart }
+import ../rules/review { Move }
+import ../screens
 import ../state
 import ../words/notes { move_note }
+import ../work
 
 pub view MoveList(chart: Chart) {
   live lines = (state.moves else []).map(move => move_note(chart, move))
 
   <section class="card stack moves" aria-label="Today's moves">
-    if state.moves is none {
-      <h2>"A new chart for today"</h2>
-      <p>"The whole choir doesn't fit these risers, so there's no usual chart to adjust."</p>
-    } else if @lines.is_empty() {
-      <h2>"Nobody has to move"</h2>
-    } else {
-      <div class="row">
-        <h2>{@lines.size.with_noun("singer moves", "singers move")}</h2>
+    <div class="row">
+      <h2>
+        if state.is_told {
+          "Since you told them"
+        } else if state.moves is none {
+          "A new chart for today"
+        } else if @lines.is_empty() {
+          "Nobody has to move"
+        } else {
+          {@lines.size.with_noun("singer moves", "singers move")}
+        }
+      </h2>
+      if not @lines.is_empty() {
         <button class="ghost small end" on.click={await copy_lines(@lines)}>
           <Icon name={icons.copy_icon}/>"Copy"
         </button>
-      </div>
-      <ol>
-        for at, line in @lines key at { <li>{line}</li> }
-      </ol>
+      }
+    </div>
+    if state.is_told or state.moves != [] { <Lines chart={chart} moves={state.moves}/> }
+    if screens.screen == :sunday {
+      // It can't wait its turn, or it would record a chart that she hasn't seen.
+      <button disabled={work.is_busy} on.click={state.change(:quick(:tell))}>
+        <Icon name={icons.megaphone}/>"I've told them"
+      </button>
+    }
+    if state.is_told {
+      <details>
+        <summary>"All moves from the usual chart"</summary>
+        <Lines chart={chart} moves={state.moves_from_usual}/>
+      </details>
     }
   </section>
+}
+
+view Lines(chart: Chart, moves: List<Move>?) {
+  match moves {
+    none => <p>"The whole choir doesn't fit these risers, so there's no usual chart to adjust."</p>
+    some([]) => <p>"Nobody has to move."</p>
+    some(list) => <ol>
+      for at, move in list key at { <li>{move_note(chart, move)}</li> }
+    </ol>
+  }
 }
 
 fn copy_lines(lines: List<Text>) {

@@ -12,6 +12,9 @@ pub view NoChart(choir: Choir) {
     <Icon name={icons.triangle_alert}/>
     <h2>"Not everyone has a place yet"</h2>
     <p>{@trouble.message()}</p>
+    if state.is_told {
+      <p>"The told chart is kept, unless you change the risers or the formation."</p>
+    }
     <div class="row">
       if roomier_risers(choir) is some(larger) {
         <button class="primary" on.click={state.change(:resize(larger.rows, larger.columns))}>

@@ -15,11 +15,15 @@ pub view Notices() {
       <button class="link" on.click={screens.start_new_choir()}>"Start your own"</button>
     </p>
   }
-  if screens.screen != :sunday and state.plan.has_absences() {
+  if screens.screen != :sunday and state.plan.has_own_chart() {
     <p class="notice">
-      "With {state.plan.choir.away().size} marked away, moves and pins are for today only."
+      if state.is_told {
+        "The choir has been told, so moves and pins are for today only."
+      } else {
+        "With {state.plan.choir.away().size} marked away, moves and pins are for today only."
+      }
       <button class="link" on.click={state.change(:quick(:bring_everyone_back))}>
-        "Everyone's back"
+        if state.is_told { "End the day" } else { "Everyone's back" }
       </button>
     </p>
   }

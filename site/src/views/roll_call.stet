@@ -30,12 +30,15 @@ pub view RollCall() {
       </div>
     }
     <button
-      disabled={@choir.away().is_empty()}
+      disabled={@choir.away().is_empty() and not state.is_told}
       on.click={state.change(:quick(:bring_everyone_back))}
     >
-      "Everyone's back"
+      if state.is_told { "End the day" } else { "Everyone's back" }
     </button>
-    <small class="muted">"Your usual chart is kept, and returns when everyone does."</small>
+    <small class="muted">
+      "Your usual chart is kept, and returns when "
+      if state.is_told { "you end the day." } else { "everyone does." }
+    </small>
   </section>
 }
 

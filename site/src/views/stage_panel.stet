@@ -55,7 +55,7 @@ pub view StagePanel() {
   </tabs.Panel>
   if state.chart is some(chart) and not chart.spots.is_empty() {
     <div class="reports">
-      if state.plan.has_absences() { <MoveList chart={chart}/> }
+      if state.plan.has_own_chart() { <MoveList chart={chart}/> }
       <ReviewPanel chart={chart}/>
     </div>
   }
@@ -70,7 +70,7 @@ view Picture(chart: Chart) {
     </Zoomable>
     :above => <FloorPlan chart={chart} pins={@pins} moves={state.moves else []}/>
   }
-  <Legend choir={chart.choir} has_signs={@viewpoint == :above}/>
+  <Legend plan={state.plan} has_signs={@viewpoint == :above}/>
 }
 
 fn try_again() { state.change(:try_again(Random.below(1_000_000))) }

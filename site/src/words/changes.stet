@@ -17,6 +17,7 @@ pub fn name_of(change: Change) -> Text {
     :update(singer, _) => "editing {singer.name}"
     :remove(singer) => "removing {singer.name}"
     :quick(:pin(_)) => "pinning a singer"
+    :quick(:tell) => "recording what you told them"
     :quick(:bring_everyone_back) => "bringing everyone back"
     :quick(:set_curved(_)) => "changing the curve"
     :quick(:set_room(_)) => "changing the step height or where you stand"
@@ -29,6 +30,8 @@ pub fn news_of(change: Change, before: Plan, after: Plan) -> Text? {
     :try_again(_) if after.chart() == before.chart() => "That try found nothing different."
     :close_gaps if after.chart() == before.chart() =>
       "No way was found to close up. Taking out a pin may help."
+    :set_formation(_) | :resize(_, _) if before.told is not none and after.told is none =>
+      "The told chart is forgotten. Undo brings it back."
     :remove(singer) => "Removed {singer.name}. Undo is at the top of the page."
     :move(singer, to) => {
       others = moves_since(before.seating().places, try after.chart())

@@ -1,0 +1,248 @@
+import json
+import test_tabs { BrowserTab, css, open_tab, role }
+import ../helpers { cards, change_singer, finish, open_with, pinned_cards, plan_of, select, toasts }
+import ../plan/plan { Plan, read_plan }
+import ../rules/risers { Place }
+
+with test_tabs
+
+const names = ["Ann", "Bea", "Cath", "Dee", "Eve", "Fay"]
+
+// Steady sopranos of 165 cm. Each is drawn as "S" and her place in `names`, counting from 0.
+fn sopranos(rows: [Str]) -> Plan {
+  var plan = plan_of(rows)
+  for singer in copy plan.choir.singers {
+    change_singer(edit plan, singer.name, it => it.name = names[singer.name[1] - '0'])
+  }
+
+  plan
+}
+
+fn open_row() -> BrowserTab {
+  tab = open_with(sopranos(["S0 S1 S2 S3 S4"]))
+  tab.click("Floor plan")
+  tab
+}
+
+// Takes each step once the one before is done.
+fn press(tab: BrowserTab, steps: [Str]) {
+  for step in steps {
+    tab.press_in(step, "enter")
+    finish(tab)
+  }
+}
+
+const tell = "I've told them"
+
+fn tell_without_bea(tab: BrowserTab) {
+  tab.click("Sunday")
+  press(tab, ["Bea is away", tell])
+}
+
+fn late_list(tab: BrowserTab) -> List<Text> {
+  expect tab.texts(css(".moves h2")) == ["Since you told them"]
+  tab.texts(css(".moves > ol li"))
+}
+
+// The floor, from the director's left.
+fn floor(tab: BrowserTab) -> Text {
+  shown = cards(tab)
+  List
+    .filled_by(5, at => {
+      shown.first_where(card => card.ends_with(", Floor, place {at + 1}"))?.cut(',').0 else "."
+    })
+    .join(" ")
+}
+
+test "on the sample, a late absence moves few, and a latecomer nobody" {
+  set_time_limit(120s)
+  tab = open_tab("/")
+  for step in ["Floor plan", "Sunday"] { tab.click(step) }
+  expect not tab.is_visible(tell)
+  for name in [
+    "Grace Okafor", "Olive Hart", "Isaac Bell", "Beth Ames", "Sam Mensah", "Leah Stern",
+  ] {
+    press(tab, ["{name} is away"])
+  }
+
+  told = cards(tab)
+  press(tab, [tell])
+  expect cards(tab) == told and late_list(tab) == []
+  press(tab, ["Fran Doyle is away"])
+  expect cards(tab).count(card => not told.has(card)) == late_list(tab).size <= 3
+
+  tab.reload()
+  for step in ["Floor plan", "Sunday"] { tab.click(step) }
+  press(tab, ["Fran Doyle is away"])
+  expect cards(tab) == told and late_list(tab) == []
+  press(tab, ["Sam Mensah is away"])
+  expect cards(tab).filter(card => not told.has(card)) == ["Sam Mensah, Step 1, place 10"]
+  expect late_list(tab) == ["Sam Mensah joins at Step 1, place 10, next to Ray."]
+}
+
+const eve_moves = "Eve moves to Floor, place 4, next to Cath."
+
+test "what's new is listed, drawn and copied, while the full list is a tap away and is printed" {
+  tab = open_row()
+  tell_without_bea(tab)
+  press(tab, ["Dee is away"])
+  expect late_list(tab) == [eve_moves]
+  expect tab.count(css(".arrow")) == 1 and tab.texts(css(".place-card.moved .name")) == ["Eve"]
+  tab.click("Copy")
+  expect tab.copied() == eve_moves
+
+  full_list: List<Text> = ["Ann moves to Floor, place 2, next to Cath.", eve_moves]
+  expect not tab.is_visible(full_list[0])
+  tab.click(css(".moves summary"))
+  expect tab.texts(css(".moves details li")) == full_list
+  tab.set_printing(true)
+  expect tab.texts(css("p")).filter(line => line.contains(" moves to ")) == full_list
+  tab.set_printing(false)
+
+  press(tab, [tell])
+  expect late_list(tab) == [] and tab.count(css(".arrow, .place-card.moved")) == 0
+  press(tab, ["Undo"])
+  expect late_list(tab) == [eve_moves]
+  tab.click("Your view")
+  expect tab.texts(css(".marker.moved .name")) == ["Eve"]
+}
+
+test "the last latecomer doesn't end the day, and End the day can be undone" {
+  tab = open_row()
+  tell_without_bea(tab)
+  press(tab, ["Bea is away"])
+  joins: List<Text> = ["Bea joins at Floor, place 1, next to Ann."]
+  expect floor(tab) == "Bea Ann Cath Dee Eve" and late_list(tab) == joins
+  expect tab.is_visible("5 here, 0 away") and not tab.is_visible("Everyone's back")
+  select(tab, "Cath")
+  tab.click("Pin here")
+  if each(true, false) {
+    tab.click("Arrange")
+    expect tab.has_text(css("body"), "moves and pins are for today only")
+  }
+
+  press(tab, ["End the day"])
+  expect floor(tab) == "Ann Bea Cath Dee Eve" and pinned_cards(tab) == [] and toasts(tab) == []
+  expect tab.count(css(".moves")) == 0
+  press(tab, ["Undo"])
+  expect floor(tab) == "Bea Ann Cath Dee Eve" and late_list(tab) == joins
+  expect pinned_cards(tab) == ["Cath"]
+}
+
+test "a pinned latecomer goes to her pin, once its occupant has been sent on" {
+  tab = open_row()
+  select(tab, "Bea")
+  tab.click("Pin here")
+  tell_without_bea(tab)
+  press(tab, ["Bea is away"])
+  expect late_list(tab) == [
+    "Ann moves to Floor, place 1, next to Bea.",
+    "Bea joins at Floor, place 2, between Ann and Cath.",
+  ]
+}
+
+test "one singer makes room on the floor for a latecomer who can't climb" {
+  var plan = sopranos(["S3 S0 S1", "S2 S4 S5"])
+  change_singer(edit plan, "Bea", it => it.mobility = :no_steps)
+  plan.set_away(3, true)
+  plan.move(4, Place { row: 0, column: 2 })
+  plan.unpin_all()
+  tab = open_with(plan)
+  for step in ["Floor plan", "Sunday"] { tab.click(step) }
+  expect floor(tab) == "Dee Ann Cath . ."
+  expect cards(tab)[3..] == ["Eve, Step 1, place 2", "Fay, Step 1, place 3"]
+  press(tab, [tell, "Bea is away"])
+  [first, second] = late_list(tab) else panic("not two lines")
+  left =
+    ["Dee", "Ann", "Cath"].find_where(name => first.starts_with("{name} moves to Step 1, place 1,"))
+  expect left is some(at) and second.starts_with("Bea joins at Floor, place {at + 1},")
+}
+
+test "a singer who's added that day is a latecomer, even in the place of one who was removed" {
+  tab = open_row()
+  tell_without_bea(tab)
+  tab.click("Singers")
+  press(tab, ["Remove Dee"])
+  tab.type(css("[name=name]"), "Fay")
+  tab.type(css("[name=height]"), "165")
+  press(tab, ["Add singer"])
+  tab.click("Sunday")
+  expect late_list(tab) == ["Fay joins at Floor, place 4, between Cath and Eve."]
+  expect floor(tab) == ". Ann Cath Fay Eve"
+}
+
+test "a latecomer for whom there's no room costs nobody their told place" {
+  tab = open_row()
+  press(tab, ["Fewer places"])
+  tell_without_bea(tab)
+  told = cards(tab)
+  press(tab, ["Bea is away"])
+  expect tab.is_visible("There are 5 singers, but only 4 places.") and not tab.is_visible(tell)
+  press(tab, ["Bea is away"])
+  expect told.size == 4 and cards(tab) == told and late_list(tab) == []
+}
+
+fn choose(tab: BrowserTab, item: Str) {
+  tab.click("More")
+  tab.click(role(:menuitem, item))
+}
+
+fn open_backup(tab: BrowserTab, backup: [u8]) {
+  tab.add_file("choir.json", "application/json", backup)
+  choose(tab, "Open a backup")
+  tab.drop_files(css(".drop-zone"), ["choir.json"])
+}
+
+test "other risers or another formation forget the told chart, and Undo or a backup restores it" {
+  tab = open_row()
+  tell_without_bea(tab)
+  press(tab, ["Dee is away"])
+  choose(tab, "Save a backup")
+  tab.click("Arrange")
+  match each("More places", "More steps", "Formation") {
+    "Formation" => tab.type("Formation", "Mixed")
+    button => tab.click(button)
+  }
+
+  finish(tab)
+  expect toasts(tab) == ["The told chart is forgotten. Undo brings it back."]
+  tab.click("Sunday")
+  expect tab.texts(css(".roll-call [aria-pressed=true]")) == ["Bea", "Dee"]
+  expect tab.is_visible("Everyone's back") and not tab.is_visible("Since you told them")
+  if each(true, false) { press(tab, ["Undo"]) } else { open_backup(tab, tab.downloads()[0].body) }
+  expect late_list(tab) == [eve_moves]
+}
+
+// The release before telling saved this, with Bea away.
+const earlier_backup = `{"choir":{"singers":[{"id":1,"name":"Ann","part":"soprano","height":165,"confidence":"steady","mobility":"climbs","is_away":false},{"id":2,"name":"Bea","part":"soprano","height":165,"confidence":"steady","mobility":"climbs","is_away":true}],"risers":{"rows":1,"columns":3,"rise":20,"is_curved":false},"director":{"across":0,"distance":320,"podium":0,"height":165},"formation":"side_by_side"},"usual":{"places":[[1,{"row":0,"column":0}],[2,{"row":0,"column":1}]],"pins":[]},"today":{"places":[[1,{"row":0,"column":0}]],"pins":[]}}`
+
+test "a backup from an earlier release opens with nobody told" {
+  tab = open_row()
+  tell_without_bea(tab)
+  open_backup(tab, earlier_backup.bytes)
+  expect tab.texts(css(".moves h2")) == ["Nobody has to move"] and tab.is_visible("Everyone's back")
+}
+
+test "the curve, the steps' height and where she stands don't forget the told chart" {
+  tab = open_row()
+  tell_without_bea(tab)
+  for step in ["Arrange", "Curved"] { tab.click(step) }
+  for (slider, amount) in [("Step height", "30"), ("Distance", "500")] { tab.type(slider, amount) }
+  expect late_list(tab) == [] and toasts(tab) == []
+}
+
+test "she can't record a chart that she hasn't seen, whether it's on its way or another tab's" {
+  tab = open_row()
+  tell_without_bea(tab)
+  tab.click("Dee is away")
+  expect tab.is_disabled(tell)
+  finish(tab)
+
+  var newer = read_plan(tab.stored(:local, "plan") else "") else panic("unreadable")
+  newer.set_away(3, true)
+  tab.store(:local, "plan", json.encode(newer), is_heard: false)
+  press(tab, [tell])
+  expect tab.stored(:local, "plan") == json.encode(newer)
+  expect toasts(tab)
+    == ["Another tab changed the choir, so this one stopped recording what you told them."]
+}
