@@ -8,6 +8,7 @@ import ../rules/roster { is_roster, is_sound, most_singers }
 import ../rules/singer { Singer }
 import ../rules/told { Told, in_reading_order, is_in_reading_order }
 import ../search/arrange { is_answer }
+import ../search/late { needs_no_moves }
 import ./seating { Reach, Seating }
 
 // Today's seating is made from the usual one, which absences never change. So it's all still there
@@ -263,9 +264,10 @@ pub fn Plan.tell(edit self) {
   // Nobody is moved or unpinned, today or in the usual chart.
   claim identical(self, Plan { ..old self, told: @told }) and @chart() == old @chart()
   claim if old @has_own_chart() and old @chart() is some(chart) {
-    @told is some(told) and chart.shows(@choir, told.places) and every id, _ in told.places {
-      any spot in chart.spots { spot.singer.id == id }
-    }
+    @told is some(told)
+      and chart.shows(@choir, told.places)
+      and told.has_same_singers(@choir)
+      and told.is_kept_in(chart)
   } else {
     identical(self, old self)
   }
@@ -292,10 +294,44 @@ pub fn Plan.set_away(edit self, id: Int, is_away: Bool) {
     every pinned, pin in @today.pins { @usual.pins.get(pinned) == pin }
   }
 
+  // If there's a chart in which nobody who was told has to move, then nobody does.
+  claim if @told is some(told) and @choir.singer(id) is not none {
+    every chart: Chart {
+      if needs_no_moves(chart, told) and is_answer(chart, @choir, old @today.pins) {
+        @chart() is some(shown) and told.is_kept_in(shown)
+      }
+    }
+  }
+
   at = @choir.singers.find_where(singer => singer.id == id) else return
   if not @has_own_chart() { @today = @usual }
   @choir.singers[at].is_away = is_away
   if @has_own_chart() { @adjust_today(:close_gaps) }
+}
+
+// Whoever has come and gone since she told them, the told chart returns exactly with its singers.
+// `later` is the plan just before the last of those marks, and has no new pin.
+pub proof fn told_places_return(before: Plan, later: Plan, id: Int, is_away: Bool) {
+  claim if before.has_own_chart()
+      and before.chart() is some(chart)
+      and after_telling(before) returns first
+      and identical(later.told, first.told)
+      and (every pinned, pin in later.today.pins { before.today.pins.get(pinned) == pin })
+      and later.choir.singer(id) is not none
+      and marked(later, id, is_away) returns last
+      and last.choir == before.choir {
+    last.chart() == chart
+  }
+}
+
+fn after_telling(take plan: Plan) -> Plan {
+  plan.tell()
+  plan
+}
+
+fn marked(take plan: Plan, id: Int, is_away: Bool) -> Plan {
+  plan.set_away(id, is_away)
+  plan
 }
 
 // This ends the day.
@@ -484,6 +520,15 @@ fn Plan.refit(edit self, reach: Reach, affects_today: Bool = true) {
 fn Plan.adjust_today(edit self, reach: Reach, seed: Int = 1) {
   claim identical(@usual, old @usual) and @choir == old @choir and identical(@told, old @told)
   claim every id, pin in @today.pins { (old @today.pins).get(id) == pin }
+  claim if @told is some(told) {
+    every chart: Chart {
+      if needs_no_moves(chart, told) and is_answer(chart, @choir, old @today.pins) {
+        any found: Chart {
+          found.shows(@choir, @today.places) and told.is_kept_in(found)
+        }
+      }
+    }
+  }
 
   if @told is some(told) { return @today.follow_told(told, @usual.places, @choir, seed) }
 

@@ -5,7 +5,7 @@ import ../rules/risers { Place }
 import ../rules/singer { Singer }
 import ../rules/told { Told }
 import ../search/arrange { adjust, arrange, checked, is_answer, nudge }
-import ../search/late { adjust_late }
+import ../search/late { adjust_late, needs_no_moves }
 
 // The places outlast a change that leaves no room, so that they're still there once it's put right.
 pub type Seating { pub readonly places: Places = Places(), pub readonly pins: Places = Places() }
@@ -88,8 +88,8 @@ pub fn Seating.search_from(edit self, start: Places, choir: Choir, reach: Reach,
   }
 }
 
-// Follows a late change, with as few moves from the told chart as it can find. Its claims are those
-// of `search_from`.
+// Follows a late change, with as few moves from the told chart as it can find. Its claims about
+// pins are those of `search_from`.
 pub fn Seating.follow_told(edit self, told: Told, usual: Places, choir: Choir, seed: Int) {
   spec usable = usable_pins(choir, old @pins)
   claim identical(self, old self) or has_chart(choir, @places)
@@ -100,6 +100,12 @@ pub fn Seating.follow_told(edit self, told: Told, usual: Places, choir: Choir, s
 
   claim if checked(choir, old @places, usable) is not none {
     @pins == usable and has_chart(choir, @places)
+  }
+
+  claim every chart: Chart {
+    if needs_no_moves(chart, told) and is_answer(chart, choir, old @pins) {
+      any found: Chart { found.shows(choir, @places) and told.is_kept_in(found) }
+    }
   }
 
   pins = usable_pins(choir, @pins)
@@ -122,7 +128,8 @@ pub fn Seating.adjusted_from(self, usual: Places, told: Told?, choir: Choir) -> 
   claim if result is some(seating) { identical(seating.pins, @pins) }
 
   chart = match told {
-    some(start) => adjust_late(choir, start, usual, @places, @pins, 1) else adjust(choir, start.places, @pins, 1)
+    some(start) =>
+      adjust_late(choir, start, usual, @places, @pins, 1) else adjust(choir, start.places, @pins, 1)
     none => adjust(choir, usual, @pins, 1)
   }
 

@@ -1,9 +1,9 @@
 // The search for a late change, which starts from where the choir was told to stand.
-import ../rules/chart { Chart, Places }
+import ../rules/chart { Chart, Places, Spot }
 import ../rules/choir { Choir }
 import ../rules/review { gaps, unsupported }
 import ../rules/risers { Place }
-import ../rules/sight { blocked_views }
+import ../rules/sight { blockers_of, blocks }
 import ../rules/singer { Singer }
 import ../rules/stage { feet_at }
 import ../rules/told { Told }
@@ -18,6 +18,21 @@ import ./wishes { late_wishes }
 const efforts: List<Effort> = List.filled(4, Effort { steps: 200, first_temperature: 120.0 })
   + List.filled(20, Effort { steps: 20, first_temperature: 25.0 })
 
+// They're the only one here who isn't on the told chart.
+spec fn is_lone(latecomer: Singer, choir: Choir, told: Told) -> Bool {
+  choir.present().has(latecomer)
+    and every singer in choir.present() { told.places.has(singer.id) == (singer != latecomer) }
+}
+
+// The chart has everyone at their told place. Either the same singers are here, or there's a lone
+// latecomer, who can see and who takes away nobody's view.
+pub spec fn needs_no_moves(chart: Chart, told: Told) -> Bool {
+  spec latecomers = chart.choir.present().filter(singer => not told.places.has(singer.id))
+  told.is_kept_in(chart)
+    and (told.has_same_singers(chart.choir)
+      or (latecomers.size == 1 and not brings_blocked_view(chart, latecomers[0])))
+}
+
 // Moves as few as it can from their told places, and gives up if there's no chart close by. `shown`
 // is where they stand on the page, so that an unlucky search can't make that worse.
 pub fn adjust_late(
@@ -30,11 +45,20 @@ pub fn adjust_late(
 ) -> Chart? {
   claim if result is some(chart) { is_answer(chart, choir, pins) }
 
-  if choir.present().size > choir.risers.capacity() { return none }
+  claim every chart: Chart {
+    if needs_no_moves(chart, told) and is_answer(chart, choir, pins) {
+      result is some(found) and told.is_kept_in(found)
+    }
+  }
+
   unmoved = match choir.present().filter(singer => not told.places.has(singer.id)) {
     [] if not told.has_leavers(choir) => standing_at(choir, told.places, told, pins)
     [latecomer] => fit_in(latecomer, choir, told, usual.get(latecomer.id), pins)
     else => none
+  }
+
+  prove every chart: Chart {
+    if needs_no_moves(chart, told) and is_answer(chart, choir, pins) { unmoved is not none }
   }
 
   unmoved else checked(choir, try search_late(choir, told, usual, shown, pins, seed)?.places, pins)
@@ -48,6 +72,7 @@ fn search_late(
   pins: Places,
   seed: Int,
 ) -> Found? {
+  if choir.present().size > choir.risers.capacity() { return none }
   wishes = late_wishes(choir, told, usual)
   board = Board(choir, wishes, try first_occupants(choir, wishes, pins), kept_gaps: told.gaps)
   var results: List<Found?> = [best_of(board, pins, efforts, seed), best_single_move(board, pins)]
@@ -65,30 +90,89 @@ fn search_late(
 
 // The chart that has just these places, if it has no gap that the told one didn't.
 fn standing_at(choir: Choir, places: Places, told: Told, pins: Places) -> Chart? {
+  claim if result is some(chart) {
+    is_answer(chart, choir, pins)
+      and chart.shows(choir, places)
+      and every gap in gaps(chart) { told.gaps.has(gap) }
+  }
+
+  claim every chart: Chart {
+    if chart.shows(choir, places) and is_answer(chart, choir, pins) and told.is_kept_in(chart) {
+      result == chart
+    }
+  }
+
   chart = try checked(choir, places, pins)
   if gaps(chart).all(gap => told.gaps.has(gap)) { chart } else { none }
 }
 
 // The best empty place for a latecomer, with everyone else where they were told.
 fn fit_in(latecomer: Singer, choir: Choir, told: Told, usual: Place?, pins: Places) -> Chart? {
-  claim if result is some(chart) { is_answer(chart, choir, pins) }
+  proved require is_lone(latecomer, choir, told)
+  claim if result is some(chart) { is_answer(chart, choir, pins) and told.is_kept_in(chart) }
+  claim every chart: Chart {
+    if is_answer(chart, choir, pins)
+        and told.is_kept_in(chart)
+        and not brings_blocked_view(chart, latecomer) {
+      result is not none
+    }
+  }
 
-  choices = choir.risers.places().filter_map(place => {
-    var places = copy told.places
-    places[latecomer.id] = place
-    chart = try standing_at(choir, places, told, pins)
-    if brings_blocked_view(chart, latecomer) { return none }
-    is_alone = unsupported(chart).any(spot => spot.singer == latecomer)
-    (chart, (is_alone, distance(choir, usual else place, place)))
-  })
+  choices =
+    choir.risers.places().filter_map(place => joined_at(place, latecomer, choir, told, pins))
+  prove every chart: Chart {
+    if chart.choir == choir {
+      any spot in chart.spots {
+        spot.singer == latecomer and choir.risers.places().has(spot.place)
+      }
+    }
+  }
 
-  choices.min_by(choice => choice.1)?.0
+  prove every place in choir.risers.places() {
+    if joined_at(place, latecomer, choir, told, pins) is not none { not choices.is_empty() }
+  }
+
+  prove every chart in choices { is_answer(chart, choir, pins) and told.is_kept_in(chart) }
+  choices.min_by(chart => rank(chart, latecomer, usual))
+}
+
+fn joined_at(place: Place, latecomer: Singer, choir: Choir, told: Told, pins: Places) -> Chart? {
+  proved require is_lone(latecomer, choir, told)
+  claim if result is some(chart) { is_answer(chart, choir, pins) and told.is_kept_in(chart) }
+  claim every chart: Chart {
+    if is_answer(chart, choir, pins)
+        and told.is_kept_in(chart)
+        and chart.spots.has(Spot { singer: latecomer, place })
+        and not brings_blocked_view(chart, latecomer) {
+      result is not none
+    }
+  }
+
+  var places = copy told.places
+  places[latecomer.id] = place
+  chart = try standing_at(choir, places, told, pins)
+  if brings_blocked_view(chart, latecomer) { none } else { chart }
+}
+
+// A strong neighbor comes first, for someone who's unsure, and then being near their usual place.
+fn rank(chart: Chart, latecomer: Singer, usual: Place?) -> (Bool, (Int, Int)) {
+  spot = chart.spot_of(latecomer.id) else panic("the latecomer has a place")
+  (unsupported(chart).has(spot), distance(chart.choir, usual else spot.place, spot.place))
 }
 
 // Someone whom others already hide is no worse off.
 fn brings_blocked_view(chart: Chart, latecomer: Singer) -> Bool {
-  blocked_views(chart).any(view => {
-    view.viewer.singer == latecomer or view.blockers.all(spot => spot.singer == latecomer)
+  claim result == any viewer in chart.spots {
+    (any other in chart.spots { blocks(chart.choir, viewer, other) })
+      and (viewer.singer == latecomer or every other in chart.spots {
+        if blocks(chart.choir, viewer, other) { other.singer == latecomer }
+      })
+  }
+
+  chart.spots.any(viewer => {
+    blockers = blockers_of(chart, viewer)
+    not blockers.is_empty()
+      and (viewer.singer == latecomer or blockers.all(spot => spot.singer == latecomer))
   })
 }
 

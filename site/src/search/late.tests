@@ -2,6 +2,7 @@ import random
 import ../plan/sample { sample_choir }
 import ../rules/helpers { drawn }
 import ../rules/review { moves_since, supporters_of }
+import ../rules/sight { blocked_views }
 import ./arrange { adjust, arrange }
 import ./small_choirs { Entries, small_choir }
 

@@ -74,13 +74,15 @@ pub fn staying_wishes(choir: Choir, patches: [Patch], before: Places) -> List<Wi
 // small that several such things together aren't worth one either.
 pub fn late_wishes(choir: Choir, told: Told, usual: Places) -> List<Wish> {
   places = choir.risers.places()
-  is_making_room = not told.has_leavers(choir) and choir.present().any(it => not told.places.has(it.id))
+  is_making_room =
+    not told.has_leavers(choir) and choir.present().any(it => not told.places.has(it.id))
   staying_wishes(choir, patches(choir, usual_order(choir)), told.places).map(wish => {
     near = wish.home else usual.get(wish.singer.id)
     Wish {
       ..wish,
       cell_costs: places.map(place => {
-        (if (wish.home else place) == place { 0 } else { late_move_cost }) + (near else place).steps_to(place)
+        (if (wish.home else place) == place { 0 } else { late_move_cost })
+          + (near else place).steps_to(place)
       }),
       blocked_cost: if wish.blocked_cost == accepted_cost { slight_cost } else { blocked_cost },
       alone_cost: if wish.alone_cost == accepted_cost {
