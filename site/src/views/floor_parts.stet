@@ -32,6 +32,16 @@ pub view Steps(risers: Risers) {
   for place in risers.places() key place { <Outline class="place" at={mark_of(risers, place)}/> }
 }
 
+// Each place's number along its row. They go over the cards, in a corner that those leave clear.
+pub view PlaceNumbers(risers: Risers) {
+  <g aria-hidden="true">
+    for place in risers.places() key place {
+      at = mark_of(risers, place)
+      <text class="place-number" x={at.x - 27.0} y={at.y + 15.0}>"{place.column + 1}"</text>
+    }
+  </g>
+}
+
 pub view Outline(at: Mark, ...rect) {
   <rect
     x={at.x - card_width / 2.0}

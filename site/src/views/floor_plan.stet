@@ -9,7 +9,7 @@ import ../rules/chart { Chart, Places }
 import ../rules/review { Move }
 import ../rules/sight { blocked_views }
 import ../state
-import ./floor_parts { Arrow, Outline, SightLines, Steps, You }
+import ./floor_parts { Arrow, Outline, PlaceNumbers, SightLines, Steps, You }
 import ./place_card { PlaceCard }
 
 type Piece = singer(id: Int) | director
@@ -97,6 +97,7 @@ pub view FloorPlan(chart: Chart, pins: Places, moves: [Move]) {
           on.pointerdown={@drag.begin(:singer(id), event.handle)}
         />
       }
+      <PlaceNumbers risers={@risers}/>
       for move in moves key move.spot.singer.id {
         from = move.from else continue
         <Arrow from={mark_of(@risers, from)} to={mark_of(@risers, move.spot.place)}/>

@@ -85,3 +85,11 @@ test "the director can be dragged to where she stands" {
   tab.reload()
   expect (tab.value("Left or right"), tab.value("Distance")) == ("-100", "250")
 }
+
+test "every place shows the number that the moves give it, whether or not anyone is there" {
+  tab = open_floor_plan([". Sue Sal", "Sam . ."])
+  expect tab.texts(css(".place-number")).join(" ") == "1 2 3 1 2 3"
+  card = tab.bounding_box("Sal, Floor, place 3")
+  number = tab.bounding_box(css("#floor-plan .place-number:nth-child(3)"))
+  expect card.x < number.x < card.x + card.width and card.y < number.y < card.y + card.height
+}

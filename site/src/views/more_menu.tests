@@ -65,21 +65,22 @@ test "the printout lists each row and the day's moves, but not who's unsure" {
   tab = open_with(plan)
   tab.set_printing(true)
   expect tab.texts(css("p")) == [
-    "Each row is listed from the director's left.",
-    "Step 1: Sky, Sam",
-    "Floor: Sue, Ann, Amy",
+    "Each row is listed from the director's left, with the numbers of the places.",
+    "Step 1: Sky (1), Sam (2)",
+    "Floor: Sue (2), Ann (3), Amy (4)",
     "Chairs for: Amy",
     "Away: Sal",
     "Sue moves to Floor, place 2, next to Ann.",
   ]
 
   expect tab.count(css(".sign")) == 0
+  expect tab.texts(css(".place-number")).join(" ") == "1 2 3 4 1 2 3 4"
 }
 
 test "the printout lists a row as it stands, and not in the roster's order" {
   var plan = plan_of(["Sue Sal Sam"])
   plan.move(1, Place { row: 0, column: 2 })
-  expect printout(plan).0.contains("Floor: Sam, Sal, Sue")
+  expect printout(plan).0.contains("Floor: Sam (1), Sal (2), Sue (3)")
 }
 
 test "nothing on the printout depends on heights, or on who's unsure" {

@@ -28,13 +28,13 @@ pub view PlaceCard(chart: Chart, spot: Spot, at: Mark, is_pinned: Bool, is_block
   >
     <NamePlate chart={chart} singer={@singer}/>
     match @singer.confidence {
-      :strong => <Sign drawing={icons.star} x={-22}/>
-      :unsure => <Sign drawing={icons.ear} x={-22}/>
+      :strong => <Sign drawing={icons.star} x={-11}/>
+      :unsure => <Sign drawing={icons.ear} x={-11}/>
       :steady => {}
     }
     match @singer.mobility {
-      :chair => <Sign drawing={icons.armchair} x={10}/>
-      :no_steps => <Sign drawing={icons.arrow_down_to_line} x={10}/>
+      :chair => <Sign drawing={icons.armchair} x={19}/>
+      :no_steps => <Sign drawing={icons.arrow_down_to_line} x={19}/>
       :climbs => {}
     }
     if is_pinned {
@@ -62,7 +62,7 @@ pub view NamePlate(chart: Chart, singer: Singer) {
   >
     {@name}
   </text>
-  <text class="letter" y="14">{singer.part.letter}</text>
+  <text class="letter" x="10" y="14">{singer.part.letter}</text>
 }
 
 view Sign(drawing: icons.Drawing, x: Int) {

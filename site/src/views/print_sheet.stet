@@ -5,7 +5,7 @@ import ../rules/chart { Chart }
 import ../rules/risers { row_name }
 import ../state
 import ../words/notes { move_note, names_of }
-import ./floor_parts { Steps, You }
+import ./floor_parts { PlaceNumbers, Steps, You }
 import ./place_card { NamePlate }
 
 pub view PrintSheet(chart: Chart) {
@@ -28,13 +28,15 @@ pub view PrintSheet(chart: Chart) {
           <NamePlate chart={chart} singer={spot.singer}/>
         </g>
       }
+      <PlaceNumbers risers={chart.choir.risers}/>
       <You at={director_mark(chart.choir.director)} label="Director"/>
     </svg>
-    <p>"Each row is listed from the director's left."</p>
+    <p>"Each row is listed from the director's left, with the numbers of the places."</p>
     for row in reverse 0..chart.choir.risers.rows {
       spots = chart.spots.filter(spot => spot.place.row == row).sorted_by(spot => spot.place.column)
       if spots.is_empty() { continue }
-      <p><strong>"{row_name(row)}: "</strong>{spots.map(spot => spot.singer.name).join(", ")}</p>
+      names = spots.map(spot => "{spot.singer.name} ({spot.place.column + 1})")
+      <p><strong>"{row_name(row)}: "</strong>{names.join(", ")}</p>
     }
     if not @seated.is_empty() { <p><strong>"Chairs for: "</strong>{names_of(@seated)}</p> }
     if not @away.is_empty() { <p><strong>"Away: "</strong>{@away.join(", ")}</p> }
