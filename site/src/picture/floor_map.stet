@@ -60,6 +60,12 @@ pub fn place_near(risers: Risers, mark: Mark) -> Place? {
   if distance(mark_of(risers, nearest), mark) < 0.7 * card_width { nearest } else { none }
 }
 
+// How far it is from one place, straight toward another, to the edge of the card that's there.
+pub fn length_to_card(from: Mark, to: Mark) -> F64 {
+  cards_apart = max((to.x - from.x).abs() / card_width, (to.y - from.y).abs() / card_height)
+  distance(from, to) * (1.0 - 0.5 / cards_apart)
+}
+
 fn distance(a: Mark, b: Mark) -> F64 { (a.x - b.x).hypot(a.y - b.y) }
 
 // The director as near to the mark as she's allowed, to the nearest 10 cm.

@@ -22,3 +22,6 @@ expect director_at(Director {}, Mark { x: -163.0, y: 362.0 })
 
 expect director_at(Director {}, Mark { x: 9000.0, y: -50.0 })
   == Director { across: 500, distance: 200 }
+
+expect length_to_card(Mark { x: 152.0, y: 0.0 }, Mark { x: 0.0, y: 0.0 }) == 114.0
+expect length_to_card(Mark { x: 0.0, y: 0.0 }, Mark { x: 60.0, y: 80.0 }) == 75.0

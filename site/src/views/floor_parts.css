@@ -12,4 +12,4 @@
 .you text { font-size: 15px; font-weight: 600; text-anchor: middle; fill: var(--primary-foreground) }
 .you { cursor: grab; touch-action: none }
 
-.arrow { fill: none; stroke: var(--move-line); stroke-width: 2; stroke-linecap: round; opacity: 0.75; pointer-events: none }
+.arrow { fill: var(--move-line); stroke: var(--move-line); stroke-width: 2.5; stroke-linejoin: round; pointer-events: none }

@@ -1,6 +1,6 @@
 // The things on the floor plan that are only drawn.
 import ../picture/floor_map {
-  Mark, card_height, card_width, director_mark, mark_of, row_label_mark, row_outline,
+  Mark, card_height, card_width, director_mark, length_to_card, mark_of, row_label_mark, row_outline,
 }
 import ../rules/chart { Chart }
 import ../rules/risers { Risers, row_name }
@@ -60,15 +60,14 @@ pub view You(at: Mark, label: Str = "You", ...g) {
   </g>
 }
 
-// It stops short at each end, so as to leave the names there clear.
+// It has to be drawn under the cards, which then keep it off their names. Its tip is at the edge of
+// the last.
 pub view Arrow(from: Mark, to: Mark) {
-  live length = (to.x - from.x).hypot(to.y - from.y)
   live heading = (to.y - from.y).atan2(to.x - from.x).to_degrees()
-  live clearance = min(0.3 * @length, 28.0)
+  live tip = length_to_card(from, to)
 
-  <path
-    class="arrow"
-    transform="translate({from.x} {from.y}) rotate({@heading})"
-    d="M{@clearance} 0 H{@length - @clearance} l-9 -6 m9 6 l-9 6"
-  />
+  <g class="arrow" transform="translate({from.x} {from.y}) rotate({@heading})">
+    <circle r="3.5"/>
+    <path d="M0 0 H{@tip - 2.0} l-7 -5 v10 l7 -5"/>
+  </g>
 }

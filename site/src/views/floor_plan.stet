@@ -85,6 +85,10 @@ pub view FloorPlan(chart: Chart, pins: Places, moves: [Move]) {
     >
       <Steps risers={@risers}/>
       <SightLines chart={chart} blocked={@blocked}/>
+      for move in moves key move.spot.singer.id {
+        from = move.from else continue
+        <Arrow from={mark_of(@risers, from)} to={mark_of(@risers, move.spot.place)}/>
+      }
       for spot in chart.spots key spot.singer.id {
         id = spot.singer.id
         <PlaceCard
@@ -98,10 +102,6 @@ pub view FloorPlan(chart: Chart, pins: Places, moves: [Move]) {
         />
       }
       <PlaceNumbers risers={@risers}/>
-      for move in moves key move.spot.singer.id {
-        from = move.from else continue
-        <Arrow from={mark_of(@risers, from)} to={mark_of(@risers, move.spot.place)}/>
-      }
       <You
         at={director_mark(chart.choir.director)}
         on.pointerdown={@drag.begin(:director, event.handle, on_handle: true)}

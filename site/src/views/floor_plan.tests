@@ -1,5 +1,6 @@
 import test_tabs { BrowserTab, css }
 import ../helpers { cards, finish, open_with, plan_of, tall_basses }
+import ../rules/risers { Place }
 
 with test_tabs
 
@@ -92,4 +93,14 @@ test "every place shows the number that the moves give it, whether or not anyone
   card = tab.bounding_box("Sal, Floor, place 3")
   number = tab.bounding_box(css("#floor-plan .place-number:nth-child(3)"))
   expect card.x < number.x < card.x + card.width and card.y < number.y < card.y + card.height
+}
+
+test "arrows go under the cards, so that they strike through no name" {
+  var plan = plan_of(["Sue Sal Sam Sky"])
+  plan.set_away(4, true)
+  plan.move(1, Place { row: 0, column: 2 })
+  tab = open_with(plan)
+  tab.click("Floor plan")
+  expect tab.count(css(".arrow")) == 2 and tab.count(css(".arrow ~ .place-card")) == 3
+  expect tab.count(css(".place-card ~ .arrow")) == 0
 }

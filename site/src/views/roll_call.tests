@@ -21,11 +21,11 @@ test "an absence is closed up by a move that's listed, drawn and can be copied" 
   tab.click("Floor plan")
   expect tab.count(css(".arrow")) == 1
 
-  // It starts at the first place, and points right for one place of 89.6 units, less 30% at each
-  // end.
+  // It starts at the first place, and points right for one place of 89.6 units, less half a card
+  // and 2 for the line's own width.
   expect tab.attribute(css(".arrow"), "transform")?.starts_with("translate(-246.4") == true
   expect tab.attribute(css(".arrow"), "transform")?.ends_with("rotate(0)") == true
-  expect tab.attribute(css(".arrow"), "d")?.contains(" H62.7") == true
+  expect tab.attribute(css(".arrow path"), "d")?.contains(" H49.") == true
   expect tab.texts(css(".section-size")) == ["Sopranos 2", "Altos 3", "Tenors 0", "Basses 0"]
   tab.click("Singers")
   expect tab.texts(css("tr", showing: "Sal")) == ["Sal Soprano 165 cm Steady Can climb Away"]
