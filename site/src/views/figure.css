@@ -3,7 +3,6 @@
 .collar { fill: #fffaf0 }
 .music { fill: color-mix(in oklab, var(--part), black 55%) }
 .skin { fill: #e9c9a0 }
-.hair { fill: #6b4a35 }
 .feature { fill: #3b2a20 }
 .mouth { fill: #7d3b34 }
 .shoe { fill: #352a28 }

@@ -38,7 +38,32 @@ view Seated(feet: Int) {
   <path class="fold" d="M-18 {feet - 42} Q0 {feet - 36} 18 {feet - 42}"/>
 }
 
+// Every style has the same outline, so none hides more of anyone than another.
+type HairStyle = side_parting | middle_parting | fringe | cropped | curly
+
+// The face, from its left temple along the hairline to its right.
+table face_of(style: HairStyle) -> Literal {
+  :side_parting   => "M-10 11 Q-3 9 2 4.5 Q6 9 10 11"
+  :middle_parting => "M-10 11 Q-2 9 0 3 Q2 9 10 11"
+  :fringe         => "M-10 11 L-8.5 8.5 H8.5 L10 11"
+  :cropped        => "M-10 11 L-7.5 6 Q0 4.5 7.5 6 L10 11"
+  :curly          => "M-10 11 q3 0 3 -4 q3 2 4.5 -1.5 q2.5 3 5 0 q1.5 3.5 4.5 1.5 q0 4 3 4"
+}
+
+table HairColor | fill: Literal {
+  brown         | "#6b4a35"
+  black         | "#26201e"
+  fair          | "#c9a04e"
+  gray          | "#99948f"
+  auburn        | "#9a4726"
+  dark          | "#44302a"
+  sandy         | "#9c7546"
+}
+
 view Head(singer: Singer) {
+  // The id alone picks them, so a singer keeps their hair wherever they stand.
+  live style = HairStyle.all[singer.id % HairStyle.all.size]
+  live color = HairColor.all[singer.id % HairColor.all.size]
   live mouth = match singer.confidence {
     :unsure => 0.9
     :steady => 2.0
@@ -46,8 +71,9 @@ view Head(singer: Singer) {
   }
 
   <rect class="skin" x="-4" y="20" width="8" height="9" rx="4"/>
-  <ellipse class="hair" cy="11" rx="11.5" ry="11"/>
-  <path class="skin" d="M-10 11 Q-3 9 2 4.5 Q6 9 10 11 A10 13 0 0 1 -10 11Z"/>
+  <ellipse class="hair" fill={@color.fill} cy="11" rx="11.5" ry="11"/>
+  if @style == :cropped { <path class="skin" d="M-11.5 11 A11.5 11 0 0 0 11.5 11Z"/> }
+  <path class="skin face" d="{face_of(@style)} A10 13 0 0 1 -10 11Z"/>
   <circle class="feature" cx="-4" cy="12" r="1.15"/>
   <circle class="feature" cx="4" cy="12" r="1.15"/>
   <ellipse class="mouth" cy="18.5" rx="2.1" ry={@mouth}/>

@@ -1,6 +1,7 @@
 // The things on the floor plan that are only drawn.
 import ../picture/floor_map {
-  Mark, card_height, card_width, director_mark, length_to_card, mark_of, row_label_mark, row_outline,
+  Mark, card_height, card_width, director_mark, length_to_card, mark_of, row_label_mark,
+  row_outline,
 }
 import ../rules/chart { Chart }
 import ../rules/risers { Risers, row_name }

@@ -2,6 +2,7 @@
   display: flex;
   flex-wrap: wrap;
   justify-content: center;
+  text-align: center;
   gap: 0 0.6rem;
   max-width: none;
   margin: 0;

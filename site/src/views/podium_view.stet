@@ -91,7 +91,9 @@ view NameTag(name: Str, is_pinned: Bool) {
   >
     {name}
   </text>
-  if is_pinned { <Pin x={@width / 2.0 + 3.0} y={25.0} size={10.0}/> }
+  if is_pinned {
+    <g class="tag-pin"><Pin x={@width / 2.0 + 3.0} y={25.0} size={10.0}/></g>
+  }
 }
 
 view Step(camera: Camera, risers: Risers, row: Int) {

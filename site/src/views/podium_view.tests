@@ -1,5 +1,5 @@
 import test_tabs { BoundingBox, BrowserTab, css }
-import ../helpers { change_singer, open_with, plan_of }
+import ../helpers { change_singer, finish, open_with, plan_of }
 
 with test_tabs
 
@@ -28,4 +28,21 @@ test "a singer in the picture can be selected and pinned" {
   expect tab.texts(css(".placed:has(.pin) .name")) == ["Ann"]
   tab.press_in("Sal, Floor, place 2", "enter")
   expect tab.texts(css(".singer-card h2")) == ["Sal"]
+}
+
+fn hair_of(tab: BrowserTab, name: Str, part: Str, attributes: [Str]) -> List<Text?> {
+  attributes.map(it => tab.attribute(css(".placed[aria-label^='{name},'] {part}"), it))
+}
+
+test "hair varies in color and style, inside one outline, and stays with its singer" {
+  names = ["Sue", "Sal", "Sam", "Sky", "Sia"]
+  tab = open_with(plan_of([names.join(" ")]))
+  colors = names.map(name => hair_of(tab, name, ".hair", ["fill"]))
+  styles = names.map(name => hair_of(tab, name, ".face", ["d"]))
+  outlines = names.map(name => hair_of(tab, name, ".hair", ["cy", "rx", "ry"]))
+  expect Set.of(colors).size == 5 and Set.of(styles).size == 5 and Set.of(outlines).size == 1
+  for step in ["Sunday", "Sal is away"] { tab.click(step) }
+  finish(tab)
+  expect hair_of(tab, "Sue", ".hair", ["fill"]) == colors[0]
+  expect hair_of(tab, "Sam", ".hair", ["fill"]) == colors[2]
 }

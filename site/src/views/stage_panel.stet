@@ -1,6 +1,5 @@
 // The picture of the choir, with the controls round it.
 import icons { Icon }
-import extra/zoomable { Zoomable }
 import widgets/tabs
 import ../rules/chart { Chart }
 import ../state
@@ -9,8 +8,8 @@ import ./floor_plan { FloorPlan }
 import ./legend { Legend }
 import ./move_list { MoveList }
 import ./no_chart { NoChart, NoSingers }
-import ./podium_view { PodiumView }
 import ./review_panel { ReviewPanel }
+import ./zoomed_view { ZoomedView }
 
 table Viewpoint | label: Str   | hint: Str {
   podium        | "Your view"  | "Select a singer to pin or move them."
@@ -65,9 +64,7 @@ view Picture(chart: Chart) {
   live pins = state.plan.seating().pins
 
   match @viewpoint {
-    :podium => <Zoomable label="Picture of the choir" most={4.0}>
-      <PodiumView chart={chart} pins={@pins} moves={state.moves else []}/>
-    </Zoomable>
+    :podium => <ZoomedView chart={chart} pins={@pins} moves={state.moves else []}/>
     :above => <FloorPlan chart={chart} pins={@pins} moves={state.moves else []}/>
   }
   <Legend plan={state.plan} has_signs={@viewpoint == :above}/>
