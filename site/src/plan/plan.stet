@@ -1,4 +1,4 @@
-// The whole document: a choir, its usual seating, and today's while that's another.
+// The whole document: a choir, its usual seating, today's if it has its own, and the told chart.
 import json { Json }
 import ../rules/chart { Chart, has_chart }
 import ../rules/choir { Choir, Director, Formation }

@@ -10,13 +10,15 @@ import ../rules/told { Told }
 import ./anneal { Effort, Found }
 import ./arrange { best_of, checked, is_answer }
 import ./board { Board }
+import ./outline { patches, usual_order }
 import ./single_move { best_single_move }
 import ./start { first_occupants }
-import ./wishes { late_wishes }
+import ./wishes { late_wishes, staying_wishes }
 
-// The many short, cool searches stay near the told chart, where the answer usually is.
-const efforts: List<Effort> = List.filled(4, Effort { steps: 200, first_temperature: 120.0 })
-  + List.filled(20, Effort { steps: 20, first_temperature: 25.0 })
+const hot_efforts: List<Effort> = List.filled(3, Effort { steps: 200, first_temperature: 120.0 })
+
+// A cool search stays near where it starts, which is where the answer usually is.
+const cool_efforts: List<Effort> = List.filled(4, Effort { steps: 100, first_temperature: 50.0 })
 
 // They're the only one here who isn't on the told chart.
 spec fn is_lone(latecomer: Singer, choir: Choir, told: Told) -> Bool {
@@ -34,7 +36,7 @@ pub spec fn needs_no_moves(chart: Chart, told: Told) -> Bool {
 }
 
 // Moves as few as it can from their told places, and gives up if there's no chart close by. `shown`
-// is where they stand on the page, so that an unlucky search can't make that worse.
+// is where they stand on the page, which it also starts from, so that it can't do worse.
 pub fn adjust_late(
   choir: Choir,
   told: Told,
@@ -74,16 +76,14 @@ fn search_late(
 ) -> Found? {
   if choir.present().size > choir.risers.capacity() { return none }
   wishes = late_wishes(choir, told, usual)
-  board = Board(choir, wishes, try first_occupants(choir, wishes, pins), kept_gaps: told.gaps)
-  var results: List<Found?> = [best_of(board, pins, efforts, seed), best_single_move(board, pins)]
-  if checked(choir, shown, pins) is not none {
-    occupants =
-      choir.risers.places().map(place => wishes.find_where(it => shown.get(it.singer.id) == place))
-    results.push(Found {
-      places: shown,
-      cost: Board(choir, wishes, occupants, kept_gaps: told.gaps).cost(),
-    })
-  }
+  as_told = Board(choir, wishes, try first_occupants(choir, wishes, pins), kept_gaps: told.gaps)
+  staying = staying_wishes(choir, patches(choir, usual_order(choir)), shown)
+  as_shown = Board(choir, wishes, try first_occupants(choir, staying, pins), kept_gaps: told.gaps)
+  results = [
+    best_of(as_told, pins, hot_efforts + cool_efforts, seed),
+    best_single_move(as_told, pins),
+    best_of(as_shown, pins, cool_efforts, seed),
+  ]
 
   results.filter_map(it => it).min_by(found => found.cost)
 }

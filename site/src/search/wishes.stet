@@ -23,7 +23,8 @@ const outside_outline_cost = 90
 // small adjustment doesn't set out to mend it.
 const accepted_cost = 30
 
-// In a late change, nobody is moved for the sake of these last two.
+// In a late change, a strong neighbor is worth two moves, a clear view three, and the last two here
+// none.
 const late_move_cost = 140
 const late_alone_cost = 30
 const slight_cost = 2
@@ -71,7 +72,8 @@ pub fn staying_wishes(choir: Choir, patches: [Patch], before: Places) -> List<Wi
 }
 
 // For a late change, it's how many move that counts. All that's worth less than a move is made so
-// small that several such things together aren't worth one either.
+// small that several such things together aren't worth one either. Making room for a latecomer
+// takes no extra move for a strong neighbor.
 pub fn late_wishes(choir: Choir, told: Told, usual: Places) -> List<Wish> {
   places = choir.risers.places()
   is_making_room =

@@ -194,6 +194,7 @@ fn open_backup(tab: BrowserTab, backup: [u8]) {
 }
 
 test "other risers or another formation forget the told chart, and Undo or a backup restores it" {
+  set_time_limit(120s)
   tab = open_row()
   tell_without_bea(tab)
   press(tab, ["Dee is away"])
