@@ -267,11 +267,12 @@ test "a plan still reads back after a newcomer joins the largest id that can be 
 // The first release saved this, with Sal away, Sue pinned, and Ann pinned for the day.
 const first_saved = `{"choir":{"singers":[{"id":1,"name":"Sue","part":"soprano","height":165,"confidence":"steady","mobility":"climbs","is_away":false},{"id":2,"name":"Sal","part":"soprano","height":165,"confidence":"steady","mobility":"climbs","is_away":true},{"id":3,"name":"Ann","part":"alto","height":165,"confidence":"steady","mobility":"climbs","is_away":false}],"risers":{"rows":1,"columns":3,"rise":20,"is_curved":false},"director":{"across":0,"distance":320,"podium":0,"height":165},"formation":"side_by_side"},"usual":{"places":[[1,{"row":0,"column":0}],[2,{"row":0,"column":1}],[3,{"row":0,"column":2}]],"pins":[[1,{"row":0,"column":0}]]},"today":{"places":[[1,{"row":0,"column":0}],[3,{"row":0,"column":1}]],"pins":[[1,{"row":0,"column":0}],[3,{"row":0,"column":1}]]}}`
 
-test "what the first release saved is read, and is written back the same" {
+test "what the first release saved is read, and is written back the same, and not mirrored" {
   plan = read_plan(first_saved) else panic("unreadable")
   expect movers(plan) == ["Ann to Floor, place 2"]
   expect plan.usual.pins.keys() == [1] and plan.today.pins.keys() == [1, 3]
-  expect json.encode(plan) == first_saved
+  expect json.encode(plan)
+    == first_saved.replace(`"is_curved":false`, `"is_curved":false,"is_mirrored":false`)
 }
 
 test "a saved pin that isn't where its singer stands is left out" {

@@ -28,7 +28,8 @@ pub type Chart { pub readonly choir: Choir, pub readonly spots: List<Spot> }
     if spot.singer.mobility is :no_steps | :chair { spot.place.row == 0 }
   }
   // Each section is one connected group, unless the formation is mixed.
-  claim @choir.formation == :mixed or every part: Part { is_one_group(places_of(@spots, part)) }
+  claim @choir.formation == :mixed
+    or every part: Part { is_one_group(@choir.risers, places_of(@spots, part)) }
 
 fn places_of(spots: [Spot], part: Part) -> List<Place> {
   // "Connected" is about these places, so they have to be all of the section's, and no others.
@@ -65,7 +66,8 @@ pub fn Chart.of(choir: Choir, places: Places) -> Chart? {
   spots = present.map(singer => Spot { singer, place: places[singer.id] })
   if not spots.all(spot => can_stand(choir, spot.singer, spot.place)) { return none }
   if not are_distinct(spots) { return none }
-  if choir.formation != :mixed and not Part.all.all(part => are_connected(places_of(spots, part))) {
+  if choir.formation != :mixed
+      and not Part.all.all(part => are_connected(choir.risers, places_of(spots, part))) {
     return none
   }
 

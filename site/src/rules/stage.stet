@@ -31,7 +31,7 @@ pub fn ground_at(risers: Risers, places: F64, rows: F64) -> (F64, F64) {
 
 // How many places this one is to the right of the risers' middle.
 pub fn from_middle(risers: Risers, place: Place) -> F64 {
-  F64(place.offset()) / 2.0 - F64(risers.columns) / 2.0 + 0.25
+  F64(risers.offset(place)) / 2.0 - F64(risers.columns) / 2.0 + 0.25
 }
 
 pub fn feet_at(risers: Risers, place: Place) -> Point {

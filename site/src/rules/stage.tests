@@ -5,6 +5,15 @@ test "straight risers are centered, staggered and stepped" {
   expect feet_at(risers, Place { row: 2, column: 0 }) == Point { x: -98, y: 120, z: 40 }
 }
 
+test "mirrored risers are a mirror image, straight or curved" (risers: Risers) {
+  flipped = Risers { ..risers, is_mirrored: not risers.is_mirrored }
+  for place in risers.places() {
+    feet = feet_at(risers, place)
+    expect feet_at(flipped, Place { ..place, column: risers.columns - 1 - place.column })
+      == Point { ..feet, x: -feet.x }
+  }
+}
+
 test "the ends of curved risers come toward the director" {
   // The place is 4.75 places, or 266 cm, round a circle whose radius is 672 cm.
   expect feet_at(Risers {}, Place { row: 0, column: 0 }) == Point { x: -259, y: -52, z: 0 }
@@ -17,10 +26,11 @@ test "the director is always well in front of every place" (risers: Risers, dire
 fn apart(a: Point, b: Point) -> F64 { F64(a.x - b.x).hypot(F64(a.y - b.y)) }
 
 test "two places touch just when they're within 70 cm of each other on straight risers" {
-  risers = Risers { rows: 6, columns: 20, is_curved: false }
+  risers = Risers { rows: 6, columns: 20, is_curved: false, is_mirrored: each(false, true) }
   for a in risers.places() {
     for b in risers.places() {
-      expect a.touches(b) == (0.0 < apart(feet_at(risers, a), feet_at(risers, b)) < 70.0)
+      expect risers.are_touching(a, b)
+        == (0.0 < apart(feet_at(risers, a), feet_at(risers, b)) < 70.0)
     }
   }
 }

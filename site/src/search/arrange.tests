@@ -19,7 +19,9 @@ test "the sample gets clear views, strong neighbors and no gaps in every formati
 test "side by side, the parts run from sopranos on the left to basses on the right" {
   chart = fresh(sample_choir())
   middles = Part.all.map(part => {
-    offsets = chart.spots.filter(spot => spot.singer.part == part).map(spot => spot.place.offset())
+    offsets = chart.spots
+      .filter(spot => spot.singer.part == part)
+      .map(spot => chart.choir.risers.offset(spot.place))
     offsets.sum() / offsets.size
   })
 

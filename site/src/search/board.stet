@@ -136,7 +136,7 @@ fn Board.count_links(edit self, part: Part) {
     if @part_in(cell) == part { places.push(@cells[cell].place) }
   }
 
-  @links[Int(part)] = missing_links(places)
+  @links[Int(part)] = missing_links(@risers, places)
 }
 
 fn Board.cell_cost(self, cell: Int) -> Int {

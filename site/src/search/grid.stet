@@ -29,7 +29,9 @@ pub fn cells_of(choir: Choir) -> List<Cell> {
     place: places[at],
     floor_height: feet[at].z,
     beside: numbers.filter(other => places[other].is_beside(places[at])),
-    nearby: numbers.filter(other => 1 <= places[other].steps_to(places[at]) <= 2),
+    nearby: numbers.filter(
+      other => 1 <= choir.risers.steps_between(places[other], places[at]) <= 2
+    ),
     obstacles: numbers.filter_map(other => {
       Obstacle {
         cell: other,
@@ -49,14 +51,14 @@ pub fn cells_of(choir: Choir) -> List<Cell> {
 
 // How many more singers it would take to join these places up, by the shortest tree between them.
 // It's 0 just when they're one group, and unlike a yes or no it tells the search which way to go.
-pub fn missing_links(places: [Place]) -> Int {
+pub fn missing_links(risers: Risers, places: [Place]) -> Int {
   var newest = places.first() else return 0
   var waiting = places[1..].map(place => (place, Int.max_value()))
   var missing = 0
   while not waiting.is_empty() {
     var nearest = 0
     for at in 0..waiting.size {
-      waiting[at].1 = min(waiting[at].1, waiting[at].0.steps_to(newest))
+      waiting[at].1 = min(waiting[at].1, risers.steps_between(waiting[at].0, newest))
       if waiting[at].1 < waiting[nearest].1 { nearest = at }
     }
 

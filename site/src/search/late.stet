@@ -179,5 +179,5 @@ fn brings_blocked_view(chart: Chart, latecomer: Singer) -> Bool {
 // It's in steps from place to place, and then as the crow flies.
 fn distance(choir: Choir, from: Place, to: Place) -> (Int, Int) {
   (a, b) = (feet_at(choir.risers, from), feet_at(choir.risers, to))
-  (from.steps_to(to), (a.x - b.x).pow(2) + (a.y - b.y).pow(2))
+  (choir.risers.steps_between(from, to), (a.x - b.x).pow(2) + (a.y - b.y).pow(2))
 }

@@ -148,7 +148,7 @@ test "on the sample, a latecomer gets the best empty place, or else just one mak
     ranks = ([chart] + ways_to_join(choir, told.places, latecomer.id)).map(way => {
       spot = way.spot_of(latecomer.id) else panic("no place")
       is_alone = latecomer.confidence == :unsure and supporters_of(way, spot) == []
-      (moved(told, way), is_alone, spot.place.steps_to(usual[latecomer.id]))
+      (moved(told, way), is_alone, choir.risers.steps_between(spot.place, usual[latecomer.id]))
     })
 
     expect gaps(chart) == [] and blocked_views(chart) == [] and ranks[0] == ranks.min()

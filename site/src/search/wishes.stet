@@ -2,7 +2,7 @@
 import ../rules/chart { Places, Spot }
 import ../rules/choir { Choir }
 import ../rules/review { supports }
-import ../rules/risers { Place }
+import ../rules/risers { Place, Risers }
 import ../rules/sight { blocks }
 import ../rules/singer { Part, Singer }
 import ../rules/told { Told }
@@ -47,7 +47,10 @@ pub data Wish {
 pub fn fresh_wishes(choir: Choir, patches: [Patch]) -> List<Wish> {
   places = choir.risers.places()
   choir.present().map(singer => {
-    Wish { singer, cell_costs: places.map(place => outline_cost(patches, singer, place)) }
+    Wish {
+      singer,
+      cell_costs: places.map(place => outline_cost(choir.risers, patches, singer, place)),
+    }
   })
 }
 
@@ -59,7 +62,7 @@ pub fn staying_wishes(choir: Choir, patches: [Patch], before: Places) -> List<Wi
     spot = spots.first_where(it => it.singer.id == wish.singer.id) else return wish
     Wish {
       singer: wish.singer,
-      cell_costs: places.map(place => moving_cost(spot.place, place)),
+      cell_costs: places.map(place => moving_cost(choir.risers, spot.place, place)),
       blocked_cost: if spots.any(it => blocks(choir, spot, it)) {
         accepted_cost
       } else {
@@ -84,7 +87,7 @@ pub fn late_wishes(choir: Choir, told: Told, usual: Places) -> List<Wish> {
       ..wish,
       cell_costs: places.map(place => {
         (if (wish.home else place) == place { 0 } else { late_move_cost })
-          + (near else place).steps_to(place)
+          + choir.risers.steps_between(near else place, place)
       }),
       blocked_cost: if wish.blocked_cost == accepted_cost { slight_cost } else { blocked_cost },
       alone_cost: if wish.alone_cost == accepted_cost {
@@ -100,21 +103,22 @@ pub fn late_wishes(choir: Choir, told: Told, usual: Places) -> List<Wish> {
   })
 }
 
-fn outline_cost(patches: [Patch], singer: Singer, place: Place) -> Int {
+fn outline_cost(risers: Risers, patches: [Patch], singer: Singer, place: Place) -> Int {
   is_outside = not patches.any(patch => patch.places.has(place))
   stature_cost = (165 - singer.head_height()) * place.row / 2
-  15 * steps_to_patch(patches, singer.part, place)
+  15 * steps_to_patch(risers, patches, singer.part, place)
     + stature_cost
     + if is_outside { outside_outline_cost } else { 0 }
 }
 
-fn steps_to_patch(patches: [Patch], part: Part, place: Place) -> Int {
+fn steps_to_patch(risers: Risers, patches: [Patch], part: Part, place: Place) -> Int {
   patch = patches.first_where(it => it.part == part) else panic("every part has a patch")
-  patch.places.map(it => it.steps_to(place)).min() else panic("a part that's present has places")
+  patch.places.map(it => risers.steps_between(it, place)).min()
+    else panic("a part that's present has places")
 }
 
 // Sliding along a row is easier than changing rows, and a short way is easier than a long one.
-fn moving_cost(from: Place, to: Place) -> Int {
+fn moving_cost(risers: Risers, from: Place, to: Place) -> Int {
   if from == to { return 0 }
-  move_cost + 10 * from.steps_to(to) + 10 * (from.row - to.row).abs()
+  move_cost + 10 * risers.steps_between(from, to) + 10 * (from.row - to.row).abs()
 }
