@@ -12,12 +12,15 @@ fn fresh(choir: Choir, seed: Int = 1) -> Chart {
 }
 
 test "the sample gets clear views, strong neighbors and no gaps in every formation" {
-  chart = fresh(Choir { ..sample_choir(), formation: Formation.all[each(0..4)] }, seed: each(1, 2))
+  risers = Risers { is_mirrored: each(false, true) }
+  choir = Choir { ..sample_choir(), risers, formation: Formation.all[each(0..4)] }
+  chart = fresh(choir, seed: each(1, 2))
   expect blocked_views(chart) == [] and unsupported(chart) == [] and gaps(chart) == []
 }
 
-test "side by side, the parts run from sopranos on the left to basses on the right" {
-  chart = fresh(sample_choir())
+test "side by side, the parts run from sopranos on the left to basses on the right, unless mirrored" {
+  is_mirrored = each(false, true)
+  chart = fresh(Choir { ..sample_choir(), risers: Risers { is_mirrored } })
   middles = Part.all.map(part => {
     offsets = chart.spots
       .filter(spot => spot.singer.part == part)
@@ -25,7 +28,7 @@ test "side by side, the parts run from sopranos on the left to basses on the rig
     offsets.sum() / offsets.size
   })
 
-  expect middles == middles.sorted()
+  expect middles == if is_mirrored { middles.sorted().reversed() } else { middles.sorted() }
 }
 
 test "in a mixed formation, neighbors share a part only to help an unsure singer" {
@@ -95,9 +98,10 @@ test "two sections can trade sides round a pin" {
 test "on small risers, it finds a chart whenever there is one" (
   entries: Entries,
   pinned: (u8?, u8?),
+  is_mirrored: Bool,
 ) {
   set_time_limit(120s)
-  choir = small_choir(entries)
+  choir = small_choir(entries, is_mirrored: is_mirrored)
   var pins = Places()
   if pinned.0 is some(at) { pins[0] = choir.risers.places()[at % 6] }
   if pinned.1 is some(at) { pins[1] = choir.risers.places()[at % 6] }

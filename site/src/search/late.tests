@@ -84,9 +84,10 @@ test "on small risers, no chart moves fewer, whoever comes or goes" (
   flags: (u8, u8),
   pin: u8?,
   seed: u8,
+  is_mirrored: Bool,
 ) {
   set_time_limit(120s)
-  var choir = small_choir(entries), pins = Places()
+  var choir = small_choir(entries, is_mirrored: is_mirrored), pins = Places()
   for edit singer in choir.singers { singer.is_away = (Int(flags.0) >> singer.id) % 2 == 1 }
   told = Told.of(arrange(choir, Places(), Places(), seed) else return)
   for edit singer in choir.singers { singer.is_away = (Int(flags.1) >> singer.id) % 2 == 1 }

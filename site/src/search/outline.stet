@@ -7,8 +7,8 @@ import ../rules/stage { from_middle }
 
 pub data Patch { part: Part, places: List<Place> }
 
-// The parts from the director's left. With the high voices in front, each is followed by the part
-// behind it.
+// The parts from the director's left, or from her right on mirrored risers. With the high voices in
+// front, each is followed by the part behind it.
 pub fn usual_order(choir: Choir) -> List<Part> {
   match choir.formation {
     :side_by_side | :mixed => [:soprano, :alto, :tenor, :bass]
@@ -22,18 +22,19 @@ pub fn patches(choir: Choir, order: [Part]) -> List<Patch> {
   present = choir.present()
   sizes = order.map(part => (part, present.count(singer => singer.part == part)))
   places = places_to_fill(choir.risers, present.size)
+  direction = if choir.risers.is_mirrored { -1 } else { 1 }
 
   // Going down each column in turn, any run of places is connected.
-  by_column = places.sorted_by(place => (place.column, place.row))
+  by_column = places.sorted_by(place => (direction * place.column, place.row))
   match choir.formation {
     :mixed => order.map(part => Patch { part, places })
     :side_by_side | :low_in_middle => share_out(by_column, sizes)
     :high_in_front => {
       // Where two parts share a row, the high voices get its outer end.
-      on_left = sizes[0].1 + sizes[1].1
-      left = by_column[..on_left].sorted_by(place => (place.row, place.column))
-      right = by_column[on_left..].sorted_by(place => (place.row, -place.column))
-      share_out(left, sizes[..2]) + share_out(right, sizes[2..])
+      middle = sizes[0].1 + sizes[1].1
+      first = by_column[..middle].sorted_by(place => (place.row, direction * place.column))
+      second = by_column[middle..].sorted_by(place => (place.row, -direction * place.column))
+      share_out(first, sizes[..2]) + share_out(second, sizes[2..])
     }
   }
 }

@@ -9,7 +9,7 @@ pub type Entry { part: Part, can_climb: Bool }
 pub type Entries = List<Entry> where it.size <= 6
 
 // It has two rows of three places, and ids count from 0.
-pub fn small_choir(entries: Entries) -> Choir {
+pub fn small_choir(entries: Entries, is_mirrored: Bool = false) -> Choir {
   singers = List.filled_by(entries.size, id => Singer {
     id,
     name: "Singer",
@@ -18,7 +18,7 @@ pub fn small_choir(entries: Entries) -> Choir {
     mobility: if entries[id].can_climb { :climbs } else { :chair },
   })
 
-  Choir { singers, risers: Risers { rows: 2, columns: 3 } }
+  Choir { singers, risers: Risers { rows: 2, columns: 3, is_mirrored } }
 }
 
 // The model tries every way of giving the singers places.
