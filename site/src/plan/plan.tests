@@ -1,6 +1,8 @@
 import random
+import ../rules/chart { Places }
 import ../rules/helpers { drawn }
-import ../rules/review { gaps }
+import ../rules/review { gaps, unsupported }
+import ../rules/sight { blocked_views }
 import ../rules/singer { Confidence, Mobility, Part }
 import ./sample { sample_choir }
 
@@ -297,6 +299,7 @@ type Step =
   | try_again(u8)
   | close_gaps
   | tell
+  | mirror
 
 fn take_step(edit plan: Plan, step: Step, new_name: Str) {
   match step {
@@ -312,11 +315,13 @@ fn take_step(edit plan: Plan, step: Step, new_name: Str) {
     :everyone_back => plan.bring_everyone_back()
     :move(id, row, column) => plan.move(id, Place { row, column }) catch _ {}
     :pin(id) => plan.pin(id)
-    :resize(rows, columns) => plan.set_risers(Risers { rows: rows + 1, columns: columns + 3 })
+    :resize(rows, columns) =>
+      plan.set_risers(Risers { ..plan.choir.risers, rows: rows + 1, columns: columns + 3 })
     :set_formation(formation) => plan.set_formation(formation)
     :try_again(seed) => plan.try_again(seed)
     :close_gaps => plan.close_gaps()
     :tell => plan.tell()
+    :mirror => plan = flipped(plan)
   }
 }
 
@@ -560,5 +565,71 @@ test "following the list from the told chart gives the chart on show" (steps: Li
     }
 
     expect standing == Map.of(chart.spots, spot => (spot.singer.name, spot.place))
+  }
+}
+
+test "mirroring keeps a section together that only touches across a shoulder" {
+  var plan = plan_of([". Sue Ann", "Sal Amy ."])
+  plan.pin(id_of(plan, "Sal"))
+  plan.set_mirrored(true)
+  expect rows_of(plan) == ["Ann Sue .", ". Amy Sal"]
+  expect plan.usual.pins.values() == [Place { row: 1, column: 2 }]
+}
+
+// Who can't see her, who has no strong neighbor, and how many gaps there are.
+fn faults(plan: Plan) -> (List<Singer>, List<Singer>, Int) {
+  chart = plan.chart() else panic("no chart")
+  hidden = blocked_views(chart).map(view => view.viewer.singer)
+  (hidden, unsupported(chart).map(spot => spot.singer), gaps(chart).size)
+}
+
+test "a mirrored chart has the same faults, if she stands at the matching spot" (
+  seed: u32,
+  director: Director,
+) {
+  set_time_limit(120s)
+  var rng = random.new(seed)
+  var plan = Plan.of(random_choir(edit rng))
+  plan.set_director(director)
+  var other = flipped(plan)
+  other.set_director(Director { ..director, across: -director.across })
+  expect other.choir.risers.is_mirrored and faults(other) == faults(plan)
+}
+
+test "whenever she may mirror, it reverses each row, and doing it twice changes nothing" (
+  steps: List<Step>,
+) {
+  set_time_limit(120s)
+  var plan = plan_of(["Seth Sue Ann! Tom_", "Sal Amy? Abi Ben"])
+  for id in [2, 8] { plan.pin(id) }
+  for at, step in steps {
+    take_step(edit plan, step, "Singer{at}")
+    once = flipped(plan)
+    expect flipped(once) == plan
+    if plan.has_own_chart() or plan.chart() is none or plan.choir.singers.is_empty() {
+      expect once == plan
+    } else {
+      expect once.usual.pins.keys() == plan.usual.pins.keys()
+      expect rows_of(once).map(row => row.words().list())
+        == rows_of(plan).map(row => row.words().list().reversed())
+    }
+  }
+}
+
+test "a pin that was saved off the risers, for nobody in the choir, doesn't stop mirroring" {
+  (choir, places) = drawn(["Sue Sal Ann"])
+  pins = Places.of_pairs([(99, Place { row: 0, column: 19 })])
+  plan = Plan(choir, usual: Seating(places: places, pins: pins))
+  expect rows_of(flipped(plan)) == ["Ann Sal Sue"] and flipped(flipped(plan)) == plan
+}
+
+test "any one absence from the mirrored sample is closed up by at most four moves" {
+  set_time_limit(120s)
+  usual = flipped(Plan.of(sample_choir()))
+  for singer in usual.choir.singers {
+    var plan = copy usual
+    plan.set_away(singer.id, true)
+    (hidden, _, gap_count) = faults(plan)
+    expect hidden == [] and gap_count == 0 and movers(plan).size <= 4
   }
 }

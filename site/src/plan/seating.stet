@@ -1,7 +1,8 @@
 // Where everyone stands and who's pinned, and how that follows a change to the choir.
 import ../rules/chart { Chart, Places, can_stand, has_chart }
 import ../rules/choir { Choir }
-import ../rules/risers { Place }
+import ../rules/mirror { mirrored }
+import ../rules/risers { Place, Risers }
 import ../rules/singer { Singer }
 import ../rules/told { Told }
 import ../search/arrange { adjust, arrange, checked, is_answer, nudge }
@@ -193,6 +194,10 @@ fn search_with_fewer_pins(
 
 fn pins_kept(chart: Chart, pins: Places) -> Places {
   Seating(places: chart.places(), pins: pins).pins
+}
+
+pub fn Seating.mirror(edit self, risers: Risers) {
+  self = Seating { places: mirrored(risers, @places), pins: mirrored(risers, @pins) }
 }
 
 pub fn Seating.forget(edit self, id: Int) {
