@@ -1,6 +1,6 @@
 // Helpers for the tests of the page.
 import json
-import test_tabs { BrowserTab, css, open_blank_tab, wait }
+import test_tabs { BrowserTab, css, open_blank_tab, role, wait }
 import ./plan/plan { Plan }
 import ./plan/seating { Seating }
 import ./rules/choir { Formation }
@@ -30,6 +30,11 @@ pub fn open_with(plan: Plan) -> BrowserTab {
 // Waits for the searches that the page has begun, and any changes behind them.
 pub fn finish(tab: BrowserTab) {
   while tab.count(css(".work-bar")) > 0 { wait(10ms) }
+}
+
+pub fn choose(tab: BrowserTab, item: Str) {
+  tab.click("More")
+  tab.click(role(:menuitem, item))
 }
 
 pub fn names_in_picture(tab: BrowserTab) -> List<Text> {

@@ -1,6 +1,7 @@
 // Which of the page's screens is showing, and the changes of choir that open another.
 import ./plan/plan { Plan }
 import ./rules/choir { Choir }
+import ./rules/risers { Risers }
 import ./selection
 import ./state
 
@@ -18,9 +19,10 @@ pub fn open(next: Screen) {
   selection.clear()
 }
 
-// Keeps the risers and where she stands.
+// Keeps the risers and where she stands, but isn't mirrored.
 pub fn start_new_choir() {
-  state.replace_plan(Plan(Choir { ..state.plan.choir, singers: [] }))
+  risers = Risers { ..state.plan.choir.risers, is_mirrored: false }
+  state.replace_plan(Plan(Choir { ..state.plan.choir, singers: [], risers }))
   open(:singers)
 }
 

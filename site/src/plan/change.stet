@@ -23,7 +23,13 @@ pub type Change =
   | quick(QuickChange)
 
 // These need no search.
-pub type QuickChange = pin(id: Int) | tell | bring_everyone_back | set_curved(Bool) | set_room(Room)
+pub type QuickChange =
+  | pin(id: Int)
+  | tell
+  | bring_everyone_back
+  | set_curved(Bool)
+  | set_mirrored(Bool)
+  | set_room(Room)
 
 pub type Outcome = made(Plan) | refused(reason: Text)
 
@@ -90,6 +96,7 @@ pub fn after_quick_change(change: QuickChange, take plan: Plan) -> Plan {
     :tell => plan.tell()
     :bring_everyone_back => plan.bring_everyone_back()
     :set_curved(is_curved) => plan.set_shape(plan.choir.risers.rise, is_curved)
+    :set_mirrored(is_mirrored) => plan.set_mirrored(is_mirrored)
     :set_room(room) => return with_room(plan, room)
   }
 
@@ -112,6 +119,7 @@ pub fn expected_choir(take choir: Choir, changes: [Change]) -> Choir {
       :resize(rows, columns) => choir.risers = resized(choir.risers, rows, columns)
       :quick(:bring_everyone_back) => for edit it in choir.singers { it.is_away = false }
       :quick(:set_curved(is_curved)) => choir.risers.is_curved = is_curved
+      :quick(:set_mirrored(is_mirrored)) => choir.risers.is_mirrored = is_mirrored
       :quick(:set_room(room)) => {
         choir.risers.rise = room.rise
         choir.director = room.director

@@ -63,3 +63,19 @@ test "the controls show the choir that the waiting changes will make" {
     expect expected_choir(trio().choir, changes) == second.choir
   }
 }
+
+test "the controls show the switch as she left it, through the changes that wait with it" {
+  others: List<Change> = [
+    :try_again(1),
+    :set_formation(:mixed),
+    :resize(2, 4),
+    :quick(:set_curved(true)),
+    :quick(:set_mirrored(true)),
+    :quick(:set_mirrored(false)),
+  ]
+
+  changes = [Change.quick(:set_mirrored(true)), each(others)]
+  :made(first) = outcome_of(changes[0], trio()) else panic("refused")
+  :made(second) = outcome_of(changes[1], first) else panic("refused")
+  expect expected_choir(trio().choir, changes) == second.choir
+}

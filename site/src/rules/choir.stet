@@ -2,11 +2,19 @@
 import ./risers { Risers }
 import ./singer { Height, Singer }
 
-pub table Formation | label: Str                 | hint: Str {
-  side_by_side      | "Side by side"             | "Sopranos, altos, tenors and basses, from your left."
-  low_in_middle     | "Low voices in the middle" | "Basses and tenors between the sopranos and the altos."
-  high_in_front     | "High voices in front"     | "Sopranos and altos in front of the basses and tenors."
-  mixed             | "Mixed"                    | "Parts are spread out, so that everyone hears the whole chord."
+pub table Formation | label: Str {
+  side_by_side      | "Side by side"
+  low_in_middle     | "Low voices in the middle"
+  high_in_front     | "High voices in front"
+  mixed             | "Mixed"
+}
+
+pub table hint_of(formation: Formation, is_mirrored: Bool) -> Str {
+  :side_by_side  | false => "Sopranos, altos, tenors and basses, from your left."
+  :side_by_side  | true  => "Sopranos, altos, tenors and basses, from your right."
+  :low_in_middle | _     => "Basses and tenors between the sopranos and the altos."
+  :high_in_front | _     => "Sopranos and altos in front of the basses and tenors."
+  :mixed         | _     => "Parts are spread out, so that everyone hears the whole chord."
 }
 
 // Where she stands is measured from the middle of the front row. `across` grows to her right.

@@ -1,15 +1,10 @@
 import json
-import test_tabs { BrowserTab, css, open_tab, role }
-import ../helpers { cards, change_singer, names_in_picture, open_with, plan_of }
+import test_tabs { BrowserTab, css, open_tab }
+import ../helpers { cards, change_singer, choose, names_in_picture, open_with, plan_of }
 import ../plan/plan { Plan }
 import ../rules/risers { Place }
 
 with test_tabs
-
-fn choose(tab: BrowserTab, item: Str) {
-  tab.click("More")
-  tab.click(role(:menuitem, item))
-}
 
 test "a backup opens on another device, with its places and pins" {
   var plan = plan_of(["Sue Sal Ann", "Sam . ."])

@@ -1,13 +1,15 @@
 // The panel in which she sets the formation, the risers and where she stands.
 import icons { Icon }
 import ../plan/change { Room }
-import ../rules/choir { Director, Formation }
+import ../rules/choir { Director, Formation, hint_of }
 import ../rules/risers { Risers, least_columns, most_columns, most_rows }
 import ../rules/singer { least_height, most_height }
 import ../state
 
 pub view Settings() {
   live formation = state.asked_choir.formation
+  live is_mirrored = state.asked_choir.risers.is_mirrored
+  live hindrance = state.plan.mirror_hindrance()
 
   <section>
     <h2>"Formation"</h2>
@@ -18,7 +20,21 @@ pub view Settings() {
     >
       for choice in Formation.all { <option value={choice.name}>{choice.label}</option> }
     </select>
-    <small class="muted">{@formation.hint}</small>
+    <small class="muted">{hint_of(@formation, @is_mirrored)}</small>
+    <label class="setting">
+      "Mirrored"
+      <input
+        type="checkbox"
+        role="switch"
+        checked={@is_mirrored}
+        disabled={@hindrance is not none}
+        aria-describedby={if @hindrance is none { none } else { some("mirror-hindrance") }}
+        on.change={state.change(:quick(:set_mirrored(checked)))}
+      />
+    </label>
+    if @hindrance is some(it) {
+      <small id="mirror-hindrance" class="muted">{it.message}</small>
+    }
   </section>
   <RiserSettings risers={state.asked_choir.risers}/>
   <DirectorSettings director={state.asked_choir.director}/>

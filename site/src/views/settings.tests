@@ -1,9 +1,13 @@
-import test_tabs { css, open_tab }
+import json
+import test_tabs { BrowserTab, css, open_tab }
 import ../helpers {
-  cards, finish, names_in_picture, open_with, pin_at, pinned_cards, plan_of, scores, tall_basses,
-  toasts,
+  cards, change_singer, choose, finish, names_in_picture, open_with, pin_at, pinned_cards, plan_of,
+  scores, tall_basses, toasts,
 }
+import ../plan/plan { Plan }
+import ../plan/sample { sample_choir }
 import ../rules/choir { Director }
+import ../rules/singer { Part }
 
 with test_tabs
 
@@ -124,4 +128,176 @@ test "each formation stands the parts as it says" {
     .map(card => card.first_bytes(1))
     .join("")
   expect letters is "SASA" | "ASAS"
+}
+
+// Two sopranos, an alto, a tenor and a bass on one straight row, with Bea pinned.
+fn the_row() -> Plan {
+  var plan = plan_of(["S1 S2 A T B . ."])
+  for at, name in ["Ann", "Bea", "Cath", "Dan", "Ed"] {
+    change_singer(edit plan, copy plan.choir.singers[at].name, it => it.name = name)
+  }
+
+  plan.pin(2)
+  plan
+}
+
+fn open_row() -> BrowserTab {
+  tab = open_with(the_row())
+  tab.click("Floor plan")
+  tab
+}
+
+fn row_of(tab: BrowserTab) -> Text {
+  cards(tab).map(card => card.replace(", Floor, place", "")).join(", ")
+}
+
+const usual_row = "Ann 1, Bea 2, Cath 3, Dan 4, Ed 5"
+const mirrored_row = "Ann 7, Bea 6, Cath 5, Dan 4, Ed 3"
+
+// The line that says why the switch is disabled, which is there just when it is.
+fn hindrance(tab: BrowserTab) -> Text? {
+  line = copy tab.texts(css("#mirror-hindrance")).first()
+  expect tab.is_disabled("Mirrored") == (line is not none)
+  line
+}
+
+test "Mirrored turns the row round with its pin, leaves her where she is, and is one step to undo" {
+  tab = open_row()
+  tab.type("Left or right", "-200")
+  tab.press("tab")
+  tab.click("Mirrored")
+  expect row_of(tab) == mirrored_row and pinned_cards(tab) == ["Bea"] and toasts(tab) == []
+  expect tab.is_checked("Mirrored") and tab.is_visible("2.0 m left")
+  tab.set_printing(true)
+  expect tab.texts(css("p")).has("Floor: Ed (3), Dan (4), Cath (5), Bea (6), Ann (7)")
+  tab.set_printing(false)
+  tab.click("Undo")
+  expect row_of(tab) == usual_row and pinned_cards(tab) == ["Bea"]
+  expect not tab.is_checked("Mirrored") and tab.is_visible("2.0 m left")
+}
+
+const mirrored_sample: List<Text> = [
+  "Edith Lowe, Floor, place 9",
+  "Carl Jensen, Floor, place 1",
+  "Mei Tanaka, Step 1, place 10",
+  "Anders Berg, Step 3, place 2",
+]
+
+test "the mirrored sample has the same clear views, outlasts a reload, and turns back exactly" {
+  tab = open_tab("/")
+  tab.click("Floor plan")
+  before = (cards(tab), scores(tab))
+  tab.click("Mirrored")
+  expect mirrored_sample.all(card => cards(tab).has(card)) and scores(tab) == before.1
+  tab.reload()
+  tab.click("Floor plan")
+  expect tab.is_checked("Mirrored")
+  tab.click("Mirrored")
+  expect cards(tab).size == 34 and (cards(tab), scores(tab)) == before
+}
+
+// The sample's parts, by the average numbers of their places.
+fn parts_from_left(tab: BrowserTab) -> List<Part> {
+  numbers = cards(tab).map(card => card.cut_last(' ').1?.to_int() else panic("no number"))
+  Part.all.sorted_by(part => {
+    singers = sample_choir().singers.filter(singer => singer.part == part)
+    100 * singers.sum(singer => numbers[singer.id - 1]) / singers.size
+  })
+}
+
+test "while it's mirrored, whatever arranges everyone afresh starts from her right" {
+  set_time_limit(120s)
+  tab = open_tab("/")
+  expect tab.is_visible("Sopranos, altos, tenors and basses, from your left.")
+  for step in ["Floor plan", "Mirrored", each("Try again", "More places")] { tab.click(step) }
+  finish(tab)
+  expect parts_from_left(tab) == [:bass, :tenor, :alto, :soprano]
+  expect tab.is_visible("Sopranos, altos, tenors and basses, from your right.")
+  tab.type("Formation", "Low voices in the middle")
+  finish(tab)
+  expect tab.is_checked("Mirrored") and parts_from_left(tab) == [:alto, :tenor, :bass, :soprano]
+}
+
+test "a Sunday starts from the mirrored chart, and disables the switch until the day ends" {
+  tab = open_row()
+  for step in ["Mirrored", "Sunday", "Ed is away", "Arrange"] { tab.click(step) }
+  finish(tab)
+  expect row_of(tab) == "Ann 7, Bea 6, Cath 5, Dan 4"
+  expect hindrance(tab) == "Someone is away. The chart can be mirrored once everyone's back."
+  for step in ["Sunday", "I've told them", "Ed is away"] { tab.click(step) }
+  finish(tab)
+  expect tab.texts(css(".moves > ol li")) == ["Ed joins at Floor, place 3, next to Dan."]
+  tab.click("Arrange")
+  expect hindrance(tab) == "The choir has been told. End the day to mirror the chart."
+  tab.click("End the day")
+  expect hindrance(tab) is none and tab.is_checked("Mirrored") and row_of(tab) == mirrored_row
+}
+
+test "with no chart the switch is disabled, and the mirrored chart comes back with the step" {
+  tab = open_tab("/")
+  for step in ["Floor plan", "Mirrored"] { tab.click(step) }
+  before = cards(tab)
+  tab.click("Fewer steps")
+  finish(tab)
+  expect cards(tab) == [] and hindrance(tab) == "There's no chart to mirror."
+  tab.click("More steps")
+  finish(tab)
+  expect cards(tab) == before and mirrored_sample.all(card => before.has(card))
+  expect hindrance(tab) is none and tab.is_checked("Mirrored")
+}
+
+fn open_backup(tab: BrowserTab, name: Str, body: [u8]) {
+  tab.add_file(name, "application/json", body)
+  choose(tab, "Open a backup")
+  tab.drop_files(css(".drop-zone"), [name])
+}
+
+test "a backup keeps the switch, and the sample and an older backup open with it off" {
+  tab = open_row()
+  tab.click("Mirrored")
+  choose(tab, "Save a backup")
+  choose(tab, "Load the sample choir")
+  tab.click("Replace")
+  expect cards(tab).size == 34 and not tab.is_checked("Mirrored")
+  open_backup(tab, "new.json", tab.downloads()[0].body)
+  expect tab.is_checked("Mirrored") and row_of(tab) == mirrored_row and pinned_cards(tab) == ["Bea"]
+  older = json.encode(the_row()).replace(`,"is_mirrored":false`, "")
+  expect not older.contains("mirrored")
+  open_backup(tab, "old.json", older.bytes)
+  expect not tab.is_checked("Mirrored") and row_of(tab) == usual_row
+}
+
+test "a new choir isn't mirrored, and has no chart to mirror yet" {
+  tab = open_tab("/")
+  for step in ["Mirrored", "Start your own", "Arrange"] { tab.click(step) }
+  expect not tab.is_checked("Mirrored") and hindrance(tab) == "There's no chart to mirror."
+}
+
+test "the switch waits its turn, and mirrors the chart that's there by then" {
+  tab = open_with(plan_of(["Ben Ann Sue"]))
+  for step in ["Floor plan", "More places", "Mirrored"] { tab.click(step) }
+  expect tab.is_checked("Mirrored") and row_of(tab) == "Ben 1, Ann 2, Sue 3"
+  finish(tab)
+  expect row_of(tab) == "Ben 1, Ann 2, Sue 3" and tab.is_checked("Mirrored")
+  tab.click("Undo")
+  expect row_of(tab) == "Ben 4, Ann 3, Sue 2" and not tab.is_checked("Mirrored")
+}
+
+test "if there's no chart by the switch's turn, nothing is mirrored, and she's told why" {
+  tab = open_with(plan_of(["Sue Sal Ann Amy"]))
+  for step in ["Fewer places", "Mirrored"] { tab.click(step) }
+  finish(tab)
+  expect toasts(tab) == ["Nothing was mirrored. There's no chart to mirror."]
+  expect not tab.is_checked("Mirrored")
+}
+
+test "a waiting switch is stopped if another tab changes the choir" {
+  tab = open_row()
+  for step in ["Try again", "Mirrored"] { tab.click(step) }
+  var newer = the_row()
+  newer.unpin_all()
+  tab.store(:local, "plan", json.encode(newer))
+  finish(tab)
+  expect row_of(tab) == usual_row and not tab.is_checked("Mirrored")
+  expect toasts(tab).size == 1 and toasts(tab)[0].ends_with("and mirroring the chart.")
 }

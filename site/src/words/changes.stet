@@ -20,6 +20,7 @@ pub fn name_of(change: Change) -> Text {
     :quick(:tell) => "recording what you told them"
     :quick(:bring_everyone_back) => "bringing everyone back"
     :quick(:set_curved(_)) => "changing the curve"
+    :quick(:set_mirrored(_)) => "mirroring the chart"
     :quick(:set_room(_)) => "changing the step height or where you stand"
   }
 }
@@ -32,6 +33,8 @@ pub fn news_of(change: Change, before: Plan, after: Plan) -> Text? {
       "No way was found to close up. Taking out a pin may help."
     :set_formation(_) | :resize(_, _) if before.told is not none and after.told is none =>
       "The told chart is forgotten. Undo brings it back."
+    :quick(:set_mirrored(wanted)) if after.choir.risers.is_mirrored != wanted =>
+      "Nothing was mirrored. {try after.mirror_hindrance()?.message}"
     :remove(singer) => "Removed {singer.name}. Undo is at the top of the page."
     :move(singer, to) => {
       others = moves_since(before.seating().places, try after.chart())
