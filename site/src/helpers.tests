@@ -38,7 +38,7 @@ pub fn choose(tab: BrowserTab, item: Str) {
 }
 
 pub fn names_in_picture(tab: BrowserTab) -> List<Text> {
-  tab.texts(css(".podium-view .placed > .name")).sorted()
+  tab.texts(css(".podium-view .placed > .name-tag .name")).sorted()
 }
 
 pub fn notes(tab: BrowserTab) -> List<Text> { tab.texts(css(".notes li")) }

@@ -10,7 +10,7 @@
 
 .tag { fill: #fffdf8; opacity: 0.94 }
 .name { font-size: 8px; font-weight: 600; text-anchor: middle; fill: #33261f }
-.tag, .name, .tag-pin { scale: var(--name-scale, 1); transform-origin: 0 25px }
+.name-tag { scale: var(--name-scale); transform-origin: 0 25px }
 
 .placed { cursor: pointer; outline: none }
 .placed:focus-visible { filter: drop-shadow(0 0 1px #000) drop-shadow(0 0 3px #fff) }

@@ -1,5 +1,8 @@
 // The picture of the choir from where the director stands.
 import ../picture/camera { Camera, Dot, band, picture_height, picture_width }
+import ../picture/name_tags {
+  Shift, Tag, clear_shifts, name_width, tag_height, tag_padding, tag_top, widest_name,
+}
 import ../words/names { short_name }
 import ../rules/chart { Chart, Places, Spot }
 import ../rules/review { Move }
@@ -10,30 +13,40 @@ import ../rules/stage { Point, crown_of, row_depth }
 import ./figure { Figure }
 import ./pin { Pin }
 
-data Seen { spot: Spot, crown: Dot }
+data Seen { spot: Spot, tag: Tag }
 
-pub view PodiumView(chart: Chart, pins: Places, moves: [Move]) {
+pub view PodiumView(chart: Chart, pins: Places, moves: [Move], name_scale: F64) {
   live risers = chart.choir.risers
   live camera = Camera(chart)
   live blocked = blocked_views(chart).map(flag => flag.viewer.singer.id)
 
   // The farthest are drawn first, so that nearer singers hide them.
   live everyone = chart.spots
-    .map(spot => Seen { spot, crown: @camera.see(crown_of(@risers, spot.singer, spot.place)) })
-    .sorted_by(seen => seen.crown.scale)
+    .map(spot => Seen {
+      spot,
+      tag: Tag {
+        crown: @camera.see(crown_of(@risers, spot.singer, spot.place)),
+        name: short_name(chart.choir.singers, spot.singer),
+        is_pinned: pins.has(spot.singer.id),
+      },
+    })
+    .sorted_by(seen => seen.tag.crown.scale)
+
+  live shifts = clear_shifts(@everyone.map(seen => seen.tag), name_scale)
 
   <svg
     class="podium-view"
     viewBox="0 0 {picture_width} {picture_height}"
+    style.--name-scale="{name_scale}"
     role="group"
     aria-label="The choir, from where you stand"
   >
     <Church floor={@camera.see(Point { x: 0, y: (@risers.rows + 3) * row_depth, z: 0 }).y}/>
     for row in reverse 1..@risers.rows { <Step camera={@camera} risers={@risers} row={row}/> }
-    for seen in @everyone key seen.spot.singer.id {
+    for at, seen in @everyone key seen.spot.singer.id {
       singer = seen.spot.singer
       <Placed
-        at={seen.crown}
+        at={seen.tag.crown}
         role="button"
         tabindex="0"
         aria-label="{singer.name}, {seen.spot.place.label()}"
@@ -44,17 +57,30 @@ pub view PodiumView(chart: Chart, pins: Places, moves: [Move]) {
         on.keydown.space.prevent={selection.toggle(singer.id)}
       >
         <Figure singer={singer}/>
-        <NameTag name={short_name(chart.choir.singers, singer)} is_pinned={pins.has(singer.id)}/>
+        if @shifts[at] is none { <NameTag tag={seen.tag} shift={Shift {}}/> }
+      </Placed>
+    }
+    // A name that covers nobody's eyes is drawn over those in front, so that they can't cut it off.
+    for at, seen in @everyone key seen.spot.singer.id {
+      shift = @shifts[at] else continue
+      <Placed
+        at={seen.tag.crown}
+        role="presentation"
+        aria-hidden="true"
+        data-tip={seen.spot.singer.name}
+        on.click={selection.toggle(seen.spot.singer.id)}
+      >
+        <NameTag tag={seen.tag} shift={shift}/>
       </Placed>
     }
     // These are drawn over everyone, since they're for faces that may be hidden.
-    for seen in @everyone key seen.spot.singer.id {
+    for at, seen in @everyone key seen.spot.singer.id {
       singer = seen.spot.singer
       (is_blocked, is_selected) = (@blocked.has(singer.id), selection.is_selected(singer.id))
       has_moved = moves.any(move => move.spot == seen.spot)
       if not (is_blocked or is_selected or has_moved) { continue }
       <Placed
-        at={seen.crown}
+        at={seen.tag.crown}
         role="presentation"
         aria-hidden="true"
         on.click={selection.toggle(singer.id)}
@@ -66,7 +92,7 @@ pub view PodiumView(chart: Chart, pins: Places, moves: [Move]) {
           class.selected={is_selected}
         >
           <circle class="ring" cy="11.5" r="14"/>
-          <NameTag name={short_name(chart.choir.singers, singer)} is_pinned={pins.has(singer.id)}/>
+          <NameTag tag={seen.tag} shift={@shifts[at] else Shift {}}/>
         </g>
       </Placed>
     }
@@ -79,21 +105,22 @@ view Placed(at: Dot, children: view(), ...g) {
   </g>
 }
 
-view NameTag(name: Str, is_pinned: Bool) {
-  live width = min(F64(name.char_count()) * 4.6, 38.0)
+view NameTag(tag: Tag, shift: Shift) {
+  live width = name_width(tag.name)
+  live edge = @width / 2.0 + tag_padding
 
-  <rect class="tag" x={-@width / 2.0 - 3.0} y="25" width={@width + 6.0} height="11" rx="5.5"/>
-  <text
-    class="name"
-    y="33.3"
-    textLength={if @width == 38.0 { some(@width) } else { none }}
-    lengthAdjust="spacingAndGlyphs"
-  >
-    {name}
-  </text>
-  if is_pinned {
-    <g class="tag-pin"><Pin x={@width / 2.0 + 3.0} y={25.0} size={10.0}/></g>
-  }
+  <g class="name-tag" style.translate="{shift.x}px {shift.y}px">
+    <rect class="tag" x={-@edge} y={tag_top} width={2.0 * @edge} height={tag_height} rx="5.5"/>
+    <text
+      class="name"
+      y="33.3"
+      textLength={if @width == widest_name { some(@width) } else { none }}
+      lengthAdjust="spacingAndGlyphs"
+    >
+      {tag.name}
+    </text>
+    if tag.is_pinned { <Pin x={@edge} y={tag_top} size={10.0}/> }
+  </g>
 }
 
 view Step(camera: Camera, risers: Risers, row: Int) {

@@ -1,5 +1,8 @@
-import test_tabs { BoundingBox, BrowserTab, css }
-import ../helpers { change_singer, finish, open_with, plan_of }
+import test_tabs { BoundingBox, BrowserTab, css, open_tab, wait }
+import ../helpers { change_singer, finish, names_in_picture, open_with, plan_of }
+import ../plan/plan { Plan }
+import ../plan/sample { sample_choir }
+import ../rules/choir { Director }
 
 with test_tabs
 
@@ -45,4 +48,42 @@ test "hair varies in color and style, inside one outline, and stays with its sin
   finish(tab)
   expect hair_of(tab, "Sue", ".hair", ["fill"]) == colors[0]
   expect hair_of(tab, "Sam", ".hair", ["fill"]) == colors[2]
+}
+
+fn overlap(a: BoundingBox, b: BoundingBox) -> Bool {
+  a.x < b.x + b.width and b.x < a.x + a.width and a.y < b.y + b.height and b.y < a.y + a.height
+}
+
+test "all of the sample's names are drawn over everyone, clear of all eyes and of each other" {
+  set_time_limit(120s)
+  tab = open_tab("/")
+  tab.resize(1400, 900)
+  if each(false, true) { tab.click("Mirrored") }
+  wait(1s)
+
+  // No figure is drawn after any name.
+  expect tab.count(css(".placed:has(.name) ~ .placed .figure")) == 0
+  expect tab.count(css(".placed:has(.name) .figure")) == 0 and tab.count(css(".figure")) == 34
+  singers = sample_choir().singers
+  tags = List.filled_by(34, at => {
+    tab.bounding_box(css(".placed:nth-child({at + 1} of :has(.name)) .name-tag"))
+  })
+
+  for at, tag in tags { expect not tags[..at].any(other => overlap(tag, other)) }
+  for singer in singers {
+    for side in [-4, 4] {
+      eye = tab.bounding_box(css(".placed[aria-label^='{singer.name},'] .feature[cx='{side}']"))
+      expect not tags.any(tag => overlap(tag, eye))
+    }
+  }
+
+  expect tab.texts(css(".name")).sorted() == singers.map(it => copy it.name.cut(' ').0).sorted()
+}
+
+test "in a crowd, a name with no clear spot is still drawn, behind those in front" {
+  var plan = Plan.of(sample_choir())
+  plan.set_shape(10, true)
+  plan.set_director(Director { across: -500, distance: 200 })
+  tab = open_with(plan)
+  expect tab.count(css(".placed:has(.figure) .name")) > 0 and names_in_picture(tab).size == 34
 }

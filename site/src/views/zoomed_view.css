@@ -1,5 +1,5 @@
 .zoomed-view { position: relative }
-.phone { --name-scale: 1.25; height: calc(max(304px, 46vw - 12px) + 3rem) }
+.phone { height: calc(max(304px, 46vw - 12px) + 3rem) }
 
 /* The buttons get a strip of their own, below the picture. */
 @media (max-width: 60rem) {

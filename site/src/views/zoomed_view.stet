@@ -9,7 +9,8 @@ import ./podium_view { PodiumView }
 
 // The farthest name's size on a phone, in pixels, and any name's there in centimeters.
 const readable_size = 11.0
-const phone_name_size = 10.0
+const phone_name_size = 8.0 * phone_name_scale
+const phone_name_scale = 1.25
 
 // What the page's margins take of the window's width, and the frame's height in its style sheet.
 const margins = 26
@@ -51,7 +52,12 @@ pub view ZoomedView(chart: Chart, pins: Places, moves: [Move]) {
       most={max(4.0, 2.0 * @opening.scale)}
       fills={@is_phone}
     >
-      <PodiumView chart={chart} pins={pins} moves={moves}/>
+      <PodiumView
+        chart={chart}
+        pins={pins}
+        moves={moves}
+        name_scale={if @is_phone { phone_name_scale } else { 1.0 }}
+      />
     </Zoomable>
     if @is_phone and @zoom.scale > 1.0 {
       <small class="muted">"Drag to look along the rows."</small>
