@@ -2,6 +2,7 @@
 import json { Json }
 import ../rules/chart { Chart, has_chart }
 import ../rules/choir { Choir, Director, Formation }
+import ../rules/mirror { mirror_image_is_a_chart, opposite }
 import ../rules/review { Move, moves_since }
 import ../rules/risers { Place, Rise, Risers }
 import ../rules/roster { is_roster, is_sound, most_singers }
@@ -447,6 +448,14 @@ pub fn Plan.set_mirrored(edit self, is_mirrored: Bool) {
     }
   }
 
+  // Pins go with their singers.
+  claim if is_turned {
+    every id: Int {
+      @usual.places.get(id) == (old @usual.places).get(id).map(place => opposite(risers, place))
+        and @usual.pins.get(id) == (old @usual.pins).get(id).map(place => opposite(risers, place))
+    }
+  }
+
   // Nobody changes rows, and no pin comes out or is added.
   claim every id: Int {
     @usual.places.get(id)?.row == (old @usual.places).get(id)?.row
@@ -454,8 +463,10 @@ pub fn Plan.set_mirrored(edit self, is_mirrored: Bool) {
   }
 
   if is_mirrored == @choir.risers.is_mirrored or @mirror_hindrance() is not none { return }
+  spec shown = @chart()
   @usual.mirror(@choir.risers)
   @choir.risers.is_mirrored = is_mirrored
+  proof if shown is some(chart) { mirror_image_is_a_chart(chart, @usual.places) }
 }
 
 // Mirroring twice gives back the same plan, with just the same places and pins.

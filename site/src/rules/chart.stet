@@ -31,7 +31,7 @@ pub type Chart { pub readonly choir: Choir, pub readonly spots: List<Spot> }
   claim @choir.formation == :mixed
     or every part: Part { is_one_group(@choir.risers, places_of(@spots, part)) }
 
-fn places_of(spots: [Spot], part: Part) -> List<Place> {
+pub fn places_of(spots: [Spot], part: Part) -> List<Place> {
   // "Connected" is about these places, so they have to be all of the section's, and no others.
   claim every place: Place {
     result.has(place) == any spot in spots { spot.singer.part == part and spot.place == place }

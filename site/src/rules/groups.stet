@@ -2,7 +2,7 @@
 import ./risers { Place, Risers, are_neighbors }
 
 // Nobody on this side touches anybody who isn't.
-spec fn is_cut_off(risers: Risers, places: [Place], side: Set<Place>) -> Bool {
+pub spec fn is_cut_off(risers: Risers, places: [Place], side: SpecSet<Place>) -> Bool {
   every a in places {
     every b in places {
       if side.has(a) and are_neighbors(risers, a, b) { side.has(b) }
@@ -12,7 +12,7 @@ spec fn is_cut_off(risers: Risers, places: [Place], side: Set<Place>) -> Bool {
 
 // The places are one connected group if no part of them is cut off from the rest.
 pub spec fn is_one_group(risers: Risers, places: [Place]) -> Bool {
-  every side: Set<Place> {
+  every side: SpecSet<Place> {
     if is_cut_off(risers, places, side) and (any a in places { side.has(a) }) {
       every b in places { side.has(b) }
     }
@@ -27,7 +27,7 @@ pub fn are_connected(risers: Risers, places: [Place]) -> Bool {
   while next_to_reach(risers, places, reached) is some(next) {
     decreases places.count(place => not reached.has(place))
     invariant reached.has(places[0])
-    invariant every side: Set<Place> {
+    invariant every side: SpecSet<Place> {
       if is_cut_off(risers, places, side) {
         every a in places {
           if reached.has(a) { side.has(a) == side.has(places[0]) }
@@ -38,7 +38,7 @@ pub fn are_connected(risers: Risers, places: [Place]) -> Bool {
     reached.add(next)
   }
 
-  prove is_cut_off(risers, places, reached)
+  prove is_cut_off(risers, places, SpecSet.of(reached.keys()))
   places.all(place => reached.has(place))
 }
 

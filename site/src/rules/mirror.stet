@@ -1,6 +1,9 @@
 // The other way round, left to right.
-import ./chart { Places }
-import ./risers { Place, Risers }
+import ./chart { Chart, Places, Spot, places_of }
+import ./choir { Choir }
+import ./groups { is_cut_off, is_one_group }
+import ./risers { Place, Risers, are_neighbors }
+import ./singer { Part }
 
 // The matching place from the other end of its row. One that's off the end has none, and stays.
 pub fn opposite(risers: Risers, place: Place) -> Place {
@@ -17,6 +20,59 @@ pub fn mirrored(risers: Risers, places: Places) -> Places {
   }
 
   Map.of(places.keys(), id => (id, opposite(risers, places[id])))
+}
+
+spec fn turned(risers: Risers) -> Risers {
+  Risers { ..risers, is_mirrored: not risers.is_mirrored }
+}
+
+// Everyone keeps their neighbors: beside them, in front and behind.
+pub proof fn neighbors_are_kept(risers: Risers, a: Place, b: Place) {
+  require risers.has(a) and risers.has(b)
+  claim are_neighbors(turned(risers), opposite(risers, a), opposite(risers, b))
+    == are_neighbors(risers, a, b)
+}
+
+// A chart's mirror image keeps all of the rules, on risers that are turned round with it.
+pub proof fn mirror_image_is_a_chart(chart: Chart, images: Places) {
+  spec risers = chart.choir.risers
+  spec choir = Choir { ..chart.choir, risers: turned(risers) }
+
+  require every spot in chart.spots { images.get(spot.singer.id) == opposite(risers, spot.place) }
+
+  claim if Chart.of(choir, images) returns found { found is not none }
+
+  spots = choir.present().map(singer => Spot { singer, place: images[singer.id] })
+  prove spots.size == chart.spots.size and every at, spot in chart.spots {
+    spots[at] == Spot { ..spot, place: opposite(risers, spot.place) }
+  }
+
+  if choir.formation != :mixed {
+    prove every part: Part { is_one_group(choir.risers, places_of(spots, part)) } by {
+      stays_one_group(risers, places_of(chart.spots, part), places_of(spots, part))
+    }
+  }
+}
+
+proof fn stays_one_group(risers: Risers, places: [Place], images: [Place]) {
+  require is_one_group(risers, places)
+  require every place in places { risers.has(place) and images.has(opposite(risers, place)) }
+  require every image in images {
+    any place in places { image == opposite(risers, place) }
+  }
+
+  claim is_one_group(turned(risers), images)
+
+  // If some of the images were cut off, the places that they came from would be too.
+  prove every side: SpecSet<Place> {
+    if is_cut_off(turned(risers), images, side) and (any a in images { side.has(a) }) {
+      every b in images { side.has(b) }
+    }
+  } by {
+    sources = SpecSet.of(places).filter(place => side.has(opposite(risers, place)))
+    prove every place in places { sources.has(place) == side.has(opposite(risers, place)) }
+    prove if is_cut_off(turned(risers), images, side) { is_cut_off(risers, places, sources) }
+  }
 }
 
 expect opposite(Risers {}, Place { row: 0, column: 0 }).label() == "Floor, place 10"
