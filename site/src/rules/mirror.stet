@@ -47,9 +47,27 @@ pub proof fn mirror_image_is_a_chart(chart: Chart, images: Places) {
     spots[at] == Spot { ..spot, place: opposite(risers, spot.place) }
   }
 
+  prove every spot in chart.spots {
+    spots.has(Spot { ..spot, place: opposite(risers, spot.place) })
+  }
+
+  prove every image in spots {
+    any spot in chart.spots {
+      image == Spot { ..spot, place: opposite(risers, spot.place) }
+    }
+  }
+
   if choir.formation != :mixed {
     prove every part: Part { is_one_group(choir.risers, places_of(spots, part)) } by {
-      stays_one_group(risers, places_of(chart.spots, part), places_of(spots, part))
+      (before, after) = (places_of(chart.spots, part), places_of(spots, part))
+
+      // The section's new places are the images of its old ones, and no others.
+      prove every place in before { risers.has(place) and after.has(opposite(risers, place)) }
+      prove every image in after {
+        any place in before { image == opposite(risers, place) }
+      }
+
+      stays_one_group(risers, before, after)
     }
   }
 }
@@ -70,7 +88,6 @@ proof fn stays_one_group(risers: Risers, places: [Place], images: [Place]) {
     }
   } by {
     sources = SpecSet.of(places).filter(place => side.has(opposite(risers, place)))
-    prove every place in places { sources.has(place) == side.has(opposite(risers, place)) }
     prove if is_cut_off(turned(risers), images, side) { is_cut_off(risers, places, sources) }
   }
 }
