@@ -20,6 +20,9 @@ const hot_efforts: List<Effort> = List.filled(3, Effort { steps: 200, first_temp
 // A cool search stays near where it starts, which is where the answer usually is.
 const cool_efforts: List<Effort> = List.filled(4, Effort { steps: 100, first_temperature: 50.0 })
 
+// These are hot enough for two sections to trade sides, which splits them on the way.
+const last_efforts: List<Effort> = List.filled(5, Effort { steps: 400, first_temperature: 700.0 })
+
 // They're the only one here who isn't on the told chart.
 spec fn is_lone(latecomer: Singer, choir: Choir, told: Told) -> Bool {
   choir.present().has(latecomer)
@@ -85,7 +88,13 @@ fn search_late(
     best_of(as_shown, pins, cool_efforts, seed),
   ]
 
-  results.filter_map(it => it).min_by(found => found.cost)
+  best = results.filter_map(it => it).min_by(found => found.cost)
+  if best is some(found) and moves_under_half(told, found.places) { return best }
+  [best, best_of(as_told, pins, last_efforts, seed)].filter_map(it => it).min_by(it => it.cost)
+}
+
+fn moves_under_half(told: Told, places: Places) -> Bool {
+  2 * places.count((id, place) => (told.places.get(id) else place) != place) < places.size
 }
 
 // The chart that has just these places, if it has no gap that the told one didn't.

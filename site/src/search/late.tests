@@ -3,8 +3,9 @@ import ../plan/sample { sample_choir }
 import ../rules/helpers { drawn }
 import ../rules/review { moves_since, supporters_of }
 import ../rules/sight { blocked_views }
+import ../rules/singer { Part }
 import ./arrange { adjust, arrange }
-import ./small_choirs { Entries, small_choir }
+import ./small_choirs { Entries, Entry, small_choir }
 
 fn late_chart(
   choir: Choir,
@@ -94,6 +95,20 @@ test "on small risers, no chart moves fewer, whoever comes or goes" (
   if pin is some(at) { pins[0] = choir.risers.places()[at % 6] }
   fewest = fewest_moves(choir, told, pins) else return
   expect moved(told, late_chart(choir, told, pins: pins)) == fewest
+}
+
+test "where a pin makes two sections trade sides, no chart moves fewer, mirrored or not" {
+  (parts, chairs, away) = each(("SBSBSS", [0, 1, 4], none), ("TAATAT", [2, 3, 4], some(2)))
+  entries: Entries = List.filled_by(6, id => Entry {
+    part: Part.all.first_where(it => it.letter[0] == parts[id]) else panic("no such part"),
+    can_climb: not chairs.has(id),
+  })
+
+  var choir = small_choir(entries, is_mirrored: each(false, true))
+  told = Told.of(arrange(choir, Places(), Places(), 0) else panic("no chart"))
+  for edit singer in choir.singers { singer.is_away = singer.id == away }
+  pins = Places.of_pairs([(0, Place { row: 0, column: each(0, 2) })])
+  expect moved(told, late_chart(choir, told, pins: pins)) == fewest_moves(choir, told, pins)
 }
 
 // The sample on a Sunday with two to eight away, and what they were told.

@@ -5,7 +5,7 @@ import ../rules/risers { Risers }
 import ../rules/singer { Part, Singer }
 import ./arrange { checked }
 
-pub type Entry { part: Part, can_climb: Bool }
+pub data Entry { part: Part, can_climb: Bool }
 pub type Entries = List<Entry> where it.size <= 6
 
 // It has two rows of three places, and ids count from 0.
