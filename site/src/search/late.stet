@@ -88,9 +88,10 @@ fn search_late(
     best_of(as_shown, pins, cool_efforts, seed),
   ]
 
-  best = results.filter_map(it => it).min_by(found => found.cost)
-  if best is some(found) and moves_under_half(told, found.places) { return best }
-  [best, best_of(as_told, pins, last_efforts, seed)].filter_map(it => it).min_by(it => it.cost)
+  var found = results.filter_map(it => it)
+  is_close = found.min_by(it => it.cost) is some(best) and moves_under_half(told, best.places)
+  if not is_close and best_of(as_told, pins, last_efforts, seed) is some(far) { found.push(far) }
+  found.min_by(it => it.cost)
 }
 
 fn moves_under_half(told: Told, places: Places) -> Bool {
