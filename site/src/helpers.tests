@@ -37,6 +37,16 @@ pub fn choose(tab: BrowserTab, item: Str) {
   tab.click(role(:menuitem, item))
 }
 
+// Adds the singers on these lines, and leaves the roster showing.
+pub fn paste_singers(tab: BrowserTab, lines: Str) {
+  for step in ["Singers", "Paste a list"] { tab.click(step) }
+  tab.paste(css("textarea"), lines)
+  tab.click(css("dialog button.primary"))
+  finish(tab)
+}
+
+pub const zak = "Zak Visitor, tenor, 170, no steps"
+
 pub fn names_in_picture(tab: BrowserTab) -> List<Text> {
   tab.texts(css(".podium-view .placed > .name-tag .name")).sorted()
 }

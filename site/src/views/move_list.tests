@@ -1,6 +1,9 @@
 import json
 import test_tabs { BrowserTab, css, open_tab, role }
-import ../helpers { cards, change_singer, finish, open_with, pinned_cards, plan_of, select, toasts }
+import ../helpers {
+  cards, change_singer, finish, open_with, paste_singers, pinned_cards, plan_of, select, toasts,
+  zak,
+}
 import ../plan/plan { Plan, read_plan }
 import ../rules/risers { Place }
 
@@ -246,4 +249,78 @@ test "she can't record a chart that she hasn't seen, whether it's on its way or 
   expect tab.stored(:local, "plan") == json.encode(newer)
   expect toasts(tab)
     == ["Another tab changed the choir, so this one stopped recording what you told them."]
+}
+
+// The sample with Carl away, and its cards from before that.
+fn sample_without_carl() -> (BrowserTab, List<Text>) {
+  tab = open_tab("/")
+  for step in ["Floor plan", "Sunday"] { tab.click(step) }
+  usual = cards(tab)
+  press(tab, ["Carl Jensen is away"])
+  (tab, usual)
+}
+
+// The day's list, once it's been seen to have just those whose cards aren't among `start`.
+fn list_from(tab: BrowserTab, start: [Text]) -> List<Text> {
+  for step in ["Sunday", "Floor plan"] { tab.click(step) }
+  lines = tab.texts(css(".moves > ol li"))
+  changed = cards(tab).filter(card => not start.has(card))
+  expect lines.size == changed.size and tab.count(css(".place-card.moved")) == changed.size
+  for at, card in changed {
+    (name, some(place)) = card.cut_text(", ") else panic("no place")
+    verb = if start.any(it => it.starts_with("{name},")) { "moves to" } else { "joins at" }
+    expect lines[at].starts_with("{name} {verb} {place},")
+  }
+
+  expect tab.count(css(".arrow")) == lines.count(line => line.contains(" moves to "))
+  lines
+}
+
+test "an edit on Sunday has all of its moves listed, copied, printed and saved" {
+  set_time_limit(120s)
+  (tab, usual) = sample_without_carl()
+  for step in ["Singers", "Edit Owen Price"] { tab.click(step) }
+  tab.type(css("dialog [name=mobility]"), "No steps")
+  press(tab, ["Save"])
+  lines = list_from(tab, usual)
+  expect lines.any(line => line.starts_with("Owen Price moves to Floor,"))
+  tab.click("Copy")
+  expect tab.copied() == lines.join("\n")
+  tab.set_printing(true)
+  expect tab.texts(css("p")).filter(line => line.contains(" moves to ")) == lines
+  tab.set_printing(false)
+
+  tab.reload()
+  expect list_from(tab, usual) == lines
+  choose(tab, "Save a backup")
+  press(tab, ["Everyone's back"])
+  open_backup(tab, tab.downloads()[0].body)
+  expect list_from(tab, usual) == lines
+
+  press(tab, [tell])
+  tab.click(css(".moves summary"))
+  expect tab.texts(css(".moves details li")) == lines and late_list(tab) == []
+}
+
+test "a singer who's added on Sunday joins, and whoever makes room is listed" {
+  set_time_limit(120s)
+  (tab, usual) = sample_without_carl()
+  paste_singers(tab, zak)
+  expect list_from(tab, usual).any(line => line.starts_with("Zak Visitor joins at Floor,"))
+  expect not tab.is_visible("Nobody has to move")
+}
+
+test "whoever fills a removed singer's place is listed, but only on that day" {
+  set_time_limit(120s)
+  (tab, usual) = sample_without_carl()
+  tab.click("Singers")
+  press(tab, ["Remove Leah Stern"])
+  place = usual.filter_map(card => card.strip_prefix("Leah Stern, "))[0]
+  expect list_from(tab, usual).any(line => line.contains(" moves to {place},"))
+
+  press(tab, ["Everyone's back"])
+  smaller = cards(tab)
+  press(tab, ["Carl Jensen is away"])
+  expect smaller.size == 33
+  expect not list_from(tab, smaller).any(line => line.contains(" moves to {place},"))
 }
