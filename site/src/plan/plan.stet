@@ -1,6 +1,6 @@
 // The whole document: a choir, its usual seating, today's if it has its own, and the told chart.
 import json { Json }
-import ../rules/chart { Chart, has_chart }
+import ../rules/chart { Chart, Places, has_chart }
 import ../rules/choir { Choir, Director, Formation }
 import ../rules/mirror { mirror_image_is_a_chart, opposite }
 import ../rules/review { Move, moves_since }
@@ -19,6 +19,8 @@ pub type Plan {
   pub readonly usual: Seating = Seating(),
   pub readonly today: Seating = Seating(),
   pub readonly told: Told? = none,
+  // The usual places as the day began. They're set aside by the day's first change to the roster.
+  pub readonly day_start: Places? = none,
 }
   // No change, and nothing that's read, can give two singers one name.
   claim is_roster(@choir.singers)
@@ -28,17 +30,24 @@ pub type Plan {
       any singer in @choir.singers { singer.id == id }
     }
   }
+  // Nor is it on the chart that the day began with.
+  claim if @day_start is some(places) {
+    every id, _ in places {
+      any singer in @choir.singers { singer.id == id }
+    }
+  }
 
 pub data SavedPlan {
   choir: Choir,
   usual: Seating = Seating(),
   today: Seating = Seating(),
   told: Told? = none,
+  day_start: Places? = none,
 }
 
 pub Plan is StandIn {
   fn stand_in(self) -> SavedPlan {
-    SavedPlan { choir: @choir, usual: @usual, today: @today, told: @told }
+    SavedPlan { choir: @choir, usual: @usual, today: @today, told: @told, day_start: @day_start }
   }
 
   fn from_stand_in(take saved: SavedPlan) -> Plan? {
@@ -47,7 +56,12 @@ pub Plan is StandIn {
       told.places.retain((id, _) => saved.choir.singer(id) is not none)
     }
 
-    Plan { choir: saved.choir, usual: saved.usual, today: saved.today, told: saved.told }
+    if edit saved.day_start is some(places) {
+      places.retain((id, _) => saved.choir.singer(id) is not none)
+    }
+
+    SavedPlan { choir, usual, today, told, day_start } = take saved
+    Plan { choir, usual, today, told, day_start }
   }
 }
 
@@ -106,23 +120,42 @@ fn Plan.usual_chart(self) -> Chart? {
   Chart.of(with_everyone(@choir), @usual.places)
 }
 
-// Who stands somewhere other than usual today. It's none if there's no usual chart to compare with.
+// Where the day's list starts from: the usual chart as the day began, or else the day's first.
+pub fn Plan.starting_places(self) -> Places? {
+  if @has_own_chart() and @day_start is some(places) { return places }
+  @usual_chart()?.places()
+}
+
+// A change to the roster may change the usual chart, and the choir hasn't seen the new one.
+fn Plan.set_day_start_aside(edit self) {
+  @day_start = if @has_own_chart() { @starting_places() } else { none }
+}
+
+// While the day lasts, everyone who's still in the choir starts from where they did.
+spec fn Plan.keeps_start_of(self, before: Plan) -> Bool {
+  if before.has_own_chart() and @has_own_chart() and before.starting_places() is some(earlier) {
+    @starting_places() is some(start)
+      and every singer in @choir.singers { start.get(singer.id) == earlier.get(singer.id) }
+  }
+}
+
+// Who stands somewhere other than at the start of the day. It's none if there's no chart to compare
+// with.
 pub fn Plan.moves_from_usual(self) -> List<Move>? {
-  claim (result is not none) == (@usual_chart() is not none and @chart() is not none)
-  claim if result is some(moves) and @chart() is some(today) {
+  claim (result is not none) == (@starting_places() is not none and @chart() is not none)
+  claim if result is some(moves) and @chart() is some(today) and @starting_places() is some(start) {
     every spot in today.spots {
-      (any move in moves { move.spot == spot }) == (@usual.places.get(spot.singer.id) != spot.place)
+      (any move in moves { move.spot == spot }) == (start.get(spot.singer.id) != spot.place)
     }
   }
 
-  claim if result is some(moves) and @chart() is some(today) {
+  claim if result is some(moves) and @chart() is some(today) and @starting_places() is some(start) {
     every move in moves {
-      today.spots.has(move.spot) and move.from == @usual.places.get(move.spot.singer.id)
+      today.spots.has(move.spot) and move.from == start.get(move.spot.singer.id)
     }
   }
 
-  if @usual_chart() is none { return none }
-  moves_since(@usual.places, try @chart())
+  moves_since(try @starting_places(), try @chart())
 }
 
 // What she has to read out. Once they've been told, that's only what has changed since.
@@ -166,10 +199,12 @@ fn with_everyone(choir: Choir) -> Choir {
   Choir { ..choir, singers: choir.singers.map(singer => Singer { ..singer, is_away: false }) }
 }
 
-// The choir and the told chart are as they were. While today has its own, so is the usual seating.
+// The choir, the told chart and the day's start are as they were. While today has its own chart, so
+// is the usual seating.
 pub spec fn Plan.is_reseating_of(self, before: Plan) -> Bool {
   @choir == before.choir
     and identical(@told, before.told)
+    and identical(@day_start, before.day_start)
     and if before.has_own_chart() { identical(@usual, before.usual) }
 }
 
@@ -243,6 +278,7 @@ pub fn Plan.without_pin_today(self, id: Int) -> Plan? {
     plan.choir == @choir
       and identical(plan.usual, @usual)
       and identical(plan.told, @told)
+      and identical(plan.day_start, @day_start)
       and every other: Int {
         plan.today.pins.get(other) == if other == id { none } else { @today.pins.get(other) }
       }
@@ -290,6 +326,10 @@ pub fn Plan.set_away(edit self, id: Int, is_away: Bool) {
     @choir.singers[at] == if singer.id == id { Singer { ..singer, is_away } } else { singer }
   }
 
+  // The day's list starts from the usual chart as it is at the first absence.
+  claim @keeps_start_of(old self)
+  claim if not old @has_own_chart() { @starting_places() == old @usual_chart()?.places() }
+
   // The first absence starts from the usual pins, and not from those of an earlier Sunday.
   claim if @has_own_chart() and not old @has_own_chart() {
     every pinned, pin in @today.pins { @usual.pins.get(pinned) == pin }
@@ -305,7 +345,11 @@ pub fn Plan.set_away(edit self, id: Int, is_away: Bool) {
   }
 
   at = @choir.singers.find_where(singer => singer.id == id) else return
-  if not @has_own_chart() { @today = @usual }
+  if not @has_own_chart() {
+    @today = @usual
+    @day_start = none
+  }
+
   @choir.singers[at].is_away = is_away
   if @has_own_chart() { @adjust_today(:close_gaps) }
 }
@@ -361,9 +405,9 @@ pub fn Plan.set_shape(edit self, rise: Rise, is_curved: Bool) {
 pub fn Plan.set_risers(edit self, risers: Risers) {
   claim @choir == Choir { ..old @choir, risers }
   claim if risers.rows == old @choir.risers.rows and risers.columns == old @choir.risers.columns {
-    identical(@usual, old @usual) and identical(@today, old @today) and identical(@told, old @told)
+    identical(self, Plan { ..old self, choir: @choir })
   } else {
-    @told is none
+    @told is none and @day_start is none
   }
 
   // If the whole choir is left with no chart, its places and pins wait for one.
@@ -379,6 +423,7 @@ pub fn Plan.set_risers(edit self, risers: Risers) {
   @choir.risers = risers
   if is_same_size { return }
   @told = none
+  @day_start = none
   if had_chart or @usual_chart() is none {
     @refit(:afresh)
   } else if @has_absences() {
@@ -402,10 +447,11 @@ fn resized(take plan: Plan, risers: Risers) -> Plan {
 }
 
 pub fn Plan.set_formation(edit self, formation: Formation) {
-  claim @choir == Choir { ..old @choir, formation } and @told is none
+  claim @choir == Choir { ..old @choir, formation } and @told is none and @day_start is none
 
   @choir.formation = formation
   @told = none
+  @day_start = none
   @refit(:afresh)
 }
 
@@ -508,10 +554,13 @@ pub fn Plan.add(edit self, newcomers: [Singer], reach: Reach) {
     }
   }
 
+  claim @keeps_start_of(old self)
+
   if @choir.singers.size + newcomers.size > most_singers { fail TooManySingers {} }
   var singers = copy @choir.singers
   for singer in newcomers { singers.push(Singer { ..singer, id: unused_id(singers) }) }
   if not is_sound(singers) { fail BadName {} }
+  @set_day_start_aside()
   @choir.singers = singers
   @refit(reach)
 }
@@ -537,13 +586,14 @@ pub fn Plan.update(edit self, changed: Singer) {
     }
   }
 
-  claim identical(@told, old @told)
+  claim identical(@told, old @told) and @keeps_start_of(old self)
 
   at = @choir.singers.find_where(singer => singer.id == changed.id) else return
   before = copy @choir.singers[at]
   var singers = copy @choir.singers
   singers[at] = Singer { ..changed, is_away: before.is_away }
   if not is_sound(singers) { fail BadName {} }
+  @set_day_start_aside()
   @choir.singers = singers
   has_same_needs = changed.part == before.part and changed.can_climb() == before.can_climb()
   @refit(:if_needed, affects_today: not (before.is_away or has_same_needs))
@@ -560,7 +610,11 @@ pub fn Plan.remove(edit self, id: Int) {
     }
   }
 
+  claim @keeps_start_of(old self)
+
   was_here = @choir.singer(id)?.is_away == false
+  @set_day_start_aside()
+  if edit @day_start is some(places) { places.swap_remove(id) }
   if edit @told is some(told) { told.places.swap_remove(id) }
   @choir.singers.retain(singer => singer.id != id)
   @usual.forget(id)
@@ -571,7 +625,7 @@ pub fn Plan.remove(edit self, id: Int) {
 // Once they've been told, a change that doesn't affect who can stand where today moves nobody
 // today, whatever it does to the usual chart.
 fn Plan.refit(edit self, reach: Reach, affects_today: Bool = true) {
-  claim @choir == old @choir and identical(@told, old @told)
+  claim identical(self, Plan { ..old self, usual: @usual, today: @today })
   claim identical(@usual, old @usual) or has_chart(with_everyone(@choir), @usual.places)
 
   before = copy @usual.places
@@ -589,7 +643,7 @@ fn Plan.refit(edit self, reach: Reach, affects_today: Bool = true) {
 // Stays near the told chart, or else the usual one. If the whole choir doesn't fit, there may be
 // neither. Today's own is then refitted, as far as `reach` allows.
 fn Plan.adjust_today(edit self, reach: Reach, seed: Int = 1) {
-  claim identical(@usual, old @usual) and @choir == old @choir and identical(@told, old @told)
+  claim identical(self, Plan { ..old self, today: @today })
   claim every id, pin in @today.pins { (old @today.pins).get(id) == pin }
   claim if @told is some(told) {
     every chart: Chart {

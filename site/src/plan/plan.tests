@@ -114,12 +114,20 @@ test "a change to the choir on Sunday reaches today's chart and the usual one" {
   expect plan.chart()?.spot_of(4)?.place.row == 0 and plan.chart()?.spots.size == 4
 }
 
-test "a newcomer on Sunday stands at their usual place, so that nobody has to move" {
+test "a newcomer on Sunday joins at their usual place, so that nobody else has to move" {
   (row, away, free) = each(("Sue Sal Sam .", 1, 3), (". Sue Sal Sam", 3, 0))
   var plan = plan_of([row])
   plan.set_away(away, true)
   plan.add([Singer { id: 0, name: "Sky", part: :soprano, height: 160 }], :if_needed)
-  expect movers(plan) == [] and plan.chart()?.spot_of(4)?.place.column == free
+  expect movers(plan) == ["Sky to Floor, place {free + 1}"]
+}
+
+test "a visitor who only fits while someone is away still joins from the day's list" {
+  var plan = plan_of(["Sue Sal Sam"])
+  plan.set_away(2, true)
+  plan.add([Singer { id: 0, name: "Ann", part: :alto, height: 160 }], :if_needed)
+  expect plan.usual_chart() is none
+  expect movers(plan) == ["Sam to Floor, place 2", "Ann to Floor, place 3"]
 }
 
 test "risers of another size get everyone arranged afresh" {
@@ -275,6 +283,13 @@ test "what the first release saved is read, and is written back the same, and no
   expect plan.usual.pins.keys() == [1] and plan.today.pins.keys() == [1, 3]
   expect json.encode(plan)
     == first_saved.replace(`"is_curved":false`, `"is_curved":false,"is_mirrored":false`)
+}
+
+test "a Sunday that an earlier release saved starts from the usual chart that it has" {
+  var plan = read_plan(first_saved) else panic("unreadable")
+  plan.update(Singer { id: 3, name: "Ann", part: :soprano, height: 165 })
+  plan.update(Singer { id: 2, name: "Sal", part: :bass, height: 165 })
+  expect plan.usual.places[3].column == 1 and movers(plan) == ["Ann to Floor, place 2"]
 }
 
 test "a saved pin that isn't where its singer stands is left out" {
