@@ -1,6 +1,8 @@
 import json
 import test_tabs { BrowserTab, css, open_tab, role }
-import ../helpers { cards, change_singer, finish, names_in_picture, open_with, plan_of }
+import ../helpers {
+  cards, change_singer, finish, names_in_picture, open_with, paste_singers, plan_of, toasts, zak,
+}
 
 with test_tabs
 
@@ -212,4 +214,30 @@ test "whatever she has typed about new singers is still there after she's been e
   for (field, text) in typed { expect tab.value(css("[name={field}]")) == text }
   tab.click("Paste a list")
   expect tab.value(css("textarea")) == "Ben, bass, 180"
+}
+
+test "a visitor's moves are reported, and undone when he's removed, even after a reload" {
+  set_time_limit(120s)
+  tab = open_tab("/")
+  tab.click("Floor plan")
+  usual = cards(tab)
+  for step in ["Sunday", "Carl Jensen is away", "I've told them"] {
+    tab.click(step)
+    finish(tab)
+  }
+
+  paste_singers(tab, zak)
+  said = toasts(tab)
+  is_ended_first = each(true, false)
+  if is_ended_first { tab.click("End the day") }
+  tab.reload()
+  tab.click("Singers")
+  tab.press_in("Remove Zak Visitor", "enter")
+  finish(tab)
+  if not is_ended_first { tab.click("End the day") }
+  for step in ["Arrange", "Floor plan"] { tab.click(step) }
+  expect cards(tab) == usual
+  expect usual.has("Carl Jensen, Floor, place 10") and usual.has("June Park, Floor, place 8")
+  expect said
+    == ["4 other singers have new usual places: June Park, Owen Price, Theo Grant and Henry Ward."]
 }
