@@ -623,6 +623,60 @@ test "following the day's list from the chart that the day began with gives the 
   }
 }
 
+// Returns their id.
+fn add_visitor(edit plan: Plan, part: Part, mobility: Mobility) -> Int {
+  plan.add([Singer { id: 0, name: "Visitor", part, height: 170, mobility }], :if_needed)
+  id_of(plan, "Visitor")
+}
+
+fn is_for_the_day(step: Step, plan: Plan) -> Bool {
+  match step {
+    :set_away(_, _) | :everyone_back | :tell => true
+    :move(_, _, _) | :pin(_) | :try_again(_) | :close_gaps => plan.has_own_chart()
+    else => false
+  }
+}
+
+type FewSteps = List<Step> where it.size <= 8
+
+test "a visitor leaves no trace on the usual chart, whatever happens on the day" (
+  earlier: FewSteps,
+  visitor: (Part, Mobility),
+  between: FewSteps,
+) {
+  set_time_limit(120s)
+  var plan = plan_of(["Seth Sue Ann! Tom_ .", "Sal Amy? Abi Ben ."])
+  for id in [2, 3, 8] { plan.pin(id) }
+  for at, step in earlier { take_step(edit plan, step, "Singer {at}") }
+  before = copy plan
+  id = add_visitor(edit plan, visitor.0, visitor.1)
+  for step in between {
+    if is_for_the_day(step, plan) { take_step(edit plan, step, "") }
+  }
+
+  plan = read_plan(json.encode(plan)) else panic("unreadable")
+  plan.remove(id)
+  expect plan.usual == before.usual or before.usual_chart() is none
+}
+
+test "removing a visitor undoes nothing that she has changed since" (
+  visitor: (Part, Mobility),
+  between: FewSteps,
+) {
+  set_time_limit(120s)
+  var plan = plan_of(["Seth Sue Ann! Tom_ .", "Sal Amy? Abi Ben ."])
+  id = add_visitor(edit plan, visitor.0, visitor.1)
+  added = copy plan
+  for at, step in between { take_step(edit plan, step, "Singer {at}") }
+  if plan.usual == added.usual and with_everyone(plan.choir) == added.choir { return }
+  if plan.choir.singer(id)?.name != "Visitor" { return }
+
+  var forgetful = Plan(plan.choir, usual: plan.usual)
+  plan.remove(id)
+  forgetful.remove(id)
+  expect plan.usual == forgetful.usual
+}
+
 test "mirroring keeps a section together that only touches across a shoulder" {
   var plan = plan_of([". Sue Ann", "Sal Amy ."])
   plan.pin(id_of(plan, "Sal"))

@@ -3,6 +3,8 @@ import test_tabs { BrowserTab, css, open_tab, role }
 import ../helpers {
   cards, change_singer, finish, names_in_picture, open_with, paste_singers, plan_of, toasts, zak,
 }
+import ../plan/plan { Plan, read_plan }
+import ../rules/singer { Mobility, Part }
 
 with test_tabs
 
@@ -240,4 +242,39 @@ test "a visitor's moves are reported, and undone when he's removed, even after a
   expect usual.has("Carl Jensen, Floor, place 10") and usual.has("June Park, Floor, place 8")
   expect said
     == ["4 other singers have new usual places: June Park, Owen Price, Theo Grant and Henry Ward."]
+}
+
+type Member = Int where 0 <= it < 8
+type RosterChange = add(Part, Mobility) | edit_as(Member, Part, Mobility) | remove(Member)
+
+test "whoever else gets a new usual place is counted and named" (
+  change: RosterChange,
+  is_sunday: Bool,
+) {
+  set_time_limit(120s)
+  var before = plan_of(["Sue Sal Ann Tom .", "Sam Amy Abi Ben ."])
+  before.set_away(2, is_sunday)
+  tab = open_with(before)
+  tab.click("Singers")
+  var others = before.choir.singers.map(singer => (singer.id, singer.name))
+  match change {
+    :add(part, mobility) => add_singer(tab, "Zak", "170", part.label, steps: mobility.label)
+    :edit_as(member, part, mobility) => {
+      tab.click("Edit {others.remove(member).1}")
+      tab.type(css("dialog [name=part]"), part.label)
+      tab.type(css("dialog [name=mobility]"), mobility.label)
+      tab.click("Save")
+    }
+    :remove(member) => tab.click("Remove {others.remove(member).1}")
+  }
+
+  finish(tab)
+  after = read_plan(tab.stored(:local, "plan") else "") else panic("unreadable")
+  moved = others.filter(it => after.usual.places[it.0] != before.usual.places[it.0])
+  said = toasts(tab).filter(text => text.contains("usual place"))
+  expect said.size == min(moved.size, 1)
+  for text in said {
+    expect text.starts_with("{moved.size} other ")
+    expect others.filter(it => text.contains(it.1)) == moved
+  }
 }
