@@ -5,6 +5,7 @@ import widgets/toasts
 import ./plan/change {
   Change, Outcome, Room, after_quick_change, expected_choir, outcome_of, with_room,
 }
+import ./plan/displaced { displaced }
 import ./plan/lost_pins { lost_pins }
 import ./plan/offer { Offer }
 import ./plan/plan { Plan, read_plan }
@@ -15,7 +16,7 @@ import ./rules/choir { Choir, Director }
 import ./rules/review { Move, moves_since }
 import ./rules/singer { Singer }
 import ./words/changes { news_of }
-import ./words/notes { unpinned_note }
+import ./words/notes { displaced_note, unpinned_note }
 import ./words/units { Units }
 import ./work
 
@@ -110,12 +111,14 @@ fn search(job: Int, wanted: Change, before: Plan) -> Outcome? {
   )
 }
 
-// She's told if the change was refused, or if it cost anyone their pin.
+// She's told if the change was refused, if it cost anyone their pin, or if a change to the roster
+// gave anyone else a new usual place.
 fn settle(wanted: Change, outcome: Outcome) -> Bool {
   match outcome {
     :refused(reason) => toasts.show(reason, kind: :warning)
     :made(next) => {
       unpinned = lost_pins(@saved, next).map(singer => singer.name)
+      moved = displaced(@saved, next).map(singer => singer.name)
       news = news_of(wanted, @saved, next)
       save(next)
       if wanted is :add(_, :afresh) { @is_entering_choir = true }
@@ -124,6 +127,10 @@ fn settle(wanted: Change, outcome: Outcome) -> Bool {
       }
 
       if news is some(text) { toasts.show(text) }
+      is_roster_change = wanted is :add(_, _) | :update(_, _) | :remove(_)
+      if is_roster_change and not (@is_entering_choir or moved.is_empty()) {
+        toasts.show(displaced_note(moved), duration: 10s)
+      }
     }
   }
 

@@ -12,6 +12,10 @@ import ../search/arrange { is_answer }
 import ../search/late { needs_no_moves }
 import ./seating { Reach, Seating }
 
+// The last singer to be added, with the usual seating from before they came. It also has the choir
+// and the seating as they then became, so that any later change to either shows.
+pub data Visit { id: Int, before: Seating, choir: Choir, usual: Seating }
+
 // Today's seating is made from the usual one, which absences never change. So it's all still there
 // when everyone is back.
 pub type Plan {
@@ -21,6 +25,7 @@ pub type Plan {
   pub readonly told: Told? = none,
   // The usual places as the day began. They're set aside by the day's first change to the roster.
   pub readonly day_start: Places? = none,
+  pub readonly visit: Visit? = none,
 }
   // No change, and nothing that's read, can give two singers one name.
   claim is_roster(@choir.singers)
@@ -43,11 +48,19 @@ pub data SavedPlan {
   today: Seating = Seating(),
   told: Told? = none,
   day_start: Places? = none,
+  visit: Visit? = none,
 }
 
 pub Plan is StandIn {
   fn stand_in(self) -> SavedPlan {
-    SavedPlan { choir: @choir, usual: @usual, today: @today, told: @told, day_start: @day_start }
+    SavedPlan {
+      choir: @choir,
+      usual: @usual,
+      today: @today,
+      told: @told,
+      day_start: @day_start,
+      visit: @visit,
+    }
   }
 
   fn from_stand_in(take saved: SavedPlan) -> Plan? {
@@ -60,8 +73,8 @@ pub Plan is StandIn {
       places.retain((id, _) => saved.choir.singer(id) is not none)
     }
 
-    SavedPlan { choir, usual, today, told, day_start } = take saved
-    Plan { choir, usual, today, told, day_start }
+    SavedPlan { choir, usual, today, told, day_start, visit } = take saved
+    Plan { choir, usual, today, told, day_start, visit }
   }
 }
 
@@ -199,12 +212,12 @@ fn with_everyone(choir: Choir) -> Choir {
   Choir { ..choir, singers: choir.singers.map(singer => Singer { ..singer, is_away: false }) }
 }
 
-// The choir, the told chart and the day's start are as they were. While today has its own chart, so
-// is the usual seating.
+// Nothing but the seating on show has changed.
 pub spec fn Plan.is_reseating_of(self, before: Plan) -> Bool {
   @choir == before.choir
     and identical(@told, before.told)
     and identical(@day_start, before.day_start)
+    and identical(@visit, before.visit)
     and if before.has_own_chart() { identical(@usual, before.usual) }
 }
 
@@ -279,6 +292,7 @@ pub fn Plan.without_pin_today(self, id: Int) -> Plan? {
       and identical(plan.usual, @usual)
       and identical(plan.told, @told)
       and identical(plan.day_start, @day_start)
+      and identical(plan.visit, @visit)
       and every other: Int {
         plan.today.pins.get(other) == if other == id { none } else { @today.pins.get(other) }
       }
@@ -316,7 +330,7 @@ pub fn Plan.set_away(edit self, id: Int, is_away: Bool) {
   // The usual chart and the told one never change. Unless they've been told, the usual one is on
   // show again once the last singer is back.
   claim identical(@usual, old @usual) and @usual_chart() == old @usual_chart()
-  claim identical(@told, old @told)
+  claim identical(@told, old @told) and identical(@visit, old @visit)
   claim if not @has_absences() and @told is none { @chart() == old @usual_chart() }
 
   // That singer is marked, and nothing else about the choir changes.
@@ -383,6 +397,7 @@ fn marked(take plan: Plan, id: Int, is_away: Bool) -> Plan {
 pub fn Plan.bring_everyone_back(edit self) {
   claim identical(@usual, old @usual) and not @has_absences() and @told is none
   claim @chart() == old @usual_chart() and identical(@seating(), old @usual)
+  claim identical(@visit, old @visit)
 
   @told = none
   @choir = with_everyone(@choir)
@@ -556,13 +571,57 @@ pub fn Plan.add(edit self, newcomers: [Singer], reach: Reach) {
 
   claim @keeps_start_of(old self)
 
+  // A lone newcomer's removal would bring back the usual chart as it was.
+  claim if succeeds and newcomers.size == 1 and old @usual_chart() is not none {
+    @usual_before(@choir.singers[old @choir.singers.size].id) is some(earlier)
+      and identical(earlier, old @usual)
+  }
+
   if @choir.singers.size + newcomers.size > most_singers { fail TooManySingers {} }
   var singers = copy @choir.singers
   for singer in newcomers { singers.push(Singer { ..singer, id: unused_id(singers) }) }
   if not is_sound(singers) { fail BadName {} }
+  (before, had_chart) = (copy @usual, @usual_chart() is not none)
   @set_day_start_aside()
   @choir.singers = singers
   @refit(reach)
+  @visit = if had_chart and newcomers.size == 1 {
+    id = @choir.singers[@choir.singers.size - 1].id
+    Visit { id, before, choir: with_everyone(@choir), usual: @usual }
+  } else {
+    none
+  }
+}
+
+// The usual seating from before this singer was added, unless anything has changed since.
+fn Plan.usual_before(self, id: Int) -> Seating? {
+  visit = try @visit
+  if visit.id != id or visit.choir != with_everyone(@choir) or visit.usual != @usual { return none }
+  visit.before
+}
+
+// `later` is the plan after any absences, telling and moves for the day, whose claims say that they
+// leave these three things alone.
+pub proof fn a_visitor_leaves_no_trace(before: Plan, visitor: Singer, reach: Reach, later: Plan) {
+  claim if before.usual_chart() is not none
+      and (with_visitor(before, visitor, reach) returns added)
+      and added.choir.singers.size > before.choir.singers.size
+      and identical(later.visit, added.visit)
+      and identical(later.usual, added.usual)
+      and with_everyone(later.choir) == with_everyone(added.choir)
+      and without(later, added.choir.singers[before.choir.singers.size].id) returns last {
+    identical(last.usual, before.usual)
+  }
+}
+
+fn with_visitor(take plan: Plan, visitor: Singer, reach: Reach) -> Plan {
+  plan.add([visitor], reach) catch _ {}
+  plan
+}
+
+fn without(take plan: Plan, id: Int) -> Plan {
+  plan.remove(id)
+  plan
 }
 
 fn unused_id(singers: [Singer]) -> Int {
@@ -612,14 +671,24 @@ pub fn Plan.remove(edit self, id: Int) {
 
   claim @keeps_start_of(old self)
 
+  claim if old @usual_before(id) is some(earlier) { identical(@usual, earlier) }
+
   was_here = @choir.singer(id)?.is_away == false
+  earlier = @usual_before(id)
+  @visit = none
   @set_day_start_aside()
   if edit @day_start is some(places) { places.swap_remove(id) }
   if edit @told is some(told) { told.places.swap_remove(id) }
   @choir.singers.retain(singer => singer.id != id)
-  @usual.forget(id)
   @today.forget(id)
-  @refit(:close_gaps, affects_today: was_here)
+  if earlier is some(usual) {
+    @usual = usual
+  } else {
+    @usual.forget(id)
+    @usual.refit(with_everyone(@choir), :close_gaps)
+  }
+
+  @refit_today(:close_gaps, @told is not none and not was_here)
 }
 
 // Once they've been told, a change that doesn't affect who can stand where today moves nobody
@@ -630,13 +699,19 @@ fn Plan.refit(edit self, reach: Reach, affects_today: Bool = true) {
 
   before = copy @usual.places
   @usual.refit(with_everyone(@choir), reach)
-  if not @has_own_chart() { return }
   may_stay = if @told is none {
     reach == :if_needed and @usual.places == before
   } else {
     not affects_today
   }
 
+  @refit_today(reach, may_stay)
+}
+
+fn Plan.refit_today(edit self, reach: Reach, may_stay: Bool) {
+  claim identical(self, Plan { ..old self, today: @today })
+
+  if not @has_own_chart() { return }
   if may_stay { @today.refit(@choir, :if_needed) } else { @adjust_today(reach) }
 }
 

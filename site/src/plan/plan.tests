@@ -637,6 +637,16 @@ fn is_for_the_day(step: Step, plan: Plan) -> Bool {
   }
 }
 
+test "a pin that a visitor cost her returns when he's removed" {
+  var plan = plan_of(["Sue Sal Sam", ". . ."])
+  for id in 1..=3 { plan.pin(id) }
+  usual = copy plan.usual
+  id = add_visitor(edit plan, :soprano, :no_steps)
+  expect plan.usual.pins.size == 2
+  plan.remove(id)
+  expect plan.usual == usual
+}
+
 type FewSteps = List<Step> where it.size <= 8
 
 test "a visitor leaves no trace on the usual chart, whatever happens on the day" (

@@ -4,7 +4,6 @@ import ../helpers {
   cards, change_singer, finish, names_in_picture, open_with, paste_singers, plan_of, toasts, zak,
 }
 import ../plan/plan { Plan, read_plan }
-import ../rules/singer { Mobility, Part }
 
 with test_tabs
 
@@ -244,8 +243,10 @@ test "a visitor's moves are reported, and undone when he's removed, even after a
     == ["4 other singers have new usual places: June Park, Owen Price, Theo Grant and Henry Ward."]
 }
 
-type Member = Int where 0 <= it < 8
-type RosterChange = add(Part, Mobility) | edit_as(Member, Part, Mobility) | remove(Member)
+// There are few of these, since each opens a page.
+type Member = Int where 3 <= it <= 4
+type NewPart = soprano | tenor
+type RosterChange = add(NewPart) | edit_as(Member, NewPart) | remove(Member)
 
 test "whoever else gets a new usual place is counted and named" (
   change: RosterChange,
@@ -258,11 +259,11 @@ test "whoever else gets a new usual place is counted and named" (
   tab.click("Singers")
   var others = before.choir.singers.map(singer => (singer.id, singer.name))
   match change {
-    :add(part, mobility) => add_singer(tab, "Zak", "170", part.label, steps: mobility.label)
-    :edit_as(member, part, mobility) => {
+    :add(part) => add_singer(tab, "Zak", "170", part.name, steps: "No steps")
+    :edit_as(member, part) => {
       tab.click("Edit {others.remove(member).1}")
-      tab.type(css("dialog [name=part]"), part.label)
-      tab.type(css("dialog [name=mobility]"), mobility.label)
+      tab.type(css("dialog [name=part]"), part.name)
+      tab.type(css("dialog [name=mobility]"), "No steps")
       tab.click("Save")
     }
     :remove(member) => tab.click("Remove {others.remove(member).1}")
@@ -277,4 +278,22 @@ test "whoever else gets a new usual place is counted and named" (
     expect text.starts_with("{moved.size} other ")
     expect others.filter(it => text.contains(it.1)) == moved
   }
+}
+
+test "new usual places aren't reported while a new choir is first being entered" {
+  tab = open_with(plan_of(["Amy . . . ."]))
+  for step in ["More", role(:menuitem, "Start a new choir"), "Replace"] { tab.click(step) }
+  for (name, part) in [("Ben", "Bass"), ("Sue", "Soprano"), ("Ann", "Alto"), ("Tom", "Tenor")] {
+    add_singer(tab, name, "165", part)
+  }
+
+  is_entering = each(true, false)
+  if not is_entering {
+    for step in ["Arrange", "Singers"] { tab.click(step) }
+  }
+
+  tab.click("Remove Ann")
+  finish(tab)
+  expect toasts(tab).filter(text => not text.starts_with("Removed Ann."))
+    == if is_entering { [] } else { ["1 other singer has a new usual place: Sue."] }
 }

@@ -52,5 +52,23 @@ pub fn unpinned_note(names: [Text], has_chart: Bool) -> Text {
     + if has_chart { ", so that everyone has a place." } else { " in the usual chart." }
 }
 
+const most_named = 10
+
+pub fn displaced_note(names: [Text]) -> Text {
+  if names is [name] { return "1 other singer has a new usual place: {name}." }
+  lead = "{names.size} other singers have new usual places"
+  if names.size <= most_named { return "{lead}: {listed(names)}." }
+  "{lead}, including {listed(names[..most_named])}."
+}
+
+test "up to ten of those with new usual places are named" {
+  names = "A B C D E F G H I J K".words().list().map(name => "{name}")
+  expect displaced_note(names[..1]) == "1 other singer has a new usual place: A."
+  expect displaced_note(names[..10])
+    == "10 other singers have new usual places: A, B, C, D, E, F, G, H, I and J."
+  expect displaced_note(names)
+    == "11 other singers have new usual places, including A, B, C, D, E, F, G, H, I and J."
+}
+
 expect unpinned_note(["Ann", "Bea"], false) == "Unpinned Ann, Bea in the usual chart."
 expect listed(["A"]) == "A" and listed(["A", "B", "C"]) == "A, B and C"
