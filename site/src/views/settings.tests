@@ -1,11 +1,12 @@
 import json
 import test_tabs { BrowserTab, css, open_tab }
 import ../helpers {
-  cards, change_singer, choose, finish, names_in_picture, open_with, pin_at, pinned_cards, plan_of,
-  scores, tall_basses, toasts,
+  cards, change_singer, choose, finish, names_in_picture, open_with, paste_singers, pin_at,
+  pinned_cards, plan_of, scores, tall_basses, toasts,
 }
-import ../plan/plan { Plan }
+import ../plan/plan { Plan, read_plan }
 import ../plan/sample { sample_choir }
+import ../rules/chart { Chart }
 import ../rules/choir { Director }
 import ../rules/singer { Part }
 
@@ -300,4 +301,70 @@ test "a waiting switch is stopped if another tab changes the choir" {
   finish(tab)
   expect row_of(tab) == usual_row and not tab.is_checked("Mirrored")
   expect toasts(tab).size == 1 and toasts(tab)[0].ends_with("and mirroring the chart.")
+}
+
+fn press(tab: BrowserTab, button: Str) {
+  tab.press_in(button, "enter")
+  finish(tab)
+}
+
+fn choose_formation(tab: BrowserTab, formation: Str) {
+  tab.type("Formation", formation)
+  finish(tab)
+}
+
+fn shown_chart(tab: BrowserTab) -> Chart {
+  read_plan(tab.stored(:local, "plan") else "")?.chart() else panic("no chart")
+}
+
+test "a formation that's chosen while there's no chart is applied, even after a reload" {
+  set_time_limit(120s)
+  tab = open_tab("/")
+  tab.click("Floor plan")
+  pin_at(tab, "Edith Lowe", "Floor, place 2")
+  press(tab, "Fewer steps")
+  choose_formation(tab, "High voices in front")
+  tab.reload()
+  press(tab, "More steps")
+  tab.click("Floor plan")
+  expect pinned_cards(tab) == ["Edith"] and cards(tab).has("Edith Lowe, Floor, place 2")
+
+  // Side by side, their average rows are only about half a row apart.
+  [high, low] = [true, false].map(is_high => {
+    spots = shown_chart(tab).spots.filter(it => (it.singer.part is :soprano | :alto) == is_high)
+    100 * spots.sum(spot => spot.place.row) / spots.size
+  }) else panic("not two")
+
+  expect high + 100 < low
+}
+
+test "her last chart returns if she has gone back to its formation" {
+  set_time_limit(120s)
+  tab = open_tab("/")
+  tab.click("Floor plan")
+  if each(true, false) { press(tab, "Try again") }
+  before = cards(tab)
+  press(tab, "Fewer steps")
+  for formation in ["Mixed", "Side by side"] { choose_formation(tab, formation) }
+  press(tab, "More steps")
+  expect cards(tab) == before
+}
+
+test "removing a surplus singer applies the formation that was chosen meanwhile" {
+  set_time_limit(120s)
+  tab = open_tab("/")
+  press(tab, "Fewer places")
+  for lines in ["Amy, alto, 160\nTim, tenor, 175", "Bob, bass, 180"] { paste_singers(tab, lines) }
+  tab.click("Arrange")
+  expect tab.is_visible("There are 37 singers, but only 36 places.")
+  choose_formation(tab, "Mixed")
+  tab.click("Singers")
+  press(tab, "Remove Bob")
+
+  // Neighbors share a part only to help one of the ten who are unsure.
+  spots = shown_chart(tab).spots
+  pairs = spots.sum(
+    a => spots.count(b => a.singer.part == b.singer.part and a.place.is_beside(b.place))
+  ) / 2
+  expect spots.size == 36 and pairs <= 10
 }
