@@ -316,6 +316,8 @@ type Step =
   | tell
   | mirror
 
+type FewSteps = List<Step> where it.size <= 8
+
 fn take_step(edit plan: Plan, step: Step, new_name: Str) {
   match step {
     :add(part, mobility) => {
@@ -395,6 +397,57 @@ test "risers that have room for the choir, but not for her last chart, get a new
   spots = plan.chart()?.spots else panic("no chart")
   expect spots.sorted_by(spot => spot.place.column).map(spot => spot.singer.part)
     == [:tenor, :tenor, :bass, :bass]
+}
+
+// What a change of formation would make of this seating, if it came with the step.
+fn afresh(last: Seating, choir: Choir, step: Step) -> Seating {
+  var seating = Seating(places: last.places, pins: last.pins)
+  if step is :remove(id) { seating.forget(id) }
+  seating.refit(choir, :afresh, seed: if step is :try_again(seed) { seed } else { 1 })
+  seating
+}
+
+test "however a chart comes back, it's a fresh one if the last was made in another formation" (
+  is_resized: Bool,
+  chosen: Formation,
+  steps: FewSteps,
+) {
+  set_time_limit(120s)
+  var plan = plan_of(["Ben Tom Ann! Sue", "Bob Tim Amy? Sal"])
+  plan.pin(3)
+  var usual_made_in = plan.choir.formation, today_made_in = plan.choir.formation
+  no_room = if is_resized { Step.resize(1, 0) } else { Step.add(:alto, :climbs) }
+  for at, step in [no_room, :set_formation(chosen)] + steps {
+    before = copy plan
+    if not before.has_own_chart() { today_made_in = usual_made_in }
+    take_step(edit plan, step, "Singer {at}")
+    plan = read_plan(json.encode(plan)) else panic("unreadable")
+    formation = plan.choir.formation
+    if plan.has_own_chart() and plan.chart() is not none {
+      if today_made_in != formation and plan.usual_chart() is none {
+        expect plan.today == afresh(before.seating(), plan.choir, step)
+      }
+
+      today_made_in = formation
+    }
+
+    everyone = plan.usual_chart()?.choir else continue
+    if usual_made_in != formation {
+      expect plan.usual == afresh(before.usual, everyone, step)
+    } else if before.usual_chart() is none and step is :resize(_, _) | :set_formation(_) {
+      expect plan.usual == before.usual or Chart.of(everyone, before.usual.places) is none
+    }
+
+    usual_made_in = formation
+  }
+}
+
+test "those who are here get the formation that was chosen while the whole choir didn't fit" {
+  var plan = plan_of(["Sue Ann Tom Ben"])
+  plan.add([Singer { id: 0, name: "Sal", part: :soprano, height: 165 }], :if_needed)
+  plan.set_formation(:low_in_middle)
+  plan.set_away(id_of(plan, "Sal"), true)
+  expect rows_of(plan) == ["Sue Ben Tom Ann"]
 }
 
 // Each row from the floor up, in the notation of `drawn`.
@@ -646,8 +699,6 @@ test "a pin that a visitor cost her returns when he's removed" {
   plan.remove(id)
   expect plan.usual == usual
 }
-
-type FewSteps = List<Step> where it.size <= 8
 
 test "a visitor leaves no trace on the usual chart, whatever happens on the day" (
   earlier: FewSteps,
