@@ -1,6 +1,6 @@
 // The whole document: a choir, its usual seating, today's if it has its own, and the told chart.
 import json { Json }
-import ../rules/chart { Chart, Places, has_chart }
+import ../rules/chart { Chart, Places }
 import ../rules/choir { Choir, Director, Formation }
 import ../rules/mirror { mirror_image_is_a_chart, opposite }
 import ../rules/review { Move, moves_since }
@@ -120,17 +120,17 @@ pub fn Plan.chart(self) -> Chart? {
       and is_answer(chart, @choir, shown.pins)
   }
 
-  claim (result is not none) == has_chart(@choir, shown.places)
+  claim (result is not none) == shown.is_chart_of(@choir)
 
-  Chart.of(@choir, @seating().places)
+  @seating().chart(@choir)
 }
 
 // The chart of the whole choir.
 fn Plan.usual_chart(self) -> Chart? {
   claim if result is some(chart) { chart.shows(with_everyone(@choir), @usual.places) }
-  claim (result is not none) == has_chart(with_everyone(@choir), @usual.places)
+  claim (result is not none) == @usual.is_chart_of(with_everyone(@choir))
 
-  Chart.of(with_everyone(@choir), @usual.places)
+  @usual.chart(with_everyone(@choir))
 }
 
 // Where the day's list starts from: the usual chart as the day began, or else the day's first.
@@ -260,7 +260,7 @@ pub fn Plan.move(edit self, id: Int, to: Place) {
   } else {
     @seating().pins.get(id) == to
       and @seating().places.get(id) == to
-      and has_chart(@choir, @seating().places)
+      and @seating().is_chart_of(@choir)
   }
 
   (choir, told) = (copy @choir, copy @told)
@@ -426,17 +426,22 @@ pub fn Plan.set_risers(edit self, risers: Risers) {
   }
 
   // If the whole choir is left with no chart, its places and pins wait for one.
-  claim if not has_chart(with_everyone(@choir), @usual.places) { identical(@usual, old @usual) }
+  claim if @usual_chart() is none { identical(@usual, old @usual) }
 
-  // They're the chart again as soon as they keep the rules.
-  claim if old @usual_chart() is none and has_chart(with_everyone(@choir), old @usual.places) {
+  // They're the chart again as soon as they keep the rules, unless the formation has changed.
+  claim if old @usual_chart() is none and (old @usual).is_chart_of(with_everyone(@choir)) {
     identical(@usual, old @usual) and @usual_chart() is not none
   }
 
   is_same_size = risers.rows == @choir.risers.rows and risers.columns == @choir.risers.columns
   had_chart = @usual_chart() is not none
   @choir.risers = risers
-  if is_same_size { return }
+  if not is_same_size { @rearrange(had_chart) }
+}
+
+// After a change of size or formation, everyone is arranged afresh, unless it has brought back her
+// last chart.
+fn Plan.rearrange(edit self, had_chart: Bool) {
   @told = none
   @day_start = none
   if had_chart or @usual_chart() is none {
@@ -464,10 +469,19 @@ fn resized(take plan: Plan, risers: Risers) -> Plan {
 pub fn Plan.set_formation(edit self, formation: Formation) {
   claim @choir == Choir { ..old @choir, formation } and @told is none and @day_start is none
 
+  // If it leaves no chart, her last places wait with the formation that they were made for.
+  spec made_for = old @usual.old_formation else old @choir.formation
+  claim if @usual_chart() is none {
+    identical(@usual.places, old @usual.places)
+      and identical(@usual.pins, old @usual.pins)
+      and @usual.old_formation == if made_for == formation { none } else { made_for }
+  }
+
+  had_chart = @usual_chart() is not none
+  @usual.change_formation(@choir.formation, formation)
+  @today.change_formation(@choir.formation, formation)
   @choir.formation = formation
-  @told = none
-  @day_start = none
-  @refit(:afresh)
+  @rearrange(had_chart)
 }
 
 pub table Hindrance | message: Str {
@@ -695,7 +709,7 @@ pub fn Plan.remove(edit self, id: Int) {
 // today, whatever it does to the usual chart.
 fn Plan.refit(edit self, reach: Reach, affects_today: Bool = true) {
   claim identical(self, Plan { ..old self, usual: @usual, today: @today })
-  claim identical(@usual, old @usual) or has_chart(with_everyone(@choir), @usual.places)
+  claim identical(@usual, old @usual) or @usual.is_chart_of(with_everyone(@choir))
 
   before = copy @usual.places
   @usual.refit(with_everyone(@choir), reach)
@@ -723,7 +737,7 @@ fn Plan.adjust_today(edit self, reach: Reach, seed: Int = 1) {
   claim if @told is some(told) {
     every chart: Chart {
       if needs_no_moves(chart, told) and is_answer(chart, @choir, old @today.pins) {
-        any found: Chart {
+        @today.old_formation is none and any found: Chart {
           found.shows(@choir, @today.places) and told.is_kept_in(found)
         }
       }

@@ -372,8 +372,11 @@ test "whatever she does, nobody is moved or unpinned except to make a chart" (st
       shown.forget(id)
     }
 
-    expect plan.usual_chart() is not none or plan.usual == usual
-    expect plan.chart() is not none or not plan.has_own_chart() or plan.today == shown
+    expect plan.usual_chart() is not none
+      or (plan.usual.places, plan.usual.pins) == (usual.places, usual.pins)
+    expect plan.chart() is not none
+      or not plan.has_own_chart()
+      or (plan.today.places, plan.today.pins) == (shown.places, shown.pins)
   }
 }
 
@@ -448,6 +451,16 @@ test "those who are here get the formation that was chosen while the whole choir
   plan.set_formation(:low_in_middle)
   plan.set_away(id_of(plan, "Sal"), true)
   expect rows_of(plan) == ["Sue Ben Tom Ann"]
+}
+
+test "going back from a formation for which no chart was found brings back her last one" {
+  var saved = plan_of(["Ben Ann Sue"]).stand_in()
+  saved.choir.formation = :low_in_middle
+  saved.usual.change_formation(:side_by_side, :low_in_middle)
+  var plan = Plan.from_stand_in(saved) else panic("unreadable")
+  expect plan.chart() is none
+  plan.set_formation(:side_by_side)
+  expect rows_of(plan) == ["Ben Ann Sue"]
 }
 
 // Each row from the floor up, in the notation of `drawn`.

@@ -1,6 +1,6 @@
 // Where everyone stands and who's pinned, and how that follows a change to the choir.
 import ../rules/chart { Chart, Places, can_stand, has_chart }
-import ../rules/choir { Choir }
+import ../rules/choir { Choir, Formation }
 import ../rules/mirror { mirrored }
 import ../rules/risers { Place, Risers }
 import ../rules/singer { Singer }
@@ -9,7 +9,12 @@ import ../search/arrange { adjust, arrange, checked, is_answer, nudge }
 import ../search/late { adjust_late, needs_no_moves }
 
 // The places outlast a change that leaves no room, so that they're still there once it's put right.
-pub type Seating { pub readonly places: Places = Places(), pub readonly pins: Places = Places() }
+pub type Seating {
+  pub readonly places: Places = Places(),
+  pub readonly pins: Places = Places(),
+  // The formation that the places were made for, while she has chosen another.
+  pub readonly old_formation: Formation? = none,
+}
   // Whoever has a pin and a place is at their pin, whatever has been done to the seating.
   claim every id, pin in @pins { (@places.get(id) else pin) == pin }
 
@@ -21,31 +26,66 @@ pub fn Seating.new(places: Places = Places(), pins: Places = Places()) -> Seatin
   Seating { places, pins: pins.filter((id, pin) => (places.get(id) else pin) == pin) }
 }
 
-pub data SavedSeating { places: Places = Places(), pins: Places = Places() }
+pub data SavedSeating {
+  places: Places = Places(),
+  pins: Places = Places(),
+  old_formation: Formation? = none,
+}
 
 // A stray pin in what was saved costs her that pin, and not her whole choir.
 pub Seating is StandIn {
-  fn stand_in(self) -> SavedSeating { SavedSeating { places: @places, pins: @pins } }
+  fn stand_in(self) -> SavedSeating {
+    SavedSeating { places: @places, pins: @pins, old_formation: @old_formation }
+  }
 
   fn from_stand_in(take saved: SavedSeating) -> Seating? {
-    Seating(places: saved.places, pins: saved.pins)
+    Seating {
+      ..Seating(places: saved.places, pins: saved.pins),
+      old_formation: saved.old_formation,
+    }
   }
+}
+
+// The places keep all of a chart's rules, and were made for the choir's formation.
+pub spec fn Seating.is_chart_of(self, choir: Choir) -> Bool {
+  @old_formation is none and has_chart(choir, @places)
+}
+
+// Places that were made for another formation are never a chart, even if they keep the rules.
+pub fn Seating.chart(self, choir: Choir) -> Chart? {
+  claim (result is not none) == @is_chart_of(choir)
+  claim if result is some(chart) { chart.shows(choir, @places) }
+
+  if @old_formation is not none { return none }
+  Chart.of(choir, @places)
+}
+
+pub fn Seating.change_formation(edit self, from: Formation, to: Formation) {
+  made_for = @old_formation else from
+  @old_formation = if made_for == to { none } else { made_for }
 }
 
 // How much may move: nobody unless a rule needs it, a few so as to close the gaps, or everyone.
 pub type Reach = if_needed | close_gaps | afresh
 
 // Follows a change to the choir. The first four claims are those of `search_from`.
-pub fn Seating.refit(edit self, choir: Choir, reach: Reach, seed: Int = 1) {
+pub fn Seating.refit(edit self, choir: Choir, asked: Reach, seed: Int = 1) {
   spec usable = usable_pins(choir, old @pins)
+  spec reach = if old @old_formation is none { asked } else { Reach.afresh }
   claim identical(self, old self) or every id, pin in @pins { usable.get(id) == pin }
-  claim identical(self, old self) or has_chart(choir, @places)
+  claim identical(self, old self) or @is_chart_of(choir)
   claim if search(choir, old @places, usable, reach, seed) is not none {
-    @pins == usable and has_chart(choir, @places)
+    @pins == usable and @is_chart_of(choir)
   }
 
   claim if checked(choir, old @places, usable) is not none {
-    @pins == usable and has_chart(choir, @places)
+    @pins == usable and @is_chart_of(choir)
+  }
+
+  // After a change of formation, the next chart is a fresh one, however long it is in coming.
+  claim if old @old_formation is not none
+      and search(choir, old @places, usable, :afresh, seed) is some(fresh) {
+    fresh.shows(choir, @places)
   }
 
   // If the rules and the pins are still kept, then nobody has to move.
@@ -53,11 +93,12 @@ pub fn Seating.refit(edit self, choir: Choir, reach: Reach, seed: Int = 1) {
     identical(@places, old @places) and @pins == usable
   }
 
+  if @old_formation is not none { return @search_from(copy @places, choir, :afresh, seed) }
   pins = usable_pins(choir, @pins)
-  if reach == :if_needed and checked(choir, @places, pins) is not none {
+  if asked == :if_needed and checked(choir, @places, pins) is not none {
     @pins = pins
   } else {
-    @search_from(copy @places, choir, reach, seed)
+    @search_from(copy @places, choir, asked, seed)
   }
 }
 
@@ -65,19 +106,19 @@ pub fn Seating.refit(edit self, choir: Choir, reach: Reach, seed: Int = 1) {
 // pin gives way if it would leave someone without a place.
 pub fn Seating.search_from(edit self, start: Places, choir: Choir, reach: Reach, seed: Int) {
   // Nobody is moved or unpinned except to make a chart, so a choir that has one never loses it.
-  claim identical(self, old self) or has_chart(choir, @places)
+  claim identical(self, old self) or @is_chart_of(choir)
 
   // No pin is added or moved. One that can be stood at comes out only after a search with the pins
   // has failed.
   spec usable = usable_pins(choir, old @pins)
   claim identical(self, old self) or every id, pin in @pins { usable.get(id) == pin }
   claim if search(choir, start, usable, reach, seed) is some(chart) {
-    @pins == usable and chart.shows(choir, @places)
+    @pins == usable and chart.shows(choir, @places) and @old_formation is none
   }
 
   // However the search fares, no pin comes out if the places already keep them all.
   claim if checked(choir, old @places, usable) is not none {
-    @pins == usable and has_chart(choir, @places)
+    @pins == usable and @is_chart_of(choir)
   }
 
   pins = usable_pins(choir, @pins)
@@ -93,19 +134,20 @@ pub fn Seating.search_from(edit self, start: Places, choir: Choir, reach: Reach,
 // pins are those of `search_from`.
 pub fn Seating.follow_told(edit self, told: Told, usual: Places, choir: Choir, seed: Int) {
   spec usable = usable_pins(choir, old @pins)
-  claim identical(self, old self) or has_chart(choir, @places)
+  claim identical(self, old self) or @is_chart_of(choir)
   claim identical(self, old self) or every id, pin in @pins { usable.get(id) == pin }
   claim if adjust_late(choir, told, usual, old @places, usable, seed) is some(chart) {
-    @pins == usable and chart.shows(choir, @places)
+    @pins == usable and chart.shows(choir, @places) and @old_formation is none
   }
 
   claim if checked(choir, old @places, usable) is not none {
-    @pins == usable and has_chart(choir, @places)
+    @pins == usable and @is_chart_of(choir)
   }
 
   claim every chart: Chart {
     if needs_no_moves(chart, told) and is_answer(chart, choir, old @pins) {
-      any found: Chart { found.shows(choir, @places) and told.is_kept_in(found) }
+      @old_formation is none
+        and any found: Chart { found.shows(choir, @places) and told.is_kept_in(found) }
     }
   }
 
@@ -197,7 +239,7 @@ fn pins_kept(chart: Chart, pins: Places) -> Places {
 }
 
 pub fn Seating.mirror(edit self, risers: Risers) {
-  self = Seating { places: mirrored(risers, @places), pins: mirrored(risers, @pins) }
+  self = Seating { ..self, places: mirrored(risers, @places), pins: mirrored(risers, @pins) }
 }
 
 pub fn Seating.forget(edit self, id: Int) {
@@ -235,10 +277,10 @@ pub fn Refusal.message(self) -> Text {
 // and then as few as can be from the told chart, if there is one.
 pub fn Seating.move(edit self, choir: Choir, id: Int, to: Place, told: Told? = none) {
   claim if fails { identical(self, old self) } else { @pins.get(id) == to }
-  claim if succeeds { has_chart(choir, @places) and @places.get(id) == to }
+  claim if succeeds { @is_chart_of(choir) and @places.get(id) == to }
 
   // Pinning someone where they stand is never refused, and moves nobody.
-  claim if Chart.of(choir, old @places) is some(chart) and chart.spot_of(id)?.place == to {
+  claim if old @chart(choir) is some(chart) and chart.spot_of(id)?.place == to {
     succeeds and chart.shows(choir, @places)
   }
 
@@ -246,7 +288,7 @@ pub fn Seating.move(edit self, choir: Choir, id: Int, to: Place, told: Told? = n
   claim every other, pin in @pins { other == id or (old @pins).get(other) == pin }
   claim every other, pin in old @pins { other == id or pin == to or @pins.get(other) == pin }
 
-  chart = Chart.of(choir, @places) else fail Refusal.no_place
+  chart = @chart(choir) else fail Refusal.no_place
   mover = chart.spot_of(id) else fail Refusal.no_place
   if to.row > 0 and not mover.singer.can_climb() { fail Refusal.cannot_climb(mover.singer) }
 
