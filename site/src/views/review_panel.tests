@@ -1,5 +1,8 @@
-import test_tabs { css }
-import ../helpers { change_singer, finish, notes, open_with, plan_of, scores, tall_basses }
+import test_tabs { css, open_tab }
+import ../helpers {
+  cards, change_singer, finish, notes, open_with, paste_singers, pin_at, plan_of, scores,
+  tall_basses,
+}
 
 with test_tabs
 
@@ -47,4 +50,67 @@ test "unsure singers on their own are listed, and gaps can be closed" {
   tab.click("Close up")
   finish(tab)
   expect notes(tab).size == 2
+}
+
+const nine = """
+  Ann, alto, 146
+  Bea, soprano, 167, unsure
+  Cath, soprano, 161, strong
+  Dan, bass, 172
+  Ed, bass, 187
+  Fay, soprano, 166, unsure
+  Gus, alto, 162
+  Hal, soprano, 158
+  Ida, tenor, 175
+  """
+
+const all_fine: List<Text> = ["Nothing needs your attention."]
+const order_note = "The sections are out of order for this formation. Press Try again."
+
+const pinned_order_note =
+  "The sections are out of order for this formation. Unpin someone, and press Try again."
+
+test "a new choir's sections stand in the formation's order" {
+  tab = open_tab("/")
+  tab.click("Start your own")
+  paste_singers(tab, nine)
+  for step in ["Arrange", "Floor plan"] { tab.click(step) }
+  shown = cards(tab)
+  averages = ["Bea Cath Fay Hal", "Ann Gus", "Ida", "Dan Ed"].map(section => {
+    here = shown.filter(card => section.contains(card.cut(',').0))
+    100 * here.sum(card => card.cut_last(' ').1?.to_int() else panic("no number")) / here.size
+  })
+
+  expect averages == averages.sorted() and notes(tab) == all_fine
+}
+
+test "sections that a pin keeps out of order have a note, until she unpins and tries again" {
+  set_time_limit(120s)
+  var plan = plan_of(["S A T B"])
+  for (drawn, name) in [("S", "Ann"), ("A", "Cath"), ("T", "Dan"), ("B", "Ed")] {
+    change_singer(edit plan, drawn, it => it.name = name)
+  }
+
+  tab = open_with(plan)
+  tab.click("Floor plan")
+  first = cards(tab)
+  expect notes(tab) == all_fine
+  pin_at(tab, "Ed", "Floor, place 1")
+  expect notes(tab) == [pinned_order_note]
+  tab.click("Try again")
+  finish(tab)
+  expect cards(tab).has("Ed, Floor, place 1") and notes(tab) == [pinned_order_note]
+  tab.click("Clear 1 pin")
+  expect notes(tab) == [order_note]
+  tab.click("Try again")
+  finish(tab)
+  expect cards(tab) == first and notes(tab) == all_fine
+
+  tab.type("Formation", "Mixed")
+  finish(tab)
+  for number in 1..=4 {
+    pin_at(tab, "Ed", "Floor, place {number}")
+    expect notes(tab) == all_fine
+    tab.click("Clear 1 pin")
+  }
 }
