@@ -27,6 +27,26 @@ pub fn chart_of(rows: [Str], formation: Formation = :side_by_side) -> Chart? {
   Chart.of(choir, places)
 }
 
+// A plain model of a formation's order, which goes by each section's average place number.
+pub fn stands_in_order(chart: Chart) -> Bool {
+  lines: List<List<Part>> = match chart.choir.formation {
+    :side_by_side => [[:soprano, :alto, :tenor, :bass]]
+    :low_in_middle => [[:soprano, :bass, :tenor, :alto]]
+    :high_in_front => [[:soprano, :alto], [:bass, :tenor]]
+    :mixed => []
+  }
+
+  lines.all(line => {
+    var averages = line.filter_map(part => {
+      numbers = chart.spots.filter(it => it.singer.part == part).map(it => it.place.column + 1)
+      if numbers.is_empty() { none } else { F64(numbers.sum()) / F64(numbers.size) }
+    })
+
+    if chart.choir.risers.is_mirrored { averages.reverse() }
+    List.filled_by(averages.size, at => at == 0 or averages[at - 1] <= averages[at]).all(it => it)
+  })
+}
+
 fn singer_called(name: Str, id: Int) -> Singer {
   Singer {
     id,

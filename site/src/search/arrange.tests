@@ -1,11 +1,11 @@
 import ../plan/sample { sample_choir }
 import ../rules/choir { Formation }
-import ../rules/helpers { drawn }
+import ../rules/helpers { drawn, stands_in_order }
 import ../rules/review { gaps, moves_since, unsupported }
 import ../rules/risers { Place, Risers }
 import ../rules/sight { blocked_views }
-import ../rules/singer { Part, Singer }
-import ./small_choirs { Entries, can_be_arranged, small_choir }
+import ../rules/singer { Confidence, Mobility, Part, Singer }
+import ./small_choirs { Entries, can_be_arranged, has_chart_where, small_choir }
 
 fn fresh(choir: Choir, seed: Int = 1) -> Chart {
   arrange(choir, Places(), Places(), seed) else panic("no arrangement")
@@ -106,4 +106,51 @@ test "on small risers, it finds a chart whenever there is one" (
   if pinned.0 is some(at) { pins[0] = choir.risers.places()[at % 6] }
   if pinned.1 is some(at) { pins[1] = choir.risers.places()[at % 6] }
   expect (arrange(choir, Places(), pins, 1) is not none) == can_be_arranged(choir, Places(), pins)
+}
+
+test "on small risers, a fresh chart is out of order only if the order would cost something" (
+  entries: Entries,
+  pinned: u8?,
+  is_mirrored: Bool,
+  formation: Formation,
+  seed: u32,
+) {
+  set_time_limit(120s)
+  var choir = Choir { ..small_choir(entries, is_mirrored: is_mirrored), formation }
+  var rng = random.new(seed), pins = Places()
+  for edit singer in choir.singers {
+    singer.height = 140 + rng.below(60)
+    singer.confidence = Confidence.all[rng.below(3)]
+  }
+
+  if pinned is some(at) { pins[0] = choir.risers.places()[at % 6] }
+  chart = arrange(choir, Places(), pins, seed) else return
+  expect stands_in_order(chart) or not has_chart_where(choir, Places(), pins, other => {
+    stands_in_order(other)
+      and blocked_views(other).size <= blocked_views(chart).size
+      and unsupported(other).size <= unsupported(chart).size
+  })
+}
+
+// 6 to 36 singers in sections, on risers of the usual size.
+fn random_choir(edit rng: random.Rng) -> Choir {
+  singers = List.filled_by(6 + rng.below(31), id => Singer {
+    id,
+    name: "Singer",
+    part: Part.all[rng.below(4)],
+    height: 145 + rng.below(50),
+    confidence: Confidence.all[rng.below(3)],
+    mobility: if id < 2 { Mobility.all[rng.below(3)] } else { :climbs },
+  })
+
+  risers = Risers { is_mirrored: rng.below(2) == 0 }
+  Choir { singers, risers, formation: Formation.all[rng.below(3)] }
+}
+
+test "on the usual risers, sixty choirs with no pins all stand in order, with no gaps" {
+  set_time_limit(120s)
+  var rng = random.new(1)
+  charts = List.filled_by(60, seed => fresh(random_choir(edit rng), seed: seed))
+  expect charts.count(chart => not stands_in_order(chart)) == 0
+  expect charts.all(chart => gaps(chart) == [])
 }

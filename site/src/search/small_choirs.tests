@@ -1,5 +1,5 @@
 // Choirs that are small enough to check a search against every possibility.
-import ../rules/chart { Places }
+import ../rules/chart { Chart, Places }
 import ../rules/choir { Choir }
 import ../rules/risers { Risers }
 import ../rules/singer { Part, Singer }
@@ -23,11 +23,16 @@ pub fn small_choir(entries: Entries, is_mirrored: Bool = false) -> Choir {
 
 // The model tries every way of giving the singers places.
 pub fn can_be_arranged(choir: Choir, places: Places, pins: Places) -> Bool {
-  singer = choir.singers.get(places.size) else return checked(choir, places, pins) is not none
+  has_chart_where(choir, places, pins, _ => true)
+}
+
+pub fn has_chart_where(choir: Choir, places: Places, pins: Places, suits: fn(Chart) -> Bool) -> Bool {
+  singer = choir.singers.get(places.size)
+    else return checked(choir, places, pins) is some(chart) and suits(chart)
   choir.risers.places().any(place => {
     if places.values().has(place) { return false }
     var more = copy places
     more[singer.id] = place
-    can_be_arranged(choir, more, pins)
+    has_chart_where(choir, more, pins, suits)
   })
 }

@@ -1,8 +1,11 @@
+import json
 import test_tabs { css, open_tab }
 import ../helpers {
   cards, change_singer, finish, notes, open_with, paste_singers, pin_at, plan_of, scores,
   tall_basses,
 }
+import ../rules/choir { Formation }
+import ../rules/helpers as rule_helpers { stands_in_order }
 
 with test_tabs
 
@@ -112,5 +115,42 @@ test "sections that a pin keeps out of order have a note, until she unpins and t
     pin_at(tab, "Ed", "Floor, place {number}")
     expect notes(tab) == all_fine
     tab.click("Clear 1 pin")
+  }
+}
+
+test "the usual chart has the note just when its sections are out of order, and Sunday's never" {
+  set_time_limit(120s)
+  tab = open_with(plan_of(["S A T B"]))
+  drawings: List<List<Str>> = [
+    ["S A T B"],
+    ["B T A S"],
+    ["S B T A"],
+    ["A T B S"],
+    ["S T A B"],
+    ["S A B T"],
+    ["A S T B"],
+    ["S T B"],
+    ["T S ."],
+    ["B S1 S2"],
+    ["S A .", "B T ."],
+    ["S A .", "T B ."],
+    [". S .", "A1 A2 A3"],
+    [". S .", "A1 A2 ."],
+  ]
+
+  for rows in drawings {
+    for formation in Formation.all {
+      var plan = plan_of(rows, formation: formation)
+      is_due = not stands_in_order(plan.chart() else panic("no chart"))
+      for is_mirrored in [false, true] {
+        plan.set_mirrored(is_mirrored)
+        tab.store(:local, "plan", json.encode(plan))
+        expect notes(tab) == if is_due { [order_note] } else { all_fine }
+      }
+
+      plan.set_away(1, true)
+      tab.store(:local, "plan", json.encode(plan))
+      expect notes(tab) == all_fine
+    }
   }
 }
