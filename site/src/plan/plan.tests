@@ -26,6 +26,13 @@ test "an absence is closed up from the nearer end, and undone when the singer tu
   expect plan.chart() == usual
 }
 
+test "Sunday spends no moves on the sections' order" {
+  var plan = plan_of(["Ben Tom Ann Sue Sal"])
+  plan.set_away(5, true)
+  plan.try_again(2)
+  expect movers(plan) == []
+}
+
 test "a pinned singer stays put on Sunday" {
   var plan = plan_of(["Sue Sal Sam Ann"])
   plan.pin(1)

@@ -11,7 +11,7 @@ const last_temperature = 3.0
 pub data Effort { steps: Int, first_temperature: F64 }
 pub data Found { places: Places, cost: Int }
 
-// Returns the best places it saw in which no section was split, if there were any.
+// Returns the best places it saw in which the sections cost nothing, if there were any.
 pub fn anneal(take board: Board, pins: Places, effort: Effort, edit rng: Rng) -> Found? {
   is_pinned = board.occupants.map(it => it is some(who) and pins.has(board.wishes[who].singer.id))
   free = board.free_cells(pins)
@@ -35,7 +35,7 @@ pub fn anneal(take board: Board, pins: Places, effort: Effort, edit rng: Rng) ->
 }
 
 pub fn keep_if_best(edit best: Found?, board: Board, cost: Int) {
-  if board.split_cost() > 0 or (best is some(found) and found.cost <= cost) { return }
+  if board.sections_cost() > 0 or (best is some(found) and found.cost <= cost) { return }
   best = Found { places: board.places(), cost }
 }
 

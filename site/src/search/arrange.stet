@@ -3,6 +3,10 @@
 import random
 import ../rules/chart { Chart, Places }
 import ../rules/choir { Choir }
+import ../rules/order { is_in_order }
+import ../rules/review { unsupported }
+import ../rules/risers { Place }
+import ../rules/sight { blocked_views }
 import ./anneal { Effort, Found, anneal }
 import ./board { Board }
 import ./outline { patches, usual_order }
@@ -20,6 +24,9 @@ const full_effort = Effort { steps: 600, first_temperature: 100.0 }
 fn retry_effort(attempt: Int) -> Effort {
   Effort { steps: 400, first_temperature: 700.0 * F64(attempt) }
 }
+
+// A fresh chart that's out of order gets these, until one of them puts it right.
+const ordering_efforts: List<Effort> = [full_effort, retry_effort(1), retry_effort(3)]
 
 // An adjustment is the best of a few short searches, or if those all fail, of some hotter ones.
 // Hotter still would forget where everyone stood.
@@ -40,7 +47,34 @@ pub fn arrange(choir: Choir, before: Places, pins: Places, seed: Int) -> Chart? 
   claim if result is some(chart) { is_answer(chart, choir, pins) }
 
   if choir.present().size > choir.risers.capacity() { return none }
-  checked(choir, try search_afresh(choir, before, pins, seed)?.places, pins)
+  chart = try checked(choir, try search_afresh(choir, before, pins, seed)?.places, pins)
+  if is_in_order(chart) { chart } else { put_in_order(chart, pins, seed) else chart }
+}
+
+// Looks for a chart whose sections are in order, and that has no more blocked views or lone singers
+// than this one.
+fn put_in_order(chart: Chart, pins: Places, seed: Int) -> Chart? {
+  claim if result is some(found) { is_answer(found, chart.choir, pins) }
+
+  choir = chart.choir
+  wishes = fresh_wishes(choir, patches(choir, usual_order(choir)))
+  occupants = try first_occupants(choir, wishes, pins)
+  var rng = random.new(seed)
+
+  // The order is worth a gap, but only if it can't be had without one.
+  for kept_gaps in [List<Place>(), choir.risers.places()] {
+    board = Board(choir, wishes, occupants, kept_gaps: kept_gaps, needs_order: true)
+    for effort in ordering_efforts {
+      places = anneal(board, pins, effort, edit rng)?.places else continue
+      found = checked(choir, places, pins) else continue
+      if blocked_views(found).size <= blocked_views(chart).size
+          and unsupported(found).size <= unsupported(chart).size {
+        return found
+      }
+    }
+  }
+
+  none
 }
 
 // Tries to move as few singers as it can from their places in `before`, while it closes the gaps

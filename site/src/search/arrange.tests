@@ -5,7 +5,7 @@ import ../rules/review { gaps, moves_since, unsupported }
 import ../rules/risers { Place, Risers }
 import ../rules/sight { blocked_views }
 import ../rules/singer { Confidence, Mobility, Part, Singer }
-import ./small_choirs { Entries, can_be_arranged, has_chart_where, small_choir }
+import ./small_choirs { Entries, Entry, can_be_arranged, has_chart_where, small_choir }
 
 fn fresh(choir: Choir, seed: Int = 1) -> Chart {
   arrange(choir, Places(), Places(), seed) else panic("no arrangement")
@@ -108,14 +108,7 @@ test "on small risers, it finds a chart whenever there is one" (
   expect (arrange(choir, Places(), pins, 1) is not none) == can_be_arranged(choir, Places(), pins)
 }
 
-test "on small risers, a fresh chart is out of order only if the order would cost something" (
-  entries: Entries,
-  pinned: u8?,
-  is_mirrored: Bool,
-  formation: Formation,
-  seed: u32,
-) {
-  set_time_limit(120s)
+fn check_order(entries: Entries, pinned: u8?, is_mirrored: Bool, formation: Formation, seed: u32) {
   var choir = Choir { ..small_choir(entries, is_mirrored: is_mirrored), formation }
   var rng = random.new(seed), pins = Places()
   for edit singer in choir.singers {
@@ -130,6 +123,31 @@ test "on small risers, a fresh chart is out of order only if the order would cos
       and blocked_views(other).size <= blocked_views(chart).size
       and unsupported(other).size <= unsupported(chart).size
   })
+}
+
+test "on small risers, a fresh chart is out of order only if the order would cost something" (
+  entries: Entries,
+  pinned: u8?,
+  is_mirrored: Bool,
+  formation: Formation,
+  seed: u32,
+) {
+  set_time_limit(120s)
+  check_order(entries, pinned, is_mirrored, formation, seed)
+}
+
+test "sections trade sides round a pin on full risers, to stand in order" {
+  (choir, _) = drawn(["S B_ T A A_ T_"])
+  entries = choir.singers.map(it => Entry { part: it.part, can_climb: it.can_climb() })
+  check_order(entries, 4, false, :high_in_front, 0)
+}
+
+test "the order doesn't cost an unsure singer her strong neighbor" {
+  // The sopranos could only tie with the alto by standing one behind the other.
+  name = each("Sal", "Sal?")
+  (choir, places) = drawn(["A . .", "Sue! {name} .", ". . ."])
+  chart = arrange(choir, Places(), places.filter((id, _) => id == 1), 1) else panic("no chart")
+  expect unsupported(chart) == [] and stands_in_order(chart) == (name == "Sal")
 }
 
 // 6 to 36 singers in sections, on risers of the usual size.

@@ -1,11 +1,12 @@
 // The search's working copy of a chart, which keeps its cost up to date as singers swap cells.
 import ../rules/chart { Places }
 import ../rules/choir { Choir }
+import ../rules/order { belongs_left_of }
 import ../rules/risers { Place, Risers }
 import ../rules/singer { Part }
 import ../rules/stage { eyes_of, forehead }
 import ./grid { Cell, cells_of, missing_links }
-import ./wishes { Wish, gap_cost, gap_depth_cost, missing_link_cost }
+import ./wishes { Wish, gap_cost, gap_depth_cost, disorder_cost, missing_link_cost }
 
 // How far the chin is below the eyes. A view is only flagged at the eyes, but it's better to see a
 // whole face.
@@ -23,6 +24,9 @@ pub type Board {
   kept_gaps: List<Place>,
   // The links that each part is missing.
   links: List<Int>,
+  // Pairs of parts of which the first has to stand further left, and what it costs that some don't.
+  order: List<(Part, Part)>,
+  disorder: Int = 0,
 }
 
 pub fn Board.new(
@@ -30,7 +34,9 @@ pub fn Board.new(
   wishes: List<Wish>,
   occupants: List<Int?>,
   kept_gaps: [Place] = [],
+  needs_order: Bool = false,
 ) -> Board {
+  pairs = Part.all.flat_map(left => Part.all.map(right => (left, right)))
   var board = Board {
     cells: cells_of(choir),
     wishes,
@@ -40,26 +46,29 @@ pub fn Board.new(
     director_eyes: eyes_of(choir.director).z,
     kept_gaps,
     links: List.filled(Part.all.size, 0),
+    order: pairs.filter(((left, right)) => needs_order and belongs_left_of(choir, left, right)),
   }
 
   for part in Part.all { board.count_links(part) }
+  board.weigh_order()
   board
 }
 
 // Swaps two cells, unless that would add more than `allowance` to the cost. Returns what it added.
 pub fn Board.try_swap(edit self, a: Int, b: Int, allowance: Int) -> Int {
   if not (@can_stand(@occupants[a], b) and @can_stand(@occupants[b], a)) { return 0 }
-  before = @cost_around(a, b) + @split_cost()
+  before = @cost_around(a, b) + @sections_cost()
   @occupants.swap(a, b)
   around = @cost_around(a, b)
 
   // Counting links is slow, so it's skipped if the swap is too dear however they turn out.
   if around - before <= allowance {
-    links_before = copy @links
-    @recount_links(a, b)
-    change = around + @split_cost() - before
+    (links_before, disorder_before) = (copy @links, @disorder)
+    @recount_sections(a, b)
+    change = around + @sections_cost() - before
     if change <= allowance { return change }
     @links = links_before
+    @disorder = disorder_before
   }
 
   @occupants.swap(a, b)
@@ -69,13 +78,14 @@ pub fn Board.try_swap(edit self, a: Int, b: Int, allowance: Int) -> Int {
 // Swaps two cells whatever it costs, and even if someone can't stand where that leaves them.
 pub fn Board.swap(edit self, a: Int, b: Int) {
   @occupants.swap(a, b)
-  @recount_links(a, b)
+  @recount_sections(a, b)
 }
 
-fn Board.recount_links(edit self, a: Int, b: Int) {
+fn Board.recount_sections(edit self, a: Int, b: Int) {
   if @part_in(a) == @part_in(b) { return }
   if @part_in(a) is some(part) { @count_links(part) }
   if @part_in(b) is some(part) { @count_links(part) }
+  @weigh_order()
 }
 
 pub fn Board.can_all_stand(self) -> Bool {
@@ -109,13 +119,13 @@ pub fn Board.places(self) -> Places {
 }
 
 pub fn Board.cost(self) -> Int {
-  var cost = @split_cost()
+  var cost = @sections_cost()
   for cell in 0..@cells.size { cost += @cell_cost(cell) }
   for row in 0..@risers.rows { cost += @gaps_cost(row) }
   cost
 }
 
-// The part of the cost that swapping these two cells could change, apart from `split_cost`.
+// The part of the cost that swapping these two cells could change, apart from `sections_cost`.
 fn Board.cost_around(self, a: Int, b: Int) -> Int {
   var cost = 0
   for cell in @cells[a].watchers { cost += @cell_cost(cell) }
@@ -127,7 +137,26 @@ fn Board.cost_around(self, a: Int, b: Int) -> Int {
   cost + @gaps_cost(row_a) + if row_a == row_b { 0 } else { @gaps_cost(row_b) }
 }
 
-pub fn Board.split_cost(self) -> Int { missing_link_cost * @links.sum() }
+// It's 0 just when no section is split, and any order that's needed is kept.
+pub fn Board.sections_cost(self) -> Int { missing_link_cost * @links.sum() + @disorder }
+
+// It costs more the further out of order they are, which tells the search which way to go.
+fn Board.weigh_order(edit self) {
+  if @order.is_empty() { return }
+  var sizes = [0; 4], totals = [0; 4]
+  for cell in 0..@cells.size {
+    part = Int(@part_in(cell) else continue)
+    sizes[part] += 1
+    totals[part] += @cells[cell].place.column
+  }
+
+  @disorder = @order.sum(pair => {
+    (left, right) = (Int(pair.0), Int(pair.1))
+    excess = totals[left] * sizes[right] - totals[right] * sizes[left]
+    if excess <= 0 { return 0 }
+    disorder_cost + disorder_cost * excess / (sizes[left] * sizes[right])
+  })
+}
 
 fn Board.count_links(edit self, part: Part) {
   if @is_mixed { return }

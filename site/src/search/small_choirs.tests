@@ -26,7 +26,12 @@ pub fn can_be_arranged(choir: Choir, places: Places, pins: Places) -> Bool {
   has_chart_where(choir, places, pins, _ => true)
 }
 
-pub fn has_chart_where(choir: Choir, places: Places, pins: Places, suits: fn(Chart) -> Bool) -> Bool {
+pub fn has_chart_where(
+  choir: Choir,
+  places: Places,
+  pins: Places,
+  suits: fn(Chart) -> Bool,
+) -> Bool {
   singer = choir.singers.get(places.size)
     else return checked(choir, places, pins) is some(chart) and suits(chart)
   choir.risers.places().any(place => {

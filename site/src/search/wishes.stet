@@ -9,6 +9,7 @@ import ../rules/told { Told }
 import ./outline { Patch, patches, usual_order }
 
 pub const missing_link_cost = 2500
+pub const disorder_cost = 600
 pub const gap_cost = 1000
 pub const gap_depth_cost = 130
 

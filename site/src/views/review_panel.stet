@@ -2,11 +2,12 @@
 import icons { Icon }
 import ../offers
 import ../rules/chart { Chart }
+import ../rules/order { is_in_order }
 import ../rules/review { gaps, unsupported }
 import ../rules/sight { blocked_views }
 import ../selection
 import ../state
-import ../words/notes { alone_note, blocked_note, offer_note }
+import ../words/notes { alone_note, blocked_note, offer_note, order_note }
 import ../work
 
 pub view ReviewPanel(chart: Chart) {
@@ -14,8 +15,13 @@ pub view ReviewPanel(chart: Chart) {
   live alone = unsupported(chart)
   live unsure = chart.spots.count(spot => spot.singer.confidence == :unsure)
   live gap_count = gaps(chart).size
+  live is_out_of_order = not (state.plan.has_own_chart() or is_in_order(chart))
+  live has_pins = chart.spots.any(spot => state.plan.usual.pins.has(spot.singer.id))
   live may_offer = offers.is_looking or offers.current is not none
-  live is_fine = @blocked.is_empty() and @alone.is_empty() and @gap_count == 0 and not @may_offer
+  live is_fine = @blocked.is_empty()
+    and @alone.is_empty()
+    and @gap_count == 0
+    and not (@is_out_of_order or @may_offer)
 
   <section class="card stack" aria-label="Review">
     <ul class="scores" aria-live="polite">
@@ -49,6 +55,9 @@ pub view ReviewPanel(chart: Chart) {
             {alone_note(chart, spot)}
           </button>
         </li>
+      }
+      if @is_out_of_order {
+        <li><Icon name={icons.arrow_left_right}/><span>{order_note(@has_pins)}</span></li>
       }
       if @gap_count > 0 {
         <li>

@@ -68,7 +68,7 @@ const nine = """
   """
 
 const all_fine: List<Text> = ["Nothing needs your attention."]
-const order_note = "The sections are out of order for this formation. Press Try again."
+const unpinned_order_note = "The sections are out of order for this formation. Press Try again."
 
 const pinned_order_note =
   "The sections are out of order for this formation. Unpin someone, and press Try again."
@@ -104,7 +104,7 @@ test "sections that a pin keeps out of order have a note, until she unpins and t
   finish(tab)
   expect cards(tab).has("Ed, Floor, place 1") and notes(tab) == [pinned_order_note]
   tab.click("Clear 1 pin")
-  expect notes(tab) == [order_note]
+  expect notes(tab) == [unpinned_order_note]
   tab.click("Try again")
   finish(tab)
   expect cards(tab) == first and notes(tab) == all_fine
@@ -112,6 +112,7 @@ test "sections that a pin keeps out of order have a note, until she unpins and t
   tab.type("Formation", "Mixed")
   finish(tab)
   for number in 1..=4 {
+    tab.click("Deselect")
     pin_at(tab, "Ed", "Floor, place {number}")
     expect notes(tab) == all_fine
     tab.click("Clear 1 pin")
@@ -145,7 +146,7 @@ test "the usual chart has the note just when its sections are out of order, and 
       for is_mirrored in [false, true] {
         plan.set_mirrored(is_mirrored)
         tab.store(:local, "plan", json.encode(plan))
-        expect notes(tab) == if is_due { [order_note] } else { all_fine }
+        expect notes(tab) == if is_due { [unpinned_order_note] } else { all_fine }
       }
 
       plan.set_away(1, true)

@@ -26,6 +26,11 @@ pub fn alone_note(chart: Chart, spot: Spot) -> Text {
   }
 }
 
+pub fn order_note(has_pins: Bool) -> Text {
+  "The sections are out of order for this formation. "
+    + if has_pins { "Unpin someone, and press Try again." } else { "Press Try again." }
+}
+
 // Singers know their neighbors better than the numbers of their places, so a move names those too.
 pub fn move_note(chart: Chart, move: Move) -> Text {
   place = move.spot.place
