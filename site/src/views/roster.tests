@@ -1,5 +1,5 @@
 import json
-import test_tabs { BrowserTab, css, open_tab, role }
+import test_tabs { BrowserTab, css, open_tab, role, wait }
 import ../helpers {
   cards, change_singer, finish, names_in_picture, open_with, paste_singers, plan_of, toasts, zak,
 }
@@ -296,4 +296,19 @@ test "new usual places aren't reported while a new choir is first being entered"
   finish(tab)
   expect toasts(tab).filter(text => not text.starts_with("Removed Ann."))
     == if is_entering { [] } else { ["1 other singer has a new usual place: Sue."] }
+}
+
+fn find(tab: BrowserTab, text: Str) -> List<Text> {
+  tab.type("Find a singer", text)
+  wait(1s)
+  tab.texts(css(".roster tbody strong")).sorted()
+}
+
+test "Find a singer goes by what the Steps and Height columns say" {
+  tab = open_tab("/")
+  tab.click("Singers")
+  for text in ["chair", "Needs a chair"] { expect find(tab, text) == ["Dot Fisher", "Edith Lowe"] }
+  expect find(tab, "Can climb").size == 30
+  expect find(tab, "No steps") == ["Ruth Becker", "Walter Boyd"]
+  expect find(tab, "157 cm") == ["Edith Lowe", "Teresa Silva"]
 }
