@@ -4,6 +4,7 @@ import ../helpers {
   cards, change_singer, finish, names_in_picture, open_with, paste_singers, plan_of, toasts, zak,
 }
 import ../plan/plan { Plan, read_plan }
+import ../rules/risers { Risers }
 
 with test_tabs
 
@@ -311,4 +312,33 @@ test "Find a singer goes by what the Steps and Height columns say" {
   expect find(tab, "Can climb").size == 30
   expect find(tab, "No steps") == ["Ruth Becker", "Walter Boyd"]
   expect find(tab, "157 cm") == ["Edith Lowe", "Teresa Silva"]
+}
+
+test "any cell's text finds every row that shows it, in either units" {
+  set_time_limit(120s)
+  var plan = plan_of(["Sue_ Seth? Ann! Tom", "Sal Amy? Abi Ben!"])
+  for singer in copy plan.choir.singers {
+    change_singer(edit plan, singer.name, it => it.height = 145 + 6 * it.id)
+  }
+
+  plan.set_away(5, true)
+  if each(false, true) { plan.set_risers(Risers { rows: 1, columns: 3 }) }
+  tab = open_with(plan)
+  for step in ["Singers", each("cm", "ft")] { tab.click(step) }
+  names = tab.texts(css(".roster tbody strong"))
+  headings = tab.texts(css(".roster thead th"))
+  cells = tab.texts(css(".roster tbody tr:has(strong) td"))
+  expect names.size == 8 and cells.size == 8 * headings.size
+  for text in Set.of(cells.filter(cell => not cell.is_blank())) {
+    found = find(tab, text)
+    for at, cell in cells {
+      if cell == text { expect found.has(names[at / headings.size]) }
+    }
+  }
+}
+
+test "a step's number isn't looked for in the heights" {
+  tab = open_with(plan_of(["Sue . Ann", ". Sal ."], formation: :mixed))
+  tab.click("Singers")
+  expect find(tab, "place 1") == ["Sal", "Sue"] and find(tab, "Floor 1") == ["Sue"]
 }
