@@ -5,6 +5,7 @@ import extra/data_table
 import ../rules/chart { Chart }
 import ../rules/singer { Confidence, Mobility, Part, Singer }
 import ../state
+import ../words/units { Units }
 import ./singer_form { EditSinger }
 
 data Entry {
@@ -15,6 +16,9 @@ data Entry {
   confidence: Confidence,
   mobility: Mobility,
   place: Text,
+  // The search reads these, since the columns sort by a number and a case.
+  height_text: Text,
+  mobility_text: Text,
 }
 
 pub Entry is fields.Fields
@@ -22,14 +26,14 @@ pub Entry is fields.Fields
 const columns = [
   data_table.column("name", "Name"),
   data_table.column("part", "Part"),
-  data_table.column("height", "Height", searchable: false),
+  data_table.column("height", "Height", searchable: false, also_shows: ["height_text"]),
   data_table.column("confidence", "Confidence"),
-  data_table.column("mobility", "Steps"),
+  data_table.column("mobility", "Steps", also_shows: ["mobility_text"]),
   data_table.column("place", "Place"),
   data_table.actions_column("Actions", width: 96),
 ]
 
-fn entries_of(singers: [Singer], chart: Chart?) -> List<Entry> {
+fn entries_of(singers: [Singer], chart: Chart?, units: Units, search: Str) -> List<Entry> {
   singers.map(singer => Entry {
     id: singer.id,
     name: singer.name,
@@ -39,20 +43,30 @@ fn entries_of(singers: [Singer], chart: Chart?) -> List<Entry> {
     mobility: singer.mobility,
     place: chart?.spot_of(singer.id)?.place.label()
       else if singer.is_away { "Away" } else { "No place yet" },
+    height_text: sought_height(units.height(singer.height), search),
+    mobility_text: singer.mobility.label,
   })
+}
+
+// A height is only found by its whole number, or "Step 1" would find everyone who's on any step.
+fn sought_height(shown: Str, search: Str) -> Text {
+  if search.contains(shown.cut(' ').0.cut('"').0) { shown } else { "" }
 }
 
 pub view Roster() {
   // The singer as they were when the form opened.
   var edited: Singer? = none
+  var query = data_table.Query {}
 
-  live entries = entries_of(state.asked_choir.singers, state.chart)
+  live entries = entries_of(state.asked_choir.singers, state.chart, state.units, @query.search)
   live table = data_table.table(
     @entries,
     entry => "{entry.id}",
     columns,
+    query: @query,
     default_sort: "part",
     is_paged: false,
+    on.query: @query = value,
   )
 
   <div class="row">

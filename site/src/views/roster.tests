@@ -342,3 +342,15 @@ test "a step's number isn't looked for in the heights" {
   tab.click("Singers")
   expect find(tab, "place 1") == ["Sal", "Sue"] and find(tab, "Floor 1") == ["Sue"]
 }
+
+test "the roster sorts by the height itself, and not by how it's written" {
+  var plan = plan_of(["Sue Ann Tom"])
+  for (name, height) in [("Sue", 178), ("Ann", 157)] {
+    change_singer(edit plan, name, it => it.height = height)
+  }
+
+  tab = open_with(plan)
+  for step in ["Singers", "ft"] { tab.click(step) }
+  tab.click(css(".roster th button", text: "Height"))
+  expect tab.texts(css(".roster tbody strong")) == ["Ann", "Tom", "Sue"]
+}
