@@ -135,12 +135,29 @@ fn Plan.usual_chart(self) -> Chart? {
 
 // Where the day's list starts from: the usual chart as the day began, or else the day's first.
 pub fn Plan.starting_places(self) -> Places? {
+  claim if result is some(places) {
+    every id, _ in places {
+      any singer in @choir.singers { singer.id == id }
+    }
+  }
+
+  // Until the roster changes, it's the usual chart.
+  claim if @day_start is none or not @has_own_chart() {
+    (result is not none) == @usual.is_chart_of(with_everyone(@choir))
+      and if result is some(places) {
+        every singer in @choir.singers { places.get(singer.id) == @usual.places.get(singer.id) }
+      }
+  }
+
   if @has_own_chart() and @day_start is some(places) { return places }
   @usual_chart()?.places()
 }
 
 // A change to the roster may change the usual chart, and the choir hasn't seen the new one.
 fn Plan.set_day_start_aside(edit self) {
+  claim identical(self, Plan { ..old self, day_start: @day_start })
+  claim if @has_own_chart() { identical(@day_start, old @starting_places()) }
+
   @day_start = if @has_own_chart() { @starting_places() } else { none }
 }
 
@@ -426,7 +443,7 @@ pub fn Plan.set_risers(edit self, risers: Risers) {
   }
 
   // If the whole choir is left with no chart, its places and pins wait for one.
-  claim if @usual_chart() is none { identical(@usual, old @usual) }
+  claim if not @usual.is_chart_of(with_everyone(@choir)) { identical(@usual, old @usual) }
 
   // They're the chart again as soon as they keep the rules, unless the formation has changed.
   claim if old @usual_chart() is none and (old @usual).is_chart_of(with_everyone(@choir)) {
@@ -471,7 +488,7 @@ pub fn Plan.set_formation(edit self, formation: Formation) {
 
   // If it leaves no chart, her last places wait with the formation that they were made for.
   spec made_for = old @usual.old_formation else old @choir.formation
-  claim if @usual_chart() is none {
+  claim if not @usual.is_chart_of(with_everyone(@choir)) {
     identical(@usual.places, old @usual.places)
       and identical(@usual.pins, old @usual.pins)
       and @usual.old_formation == if made_for == formation { none } else { made_for }
