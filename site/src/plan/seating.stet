@@ -5,7 +5,9 @@ import ../rules/mirror { mirrored }
 import ../rules/risers { Place, Risers }
 import ../rules/singer { Singer }
 import ../rules/told { Told }
-import ../search/arrange { adjust, arrange, checked, is_answer, nudge }
+import ../search/arrange {
+  adjust, arrange, checked, is_answer, most_places_for_long_searches, nudge,
+}
 import ../search/late { adjust_late, needs_no_moves }
 
 // The places outlast a change that leaves no room, so that they're still there once it's put right.
@@ -201,9 +203,6 @@ fn search(choir: Choir, before: Places, pins: Places, reach: Reach, seed: Int) -
     adjust(choir, before, pins, seed)
   }
 }
-
-// On the largest risers a long search takes seconds to fail, which is too slow for every pin.
-const most_places_for_long_searches = 50
 
 // For pins that can't all be kept. It mends the chart without them, and then puts back one at a
 // time those that this cost, so that an awkward pin doesn't take harmless ones with it.

@@ -5,7 +5,6 @@ import ../rules/chart { Chart, Places }
 import ../rules/choir { Choir }
 import ../rules/order { is_in_order }
 import ../rules/review { unsupported }
-import ../rules/risers { Place }
 import ../rules/sight { blocked_views }
 import ./anneal { Effort, Found, anneal }
 import ./board { Board }
@@ -25,8 +24,14 @@ fn retry_effort(attempt: Int) -> Effort {
   Effort { steps: 400, first_temperature: 700.0 * F64(attempt) }
 }
 
-// A fresh chart that's out of order gets these, until one of them puts it right.
-const ordering_efforts: List<Effort> = [full_effort, retry_effort(1), retry_effort(3)]
+// On the largest risers a long search takes seconds to fail, which is too slow to do many times.
+pub const most_places_for_long_searches = 50
+
+// A fresh chart that's out of order gets these, until one of them puts it right. The order is worth
+// a gap, but only if it can't be had without one. Large risers get just the first two.
+const ordering_tries: List<(Effort, Bool)> = [false, true].flat_map(allows_gaps => {
+  [full_effort, retry_effort(1), retry_effort(3)].map(effort => (effort, allows_gaps))
+})
 
 // An adjustment is the best of a few short searches, or if those all fail, of some hotter ones.
 // Hotter still would forget where everyone stood.
@@ -60,17 +65,15 @@ fn put_in_order(chart: Chart, pins: Places, seed: Int) -> Chart? {
   wishes = fresh_wishes(choir, patches(choir, usual_order(choir)))
   occupants = try first_occupants(choir, wishes, pins)
   var rng = random.new(seed)
-
-  // The order is worth a gap, but only if it can't be had without one.
-  for kept_gaps in [List<Place>(), choir.risers.places()] {
+  is_small = choir.risers.capacity() <= most_places_for_long_searches
+  for (effort, allows_gaps) in ordering_tries[..if is_small { ordering_tries.size } else { 2 }] {
+    kept_gaps = choir.risers.places().filter(_ => allows_gaps)
     board = Board(choir, wishes, occupants, kept_gaps: kept_gaps, needs_order: true)
-    for effort in ordering_efforts {
-      places = anneal(board, pins, effort, edit rng)?.places else continue
-      found = checked(choir, places, pins) else continue
-      if blocked_views(found).size <= blocked_views(chart).size
-          and unsupported(found).size <= unsupported(chart).size {
-        return found
-      }
+    places = anneal(board, pins, effort, edit rng)?.places else continue
+    found = checked(choir, places, pins) else continue
+    if blocked_views(found).size <= blocked_views(chart).size
+        and unsupported(found).size <= unsupported(chart).size {
+      return found
     }
   }
 
