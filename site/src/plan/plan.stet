@@ -1,4 +1,5 @@
-// The whole document: a choir, its usual seating, today's if it has its own, and the told chart.
+// The whole document: a choir, its usual seating, today's if it has its own, and the charts that
+// the day's lists start from.
 import json { Json }
 import ../rules/chart { Chart, Places }
 import ../rules/choir { Choir, Director, Formation }
@@ -701,7 +702,6 @@ pub fn Plan.remove(edit self, id: Int) {
   }
 
   claim @keeps_start_of(old self)
-
   claim if old @usual_before(id) is some(earlier) { identical(@usual, earlier) }
 
   was_here = @choir.singer(id)?.is_away == false
@@ -719,7 +719,8 @@ pub fn Plan.remove(edit self, id: Int) {
     @usual.refit(with_everyone(@choir), :close_gaps)
   }
 
-  @refit_today(:close_gaps, @told is not none and not was_here)
+  may_stay = @told is not none and not was_here
+  @refit_today(:close_gaps, may_stay)
 }
 
 // Once they've been told, a change that doesn't affect who can stand where today moves nobody
