@@ -752,6 +752,7 @@ fn Plan.refit_today(edit self, reach: Reach, may_stay: Bool) {
 fn Plan.adjust_today(edit self, reach: Reach, seed: Int = 1) {
   claim identical(self, Plan { ..old self, today: @today })
   claim every id, pin in @today.pins { (old @today.pins).get(id) == pin }
+  claim if @has_own_chart() { @keeps_pins_of(old self) }
   claim if @told is some(told) {
     every chart: Chart {
       if needs_no_moves(chart, told) and is_answer(chart, @choir, old @today.pins) {
