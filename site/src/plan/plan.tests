@@ -196,8 +196,7 @@ fn random_choir(edit rng: random.Rng) -> Choir {
   Choir { singers, risers, formation: Formation.all[rng.below(4)] }
 }
 
-test "whoever is away, the rest get a chart with no gaps" (seed: u32) {
-  set_time_limit(120s)
+fn check_no_gaps(seed: u32) {
   var rng = random.new(seed)
   var plan = Plan.of(random_choir(edit rng))
   for id in rng.sample(plan.choir.singers.map(singer => singer.id), 4) {
@@ -205,6 +204,13 @@ test "whoever is away, the rest get a chart with no gaps" (seed: u32) {
     expect gaps(plan.chart() else panic("no chart")) == []
   }
 }
+
+test "whoever is away, the rest get a chart with no gaps" (seed: u32) {
+  set_time_limit(120s)
+  check_no_gaps(seed)
+}
+
+test "a gap is closed even if that takes singers from three sections" { check_no_gaps(3100202572) }
 
 test "one absence doesn't rearrange the choir if it cuts a pinned singer off from their section" {
   var plan = Plan.of(sample_choir())
