@@ -4,7 +4,7 @@ import random
 import ../rules/chart { Chart, Places }
 import ../rules/choir { Choir }
 import ../rules/order { is_in_order }
-import ../rules/review { unsupported }
+import ../rules/review { gaps, unsupported }
 import ../rules/sight { blocked_views }
 import ./anneal { Effort, Found, anneal }
 import ./board { Board }
@@ -89,7 +89,17 @@ pub fn adjust(choir: Choir, before: Places, pins: Places, seed: Int) -> Chart? {
   found = search_near(choir, before, pins, quick_efforts, seed)
     else search_near(choir, before, pins, hot_efforts, seed)
     else try search_back(choir, before, pins, seed)
-  checked(choir, found.places, pins)
+  chart = try checked(choir, found.places, pins)
+
+  // With no pin to hold it open, a gap may only mean that the search settled too soon.
+  if pins.is_empty()
+      and not gaps(chart).is_empty()
+      and search_near(choir, before, pins, hot_efforts, seed) is some(other)
+      and other.cost < found.cost {
+    return checked(choir, other.places, pins) else chart
+  }
+
+  chart
 }
 
 // A quick adjustment, which gives up if there's none close by. It always finds a chart if `before`
