@@ -5,6 +5,7 @@ import ../helpers {
 }
 import ../plan/plan { Plan, read_plan }
 import ../rules/risers { Risers }
+import ../rules/singer { Part }
 
 with test_tabs
 
@@ -244,18 +245,18 @@ test "a visitor's moves are reported, and undone when he's removed, even after a
     == ["4 other singers have new usual places: June Park, Owen Price, Theo Grant and Henry Ward."]
 }
 
-// There are few of these, since each opens a page.
-type Member = Int where 3 <= it <= 4
-type NewPart = soprano | tenor
-type RosterChange = add(NewPart) | edit_as(Member, NewPart) | remove(Member)
+type RosterChange = add(Part) | edit_as(member: Int, part: Part) | remove(member: Int)
 
-test "whoever else gets a new usual place is counted and named" (
-  change: RosterChange,
-  is_sunday: Bool,
-) {
+test "whoever else gets a new usual place is counted and named" {
   set_time_limit(120s)
+  change: RosterChange = match each(0..3) {
+    0 => :add(each(Part.soprano, Part.tenor))
+    1 => :edit_as(each(3, 4), each(Part.soprano, Part.tenor))
+    else => :remove(each(3, 4))
+  }
+
   var before = plan_of(["Sue Sal Ann Tom .", "Sam Amy Abi Ben ."])
-  before.set_away(2, is_sunday)
+  before.set_away(2, each(false, true))
   tab = open_with(before)
   tab.click("Singers")
   var others = before.choir.singers.map(singer => (singer.id, singer.name))
