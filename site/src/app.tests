@@ -1,6 +1,7 @@
 import json
 import test_tabs { css, open_blank_tab, open_tab }
-import ./helpers { finish, open_with, plan_of }
+import ./helpers { finish, open_with }
+import ./plan/drawn_plans { plan_of }
 
 with test_tabs
 

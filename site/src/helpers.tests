@@ -1,24 +1,8 @@
 // Helpers for the tests of the page.
 import json
 import test_tabs { BrowserTab, css, open_blank_tab, role, wait }
+import ./plan/drawn_plans { change_singer, plan_of }
 import ./plan/plan { Plan }
-import ./plan/seating { Seating }
-import ./rules/choir { Formation }
-import ./rules/helpers { drawn }
-import ./rules/singer { Singer }
-
-// A plan whose singers stand as they're drawn. `drawn` explains the notation.
-pub fn plan_of(rows: [Str], formation: Formation = :side_by_side) -> Plan {
-  (choir, places) = drawn(rows, formation: formation)
-  Plan(choir, usual: Seating(places: places))
-}
-
-pub fn change_singer(edit plan: Plan, name: Str, change: fn(edit Singer)) {
-  var singer =
-    copy plan.choir.singers.first_where(it => it.name == name) else panic("no such singer")
-  change(edit singer)
-  plan.update(singer)
-}
 
 pub fn open_with(plan: Plan) -> BrowserTab {
   tab = open_blank_tab()

@@ -1,6 +1,7 @@
 import json
 import test_tabs { BrowserTab, css, open_tab, role, wait }
-import ./helpers { change_singer, finish, open_with, plan_of, toasts }
+import ./helpers { finish, open_with, toasts }
+import ./plan/drawn_plans { change_singer, plan_of }
 import ./plan/seating { Seating }
 import ./rules/risers { Place, Risers }
 import ./rules/singer { Part }

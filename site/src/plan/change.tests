@@ -1,13 +1,7 @@
-import ../rules/helpers { drawn }
-import ./seating { Seating }
-
-fn trio() -> Plan {
-  (choir, places) = drawn(["Sue Sal Sam"])
-  Plan(choir, usual: Seating(places: places))
-}
+import ./drawn_plans { plan_of }
 
 test "a change that's meant for someone who has left never reaches whoever got their id" {
-  var plan = trio()
+  var plan = plan_of(["Sue Sal Sam"])
   sal = copy plan.choir.singers[1]
   plan.remove(sal.id)
   plan.add([Singer { ..sal, name: "Sky" }], :if_needed)
@@ -24,7 +18,7 @@ test "a change that's meant for someone who has left never reaches whoever got t
 }
 
 test "a newer edit of a singer stops an edit or a removal, but not an absence" {
-  var plan = trio()
+  var plan = plan_of(["Sue Sal Sam"])
   sal = copy plan.choir.singers[1]
   plan.update(Singer { ..sal, mobility: :chair })
   expect outcome_of(:update(sal, Singer { ..sal, height: 150 }), plan) is :refused(_)
@@ -33,12 +27,14 @@ test "a newer edit of a singer stops an edit or a removal, but not an absence" {
 }
 
 test "a newcomer whose name has been taken meanwhile is refused" {
-  expect outcome_of(:add([trio().choir.singers[0]], :if_needed), trio())
+  plan = plan_of(["Sue Sal Sam"])
+  expect outcome_of(:add([plan.choir.singers[0]], :if_needed), plan)
     == :refused("That would give two singers the same name, so it wasn't done.")
 }
 
 test "the controls show the choir that the waiting changes will make" {
-  sal = copy trio().choir.singers[1]
+  plan = plan_of(["Sue Sal Sam"])
+  sal = copy plan.choir.singers[1]
   choices: List<Change> = [
     :try_again(1),
     :close_gaps,
@@ -58,13 +54,14 @@ test "the controls show the choir that the waiting changes will make" {
   ]
 
   changes = [each(choices), each(choices)]
-  :made(first) = outcome_of(changes[0], trio()) else panic("refused")
+  :made(first) = outcome_of(changes[0], plan) else panic("refused")
   if outcome_of(changes[1], first) is :made(second) {
-    expect expected_choir(trio().choir, changes) == second.choir
+    expect expected_choir(plan.choir, changes) == second.choir
   }
 }
 
 test "the controls show the switch as she left it, through the changes that wait with it" {
+  plan = plan_of(["Sue Sal Sam"])
   others: List<Change> = [
     :try_again(1),
     :set_formation(:mixed),
@@ -75,7 +72,7 @@ test "the controls show the switch as she left it, through the changes that wait
   ]
 
   changes = [Change.quick(:set_mirrored(true)), each(others)]
-  :made(first) = outcome_of(changes[0], trio()) else panic("refused")
+  :made(first) = outcome_of(changes[0], plan) else panic("refused")
   :made(second) = outcome_of(changes[1], first) else panic("refused")
-  expect expected_choir(trio().choir, changes) == second.choir
+  expect expected_choir(plan.choir, changes) == second.choir
 }

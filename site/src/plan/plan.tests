@@ -1,15 +1,11 @@
 import random
 import ../rules/chart { Places }
-import ../rules/helpers { drawn }
+import ../rules/helpers { drawn, rows_of }
 import ../rules/review { gaps, unsupported }
 import ../rules/sight { blocked_views }
 import ../rules/singer { Confidence, Mobility, Part }
+import ./drawn_plans { plan_of }
 import ./sample { sample_choir }
-
-fn plan_of(rows: [Str]) -> Plan {
-  (choir, places) = drawn(rows)
-  Plan(choir, usual: Seating(places: places))
-}
 
 fn movers(plan: Plan) -> List<Text> {
   (plan.moves() else panic("no moves")).map(
@@ -463,7 +459,7 @@ test "those who are here get the formation that was chosen while the whole choir
   plan.add([Singer { id: 0, name: "Sal", part: :soprano, height: 165 }], :if_needed)
   plan.set_formation(:low_in_middle)
   plan.set_away(id_of(plan, "Sal"), true)
-  expect rows_of(plan) == ["Sue Ben Tom Ann"]
+  expect rows_of(plan.chart()) == ["Sue Ben Tom Ann"]
 }
 
 test "going back from a formation for which no chart was found brings back her last one" {
@@ -473,14 +469,7 @@ test "going back from a formation for which no chart was found brings back her l
   var plan = Plan.from_stand_in(saved) else panic("unreadable")
   expect plan.chart() is none
   plan.set_formation(:side_by_side)
-  expect rows_of(plan) == ["Ben Ann Sue"]
-}
-
-// Each row from the floor up, in the notation of `drawn`.
-fn rows_of(plan: Plan) -> List<Text> {
-  chart = plan.chart() else panic("no chart")
-  words = plan.choir.risers.places().map(place => chart.spot_at(place)?.singer.name else ".")
-  words.chunks(plan.choir.risers.columns).map(row => row.join(" "))
+  expect rows_of(plan.chart()) == ["Ben Ann Sue"]
 }
 
 // The choir has been told to stand as it's drawn. Those in `away` weren't here, and have no usual
@@ -519,9 +508,9 @@ test "a late absence is closed up from where they were told to stand" {
   plan.move(1, Place { row: 0, column: 5 })
   plan.unpin(1)
   plan.tell()
-  expect rows_of(plan) == [". Sol Sam Sky Sia Sue"]
+  expect rows_of(plan.chart()) == [". Sol Sam Sky Sia Sue"]
   plan.set_away(5, true)
-  expect rows_of(plan) == [". Sol Sam Sky Sue ."]
+  expect rows_of(plan.chart()) == [". Sol Sam Sky Sue ."]
 }
 
 test "once they've been told, the day's chart and pins outlast the last absence" {
@@ -532,11 +521,11 @@ test "once they've been told, the day's chart and pins outlast the last absence"
   plan.set_away(2, false)
   plan.pin(2)
   plan.set_away(4, true)
-  expect rows_of(plan) == ["Sal Sue Sam ."]
+  expect rows_of(plan.chart()) == ["Sal Sue Sam ."]
     and plan.today.pins.keys() == [2]
     and plan.usual == usual
   plan.bring_everyone_back()
-  expect rows_of(plan) == ["Sue Sal Sam Sky"]
+  expect rows_of(plan.chart()) == ["Sue Sal Sam Sky"]
     and plan.seating().pins.is_empty()
     and plan.told is none
 }
@@ -559,7 +548,7 @@ test "an edit that needs a move is adjusted from the told chart, and so is takin
   plan.update(Singer { ..sky, mobility: :no_steps })
   expect plan.today.places[sky.id].row == 0 and plan.usual.places[sky.id].row == 0
   plan.update(sky)
-  expect rows_of(plan) == ["Sue Sal Sam", "Sky Sia Sol"]
+  expect rows_of(plan.chart()) == ["Sue Sal Sam", "Sky Sia Sol"]
 }
 
 test "a new name, or a change to someone who's away, moves nobody who has been told" {
@@ -569,7 +558,7 @@ test "a new name, or a change to someone who's away, moves nobody who has been t
   plan.update(Singer { id: 4, name: "Sia", part: :soprano, height: 150 })
   plan.update(Singer { id: id_of(plan, "Ann"), name: "Ann", part: :bass, height: 150 })
   plan.remove(id_of(plan, "Amy"))
-  expect rows_of(plan) == ["Sal Sue Sam Sia"]
+  expect rows_of(plan.chart()) == ["Sal Sue Sam Sia"]
 }
 
 test "the told places return exactly, even with a gap that could be closed" {
@@ -577,23 +566,23 @@ test "the told places return exactly, even with a gap that could be closed" {
   id = id_of(plan, each("Sue", "Amy", "Sky"))
   is_away = plan.choir.singer(id)?.is_away == true
   for mark in [not is_away, is_away] { plan.set_away(id, mark) }
-  expect rows_of(plan) == ["Sue Sal . Ann Amy Abi"]
+  expect rows_of(plan.chart()) == ["Sue Sal . Ann Amy Abi"]
   plan.try_again(each(1, 2))
-  expect rows_of(plan) == ["Sue Sal . Ann Amy Abi"]
+  expect rows_of(plan.chart()) == ["Sue Sal . Ann Amy Abi"]
 }
 
 test "a gap that they were told is left alone until she closes it up" {
   var plan = told_plan(["Sue . Ann Amy Abi"])
   plan.set_away(id_of(plan, "Abi"), true)
-  expect rows_of(plan) == ["Sue . Ann Amy ."]
+  expect rows_of(plan.chart()) == ["Sue . Ann Amy ."]
   plan.close_gaps()
-  expect rows_of(plan) == [". Sue Ann Amy ."]
+  expect rows_of(plan.chart()) == [". Sue Ann Amy ."]
 }
 
 test "the gap that's left by someone who's removed is closed" {
   var plan = told_plan(["Sue Sal Sam Sky"])
   plan.remove(id_of(plan, "Sam"))
-  expect rows_of(plan) == ["Sue Sal Sky ."]
+  expect rows_of(plan.chart()) == ["Sue Sal Sky ."]
 }
 
 test "a latecomer fills the gap that a late absence left, though their usual place is empty" {
@@ -602,16 +591,16 @@ test "a latecomer fills the gap that a late absence left, though their usual pla
   plan.tell()
   plan.set_away(4, true)
   plan.set_away(1, false)
-  expect rows_of(plan) == [". Sal Sam Sue Sia"]
+  expect rows_of(plan.chart()) == [". Sal Sam Sue Sia"]
 }
 
 test "a late absence that cuts off a pin takes it out, and moves as few as it then can" {
   var plan = told_plan(["Sue Sal Sam Ann"])
   for id in [1, 3] { plan.pin(id) }
   plan.set_away(2, true)
-  expect rows_of(plan) == [". Sue Sam Ann"] and plan.today.pins.keys() == [3]
+  expect rows_of(plan.chart()) == [". Sue Sam Ann"] and plan.today.pins.keys() == [3]
   plan.set_away(2, false)
-  expect rows_of(plan) == ["Sue Sal Sam Ann"]
+  expect rows_of(plan.chart()) == ["Sue Sal Sam Ann"]
 }
 
 test "once they've been told, Try again stays as near to the told chart" {
@@ -631,7 +620,7 @@ test "a move that needs others to shift shifts as few as it can from the told ch
   plan.move(id_of(plan, "Sal"), Place { row: 0, column: 2 })
   plan.unpin_all()
   plan.move(id_of(plan, "Amy"), Place { row: 0, column: 0 })
-  expect rows_of(plan)[0].starts_with("Amy Ann Sam Sky")
+  expect rows_of(plan.chart())[0].starts_with("Amy Ann Sam Sky")
 }
 
 test "following the list from the told chart gives the chart on show" (steps: List<Step>) {
@@ -768,7 +757,7 @@ test "mirroring keeps a section together that only touches across a shoulder" {
   var plan = plan_of([". Sue Ann", "Sal Amy ."])
   plan.pin(id_of(plan, "Sal"))
   plan.set_mirrored(true)
-  expect rows_of(plan) == ["Ann Sue .", ". Amy Sal"]
+  expect rows_of(plan.chart()) == ["Ann Sue .", ". Amy Sal"]
   expect plan.usual.pins.values() == [Place { row: 1, column: 2 }]
 }
 
@@ -806,8 +795,8 @@ test "whenever she may mirror, it reverses each row, and doing it twice changes 
       expect once == plan
     } else {
       expect once.usual.pins.keys() == plan.usual.pins.keys()
-      expect rows_of(once).map(row => row.words().list())
-        == rows_of(plan).map(row => row.words().list().reversed())
+      expect rows_of(once.chart()).map(row => row.words().list())
+        == rows_of(plan.chart()).map(row => row.words().list().reversed())
     }
   }
 }
@@ -816,7 +805,7 @@ test "a pin that was saved off the risers, for nobody in the choir, doesn't stop
   (choir, places) = drawn(["Sue Sal Ann"])
   pins = Places.of_pairs([(99, Place { row: 0, column: 19 })])
   plan = Plan(choir, usual: Seating(places: places, pins: pins))
-  expect rows_of(flipped(plan)) == ["Ann Sal Sue"] and flipped(flipped(plan)) == plan
+  expect rows_of(flipped(plan).chart()) == ["Ann Sal Sue"] and flipped(flipped(plan)) == plan
 }
 
 test "any one absence from the mirrored sample is closed up by at most four moves" {

@@ -1,25 +1,19 @@
 import random
-import ../rules/helpers { drawn }
+import ../rules/helpers { drawn, rows_of }
 import ../search/small_choirs { Entries, can_be_arranged, small_choir }
-
-fn names(choir: Choir, seating: Seating) -> List<Text> {
-  chart = Chart.of(choir, seating.places) else panic("no chart")
-  words = choir.risers.places().map(place => chart.spot_at(place)?.singer.name else ".")
-  words.chunks(choir.risers.columns).map(row => row.join(" "))
-}
 
 test "a move within a section swaps two singers, and pins the one who was moved" {
   (choir, places) = drawn(["Sue Sal Ann", "Sam . ."])
   var seating = Seating(places: places)
   seating.move(choir, 1, Place { row: 1, column: 0 })
-  expect names(choir, seating) == ["Sam Sal Ann", "Sue . ."] and seating.pins.keys() == [1]
+  expect rows_of(seating.chart(choir)) == ["Sam Sal Ann", "Sue . ."] and seating.pins.keys() == [1]
 }
 
 test "a move into another section brings along as few as it needs" {
   (choir, places) = drawn(["Sue Sal Ann Amy Tom"])
   var seating = Seating(places: places)
   seating.move(choir, 5, Place { row: 0, column: 2 })
-  expect names(choir, seating) == ["Sue Sal Tom Amy Ann"]
+  expect rows_of(seating.chart(choir)) == ["Sue Sal Tom Amy Ann"]
   seating.move(choir, 3, Place { row: 0, column: 0 })
   expect seating.places[3].column == 0
     and seating.places[4].column == 1
@@ -47,7 +41,7 @@ test "a pin on a step comes out when its singer can no longer climb" {
   var choir = copy before, seating = Seating(places: places, pins: places)
   choir.singers[2].mobility = :chair
   seating.refit(choir, :if_needed)
-  expect names(choir, seating) == ["Sue Sal Sam", ". . ."] and seating.pins.keys() == [1, 2]
+  expect rows_of(seating.chart(choir)) == ["Sue Sal Sam", ". . ."] and seating.pins.keys() == [1, 2]
 }
 
 test "a pin comes out if the section can't be joined up round it" {
@@ -63,7 +57,7 @@ test "an awkward pin doesn't cost her the harmless ones" {
   (choir, places) = drawn(["Ben Tom Sue Ann Sal"])
   var seating = Seating(places: places, pins: places.filter((id, _) => id != 4))
   seating.refit(choir, :afresh)
-  expect names(choir, seating)[0].starts_with("Ben Tom") and seating.pins.size == 3
+  expect rows_of(seating.chart(choir))[0].starts_with("Ben Tom") and seating.pins.size == 3
 }
 
 test "on small risers, a pin comes out only if no chart has it along with those that stay" (

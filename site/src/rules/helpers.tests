@@ -27,6 +27,13 @@ pub fn chart_of(rows: [Str], formation: Formation = :side_by_side) -> Chart? {
   Chart.of(choir, places)
 }
 
+// The other way round: each row of a chart, from the floor up.
+pub fn rows_of(found: Chart?) -> List<Text> {
+  chart = found else panic("no chart")
+  words = chart.choir.risers.places().map(place => chart.spot_at(place)?.singer.name else ".")
+  words.chunks(chart.choir.risers.columns).map(row => row.join(" "))
+}
+
 // A plain model of a formation's order, which goes by each section's average place number.
 pub fn stands_in_order(chart: Chart) -> Bool {
   lines: List<List<Part>> = match chart.choir.formation {

@@ -1,5 +1,6 @@
 import test_tabs { BrowserTab, css }
-import ../helpers { cards, finish, open_with, plan_of, tall_basses }
+import ../helpers { cards, finish, open_with, tall_basses }
+import ../plan/drawn_plans { plan_of }
 import ../rules/risers { Place }
 
 with test_tabs

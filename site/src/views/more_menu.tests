@@ -1,6 +1,7 @@
 import json
 import test_tabs { BrowserTab, css, open_tab }
-import ../helpers { cards, change_singer, choose, names_in_picture, open_with, plan_of }
+import ../helpers { cards, choose, names_in_picture, open_with }
+import ../plan/drawn_plans { change_singer, plan_of }
 import ../plan/plan { Plan }
 import ../rules/risers { Place }
 

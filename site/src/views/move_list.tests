@@ -1,28 +1,14 @@
 import json
 import test_tabs { BrowserTab, css, open_tab, role }
-import ../helpers {
-  cards, change_singer, finish, open_with, paste_singers, pinned_cards, plan_of, select, toasts,
-  zak,
-}
+import ../helpers { cards, finish, open_with, paste_singers, pinned_cards, select, toasts, zak }
+import ../plan/drawn_plans { change_singer, plan_of }
 import ../plan/plan { Plan, read_plan }
 import ../rules/risers { Place }
 
 with test_tabs
 
-const names = ["Ann", "Bea", "Cath", "Dee", "Eve", "Fay"]
-
-// Steady sopranos of 165 cm. Each is drawn as "S" and her place in `names`, counting from 0.
-fn sopranos(rows: [Str]) -> Plan {
-  var plan = plan_of(rows)
-  for singer in copy plan.choir.singers {
-    change_singer(edit plan, singer.name, it => it.name = names[singer.name[1] - '0'])
-  }
-
-  plan
-}
-
 fn open_row() -> BrowserTab {
-  tab = open_with(sopranos(["S0 S1 S2 S3 S4"]))
+  tab = open_with(plan_of(["S S S S S"], names: ["Ann", "Bea", "Cath", "Dee", "Eve"]))
   tab.click("Floor plan")
   tab
 }
@@ -145,7 +131,7 @@ test "a pinned latecomer goes to her pin, once its occupant has been sent on" {
 }
 
 test "one singer makes room on the floor for a latecomer who can't climb" {
-  var plan = sopranos(["S3 S0 S1", "S2 S4 S5"])
+  var plan = plan_of(["S S S", "S S S"], names: ["Dee", "Ann", "Bea", "Cath", "Eve", "Fay"])
   change_singer(edit plan, "Bea", it => it.mobility = :no_steps)
   plan.set_away(3, true)
   plan.move(4, Place { row: 0, column: 2 })

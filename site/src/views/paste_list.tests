@@ -1,5 +1,6 @@
 import test_tabs { css }
-import ../helpers { finish, names_in_picture, open_with, plan_of }
+import ../helpers { finish, names_in_picture, open_with }
+import ../plan/drawn_plans { plan_of }
 
 with test_tabs
 

@@ -1,5 +1,6 @@
 import test_tabs { BoundingBox, BrowserTab, css, open_tab, wait }
-import ../helpers { change_singer, finish, names_in_picture, open_with, plan_of }
+import ../helpers { finish, names_in_picture, open_with }
+import ../plan/drawn_plans { change_singer, plan_of }
 import ../plan/plan { Plan }
 import ../plan/sample { sample_choir }
 import ../rules/choir { Director }

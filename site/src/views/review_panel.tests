@@ -1,9 +1,7 @@
 import json
 import test_tabs { css, open_tab }
-import ../helpers {
-  cards, change_singer, finish, notes, open_with, paste_singers, pin_at, plan_of, scores,
-  tall_basses,
-}
+import ../helpers { cards, finish, notes, open_with, paste_singers, pin_at, scores, tall_basses }
+import ../plan/drawn_plans { change_singer, plan_of }
 import ../rules/choir { Formation }
 import ../rules/helpers as rule_helpers { stands_in_order }
 
@@ -89,12 +87,7 @@ test "a new choir's sections stand in the formation's order" {
 
 test "sections that a pin keeps out of order have a note, until she unpins and tries again" {
   set_time_limit(120s)
-  var plan = plan_of(["S A T B"])
-  for (drawn, name) in [("S", "Ann"), ("A", "Cath"), ("T", "Dan"), ("B", "Ed")] {
-    change_singer(edit plan, drawn, it => it.name = name)
-  }
-
-  tab = open_with(plan)
+  tab = open_with(plan_of(["S A T B"], names: ["Ann", "Cath", "Dan", "Ed"]))
   tab.click("Floor plan")
   first = cards(tab)
   expect notes(tab) == all_fine

@@ -1,7 +1,6 @@
 import test_tabs { BrowserTab, css, open_tab }
-import ../helpers {
-  cards, change_singer, finish, names_in_picture, notes, open_with, pin_at, plan_of, select,
-}
+import ../helpers { cards, finish, names_in_picture, notes, open_with, pin_at, select }
+import ../plan/drawn_plans { plan_of }
 
 with test_tabs
 
@@ -92,12 +91,7 @@ test "on Sunday, Try again looks for another adjustment, and leaves the usual ch
 }
 
 test "on Sunday, Close up closes a gap once the pin that kept it open is out" {
-  var plan = plan_of(["Sue Sal Sam"], formation: :mixed)
-  for (drawn, name) in [("Sue", "Ann"), ("Sal", "Bea"), ("Sam", "Cath")] {
-    change_singer(edit plan, drawn, it => it.name = name)
-  }
-
-  tab = open_with(plan)
+  tab = open_with(plan_of(["S S S"], formation: :mixed, names: ["Ann", "Bea", "Cath"]))
   tab.click("Floor plan")
   pin_at(tab, "Ann", "Floor, place 1")
   pin_at(tab, "Cath", "Floor, place 3")

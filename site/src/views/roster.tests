@@ -1,8 +1,7 @@
 import json
 import test_tabs { BrowserTab, css, open_tab, role, wait }
-import ../helpers {
-  cards, change_singer, finish, names_in_picture, open_with, paste_singers, plan_of, toasts, zak,
-}
+import ../helpers { cards, finish, names_in_picture, open_with, paste_singers, toasts, zak }
+import ../plan/drawn_plans { change_singer, plan_of }
 import ../plan/plan { Plan, read_plan }
 import ../rules/risers { Risers }
 import ../rules/singer { Part }

@@ -1,9 +1,10 @@
 import json
 import test_tabs { BrowserTab, css, open_tab }
 import ../helpers {
-  cards, change_singer, choose, finish, names_in_picture, open_with, paste_singers, pin_at,
-  pinned_cards, plan_of, scores, tall_basses, toasts,
+  cards, choose, finish, names_in_picture, open_with, paste_singers, pin_at, pinned_cards, scores,
+  tall_basses, toasts,
 }
+import ../plan/drawn_plans { plan_of }
 import ../plan/plan { Plan, read_plan }
 import ../plan/sample { sample_choir }
 import ../rules/chart { Chart }
@@ -133,11 +134,7 @@ test "each formation stands the parts as it says" {
 
 // Two sopranos, an alto, a tenor and a bass on one straight row, with Bea pinned.
 fn the_row() -> Plan {
-  var plan = plan_of(["S1 S2 A T B . ."])
-  for at, name in ["Ann", "Bea", "Cath", "Dan", "Ed"] {
-    change_singer(edit plan, copy plan.choir.singers[at].name, it => it.name = name)
-  }
-
+  var plan = plan_of(["S S A T B . ."], names: ["Ann", "Bea", "Cath", "Dan", "Ed"])
   plan.pin(2)
   plan
 }

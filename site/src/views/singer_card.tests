@@ -1,5 +1,6 @@
 import test_tabs { css, open_tab }
-import ../helpers { cards, change_singer, finish, open_with, plan_of, toasts }
+import ../helpers { cards, finish, open_with, toasts }
+import ../plan/drawn_plans { change_singer, plan_of }
 import ../plan/plan { Plan }
 import ../rules/choir { Director }
 
