@@ -2,7 +2,7 @@
 import json
 import test_tabs { BrowserTab, css, open_blank_tab, role, wait }
 import ./plan/drawn_plans { change_singer, plan_of }
-import ./plan/plan { Plan }
+import ./plan/plan { Plan, read_plan }
 
 pub fn open_with(plan: Plan) -> BrowserTab {
   tab = open_blank_tab()
@@ -11,14 +11,37 @@ pub fn open_with(plan: Plan) -> BrowserTab {
   tab
 }
 
+pub fn stored_plan(tab: BrowserTab) -> Plan {
+  read_plan(tab.stored(:local, "plan") else panic("unsaved")) else panic("unreadable")
+}
+
 // Waits for the searches that the page has begun, and any changes behind them.
 pub fn finish(tab: BrowserTab) {
   while tab.count(css(".work-bar")) > 0 { wait(10ms) }
 }
 
+// Takes each step once the one before is done.
+pub fn press(tab: BrowserTab, steps: [Str]) {
+  for step in steps {
+    tab.press_in(step, "enter")
+    finish(tab)
+  }
+}
+
+pub fn choose_formation(tab: BrowserTab, formation: Str) {
+  tab.type("Formation", formation)
+  finish(tab)
+}
+
 pub fn choose(tab: BrowserTab, item: Str) {
   tab.click("More")
   tab.click(role(:menuitem, item))
+}
+
+pub fn open_backup(tab: BrowserTab, body: [u8], file: Str = "choir.json") {
+  tab.add_file(file, "application/json", body)
+  choose(tab, "Open a backup")
+  tab.drop_files(css(".drop-zone"), [file])
 }
 
 // Adds the singers on these lines, and leaves the roster showing.

@@ -1,6 +1,6 @@
 import json
 import test_tabs { BrowserTab, css, open_tab, role, wait }
-import ./helpers { finish, open_with, toasts }
+import ./helpers { finish, open_with, stored_plan, toasts }
 import ./plan/drawn_plans { change_singer, plan_of }
 import ./plan/seating { Seating }
 import ./rules/risers { Place, Risers }
@@ -11,13 +11,9 @@ with test_tabs
 
 fn working(tab: BrowserTab) -> List<Text> { tab.texts(css(".work-bar p")) }
 
-fn stored(tab: BrowserTab) -> Plan {
-  read_plan(tab.stored(:local, "plan") else panic("unsaved")) else panic("unreadable")
-}
-
 // 114 singers in a mixed formation on six rows of 20, of whom 38 are pinned. The pins suit
 // sections, since a test sits through the whole of a search even if it's canceled.
-fn large_choir() -> Plan {
+fn large_plan() -> Plan {
   singers = List.filled_by(114, id => Singer {
     id,
     name: "Singer {id}",
@@ -32,19 +28,19 @@ fn large_choir() -> Plan {
 
 test "turning a large choir into sections says that it's working, and can be canceled" {
   set_time_limit(120s)
-  tab = open_with(large_choir())
+  tab = open_with(large_plan())
   before = tab.screen()
   tab.type("Formation", "Side by side")
   expect working(tab) == ["Working on changing the formation…"]
   tab.click("Cancel")
   expect tab.value("Formation") == "mixed" and working(tab) == []
   wait(2m)
-  expect tab.screen() == before and stored(tab) == large_choir()
+  expect tab.screen() == before and stored_plan(tab) == large_plan()
 }
 
 test "a singer who's renamed in another tab during that work keeps the new name" {
   set_time_limit(120s)
-  tab = open_with(large_choir())
+  tab = open_with(large_plan())
   other = open_tab("/")
   other.click("Singers")
   other.click("Edit Singer 0")
@@ -52,16 +48,17 @@ test "a singer who's renamed in another tab during that work keeps the new name"
   other.click("Save")
   wait(5ms)
   tab.type("Formation", "Side by side")
-  expect working(tab) != [] and stored(tab) == large_choir()
+  expect working(tab) != [] and stored_plan(tab) == large_plan()
   wait(1s)
-  expect stored(tab).choir.singers[0].name == "Zoe" and stored(tab).usual == large_choir().usual
+  expect stored_plan(tab).choir.singers[0].name == "Zoe"
+    and stored_plan(tab).usual == large_plan().usual
   expect tab.value("Formation") == "mixed" and working(tab) == []
   expect toasts(tab)
     == ["Another tab changed the choir, so this one stopped changing the formation."]
 }
 
 // It has a gap, a pin, and a note by which Sal can be selected.
-fn small_choir() -> Plan {
+fn small_plan() -> Plan {
   var small = plan_of(["Ann Sue Sal? . Sam", ". . . . ."], formation: :mixed)
   small.pin(2)
   small
@@ -118,7 +115,7 @@ fn cancel(tab: BrowserTab) { tab.press_in(css(".work-bar button"), "enter") }
 
 test "every search says that it's working, and Cancel leaves the plan, Undo and Redo as they were" {
   set_time_limit(5m)
-  tab = open_with(small_choir())
+  tab = open_with(small_plan())
   for step in ["Curved", "Undo"] { tab.click(step) }
   before = tab.screen()
   begin(tab, each(Search.all))
@@ -127,27 +124,28 @@ test "every search says that it's working, and Cancel leaves the plan, Undo and 
   expect working(tab) == [] and toasts(tab).count(it => it.starts_with("Canceled ")) == 1
   wait(20s)
   for screen in ["Sunday", "Arrange"] { tab.click(screen) }
-  expect tab.screen() == before and stored(tab) == small_choir()
+  expect tab.screen() == before and stored_plan(tab) == small_plan()
 }
 
 test "no search overwrites another tab's change, and each one is either made or reported" {
   set_time_limit(5m)
-  tab = open_with(small_choir())
+  tab = open_with(small_plan())
   search = each(Search.all)
   begin(tab, search)
-  var newer = small_choir()
+  var newer = small_plan()
   change_singer(edit newer, "Ann", it => it.name = "Zoe")
   tab.store(:local, "plan", json.encode(newer), is_heard: each(true, false))
   finish(tab)
   is_stopped = toasts(tab).any(it => it.starts_with("Another tab changed the choir"))
   expect is_stopped != (search is :away | :add | :paste | :rename | :remove)
-  expect stored(tab).choir.singers[0].name == "Zoe" and (stored(tab) == newer) == is_stopped
+  expect stored_plan(tab).choir.singers[0].name == "Zoe"
+    and (stored_plan(tab) == newer) == is_stopped
 }
 
-fn away(tab: BrowserTab) -> List<Text> { stored(tab).choir.away().map(singer => singer.name) }
+fn away(tab: BrowserTab) -> List<Text> { stored_plan(tab).choir.away().map(singer => singer.name) }
 
 test "a quick roll call loses no tap, and each is a step of Undo" {
-  tab = open_with(small_choir())
+  tab = open_with(small_plan())
   tab.click("Sunday")
   for step in ["Ann is away", "Everyone's back", "Sue is away", "Sam is away", "Sue is away"] {
     tab.click(step)
@@ -162,7 +160,7 @@ test "a quick roll call loses no tap, and each is a step of Undo" {
 }
 
 test "a double click on Cancel doesn't cost the next tap too" {
-  tab = open_with(small_choir())
+  tab = open_with(small_plan())
   for step in ["Sunday", "Ann is away", "Sam is away"] { tab.click(step) }
   tab.double_click("Cancel")
   finish(tab)
@@ -170,7 +168,7 @@ test "a double click on Cancel doesn't cost the next tap too" {
 }
 
 test "the card of someone who's marked away goes at once, and not in the middle of the roll call" {
-  tab = open_with(small_choir())
+  tab = open_with(small_plan())
   for step in ["Sunday", css(".notes .alone button")] { tab.click(step) }
   expect tab.count(css(".singer-card")) == 1
   tab.click("Sal? is away")
@@ -179,7 +177,7 @@ test "the card of someone who's marked away goes at once, and not in the middle 
 
 test "two tabs can take the roll at once, however their taps fall" {
   set_time_limit(120s)
-  tabs = [open_with(small_choir()), open_tab("/")]
+  tabs = [open_with(small_plan()), open_tab("/")]
   for tab in tabs { tab.click("Sunday") }
   pause = each(0ms, 3ms, 7ms, 12ms)
   for at, name in ["Ann", "Sue", "Sal?", "Sam"] {
@@ -192,24 +190,24 @@ test "two tabs can take the roll at once, however their taps fall" {
 }
 
 test "changes that wait behind a canceled one go ahead, and don't bring it back" {
-  tab = open_with(small_choir())
+  tab = open_with(small_plan())
   for step in ["More steps", "More places", "More places", "Curved"] { tab.click(step) }
   expect tab.texts(css("output")) == ["2", "7"] and tab.is_checked("Curved")
   cancel(tab)
   finish(tab)
-  expect stored(tab).choir.risers == Risers { rows: 2, columns: 7 }
+  expect stored_plan(tab).choir.risers == Risers { rows: 2, columns: 7 }
 }
 
 test "going back to the formation that she had, and then canceling, moves nobody" {
-  tab = open_with(small_choir())
+  tab = open_with(small_plan())
   for formation in ["Side by side", "Mixed"] { tab.type("Formation", formation) }
   cancel(tab)
   finish(tab)
-  expect stored(tab) == small_choir() and tab.is_disabled("Undo")
+  expect stored_plan(tab) == small_plan() and tab.is_disabled("Undo")
 }
 
 test "a slider that's held through a resize neither undoes it nor is lost" {
-  tab = open_with(small_choir())
+  tab = open_with(small_plan())
   slider = tab.bounding_box("Distance")
   tab.click("More places")
   tab.point_at("Distance", slider.width / 2.0, slider.height / 2.0)
@@ -220,24 +218,25 @@ test "a slider that's held through a resize neither undoes it nor is lost" {
   tab.pointer_up()
   expect tab.is_visible("8.0 m")
   finish(tab)
-  expect stored(tab).choir.director.distance == 800 and stored(tab).choir.risers.columns == 6
+  expect stored_plan(tab).choir.director.distance == 800
+    and stored_plan(tab).choir.risers.columns == 6
 }
 
 test "what can't wait its turn is disabled, or says why not" {
-  tab = open_with(small_choir())
+  tab = open_with(small_plan())
   for step in ["Curved", "Curved", "Undo", css(".notes .alone button"), "Try again"] {
     tab.click(step)
   }
 
   expect ["Undo", "Redo", "Pin here", "Clear 1 pin"].all(control => tab.is_disabled(control))
   tab.press(each("ctrl+z", "ctrl+shift+z"))
-  expect toasts(tab).size == 1 and stored(tab).choir.risers.is_curved
+  expect toasts(tab).size == 1 and stored_plan(tab).choir.risers.is_curved
   cancel(tab)
   expect ["Undo", "Redo", "Pin here", "Clear 1 pin"].all(control => tab.is_enabled(control))
 }
 
 test "canceling gives back what she typed about new singers" {
-  tab = open_with(small_choir())
+  tab = open_with(small_plan())
   begin(tab, :add)
   begin(tab, :paste)
   expect tab.value(css("[name=name]")) == ""
@@ -252,12 +251,12 @@ test "work on a choir doesn't reach the one that replaces it" {
   tab.click("Fewer places")
   tab.click("Start your own")
   wait(1s)
-  expect stored(tab).choir.singers == [] and stored(tab).choir.risers.columns == 10
+  expect stored_plan(tab).choir.singers == [] and stored_plan(tab).choir.risers.columns == 10
   expect toasts(tab) == ["The choir was replaced, so the page stopped resizing the risers."]
 }
 
 test "the browser asks before a reload, but only while a change is unfinished" {
-  tab = open_with(small_choir())
+  tab = open_with(small_plan())
   tab.click("Try again")
   is_finished = each(true, false)
   if is_finished { finish(tab) }

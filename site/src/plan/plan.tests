@@ -178,7 +178,7 @@ test "someone who leaves takes their pin along, and their gap is closed from the
 }
 
 // Choirs other than the sample: 8 to 31 singers, on risers with little room to spare.
-fn random_choir(edit rng: random.Rng) -> Choir {
+fn crowded_choir(edit rng: random.Rng) -> Choir {
   risers = Risers { rows: 2 + rng.below(3), columns: 5 + rng.below(4) }
   singers = List.filled_by(risers.capacity() - 1 - rng.below(2), id => Singer {
     id,
@@ -194,7 +194,7 @@ fn random_choir(edit rng: random.Rng) -> Choir {
 
 fn check_no_gaps(seed: u32) {
   var rng = random.new(seed)
-  var plan = Plan.of(random_choir(edit rng))
+  var plan = Plan.of(crowded_choir(edit rng))
   for id in rng.sample(plan.choir.singers.map(singer => singer.id), 4) {
     plan.set_away(id, true)
     expect gaps(plan.chart() else panic("no chart")) == []
@@ -774,7 +774,7 @@ test "a mirrored chart has the same faults, if she stands at the matching spot" 
 ) {
   set_time_limit(120s)
   var rng = random.new(seed)
-  var plan = Plan.of(random_choir(edit rng))
+  var plan = Plan.of(crowded_choir(edit rng))
   plan.set_director(director)
   var other = flipped(plan)
   other.set_director(Director { ..director, across: -director.across })

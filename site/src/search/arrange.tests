@@ -151,7 +151,7 @@ test "the order doesn't cost an unsure singer her strong neighbor" {
 }
 
 // 6 to 36 singers in sections, on risers of the usual size.
-fn random_choir(edit rng: random.Rng) -> Choir {
+fn choir_in_sections(edit rng: random.Rng) -> Choir {
   singers = List.filled_by(6 + rng.below(31), id => Singer {
     id,
     name: "Singer",
@@ -168,7 +168,7 @@ fn random_choir(edit rng: random.Rng) -> Choir {
 test "on the usual risers, sixty choirs with no pins all stand in order, with no gaps" {
   set_time_limit(120s)
   var rng = random.new(1)
-  charts = List.filled_by(60, seed => fresh(random_choir(edit rng), seed: seed))
+  charts = List.filled_by(60, seed => fresh(choir_in_sections(edit rng), seed: seed))
   expect charts.count(chart => not stands_in_order(chart)) == 0
   expect charts.all(chart => gaps(chart) == [])
 }

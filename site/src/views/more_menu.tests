@@ -1,6 +1,6 @@
 import json
 import test_tabs { BrowserTab, css, open_tab }
-import ../helpers { cards, choose, names_in_picture, open_with }
+import ../helpers { cards, choose, names_in_picture, open_backup, open_with }
 import ../plan/drawn_plans { change_singer, plan_of }
 import ../plan/plan { Plan }
 import ../rules/risers { Place }
@@ -14,9 +14,7 @@ test "a backup opens on another device, with its places and pins" {
   choose(tab, "Save a backup")
 
   phone = open_tab("/", browser: "phone")
-  phone.add_file("choir.json", "application/json", tab.downloads()[0].body)
-  choose(phone, "Open a backup")
-  phone.drop_files(css(".drop-zone"), ["choir.json"])
+  open_backup(phone, tab.downloads()[0].body)
   phone.click("Floor plan")
   tab.click("Floor plan")
   expect cards(phone) == cards(tab) and phone.is_visible("Clear 1 pin")
@@ -24,9 +22,7 @@ test "a backup opens on another device, with its places and pins" {
 
 test "a file that isn't a backup replaces nothing" {
   tab = open_with(plan_of(["Sue Sal Ann"]))
-  tab.add_file("other.json", "application/json", each(`{"title": "Hymns"}`, "Sue, soprano").bytes)
-  choose(tab, "Open a backup")
-  tab.drop_files(css(".drop-zone"), ["other.json"])
+  open_backup(tab, each(`{"title": "Hymns"}`, "Sue, soprano").bytes, file: "other.json")
   expect tab.is_visible("That file isn't a backup from this page.")
   tab.click("Cancel")
   expect names_in_picture(tab) == ["Ann", "Sal", "Sue"]
@@ -35,9 +31,7 @@ test "a file that isn't a backup replaces nothing" {
 test "a backup with one name twice, or a blank one, replaces nothing" {
   tab = open_with(plan_of(["Sue Sal Ann"]))
   backup = json.encode(plan_of(["Tom Tim Ben"])).replace("Tim", each("Tom", ""))
-  tab.add_file("choir.json", "application/json", backup.bytes)
-  choose(tab, "Open a backup")
-  tab.drop_files(css(".drop-zone"), ["choir.json"])
+  open_backup(tab, backup.bytes)
   expect tab.is_visible("That file isn't a backup from this page.")
   tab.click("Cancel")
   expect names_in_picture(tab) == ["Ann", "Sal", "Sue"]

@@ -1,24 +1,18 @@
 import json
-import test_tabs { BrowserTab, css, open_tab, role }
-import ../helpers { cards, finish, open_with, paste_singers, pinned_cards, select, toasts, zak }
+import test_tabs { BrowserTab, css, open_tab }
+import ../helpers {
+  cards, choose, finish, open_backup, open_with, paste_singers, pinned_cards, press, select,
+  stored_plan, toasts, zak,
+}
 import ../plan/drawn_plans { change_singer, plan_of }
-import ../plan/plan { Plan, read_plan }
 import ../rules/risers { Place }
 
 with test_tabs
 
-fn open_row() -> BrowserTab {
+fn open_five_sopranos() -> BrowserTab {
   tab = open_with(plan_of(["S S S S S"], names: ["Ann", "Bea", "Cath", "Dee", "Eve"]))
   tab.click("Floor plan")
   tab
-}
-
-// Takes each step once the one before is done.
-fn press(tab: BrowserTab, steps: [Str]) {
-  for step in steps {
-    tab.press_in(step, "enter")
-    finish(tab)
-  }
 }
 
 const tell = "I've told them"
@@ -72,7 +66,7 @@ test "on the sample, a late absence moves few, and a latecomer nobody" {
 const eve_moves = "Eve moves to Floor, place 4, next to Cath."
 
 test "what's new is listed, drawn and copied, while the full list is a tap away and is printed" {
-  tab = open_row()
+  tab = open_five_sopranos()
   tell_without_bea(tab)
   press(tab, ["Dee is away"])
   expect late_list(tab) == [eve_moves]
@@ -97,7 +91,7 @@ test "what's new is listed, drawn and copied, while the full list is a tap away 
 }
 
 test "the last latecomer doesn't end the day, and End the day can be undone" {
-  tab = open_row()
+  tab = open_five_sopranos()
   tell_without_bea(tab)
   press(tab, ["Bea is away"])
   joins: List<Text> = ["Bea joins at Floor, place 1, next to Ann."]
@@ -119,7 +113,7 @@ test "the last latecomer doesn't end the day, and End the day can be undone" {
 }
 
 test "a pinned latecomer goes to her pin, once its occupant has been sent on" {
-  tab = open_row()
+  tab = open_five_sopranos()
   select(tab, "Bea")
   tab.click("Pin here")
   tell_without_bea(tab)
@@ -148,7 +142,7 @@ test "one singer makes room on the floor for a latecomer who can't climb" {
 }
 
 test "a singer who's added that day is a latecomer, even in the place of one who was removed" {
-  tab = open_row()
+  tab = open_five_sopranos()
   tell_without_bea(tab)
   tab.click("Singers")
   press(tab, ["Remove Dee"])
@@ -161,7 +155,7 @@ test "a singer who's added that day is a latecomer, even in the place of one who
 }
 
 test "a latecomer for whom there's no room costs nobody their told place" {
-  tab = open_row()
+  tab = open_five_sopranos()
   press(tab, ["Fewer places"])
   tell_without_bea(tab)
   told = cards(tab)
@@ -171,20 +165,9 @@ test "a latecomer for whom there's no room costs nobody their told place" {
   expect told.size == 4 and cards(tab) == told and late_list(tab) == []
 }
 
-fn choose(tab: BrowserTab, item: Str) {
-  tab.click("More")
-  tab.click(role(:menuitem, item))
-}
-
-fn open_backup(tab: BrowserTab, backup: [u8]) {
-  tab.add_file("choir.json", "application/json", backup)
-  choose(tab, "Open a backup")
-  tab.drop_files(css(".drop-zone"), ["choir.json"])
-}
-
 test "other risers or another formation forget the told chart, and Undo or a backup restores it" {
   set_time_limit(120s)
-  tab = open_row()
+  tab = open_five_sopranos()
   tell_without_bea(tab)
   press(tab, ["Dee is away"])
   choose(tab, "Save a backup")
@@ -207,14 +190,14 @@ test "other risers or another formation forget the told chart, and Undo or a bac
 const earlier_backup = `{"choir":{"singers":[{"id":1,"name":"Ann","part":"soprano","height":165,"confidence":"steady","mobility":"climbs","is_away":false},{"id":2,"name":"Bea","part":"soprano","height":165,"confidence":"steady","mobility":"climbs","is_away":true}],"risers":{"rows":1,"columns":3,"rise":20,"is_curved":false},"director":{"across":0,"distance":320,"podium":0,"height":165},"formation":"side_by_side"},"usual":{"places":[[1,{"row":0,"column":0}],[2,{"row":0,"column":1}]],"pins":[]},"today":{"places":[[1,{"row":0,"column":0}]],"pins":[]}}`
 
 test "a backup from an earlier release opens with nobody told" {
-  tab = open_row()
+  tab = open_five_sopranos()
   tell_without_bea(tab)
   open_backup(tab, earlier_backup.bytes)
   expect tab.texts(css(".moves h2")) == ["Nobody has to move"] and tab.is_visible("Everyone's back")
 }
 
 test "the curve, the steps' height and where she stands don't forget the told chart" {
-  tab = open_row()
+  tab = open_five_sopranos()
   tell_without_bea(tab)
   for step in ["Arrange", "Curved"] { tab.click(step) }
   for (slider, amount) in [("Step height", "30"), ("Distance", "500")] { tab.type(slider, amount) }
@@ -222,13 +205,13 @@ test "the curve, the steps' height and where she stands don't forget the told ch
 }
 
 test "she can't record a chart that she hasn't seen, whether it's on its way or another tab's" {
-  tab = open_row()
+  tab = open_five_sopranos()
   tell_without_bea(tab)
   tab.click("Dee is away")
   expect tab.is_disabled(tell)
   finish(tab)
 
-  var newer = read_plan(tab.stored(:local, "plan") else "") else panic("unreadable")
+  var newer = stored_plan(tab)
   newer.set_away(3, true)
   tab.store(:local, "plan", json.encode(newer), is_heard: false)
   press(tab, [tell])

@@ -1,8 +1,9 @@
 import json
 import test_tabs { BrowserTab, css, open_tab, role, wait }
-import ../helpers { cards, finish, names_in_picture, open_with, paste_singers, toasts, zak }
+import ../helpers {
+  cards, finish, names_in_picture, open_with, paste_singers, stored_plan, toasts, zak,
+}
 import ../plan/drawn_plans { change_singer, plan_of }
-import ../plan/plan { Plan, read_plan }
 import ../rules/risers { Risers }
 import ../rules/singer { Part }
 
@@ -271,7 +272,7 @@ test "whoever else gets a new usual place is counted and named" {
   }
 
   finish(tab)
-  after = read_plan(tab.stored(:local, "plan") else "") else panic("unreadable")
+  after = stored_plan(tab)
   moved = others.filter(it => after.usual.places[it.0] != before.usual.places[it.0])
   said = toasts(tab).filter(text => text.contains("usual place"))
   expect said.size == min(moved.size, 1)

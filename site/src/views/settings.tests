@@ -1,13 +1,12 @@
 import json
 import test_tabs { BrowserTab, css, open_tab }
 import ../helpers {
-  cards, choose, finish, names_in_picture, open_with, paste_singers, pin_at, pinned_cards, scores,
-  tall_basses, toasts,
+  cards, choose, choose_formation, finish, names_in_picture, open_backup, open_with, paste_singers,
+  pin_at, pinned_cards, press, scores, stored_plan, tall_basses, toasts,
 }
 import ../plan/drawn_plans { plan_of }
-import ../plan/plan { Plan, read_plan }
+import ../plan/plan { Plan }
 import ../plan/sample { sample_choir }
-import ../rules/chart { Chart }
 import ../rules/choir { Director }
 import ../rules/singer { Part }
 
@@ -133,14 +132,14 @@ test "each formation stands the parts as it says" {
 }
 
 // Two sopranos, an alto, a tenor and a bass on one straight row, with Bea pinned.
-fn the_row() -> Plan {
+fn pinned_row() -> Plan {
   var plan = plan_of(["S S A T B . ."], names: ["Ann", "Bea", "Cath", "Dan", "Ed"])
   plan.pin(2)
   plan
 }
 
-fn open_row() -> BrowserTab {
-  tab = open_with(the_row())
+fn open_pinned_row() -> BrowserTab {
+  tab = open_with(pinned_row())
   tab.click("Floor plan")
   tab
 }
@@ -160,7 +159,7 @@ fn hindrance(tab: BrowserTab) -> Text? {
 }
 
 test "Mirrored turns the row round with its pin, leaves her where she is, and is one step to undo" {
-  tab = open_row()
+  tab = open_pinned_row()
   tab.type("Left or right", "-200")
   tab.press("tab")
   tab.click("Mirrored")
@@ -217,7 +216,7 @@ test "while it's mirrored, whatever arranges everyone afresh starts from her rig
 }
 
 test "a Sunday starts from the mirrored chart, and disables the switch until the day ends" {
-  tab = open_row()
+  tab = open_pinned_row()
   for step in ["Mirrored", "Sunday", "Ed is away", "Arrange"] { tab.click(step) }
   finish(tab)
   expect row_of(tab) == "Ann 7, Bea 6, Cath 5, Dan 4"
@@ -244,24 +243,18 @@ test "with no chart the switch is disabled, and the mirrored chart comes back wi
   expect hindrance(tab) is none and tab.is_checked("Mirrored")
 }
 
-fn open_backup(tab: BrowserTab, name: Str, body: [u8]) {
-  tab.add_file(name, "application/json", body)
-  choose(tab, "Open a backup")
-  tab.drop_files(css(".drop-zone"), [name])
-}
-
 test "a backup keeps the switch, and the sample and an older backup open with it off" {
-  tab = open_row()
+  tab = open_pinned_row()
   tab.click("Mirrored")
   choose(tab, "Save a backup")
   choose(tab, "Load the sample choir")
   tab.click("Replace")
   expect cards(tab).size == 34 and not tab.is_checked("Mirrored")
-  open_backup(tab, "new.json", tab.downloads()[0].body)
+  open_backup(tab, tab.downloads()[0].body, file: "new.json")
   expect tab.is_checked("Mirrored") and row_of(tab) == mirrored_row and pinned_cards(tab) == ["Bea"]
-  older = json.encode(the_row()).replace(`,"is_mirrored":false`, "")
+  older = json.encode(pinned_row()).replace(`,"is_mirrored":false`, "")
   expect not older.contains("mirrored")
-  open_backup(tab, "old.json", older.bytes)
+  open_backup(tab, older.bytes, file: "old.json")
   expect not tab.is_checked("Mirrored") and row_of(tab) == usual_row
 }
 
@@ -290,9 +283,9 @@ test "if there's no chart by the switch's turn, nothing is mirrored, and she's t
 }
 
 test "a waiting switch is stopped if another tab changes the choir" {
-  tab = open_row()
+  tab = open_pinned_row()
   for step in ["Try again", "Mirrored"] { tab.click(step) }
-  var newer = the_row()
+  var newer = pinned_row()
   newer.unpin_all()
   tab.store(:local, "plan", json.encode(newer))
   finish(tab)
@@ -300,35 +293,22 @@ test "a waiting switch is stopped if another tab changes the choir" {
   expect toasts(tab).size == 1 and toasts(tab)[0].ends_with("and mirroring the chart.")
 }
 
-fn press(tab: BrowserTab, button: Str) {
-  tab.press_in(button, "enter")
-  finish(tab)
-}
-
-fn choose_formation(tab: BrowserTab, formation: Str) {
-  tab.type("Formation", formation)
-  finish(tab)
-}
-
-fn shown_chart(tab: BrowserTab) -> Chart {
-  read_plan(tab.stored(:local, "plan") else "")?.chart() else panic("no chart")
-}
-
 test "a formation that's chosen while there's no chart is applied, even after a reload" {
   set_time_limit(120s)
   tab = open_tab("/")
   tab.click("Floor plan")
   pin_at(tab, "Edith Lowe", "Floor, place 2")
-  press(tab, "Fewer steps")
+  press(tab, ["Fewer steps"])
   choose_formation(tab, "High voices in front")
   tab.reload()
-  press(tab, "More steps")
+  press(tab, ["More steps"])
   tab.click("Floor plan")
   expect pinned_cards(tab) == ["Edith"] and cards(tab).has("Edith Lowe, Floor, place 2")
 
   // Side by side, their average rows are only about half a row apart.
+  chart = stored_plan(tab).chart() else panic("no chart")
   [high, low] = [true, false].map(is_high => {
-    spots = shown_chart(tab).spots.filter(it => (it.singer.part is :soprano | :alto) == is_high)
+    spots = chart.spots.filter(it => (it.singer.part is :soprano | :alto) == is_high)
     100 * spots.sum(spot => spot.place.row) / spots.size
   }) else panic("not two")
 
@@ -339,27 +319,27 @@ test "her last chart returns if she has gone back to its formation" {
   set_time_limit(120s)
   tab = open_tab("/")
   tab.click("Floor plan")
-  if each(true, false) { press(tab, "Try again") }
+  if each(true, false) { press(tab, ["Try again"]) }
   before = cards(tab)
-  press(tab, "Fewer steps")
+  press(tab, ["Fewer steps"])
   for formation in ["Mixed", "Side by side"] { choose_formation(tab, formation) }
-  press(tab, "More steps")
+  press(tab, ["More steps"])
   expect cards(tab) == before
 }
 
 test "removing a surplus singer applies the formation that was chosen meanwhile" {
   set_time_limit(120s)
   tab = open_tab("/")
-  press(tab, "Fewer places")
+  press(tab, ["Fewer places"])
   for lines in ["Amy, alto, 160\nTim, tenor, 175", "Bob, bass, 180"] { paste_singers(tab, lines) }
   tab.click("Arrange")
   expect tab.is_visible("There are 37 singers, but only 36 places.")
   choose_formation(tab, "Mixed")
   tab.click("Singers")
-  press(tab, "Remove Bob")
+  press(tab, ["Remove Bob"])
 
   // Neighbors share a part only to help one of the ten who are unsure.
-  spots = shown_chart(tab).spots
+  spots = stored_plan(tab).chart()?.spots else panic("no chart")
   pairs = spots.sum(
     a => spots.count(b => a.singer.part == b.singer.part and a.place.is_beside(b.place))
   ) / 2
