@@ -60,6 +60,7 @@ pub fn names_in_picture(tab: BrowserTab) -> List<Text> {
 
 pub fn notes(tab: BrowserTab) -> List<Text> { tab.texts(css(".notes li")) }
 
+// The newest comes first.
 pub fn toasts(tab: BrowserTab) -> List<Text> {
   tab.texts(css(".toast")).map(text => text.replace(" ×", ""))
 }
@@ -74,10 +75,15 @@ pub fn cards(tab: BrowserTab) -> List<Text> {
   })
 }
 
-// These three need the floor plan to be showing.
+// These four need the floor plan to be showing.
 
 pub fn select(tab: BrowserTab, name: Str) {
   tab.press_in(css(".place-card[aria-label^='{name},']"), "enter")
+}
+
+pub fn pin_here(tab: BrowserTab, name: Str) {
+  select(tab, name)
+  tab.click("Pin here")
 }
 
 // Pins a singer at a place such as "Step 1, place 2", and moves them there if need be.

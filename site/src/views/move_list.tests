@@ -1,10 +1,11 @@
 import json
 import test_tabs { BrowserTab, css, open_tab }
 import ../helpers {
-  cards, choose, finish, open_backup, open_with, paste_singers, pinned_cards, press, select,
-  stored_plan, toasts, zak,
+  cards, choose, choose_formation, finish, open_backup, open_with, paste_singers, pin_here,
+  pinned_cards, press, stored_plan, toasts, zak,
 }
 import ../plan/drawn_plans { change_singer, plan_of }
+import ../rules/helpers as rule_helpers { rows_of }
 import ../rules/risers { Place }
 
 with test_tabs
@@ -97,8 +98,7 @@ test "the last latecomer doesn't end the day, and End the day can be undone" {
   joins: List<Text> = ["Bea joins at Floor, place 1, next to Ann."]
   expect floor(tab) == "Bea Ann Cath Dee Eve" and late_list(tab) == joins
   expect tab.is_visible("5 here, 0 away") and not tab.is_visible("Everyone's back")
-  select(tab, "Cath")
-  tab.click("Pin here")
+  pin_here(tab, "Cath")
   if each(true, false) {
     tab.click("Arrange")
     expect tab.has_text(css("body"), "moves and pins are for today only")
@@ -114,8 +114,7 @@ test "the last latecomer doesn't end the day, and End the day can be undone" {
 
 test "a pinned latecomer goes to her pin, once its occupant has been sent on" {
   tab = open_five_sopranos()
-  select(tab, "Bea")
-  tab.click("Pin here")
+  pin_here(tab, "Bea")
   tell_without_bea(tab)
   press(tab, ["Bea is away"])
   expect late_list(tab) == [
@@ -292,4 +291,59 @@ test "whoever fills a removed singer's place is listed, but only on that day" {
   press(tab, ["Carl Jensen is away"])
   expect smaller.size == 33
   expect not list_from(tab, smaller).any(line => line.contains(" moves to {place},"))
+}
+
+// Each row from the floor up, by first names.
+fn first_names(tab: BrowserTab) -> List<Text> {
+  var rows = rows_of(stored_plan(tab).chart())
+  for singer in stored_plan(tab).choir.singers {
+    rows = rows.map(row => row.replace(singer.name, singer.name.cut(' ').0))
+  }
+
+  rows
+}
+
+test "with the low voices in the middle, the sample has just these places and moves on Sunday" {
+  set_time_limit(120s)
+  tab = open_tab("/")
+  choose_formation(tab, "Low voices in the middle")
+  expect first_names(tab) == [
+    ". Mei Edith Beth Walter June Ruth Dot Teresa Wendy",
+    "Sofia Lucy Priya Hannah Victor Ray Pat Leah Olive .",
+    ". Joy Grace Henry Sam Theo Daniel Mateo Ingrid .",
+    ". Nora Clara Carl Anders Owen Isaac Fran Amara .",
+  ]
+
+  tab.click("Sunday")
+  press(tab, ["Grace Okafor is away", "Olive Hart is away", "Sam Mensah is away"])
+  expect tab.texts(css(".moves li")).map(line => "{line.cut(' ').0}")
+    == ["Clara", "Hannah", "Nora", "Henry", "Carl"]
+
+  isaac_moves = "Isaac Bell moves to Step 2, place 7, between Theo and Mateo."
+  press(tab, [tell, "Daniel Kim is away"])
+  expect late_list(tab)
+    == [isaac_moves, "Amara Diallo moves to Step 3, place 7, between Owen and Fran."]
+  press(tab, ["Olive Hart is away"])
+  expect late_list(tab)
+    == [isaac_moves, "Olive Hart joins at Step 3, place 7, between Owen and Fran."]
+}
+
+test "a day that begins with no usual chart has no list until there is one" {
+  set_time_limit(120s)
+  tab = open_tab("/")
+  press(tab, ["Fewer places", "Fewer places"])
+  tab.click("Sunday")
+  press(tab, ["Grace Okafor is away", "Olive Hart is away", "Carl Jensen is away"])
+  for leaver in ["Grace Okafor", "Olive Hart"] {
+    expect tab.texts(css(".moves h2, .moves p")) == [
+      "A new chart for today",
+      "The whole choir doesn't fit these risers, so there's no usual chart to adjust.",
+    ]
+
+    tab.click("Singers")
+    press(tab, ["Remove {leaver}"])
+    tab.click("Sunday")
+  }
+
+  expect tab.texts(css(".moves h2, .moves p")) == ["Nobody has to move"]
 }

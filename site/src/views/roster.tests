@@ -1,7 +1,8 @@
 import json
 import test_tabs { BrowserTab, css, open_tab, role, wait }
 import ../helpers {
-  cards, finish, names_in_picture, open_with, paste_singers, stored_plan, toasts, zak,
+  cards, finish, names_in_picture, open_with, paste_singers, pin_here, press, stored_plan, toasts,
+  zak,
 }
 import ../plan/drawn_plans { change_singer, plan_of }
 import ../rules/risers { Risers }
@@ -54,6 +55,16 @@ test "a form with a mistake says what's wrong, and keeps what was typed" {
   expect tab.is_visible("Give a height such as 168 or 5'6.")
     and tab.value(role(:field, "Name")) == "Ann"
   expect roster(tab).size == 2
+}
+
+test "the form refuses one more than 120 singers, and keeps what was typed" {
+  set_time_limit(120s)
+  rows = List.filled_by(120, at => "S{at}").chunks(20).map(row => row.join(" "))
+  tab = open_with(plan_of(rows.map(row => row[..])))
+  tab.click("Singers")
+  add_singer(tab, "Zoe", "160", "Soprano")
+  expect tab.texts(css("form [role=alert]")) == ["A choir can have up to 120 singers."]
+  expect tab.value(role(:field, "Name")) == "Zoe" and stored_plan(tab).choir.singers.size == 120
 }
 
 test "a newcomer is fitted in without upsetting the chart, or else she's told there's no room" {
@@ -245,6 +256,54 @@ test "a visitor's moves are reported, and undone when he's removed, even after a
     == ["4 other singers have new usual places: June Park, Owen Price, Theo Grant and Henry Ward."]
 }
 
+test "a change that's been put back, or another unit, doesn't stop a visitor's moves being undone" {
+  set_time_limit(120s)
+  tab = open_tab("/")
+  tab.click("Floor plan")
+  usual = cards(tab)
+  paste_singers(tab, zak)
+  for step in ["Arrange", "Curved", "Curved", "ft"] { tab.click(step) }
+  tab.reload()
+  tab.click("Singers")
+  press(tab, ["Remove Zak Visitor"])
+  for step in ["Arrange", "Floor plan"] { tab.click(step) }
+  expect usual.size == 34 and cards(tab) == usual
+}
+
+test "after a change to a setting or to the visitor, his removal only closes the gap" {
+  set_time_limit(120s)
+  tab = open_tab("/")
+  paste_singers(tab, zak)
+  if each(true, false) {
+    for step in ["Arrange", "Curved", "Singers"] { tab.click(step) }
+  } else {
+    tab.click("Edit Zak Visitor")
+    tab.type(css("dialog [name=height]"), "171")
+    press(tab, ["Save"])
+  }
+
+  press(tab, ["Remove Zak Visitor"])
+  expect toasts(tab).first() == "1 other singer has a new usual place: Carl Jensen."
+  for step in ["Arrange", "Floor plan"] { tab.click(step) }
+  expect cards(tab).has("Carl Jensen, Floor, place 8")
+  expect cards(tab).has("June Park, Step 3, place 6")
+}
+
+test "an edit says whose pin it took out, and then who else has a new usual place" {
+  set_time_limit(120s)
+  tab = open_tab("/")
+  tab.click("Floor plan")
+  pin_here(tab, "Owen Price")
+  for step in ["Singers", "Edit Owen Price"] { tab.click(step) }
+  tab.type(css("dialog [name=mobility]"), "No steps")
+  press(tab, ["Save"])
+  expect toasts(tab).reversed() == [
+    "Unpinned Owen Price, so that everyone has a place.",
+    "7 other singers have new usual places: Isaac Bell, Pat Nolan, Theo Grant, Walter Boyd, "
+      + "Carl Jensen, Victor Osei and Ray Molina.",
+  ]
+}
+
 type RosterChange = add(Part) | edit_as(member: Int, part: Part) | remove(member: Int)
 
 test "whoever else gets a new usual place is counted and named" {
@@ -313,6 +372,16 @@ test "Find a singer goes by what the Steps and Height columns say" {
   expect find(tab, "Can climb").size == 30
   expect find(tab, "No steps") == ["Ruth Becker", "Walter Boyd"]
   expect find(tab, "157 cm") == ["Edith Lowe", "Teresa Silva"]
+}
+
+test "a height is found only by its whole number, in the units that are shown" {
+  tab = open_tab("/")
+  tab.click("Singers")
+  expect find(tab, "157") == ["Edith Lowe", "Teresa Silva"]
+  for text in ["15", "cm", "5'2"] { expect find(tab, text) == [] }
+  tab.click("ft")
+  for text in ["5'2", "5'2\""] { expect find(tab, text) == ["Edith Lowe", "Teresa Silva"] }
+  expect find(tab, "5'1") == ["Dot Fisher", "Mei Tanaka"] and find(tab, "157") == []
 }
 
 test "any cell's text finds every row that shows it, in either units" {

@@ -2,7 +2,7 @@ import json
 import test_tabs { BrowserTab, css, open_tab }
 import ../helpers {
   cards, choose, choose_formation, finish, names_in_picture, open_backup, open_with, paste_singers,
-  pin_at, pinned_cards, press, scores, stored_plan, tall_basses, toasts,
+  pin_at, pin_here, pinned_cards, press, scores, stored_plan, tall_basses, toasts,
 }
 import ../plan/drawn_plans { plan_of }
 import ../plan/plan { Plan }
@@ -64,6 +64,16 @@ test "a pin whose place is gone comes out at once if the choir still fits" {
   finish(tab)
   expect cards(tab).size == 34 and pinned_cards(tab) == []
   expect toasts(tab).has("Unpinned Carl Jensen, so that everyone has a place.")
+}
+
+test "pins that come out together are named in one message" {
+  set_time_limit(120s)
+  tab = open_tab("/")
+  tab.click("Floor plan")
+  for name in ["Owen Price", "Anders Berg"] { pin_here(tab, name) }
+  press(tab, ["More places", "More places", "Fewer steps"])
+  expect cards(tab).size == 34
+  expect toasts(tab) == ["Unpinned Owen Price, Anders Berg, so that everyone has a place."]
 }
 
 test "the floor has to hold everyone who can't climb" {
