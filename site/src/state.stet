@@ -48,7 +48,7 @@ pub live asked_choir = expected_choir(@expected, [:quick(:set_room(@room))])
 pub live plan = with_room(@saved, @room)
 pub live chart: Chart? = @plan.chart()
 pub live moves: List<Move>? = @plan.moves()
-pub live moves_from_usual: List<Move>? = @plan.moves_from_usual()
+pub live moves_since_day_start: List<Move>? = @plan.moves_since_day_start()
 pub live is_told = @saved.told is not none
 pub live is_sample = @plan.choir.singers.map(singer => singer.name) == sample_names
 pub live is_unreadable = @store.is_unreadable

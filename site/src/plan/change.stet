@@ -26,7 +26,7 @@ pub type Change =
 pub type QuickChange =
   | pin(id: Int)
   | tell
-  | bring_everyone_back
+  | end_day
   | set_curved(Bool)
   | set_mirrored(Bool)
   | set_room(Room)
@@ -94,7 +94,7 @@ pub fn after_quick_change(change: QuickChange, take plan: Plan) -> Plan {
   match change {
     :pin(id) => plan.pin(id)
     :tell => plan.tell()
-    :bring_everyone_back => plan.bring_everyone_back()
+    :end_day => plan.end_day()
     :set_curved(is_curved) => plan.set_shape(plan.choir.risers.rise, is_curved)
     :set_mirrored(is_mirrored) => plan.set_mirrored(is_mirrored)
     :set_room(room) => return with_room(plan, room)
@@ -117,7 +117,7 @@ pub fn expected_choir(take choir: Choir, changes: [Change]) -> Choir {
       :remove(singer) => choir.singers.retain(it => it.id != singer.id)
       :set_formation(formation) => choir.formation = formation
       :resize(rows, columns) => choir.risers = resized(choir.risers, rows, columns)
-      :quick(:bring_everyone_back) => for edit it in choir.singers { it.is_away = false }
+      :quick(:end_day) => for edit it in choir.singers { it.is_away = false }
       :quick(:set_curved(is_curved)) => choir.risers.is_curved = is_curved
       :quick(:set_mirrored(is_mirrored)) => choir.risers.is_mirrored = is_mirrored
       :quick(:set_room(room)) => {

@@ -48,7 +48,7 @@ test "the controls show the choir that the waiting changes will make" {
     :remove(sal),
     :quick(:pin(1)),
     :quick(:tell),
-    :quick(:bring_everyone_back),
+    :quick(:end_day),
     :quick(:set_curved(true)),
     :quick(:set_room(Room { rise: 30, director: Director { podium: 10 } })),
   ]

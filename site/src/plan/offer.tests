@@ -63,7 +63,7 @@ test "an offer needs a list of ten moves, and has to halve it" {
 test "once they've been told, an offer goes by what's new, and counts those who join" {
   var plan = row_with_moves(12, 2)
   plan.tell()
-  expect plan.moves_from_usual()?.size == 12 and best_offer(plan) is none
+  expect plan.moves_since_day_start()?.size == 12 and best_offer(plan) is none
 
   // The first wasn't on the told chart, and nine others have traded places since.
   var saved = row_with_moves(9, 0).stand_in()

@@ -172,7 +172,7 @@ spec fn Plan.keeps_start_of(self, before: Plan) -> Bool {
 
 // Who stands somewhere other than at the start of the day. It's none if there's no chart to compare
 // with.
-pub fn Plan.moves_from_usual(self) -> List<Move>? {
+pub fn Plan.moves_since_day_start(self) -> List<Move>? {
   claim (result is not none) == (@starting_places() is not none and @chart() is not none)
   claim if result is some(moves) and @chart() is some(today) and @starting_places() is some(start) {
     every spot in today.spots {
@@ -192,7 +192,7 @@ pub fn Plan.moves_from_usual(self) -> List<Move>? {
 // What she has to read out. Once they've been told, that's only what has changed since.
 pub fn Plan.moves(self) -> List<Move>? {
   claim if @told is none {
-    result == @moves_from_usual()
+    result == @moves_since_day_start()
   } else {
     (result is none) == (@chart() is none)
   }
@@ -216,7 +216,7 @@ pub fn Plan.moves(self) -> List<Move>? {
 
   claim if @told is not none and result is some(moves) { is_in_reading_order(moves) }
 
-  told = @told else return @moves_from_usual()
+  told = @told else return @moves_since_day_start()
   in_reading_order(moves_since(told.places, try @chart()))
 }
 
@@ -411,8 +411,7 @@ fn marked(take plan: Plan, id: Int, is_away: Bool) -> Plan {
   plan
 }
 
-// This ends the day.
-pub fn Plan.bring_everyone_back(edit self) {
+pub fn Plan.end_day(edit self) {
   claim identical(@usual, old @usual) and not @has_absences() and @told is none
   claim @chart() == old @usual_chart() and identical(@seating(), old @usual)
   claim identical(@visit, old @visit)

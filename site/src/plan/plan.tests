@@ -43,7 +43,7 @@ test "a move on Sunday lasts through the next absence, but not past the day" {
   plan.move(1, Place { row: 0, column: 1 })
   plan.set_away(4, true)
   expect movers(plan).has("Sue to Floor, place 2")
-  plan.bring_everyone_back()
+  plan.end_day()
   expect plan.chart() == usual and plan.seating().pins.is_empty()
 }
 
@@ -113,7 +113,7 @@ test "a change to the choir on Sunday reaches today's chart and the usual one" {
   plan.set_away(1, true)
   plan.update(Singer { id: 4, name: "Sam", part: :soprano, height: 165, mobility: :chair })
   expect plan.chart()?.spot_of(4)?.place.row == 0 and plan.chart()?.spots.size == 3
-  plan.bring_everyone_back()
+  plan.end_day()
   expect plan.chart()?.spot_of(4)?.place.row == 0 and plan.chart()?.spots.size == 4
 }
 
@@ -315,7 +315,7 @@ type Step =
   | update(Id, Part, Mobility)
   | remove(Id)
   | set_away(Id, Bool)
-  | everyone_back
+  | end_day
   | move(Id, Small, Small)
   | pin(Id)
   | resize(Small, Small)
@@ -338,7 +338,7 @@ fn take_step(edit plan: Plan, step: Step, new_name: Str) {
       plan.update(Singer { id, name: new_name, part, height: 150, mobility })
     :remove(id) => plan.remove(id)
     :set_away(id, is_away) => plan.set_away(id, is_away)
-    :everyone_back => plan.bring_everyone_back()
+    :end_day => plan.end_day()
     :move(id, row, column) => plan.move(id, Place { row, column }) catch _ {}
     :pin(id) => plan.pin(id)
     :resize(rows, columns) =>
@@ -524,7 +524,7 @@ test "once they've been told, the day's chart and pins outlast the last absence"
   expect rows_of(plan.chart()) == ["Sal Sue Sam ."]
     and plan.today.pins.keys() == [2]
     and plan.usual == usual
-  plan.bring_everyone_back()
+  plan.end_day()
   expect rows_of(plan.chart()) == ["Sue Sal Sam Sky"]
     and plan.seating().pins.is_empty()
     and plan.told is none
@@ -677,11 +677,11 @@ test "following the day's list from the chart that the day began with gives the 
     }
 
     chart = plan.chart() else continue
-    expect (plan.moves_from_usual() is none) == (start is none)
-    expect plan.told is not none or plan.moves() == plan.moves_from_usual()
+    expect (plan.moves_since_day_start() is none) == (start is none)
+    expect plan.told is not none or plan.moves() == plan.moves_since_day_start()
     began = start else continue
     var standing = began.filter((name, _) => by_name(chart).has(name))
-    for move in plan.moves_from_usual() else [] {
+    for move in plan.moves_since_day_start() else [] {
       (name, to) = (move.spot.singer.name, move.spot.place)
       expect standing.get(name) != to and move.from == began.get(name)
       standing[name] = to
@@ -699,7 +699,7 @@ fn add_visitor(edit plan: Plan, part: Part, mobility: Mobility) -> Int {
 
 fn is_for_the_day(step: Step, plan: Plan) -> Bool {
   match step {
-    :set_away(_, _) | :everyone_back | :tell => true
+    :set_away(_, _) | :end_day | :tell => true
     :move(_, _, _) | :pin(_) | :try_again(_) | :close_gaps => plan.has_own_chart()
     else => false
   }

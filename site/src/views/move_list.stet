@@ -40,7 +40,7 @@ pub view MoveList(chart: Chart) {
     if state.is_told {
       <details>
         <summary>"All moves from the usual chart"</summary>
-        <Lines chart={chart} moves={state.moves_from_usual}/>
+        <Lines chart={chart} moves={state.moves_since_day_start}/>
       </details>
     }
   </section>

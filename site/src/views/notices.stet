@@ -22,7 +22,7 @@ pub view Notices() {
       } else {
         "With {state.plan.choir.away().size} marked away, moves and pins are for today only."
       }
-      <button class="link" on.click={state.change(:quick(:bring_everyone_back))}>
+      <button class="link" on.click={state.change(:quick(:end_day))}>
         if state.is_told { "End the day" } else { "Everyone's back" }
       </button>
     </p>

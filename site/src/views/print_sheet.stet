@@ -40,7 +40,7 @@ pub view PrintSheet(chart: Chart) {
     }
     if not @seated.is_empty() { <p><strong>"Chairs for: "</strong>{names_of(@seated)}</p> }
     if not @away.is_empty() { <p><strong>"Away: "</strong>{@away.join(", ")}</p> }
-    for move in state.moves_from_usual else [] key move.spot.singer.id {
+    for move in state.moves_since_day_start else [] key move.spot.singer.id {
       <p>{move_note(chart, move)}</p>
     }
   </article>

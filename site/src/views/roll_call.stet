@@ -31,7 +31,7 @@ pub view RollCall() {
     }
     <button
       disabled={@choir.away().is_empty() and not state.is_told}
-      on.click={state.change(:quick(:bring_everyone_back))}
+      on.click={state.change(:quick(:end_day))}
     >
       if state.is_told { "End the day" } else { "Everyone's back" }
     </button>

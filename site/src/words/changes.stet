@@ -18,7 +18,7 @@ pub fn name_of(change: Change) -> Text {
     :remove(singer) => "removing {singer.name}"
     :quick(:pin(_)) => "pinning a singer"
     :quick(:tell) => "recording what you told them"
-    :quick(:bring_everyone_back) => "bringing everyone back"
+    :quick(:end_day) => "bringing everyone back"
     :quick(:set_curved(_)) => "changing the curve"
     :quick(:set_mirrored(_)) => "mirroring the chart"
     :quick(:set_room(_)) => "changing the step height or where you stand"
