@@ -7,7 +7,7 @@ import ../rules/mirror { mirror_image_is_a_chart, opposite }
 import ../rules/review { Move, moves_since }
 import ../rules/risers { Place, Rise, Risers }
 import ../rules/roster { is_roster, is_sound, most_singers }
-import ../rules/singer { Singer }
+import ../rules/singer { Part, Singer }
 import ../rules/told { Told, in_reading_order, is_in_reading_order }
 import ../search/arrange { is_answer }
 import ../search/late { needs_no_moves }
@@ -51,7 +51,7 @@ pub fn Plan.new(choir: Choir, usual: Seating = Seating()) -> Plan {
 // A plan in which everyone has been arranged.
 pub fn Plan.of(choir: Choir) -> Plan {
   var plan = Plan(choir)
-  plan.refit(:afresh)
+  plan.arrange_afresh()
   plan
 }
 

@@ -42,16 +42,11 @@ pub fn Plan.add(edit self, newcomers: [Singer], reach: Reach) {
   var singers = copy @choir.singers
   for singer in newcomers { singers.push(Singer { ..singer, id: unused_id(singers) }) }
   if not is_sound(singers) { fail BadName {} }
-  (before, had_chart) = (copy @usual, @usual_chart() is not none)
+  before = copy self
   @set_day_start_aside()
   @choir.singers = singers
-  @refit(reach)
-  @visit = if had_chart and newcomers.size == 1 {
-    id = @choir.singers[@choir.singers.size - 1].id
-    Visit { id, before, choir: with_everyone(@choir), usual: @usual }
-  } else {
-    none
-  }
+  @follow(:added(reach), before)
+  @visit = @visit_since(before)
 }
 
 fn unused_id(singers: [Singer]) -> Int {
@@ -78,14 +73,13 @@ pub fn Plan.update(edit self, changed: Singer) {
   claim identical(@told, old @told) and @keeps_start_of(old self)
 
   at = @choir.singers.find_where(singer => singer.id == changed.id) else return
-  before = copy @choir.singers[at]
   var singers = copy @choir.singers
-  singers[at] = Singer { ..changed, is_away: before.is_away }
+  singers[at] = Singer { ..changed, is_away: singers[at].is_away }
   if not is_sound(singers) { fail BadName {} }
+  before = copy self
   @set_day_start_aside()
   @choir.singers = singers
-  has_same_needs = changed.part == before.part and changed.can_climb() == before.can_climb()
-  @refit(:if_needed, affects_today: not (before.is_away or has_same_needs))
+  @follow(:edited(changed.id), before)
 }
 
 pub fn Plan.remove(edit self, id: Int) {
@@ -102,21 +96,13 @@ pub fn Plan.remove(edit self, id: Int) {
   claim @keeps_start_of(old self)
   claim if old @usual_before(id) is some(earlier) { identical(@usual, earlier) }
 
-  was_here = @choir.singer(id)?.is_away == false
-  earlier = @usual_before(id)
+  before = copy self
   @visit = none
   @set_day_start_aside()
   if edit @day_start is some(places) { places.swap_remove(id) }
   if edit @told is some(told) { told.places.swap_remove(id) }
   @choir.singers.retain(singer => singer.id != id)
+  @usual.forget(id)
   @today.forget(id)
-  if earlier is some(usual) {
-    @usual = usual
-  } else {
-    @usual.forget(id)
-    @usual.refit(with_everyone(@choir), :close_gaps)
-  }
-
-  may_stay = @told is not none and not was_here
-  @refit_today(:close_gaps, may_stay)
+  @follow(:removed(id), before)
 }

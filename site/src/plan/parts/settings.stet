@@ -61,7 +61,7 @@ fn Plan.rearrange(edit self, had_chart: Bool) {
   @told = none
   @day_start = none
   if had_chart or @usual_chart() is none {
-    @refit(:afresh)
+    @arrange_afresh()
   } else if @has_absences() {
     @adjust_today(:close_gaps)
   }

@@ -5,6 +5,14 @@ part of plan
 // and the seating as they then became, so that any later change to either shows.
 pub data Visit { id: Int, before: Seating, choir: Choir, usual: Seating }
 
+// What to keep once singers have been added to `before`. It's none unless just one was, and there
+// was a usual chart to go back to.
+fn Plan.visit_since(self, before: Plan) -> Visit? {
+  [visitor] = @choir.singers[before.choir.singers.size..] else return none
+  if before.usual_chart() is none { return none }
+  Visit { id: visitor.id, before: before.usual, choir: with_everyone(@choir), usual: @usual }
+}
+
 // The usual seating from before this singer was added, unless anything has changed since.
 fn Plan.usual_before(self, id: Int) -> Seating? {
   visit = try @visit
