@@ -5,9 +5,8 @@ import ../rules/mirror { mirrored }
 import ../rules/risers { Place, Risers }
 import ../rules/singer { Singer }
 import ../rules/told { Told }
-import ../search/arrange {
-  adjust, arrange, checked, is_answer, most_places_for_long_searches, nudge,
-}
+import ../search/arrange { adjust, arrange, checked, is_answer, nudge }
+import ../search/efforts { allows_long_searches }
 import ../search/late { adjust_late, needs_no_moves }
 
 // The places outlast a change that leaves no room, so that they're still there once it's put right.
@@ -221,7 +220,7 @@ fn search_with_fewer_pins(
     var wanted = pins_kept(mended, pins)
     if wanted.has(id) { continue }
     wanted[id] = pin
-    found = if choir.risers.capacity() <= most_places_for_long_searches {
+    found = if allows_long_searches(choir.risers) {
       adjust(choir, places, wanted, seed)
     } else {
       nudge(choir, places, wanted, seed)

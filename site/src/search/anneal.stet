@@ -8,6 +8,7 @@ import ./grid { cell_of }
 // A swap that adds as much to the cost as the temperature is taken about one time in three.
 const last_temperature = 3.0
 
+// Steps are for each place on the risers. A hotter search strays further before it settles.
 pub data Effort { steps: Int, first_temperature: F64 }
 pub data Found { places: Places, cost: Int }
 

@@ -8,35 +8,12 @@ import ../rules/review { gaps, unsupported }
 import ../rules/sight { blocked_views }
 import ./anneal { Effort, Found, anneal }
 import ./board { Board }
+import ./efforts {
+  fresh_efforts, full_effort, hot_effort, hot_efforts, ordering_tries, quick_efforts,
+}
 import ./outline { patches, usual_order }
 import ./start { first_occupants }
 import ./wishes { fresh_wishes, staying_wishes }
-
-// How many times to search again if the sections can't be kept together. The parts change order
-// after the first of those.
-const retries = 5
-
-// Steps are for each place on the risers. A hotter search strays further before it settles.
-const full_effort = Effort { steps: 600, first_temperature: 100.0 }
-
-// The later retries are hot enough to split a second section on the way to joining up the first.
-fn retry_effort(attempt: Int) -> Effort {
-  Effort { steps: 400, first_temperature: 700.0 * F64(attempt) }
-}
-
-// On the largest risers a long search takes seconds to fail, which is too slow to do many times.
-pub const most_places_for_long_searches = 50
-
-// A fresh chart that's out of order gets these, until one of them puts it right. The order is worth
-// a gap, but only if it can't be had without one. Large risers get just the first two.
-const ordering_tries: List<(Effort, Bool)> = [false, true].flat_map(allows_gaps => {
-  [full_effort, retry_effort(1), retry_effort(3)].map(effort => (effort, allows_gaps))
-})
-
-// An adjustment is the best of a few short searches, or if those all fail, of some hotter ones.
-// Hotter still would forget where everyone stood.
-const quick_efforts: List<Effort> = List.filled(4, Effort { steps: 200, first_temperature: 120.0 })
-const hot_efforts: List<Effort> = List.filled(retries, retry_effort(1))
 
 // The chart is for this choir, and has everyone who's pinned at their pin.
 pub spec fn is_answer(chart: Chart, choir: Choir, pins: Places) -> Bool {
@@ -65,11 +42,9 @@ fn put_in_order(chart: Chart, pins: Places, seed: Int) -> Chart? {
   wishes = fresh_wishes(choir, patches(choir, usual_order(choir)))
   occupants = try first_occupants(choir, wishes, pins)
   var rng = random.new(seed)
-  is_small = choir.risers.capacity() <= most_places_for_long_searches
-  for (effort, allows_gaps) in ordering_tries[..if is_small { ordering_tries.size } else { 2 }] {
-    kept_gaps = choir.risers.places().filter(_ => allows_gaps)
-    board = Board(choir, wishes, occupants, kept_gaps: kept_gaps, needs_order: true)
-    places = anneal(board, pins, effort, edit rng)?.places else continue
+  for attempt in ordering_tries(choir.risers) {
+    board = Board(choir, wishes, occupants, minds_gaps: attempt.minds_gaps, needs_order: true)
+    places = anneal(board, pins, attempt.effort, edit rng)?.places else continue
     found = checked(choir, places, pins) else continue
     if blocked_views(found).size <= blocked_views(chart).size
         and unsupported(found).size <= unsupported(chart).size {
@@ -86,20 +61,21 @@ pub fn adjust(choir: Choir, before: Places, pins: Places, seed: Int) -> Chart? {
   claim if result is some(chart) { is_answer(chart, choir, pins) }
 
   if choir.present().size > choir.risers.capacity() { return none }
-  found = search_near(choir, before, pins, quick_efforts, seed)
-    else search_near(choir, before, pins, hot_efforts, seed)
-    else try search_back(choir, before, pins, seed)
-  chart = try checked(choir, found.places, pins)
-
-  // With no pin to hold it open, a gap may only mean that the search settled too soon.
-  if pins.is_empty()
-      and not gaps(chart).is_empty()
-      and search_near(choir, before, pins, hot_efforts, seed) is some(other)
-      and other.cost < found.cost {
-    return checked(choir, other.places, pins) else chart
+  quick = search_near(choir, before, pins, quick_efforts, seed)
+  if quick is some(found)
+      and checked(choir, found.places, pins) is some(chart)
+      and not has_needless_gap(chart, pins) {
+    return chart
   }
 
-  chart
+  best = cheapest([quick, search_near(choir, before, pins, hot_efforts, seed)])
+    else try search_back(choir, before, pins, seed)
+  checked(choir, best.places, pins)
+}
+
+// With no pin to hold it open, a gap may only mean that the search settled too soon.
+fn has_needless_gap(chart: Chart, pins: Places) -> Bool {
+  pins.is_empty() and not gaps(chart).is_empty()
 }
 
 // A quick adjustment, which gives up if there's none close by. It always finds a chart if `before`
@@ -134,11 +110,12 @@ pub fn checked(choir: Choir, places: Places, pins: Places) -> Chart? {
 
 fn search_afresh(choir: Choir, before: Places, pins: Places, seed: Int) -> Found? {
   var rng = random.new(seed), order = usual_order(choir)
-  for attempt in 0..=retries {
+  for attempt, effort in fresh_efforts {
     wishes = fresh_wishes(choir, patches(choir, order))
     board = Board(choir, wishes, try first_occupants(choir, wishes, pins))
-    effort = if attempt == 0 { full_effort } else { retry_effort(attempt) }
     if anneal(board, pins, effort, edit rng) is some(found) { return found }
+
+    // The formation's own order gets two tries, and then the parts take any order.
     if attempt > 0 { rng.shuffle(edit order) }
   }
 
@@ -161,6 +138,11 @@ pub fn best_of(board: Board, pins: Places, efforts: [Effort], seed: Int) -> Foun
   results.min_by(found => found.cost)
 }
 
+// Of two that cost the same, it's the first.
+pub fn cheapest(results: [Found?]) -> Found? {
+  results.filter_map(it => it).min_by(found => found.cost)
+}
+
 // An adjustment's last resort is to arrange afresh, and then send back as many as it can.
 fn search_back(choir: Choir, before: Places, pins: Places, seed: Int) -> Found? {
   fresh = try search_afresh(choir, before, pins, seed)
@@ -168,5 +150,5 @@ fn search_back(choir: Choir, before: Places, pins: Places, seed: Int) -> Found? 
   occupants = try first_occupants(choir, staying_wishes(choir, outline, fresh.places), pins)
   board = Board(choir, staying_wishes(choir, outline, before), occupants)
   var rng = random.new(seed)
-  anneal(board, pins, retry_effort(1), edit rng)
+  anneal(board, pins, hot_effort(1), edit rng)
 }

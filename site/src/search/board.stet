@@ -20,6 +20,8 @@ pub type Board {
   pub readonly risers: Risers,
   is_mixed: Bool,
   director_eyes: Int,
+  // If this is false, no gap costs anything.
+  minds_gaps: Bool,
   // The gaps that the director has put up with, which cost nothing.
   kept_gaps: List<Place>,
   // The links that each part is missing.
@@ -33,6 +35,7 @@ pub fn Board.new(
   choir: Choir,
   wishes: List<Wish>,
   occupants: List<Int?>,
+  minds_gaps: Bool = true,
   kept_gaps: [Place] = [],
   needs_order: Bool = false,
 ) -> Board {
@@ -44,6 +47,7 @@ pub fn Board.new(
     risers: choir.risers,
     is_mixed: choir.formation == :mixed,
     director_eyes: eyes_of(choir.director).z,
+    minds_gaps,
     kept_gaps,
     links: List.filled(Part.all.size, 0),
     order: pairs.filter(((left, right)) => needs_order and belongs_left_of(choir, left, right)),
@@ -204,6 +208,7 @@ fn Board.company_cost(self, cell: Int, wish: Wish) -> Int {
 
 // A gap costs more the deeper it is in its row, which leads the search to pass it toward an end.
 fn Board.gaps_cost(self, row: Int) -> Int {
+  if not @minds_gaps { return 0 }
   line = @occupants[row * @risers.columns..(row + 1) * @risers.columns]
   first = line.find_where(it => it is not none) else return 0
   last = line.find_last_where(it => it is not none) else return 0

@@ -7,21 +7,14 @@ import ../rules/sight { blockers_of, blocks }
 import ../rules/singer { Singer }
 import ../rules/stage { feet_at }
 import ../rules/told { Told }
-import ./anneal { Effort, Found }
-import ./arrange { best_of, checked, is_answer }
+import ./anneal { Found }
+import ./arrange { best_of, cheapest, checked, is_answer }
 import ./board { Board }
+import ./efforts { efforts_from_shown, efforts_from_told, hot_efforts }
 import ./outline { patches, usual_order }
 import ./single_move { best_single_move }
 import ./start { first_occupants }
 import ./wishes { late_wishes, staying_wishes }
-
-const hot_efforts: List<Effort> = List.filled(3, Effort { steps: 200, first_temperature: 120.0 })
-
-// A cool search stays near where it starts, which is where the answer usually is.
-const cool_efforts: List<Effort> = List.filled(4, Effort { steps: 100, first_temperature: 50.0 })
-
-// These are hot enough for two sections to trade sides, which splits them on the way.
-const last_efforts: List<Effort> = List.filled(5, Effort { steps: 400, first_temperature: 700.0 })
 
 // They're the only one here who isn't on the told chart.
 spec fn is_lone(latecomer: Singer, choir: Choir, told: Told) -> Bool {
@@ -82,16 +75,14 @@ fn search_late(
   as_told = Board(choir, wishes, try first_occupants(choir, wishes, pins), kept_gaps: told.gaps)
   staying = staying_wishes(choir, patches(choir, usual_order(choir)), shown)
   as_shown = Board(choir, wishes, try first_occupants(choir, staying, pins), kept_gaps: told.gaps)
-  results = [
-    best_of(as_told, pins, hot_efforts + cool_efforts, seed),
+  near = cheapest([
+    best_of(as_told, pins, efforts_from_told, seed),
     best_single_move(as_told, pins),
-    best_of(as_shown, pins, cool_efforts, seed),
-  ]
+    best_of(as_shown, pins, efforts_from_shown, seed),
+  ])
 
-  var found = results.filter_map(it => it)
-  is_close = found.min_by(it => it.cost) is some(best) and moves_under_half(told, best.places)
-  if not is_close and best_of(as_told, pins, last_efforts, seed) is some(far) { found.push(far) }
-  found.min_by(it => it.cost)
+  if near is some(found) and moves_under_half(told, found.places) { return near }
+  cheapest([near, best_of(as_told, pins, hot_efforts, seed)])
 }
 
 fn moves_under_half(told: Told, places: Places) -> Bool {
