@@ -11,7 +11,7 @@ import ./board { Board }
 import ./efforts {
   fresh_efforts, full_effort, hot_effort, hot_efforts, ordering_tries, quick_efforts,
 }
-import ./outline { patches, usual_order }
+import ./outline { formation_order, outline_in_order, outline_of }
 import ./start { first_occupants }
 import ./wishes { fresh_wishes, staying_wishes }
 
@@ -39,7 +39,7 @@ fn put_in_order(chart: Chart, pins: Places, seed: Int) -> Chart? {
   claim if result is some(found) { is_answer(found, chart.choir, pins) }
 
   choir = chart.choir
-  wishes = fresh_wishes(choir, patches(choir, usual_order(choir)))
+  wishes = fresh_wishes(choir, outline_of(choir))
   occupants = try first_occupants(choir, wishes, pins)
   var rng = random.new(seed)
   for attempt in ordering_tries(choir.risers) {
@@ -109,9 +109,9 @@ pub fn checked(choir: Choir, places: Places, pins: Places) -> Chart? {
 }
 
 fn search_afresh(choir: Choir, before: Places, pins: Places, seed: Int) -> Found? {
-  var rng = random.new(seed), order = usual_order(choir)
+  var rng = random.new(seed), order = formation_order(choir)
   for attempt, effort in fresh_efforts {
-    wishes = fresh_wishes(choir, patches(choir, order))
+    wishes = fresh_wishes(choir, outline_in_order(choir, order))
     board = Board(choir, wishes, try first_occupants(choir, wishes, pins))
     if anneal(board, pins, effort, edit rng) is some(found) { return found }
 
@@ -119,13 +119,13 @@ fn search_afresh(choir: Choir, before: Places, pins: Places, seed: Int) -> Found
     if attempt > 0 { rng.shuffle(edit order) }
   }
 
-  outline = patches(choir, usual_order(choir))
-  occupants = try first_occupants(choir, staying_wishes(choir, outline, before), pins)
-  anneal(Board(choir, fresh_wishes(choir, outline), occupants), pins, full_effort, edit rng)
+  occupants = try first_occupants(choir, staying_wishes(choir, before), pins)
+  board = Board(choir, fresh_wishes(choir, outline_of(choir)), occupants)
+  anneal(board, pins, full_effort, edit rng)
 }
 
 fn search_near(choir: Choir, before: Places, pins: Places, efforts: [Effort], seed: Int) -> Found? {
-  wishes = staying_wishes(choir, patches(choir, usual_order(choir)), before)
+  wishes = staying_wishes(choir, before)
   best_of(Board(choir, wishes, try first_occupants(choir, wishes, pins)), pins, efforts, seed)
 }
 
@@ -146,9 +146,8 @@ pub fn cheapest(results: [Found?]) -> Found? {
 // An adjustment's last resort is to arrange afresh, and then send back as many as it can.
 fn search_back(choir: Choir, before: Places, pins: Places, seed: Int) -> Found? {
   fresh = try search_afresh(choir, before, pins, seed)
-  outline = patches(choir, usual_order(choir))
-  occupants = try first_occupants(choir, staying_wishes(choir, outline, fresh.places), pins)
-  board = Board(choir, staying_wishes(choir, outline, before), occupants)
+  occupants = try first_occupants(choir, staying_wishes(choir, fresh.places), pins)
+  board = Board(choir, staying_wishes(choir, before), occupants)
   var rng = random.new(seed)
   anneal(board, pins, hot_effort(1), edit rng)
 }

@@ -1,7 +1,6 @@
 import ../rules/choir { Formation }
 import ../rules/singer { Singer }
 import ../rules/helpers { drawn }
-import ./outline { patches, usual_order }
 import ./start { first_occupants }
 import ./wishes { same_part_beside_cost, staying_wishes }
 
@@ -9,7 +8,7 @@ fn board_of(rows: [Str], formation: Formation = :side_by_side) -> Board {
   (level, places) = drawn(rows, formation: formation)
   singers = level.singers.map(it => Singer { ..it, height: 145 + it.id * 17 % 50 })
   varied = Choir { ..level, singers }
-  wishes = staying_wishes(varied, patches(varied, usual_order(varied)), places)
+  wishes = staying_wishes(varied, places)
   Board(varied, wishes, first_occupants(varied, wishes, Places()) else panic("there's room"))
 }
 

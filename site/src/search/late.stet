@@ -11,7 +11,6 @@ import ./anneal { Found }
 import ./arrange { best_of, cheapest, checked, is_answer }
 import ./board { Board }
 import ./efforts { efforts_from_shown, efforts_from_told, hot_efforts }
-import ./outline { patches, usual_order }
 import ./single_move { best_single_move }
 import ./start { first_occupants }
 import ./wishes { late_wishes, staying_wishes }
@@ -73,7 +72,7 @@ fn search_late(
   if choir.present().size > choir.risers.capacity() { return none }
   wishes = late_wishes(choir, told, usual)
   as_told = Board(choir, wishes, try first_occupants(choir, wishes, pins), kept_gaps: told.gaps)
-  staying = staying_wishes(choir, patches(choir, usual_order(choir)), shown)
+  staying = staying_wishes(choir, shown)
   as_shown = Board(choir, wishes, try first_occupants(choir, staying, pins), kept_gaps: told.gaps)
   near = cheapest([
     best_of(as_told, pins, efforts_from_told, seed),

@@ -9,7 +9,7 @@ pub data Patch { part: Part, places: List<Place> }
 
 // The parts from the director's left, or from her right on mirrored risers. With the high voices in
 // front, each is followed by the part behind it.
-pub fn usual_order(choir: Choir) -> List<Part> {
+pub fn formation_order(choir: Choir) -> List<Part> {
   match choir.formation {
     :side_by_side | :mixed => [:soprano, :alto, :tenor, :bass]
     :low_in_middle => [:soprano, :bass, :tenor, :alto]
@@ -18,7 +18,9 @@ pub fn usual_order(choir: Choir) -> List<Part> {
 }
 
 // The risers must have room for everyone who's present.
-pub fn patches(choir: Choir, order: [Part]) -> List<Patch> {
+pub fn outline_of(choir: Choir) -> List<Patch> { outline_in_order(choir, formation_order(choir)) }
+
+pub fn outline_in_order(choir: Choir, order: [Part]) -> List<Patch> {
   present = choir.present()
   sizes = order.map(part => (part, present.count(singer => singer.part == part)))
   places = places_to_fill(choir.risers, present.size)

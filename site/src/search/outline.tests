@@ -5,7 +5,7 @@ import ../rules/helpers { drawn }
 fn sketch(formation: Formation, is_mirrored: Bool = false) -> List<Text> {
   (small, _) = drawn(["S S S S A A A T T B B B"], formation: formation)
   choir = Choir { ..small, risers: Risers { rows: 4, columns: 8, is_mirrored } }
-  found = patches(choir, usual_order(choir))
+  found = outline_of(choir)
   letters = choir.risers.places()
     .map(place => "{found.first_where(it => it.places.has(place))?.part.letter else "."}")
   letters.chunks(8).map(row => row.join(""))

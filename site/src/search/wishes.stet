@@ -6,7 +6,7 @@ import ../rules/risers { Place, Risers }
 import ../rules/sight { blocks }
 import ../rules/singer { Part, Singer }
 import ../rules/told { Told }
-import ./outline { Patch, patches, usual_order }
+import ./outline { Patch, outline_of }
 
 pub const missing_link_cost = 2500
 pub const disorder_cost = 600
@@ -55,22 +55,38 @@ pub fn fresh_wishes(choir: Choir, patches: [Patch]) -> List<Wish> {
   })
 }
 
-// For an adjustment, everyone who has a place in `before` wants to keep it.
-pub fn staying_wishes(choir: Choir, patches: [Patch], before: Places) -> List<Wish> {
-  places = choir.risers.places()
-  spots = choir.singers.filter_map(singer => Spot { singer, place: try before.get(singer.id) })
-  fresh_wishes(choir, patches).map(wish => {
-    spot = spots.first_where(it => it.singer.id == wish.singer.id) else return wish
+// Where a singer stood in an earlier chart, and the faults there that the director put up with.
+data Standing { place: Place, was_blocked: Bool, was_alone: Bool }
+
+// By id, for those who are here and have one of these places. Someone who's now away still counts
+// as having been in the way, or as having been a strong neighbor.
+fn standings_in(choir: Choir, places: Places) -> Map<Int, Standing> {
+  spots = choir.singers.filter_map(singer => Spot { singer, place: try places.get(singer.id) })
+  var standings = Map<Int, Standing>()
+  for spot in spots {
+    if spot.singer.is_away { continue }
+    standings[spot.singer.id] = Standing {
+      place: spot.place,
+      was_blocked: spots.any(it => blocks(choir, spot, it)),
+      was_alone: not spots.any(it => supports(it, spot)),
+    }
+  }
+
+  standings
+}
+
+// For an adjustment, everyone who has a place in `before` wants to keep it. Anyone else wants what
+// they would in a new arrangement.
+pub fn staying_wishes(choir: Choir, before: Places) -> List<Wish> {
+  (places, standings) = (choir.risers.places(), standings_in(choir, before))
+  fresh_wishes(choir, outline_of(choir)).map(wish => {
+    standing = standings.get(wish.singer.id) else return wish
     Wish {
       singer: wish.singer,
-      cell_costs: places.map(place => moving_cost(choir.risers, spot.place, place)),
-      blocked_cost: if spots.any(it => blocks(choir, spot, it)) {
-        accepted_cost
-      } else {
-        blocked_cost
-      },
-      alone_cost: if spots.any(it => supports(it, spot)) { alone_cost } else { accepted_cost },
-      home: spot.place,
+      cell_costs: places.map(place => moving_cost(choir.risers, standing.place, place)),
+      blocked_cost: if standing.was_blocked { accepted_cost } else { blocked_cost },
+      alone_cost: if standing.was_alone { accepted_cost } else { alone_cost },
+      home: standing.place,
     }
   })
 }
@@ -79,27 +95,30 @@ pub fn staying_wishes(choir: Choir, patches: [Patch], before: Places) -> List<Wi
 // small that several such things together aren't worth one either. Making room for a latecomer
 // takes no extra move for a strong neighbor.
 pub fn late_wishes(choir: Choir, told: Told, usual: Places) -> List<Wish> {
-  places = choir.risers.places()
+  (places, standings) = (choir.risers.places(), standings_in(choir, told.places))
   is_making_room =
     not told.has_leavers(choir) and choir.present().any(it => not told.places.has(it.id))
-  staying_wishes(choir, patches(choir, usual_order(choir)), told.places).map(wish => {
-    near = wish.home else usual.get(wish.singer.id)
+  choir.present().map(singer => {
+    standing = standings.get(singer.id)
+    home = standing?.place
+    near = home else usual.get(singer.id)
     Wish {
-      ..wish,
+      singer,
       cell_costs: places.map(place => {
-        (if (wish.home else place) == place { 0 } else { late_move_cost })
+        (if (home else place) == place { 0 } else { late_move_cost })
           + choir.risers.steps_between(near else place, place)
       }),
-      blocked_cost: if wish.blocked_cost == accepted_cost { slight_cost } else { blocked_cost },
-      alone_cost: if wish.alone_cost == accepted_cost {
+      blocked_cost: if standing?.was_blocked == true { slight_cost } else { blocked_cost },
+      alone_cost: if standing?.was_alone == true {
         slight_cost
-      } else if is_making_room or wish.home is none {
+      } else if is_making_room or home is none {
         late_alone_cost
       } else {
         alone_cost
       },
       hidden_chin_cost: slight_cost,
       same_part_beside_cost: slight_cost,
+      home,
     }
   })
 }
