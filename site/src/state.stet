@@ -5,8 +5,6 @@ import widgets/toasts
 import ./plan/change {
   Change, Outcome, Room, after_quick_change, expected_choir, outcome_of, with_room,
 }
-import ./plan/displaced { displaced }
-import ./plan/lost_pins { lost_pins }
 import ./plan/offer { Offer }
 import ./plan/plan { Plan, read_plan }
 import ./plan/sample { sample_choir }
@@ -15,8 +13,7 @@ import ./rules/chart { Chart }
 import ./rules/choir { Choir, Director }
 import ./rules/review { Move, moves_since }
 import ./rules/singer { Singer }
-import ./words/changes { news_of }
-import ./words/notes { displaced_note, unpinned_note }
+import ./words/changes { messages_about }
 import ./words/units { Units }
 import ./work
 
@@ -94,7 +91,11 @@ fn make(asked: Change) -> Bool {
 
     // A tab that's been asleep may not have heard of another's change.
     @store.read_again()
-    if is_current(job, before) { return settle(wanted, outcome) }
+    if not is_current(job, before) { continue }
+    is_made = outcome is :made(_)
+    if is_made and wanted is :add(_, :afresh) { @is_entering_choir = true }
+    settle(wanted, outcome)
+    return is_made
   }
 }
 
@@ -111,30 +112,14 @@ fn search(job: Int, wanted: Change, before: Plan) -> Outcome? {
   )
 }
 
-// She's told if the change was refused, if it cost anyone their pin, or if a change to the roster
-// gave anyone else a new usual place.
-fn settle(wanted: Change, outcome: Outcome) -> Bool {
-  match outcome {
-    :refused(reason) => toasts.show(reason, kind: :warning)
-    :made(next) => {
-      unpinned = lost_pins(@saved, next).map(singer => singer.name)
-      moved = displaced(@saved, next).map(singer => singer.name)
-      news = news_of(wanted, @saved, next)
-      save(next)
-      if wanted is :add(_, :afresh) { @is_entering_choir = true }
-      if not unpinned.is_empty() {
-        toasts.show(unpinned_note(unpinned, @chart is not none), kind: :warning, duration: 10s)
-      }
-
-      if news is some(text) { toasts.show(text) }
-      is_roster_change = wanted is :add(_, _) | :update(_, _) | :remove(_)
-      if is_roster_change and not (@is_entering_choir or moved.is_empty()) {
-        toasts.show(displaced_note(moved), duration: 10s)
-      }
-    }
+// Saving and telling her go together, so that no pin is lost without a word.
+fn settle(wanted: Change, outcome: Outcome) {
+  messages = messages_about(wanted, @saved, outcome, @is_entering_choir)
+  if outcome is :made(next) { save(next) }
+  for message in messages {
+    kind: toasts.Kind = if message.is_warning { :warning } else { :info }
+    toasts.show(message.text, kind: kind, duration: message.duration)
   }
-
-  outcome is :made(_)
 }
 
 // These four take out pins without a word, since that's what she asked for.

@@ -1,7 +1,7 @@
 // A change to the plan as a value, so that it can wait its turn, and be made on another thread.
 import ../rules/choir { Choir, Director, Formation }
 import ../rules/risers { Columns, Place, Rise, Risers, Rows }
-import ../rules/roster { most_singers }
+import ../rules/roster { too_many_singers }
 import ../rules/singer { Singer }
 import ./plan { BadName, Plan, TooManySingers }
 import ./seating { Reach, Refusal }
@@ -41,7 +41,7 @@ pub fn outcome_of(change: Change, take plan: Plan) -> Outcome {
   apply(change, edit plan) catch failure {
     return :refused(match failure {
       Refusal(refusal) => refusal.message()
-      TooManySingers(_) => "A choir can have up to {most_singers} singers."
+      TooManySingers(_) => too_many_singers
       BadName(_) => "That would give two singers the same name, so it wasn't done."
     })
   }
@@ -52,22 +52,9 @@ pub fn outcome_of(change: Change, take plan: Plan) -> Outcome {
 // The singer whom the change is about, if they're no longer as she saw them. An edit or a removal
 // would erase any difference, while the other changes only have to reach the right person.
 fn mistaken_singer(change: Change, plan: Plan) -> Singer? {
-  singers = plan.choir.singers
   match change {
-    :update(seen, _) | :remove(seen) => if singers.any(
-      it => Singer { ..it, is_away: seen.is_away } == seen
-    ) {
-      none
-    } else {
-      seen
-    }
-    :move(seen, _) | :set_away(seen, _) => if singers.any(
-      it => it.id == seen.id and it.name == seen.name
-    ) {
-      none
-    } else {
-      seen
-    }
+    :update(seen, _) | :remove(seen) if not plan.choir.has_unedited(seen) => seen
+    :move(seen, _) | :set_away(seen, _) if plan.choir.singer(seen.id)?.name != seen.name => seen
     else => none
   }
 }

@@ -49,3 +49,8 @@ pub fn Choir.singer(self, id: Int) -> Singer? {
 
   @singers.first_where(singer => singer.id == id)
 }
+
+// Whether the choir still has this singer just as she saw them, apart from whether they're away.
+pub fn Choir.has_unedited(self, seen: Singer) -> Bool {
+  @singers.any(singer => Singer { ..singer, is_away: seen.is_away } == seen)
+}

@@ -4,6 +4,7 @@ import ./risers { most_columns, most_rows }
 import ./singer { Singer }
 
 pub const most_singers = most_rows * most_columns
+pub const too_many_singers = "A choir can have up to {most_singers} singers."
 
 // A name with no spaces round it, and just one between its words.
 pub fn tidy_name(name: Str) -> Text { unicode.trim(name).words().list().join(" ") }

@@ -1,7 +1,7 @@
 // Adds many singers at once.
 import icons { Icon }
 import widgets/dialog
-import ../rules/roster { most_singers }
+import ../rules/roster { most_singers, too_many_singers }
 import ../state
 import ../words/pasted { read_list }
 
@@ -41,7 +41,7 @@ pub view PasteList() {
         </label>
         if not @pasted.problems.is_empty() or @is_too_many {
           <div class="alert danger problems" role="status">
-            if @is_too_many { <p>"A choir can have up to {most_singers} singers."</p> }
+            if @is_too_many { <p>{too_many_singers}</p> }
             for at, problem in @pasted.problems key at { <p>{problem}</p> }
           </div>
         }

@@ -1,7 +1,6 @@
 // The forms for adding a singer and for changing one.
 import widgets/dialog
-import ../plan/plan { TooManySingers }
-import ../rules/roster { most_singers }
+import ../rules/roster { most_singers, too_many_singers }
 import ../rules/singer { Confidence, Mobility, Part, Singer }
 import ../state
 import ../words/draft { Draft, Names }
@@ -21,7 +20,7 @@ pub view AddSinger() {
     }
 
     if state.asked_choir.singers.size >= most_singers {
-      @problem = "A choir can have up to {most_singers} singers."
+      @problem = too_many_singers
       return
     }
 
@@ -46,7 +45,7 @@ pub view EditSinger(singer: Singer, on.close) {
 
   fn save() {
     // The form writes back every field but whether they're away.
-    if not state.asked_choir.singers.any(it => Singer { ..it, is_away: singer.is_away } == singer) {
+    if not state.asked_choir.has_unedited(singer) {
       @problem = "{singer.name} has been changed in another tab. Cancel, and look again."
       return
     }

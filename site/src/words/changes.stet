@@ -1,7 +1,10 @@
 // What the page says about a change.
-import ../plan/change { Change }
+import ../plan/change { Change, Outcome }
+import ../plan/displaced { displaced }
+import ../plan/lost_pins { lost_pins }
 import ../plan/plan { Plan }
 import ../rules/review { moves_since }
+import ./notes { displaced_note, unpinned_note }
 
 // It follows "Working on" or "Canceled".
 pub fn name_of(change: Change) -> Text {
@@ -25,8 +28,45 @@ pub fn name_of(change: Change) -> Text {
   }
 }
 
-// What she's told once a change has been made, if the chart doesn't speak for itself.
-pub fn news_of(change: Change, before: Plan, after: Plan) -> Text? {
+pub data Message { text: Text, is_warning: Bool = false, duration: Duration = 5s }
+
+// A list of names takes longer to read.
+const time_for_names = 10s
+
+// All that she's told about how a change turned out, in order.
+pub fn messages_about(
+  change: Change,
+  before: Plan,
+  outcome: Outcome,
+  is_entering_choir: Bool,
+) -> List<Message> {
+  match outcome {
+    :refused(reason) => [Message { text: reason, is_warning: true }]
+    :made(after) => [
+      about_lost_pins(before, after),
+      news_of(change, before, after).map(text => Message { text }),
+      if is_entering_choir { none } else { about_usual_places(change, before, after) },
+    ].filter_map(it => it)
+  }
+}
+
+fn about_lost_pins(before: Plan, after: Plan) -> Message? {
+  names = lost_pins(before, after).map(singer => singer.name)
+  if names.is_empty() { return none }
+  text = unpinned_note(names, after.chart() is not none)
+  Message { text, is_warning: true, duration: time_for_names }
+}
+
+// She expects the other kinds of change to move people.
+fn about_usual_places(change: Change, before: Plan, after: Plan) -> Message? {
+  if change is not (:add(_, _) | :update(_, _) | :remove(_)) { return none }
+  names = displaced(before, after).map(singer => singer.name)
+  if names.is_empty() { return none }
+  Message { text: displaced_note(names), duration: time_for_names }
+}
+
+// What the change itself came to, if the chart doesn't speak for itself.
+fn news_of(change: Change, before: Plan, after: Plan) -> Text? {
   match change {
     :try_again(_) if after.chart() == before.chart() => "That try found nothing different."
     :close_gaps if after.chart() == before.chart() =>
