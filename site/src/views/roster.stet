@@ -3,54 +3,45 @@ import fields
 import icons { Icon }
 import extra/data_table
 import ../rules/chart { Chart }
-import ../rules/singer { Confidence, Mobility, Part, Singer }
+import ../rules/singer { Confidence, Singer }
 import ../state
 import ../words/units { Units }
 import ./singer_form { EditSinger }
 
+// One row. The columns sort by the singer's own fields, and the rest is the text that they show.
 data Entry {
-  id: Int,
-  name: Text,
-  part: Part,
-  height: Int,
-  confidence: Confidence,
-  mobility: Mobility,
+  singer: Singer,
+  height: Text,
+  steps: Text,
   place: Text,
-  // The search reads these, since the columns sort by a number and a case.
-  height_text: Text,
-  mobility_text: Text,
+  // The search reads this in place of `height`. It's blank unless she has typed the whole number,
+  // or the 1 of "Step 1" would be found in nearly every height.
+  height_if_sought: Text,
 }
 
 pub Entry is fields.Fields
 
+// The search reads each column's own field, and those in its `also_shows`.
 const columns = [
-  data_table.column("name", "Name"),
-  data_table.column("part", "Part"),
-  data_table.column("height", "Height", searchable: false, also_shows: ["height_text"]),
-  data_table.column("confidence", "Confidence"),
-  data_table.column("mobility", "Steps", also_shows: ["mobility_text"]),
+  data_table.column("singer.name", "Name"),
+  data_table.column("singer.part", "Part"),
+  data_table.column("singer.height", "Height", searchable: false, also_shows: ["height_if_sought"]),
+  data_table.column("singer.confidence", "Confidence"),
+  data_table.column("singer.mobility", "Steps", also_shows: ["steps"]),
   data_table.column("place", "Place"),
   data_table.actions_column("Actions", width: 96),
 ]
 
-fn entries_of(singers: [Singer], chart: Chart?, units: Units, search: Str) -> List<Entry> {
-  singers.map(singer => Entry {
-    id: singer.id,
-    name: singer.name,
-    part: singer.part,
-    height: singer.height,
-    confidence: singer.confidence,
-    mobility: singer.mobility,
+fn entry_of(singer: Singer, chart: Chart?, units: Units, search: Str) -> Entry {
+  height = units.height(singer.height)
+  Entry {
+    singer,
+    height,
+    steps: singer.mobility.label,
     place: chart?.spot_of(singer.id)?.place.label()
       else if singer.is_away { "Away" } else { "No place yet" },
-    height_text: sought_height(units.height(singer.height), search),
-    mobility_text: singer.mobility.label,
-  })
-}
-
-// A height is only found by its whole number, or "Step 1" would find everyone who's on any step.
-fn sought_height(shown: Str, search: Str) -> Text {
-  if search.contains(shown.cut(' ').0.cut('"').0) { shown } else { "" }
+    height_if_sought: if search.contains(units.height_number(singer.height)) { height } else { "" },
+  }
 }
 
 pub view Roster() {
@@ -58,13 +49,15 @@ pub view Roster() {
   var edited: Singer? = none
   var query = data_table.Query {}
 
-  live entries = entries_of(state.asked_choir.singers, state.chart, state.units, @query.search)
+  live entries = state.asked_choir.singers.map(
+    singer => entry_of(singer, state.chart, state.units, @query.search)
+  )
   live table = data_table.table(
     @entries,
-    entry => "{entry.id}",
+    entry => "{entry.singer.id}",
     columns,
     query: @query,
-    default_sort: "part",
+    default_sort: "singer.part",
     is_paged: false,
     on.query: @query = value,
   )
@@ -80,7 +73,11 @@ pub view Roster() {
     empty="Nobody is in the choir yet. Add your first singer."
   >
     view cell(entry, field) {
-      <Cell entry={entry} field={field} on.change={@edited = state.asked_choir.singer(entry.id)}/>
+      <Cell
+        entry={entry}
+        field={field}
+        on.change={@edited = state.asked_choir.singer(entry.singer.id)}
+      />
     }
   </data_table.Table>
   if @edited is some(singer) {
@@ -89,20 +86,30 @@ pub view Roster() {
 }
 
 view Cell(entry: Entry, field: Str, on.change) {
+  singer = entry.singer
+
   match field {
-    "name" => <strong>{entry.name}</strong>
-    "part" => <span><span class="swatch part-{entry.part.name}"></span>" {entry.part.label}"</span>
-    "height" => "{state.units.height(entry.height)}"
-    "confidence" => <span class={class_of(entry.confidence)}>{entry.confidence.label}</span>
-    "mobility" => <span class={if entry.mobility == :climbs { "muted" } else { "badge primary" }}>
-      {entry.mobility.label}
+    "singer.name" => <strong>{singer.name}</strong>
+    "singer.part" => <span>
+      <span class="swatch part-{singer.part.name}"></span>" {singer.part.label}"
+    </span>
+    "singer.height" => "{entry.height}"
+    "singer.confidence" => <span class={class_of(singer.confidence)}>
+      {singer.confidence.label}
+    </span>
+    "singer.mobility" => <span class={if singer.can_climb() { "muted" } else { "badge primary" }}>
+      {entry.steps}
     </span>
     "place" => "{entry.place}"
     else => {
-      <button class="ghost icon small" aria-label="Edit {entry.name}" on.click={on.change()}>
+      <button class="ghost icon small" aria-label="Edit {singer.name}" on.click={on.change()}>
         <Icon name={icons.pencil}/>
       </button>
-      <button class="ghost icon small" aria-label="Remove {entry.name}" on.click={remove(entry)}>
+      <button
+        class="ghost icon small"
+        aria-label="Remove {singer.name}"
+        on.click={remove(singer.id)}
+      >
         <Icon name={icons.trash_2}/>
       </button>
     }
@@ -115,6 +122,6 @@ table class_of(confidence: Confidence) -> Literal {
   :strong => "badge success"
 }
 
-fn remove(entry: Entry) {
-  state.change(:remove(state.asked_choir.singer(entry.id) else return))
+fn remove(id: Int) {
+  state.change(:remove(state.asked_choir.singer(id) else return))
 }

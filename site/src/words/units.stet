@@ -16,7 +16,12 @@ pub fn Units.short(self, cm: Int) -> Text {
 }
 
 pub fn Units.height(self, cm: Int) -> Text {
-  if self == :metric { "{cm} cm" } else { "{inches_in(cm) / 12}'{inches_in(cm) % 12}\"" }
+  @height_number(cm) + if self == :metric { " cm" } else { "\"" }
+}
+
+// A height without the "cm" or the inch mark at its end, such as 157 or 5'2.
+pub fn Units.height_number(self, cm: Int) -> Text {
+  if self == :metric { "{cm}" } else { "{inches_in(cm) / 12}'{inches_in(cm) % 12}" }
 }
 
 pub fn Units.distance(self, cm: Int) -> Text {
