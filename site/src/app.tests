@@ -1,7 +1,8 @@
 import json
 import test_tabs { css, open_blank_tab, open_tab }
-import ./helpers { finish, open_with }
+import ./helpers { cards, finish, open_with, paste_singers, press, stored_plan }
 import ./plan/drawn_plans { plan_of }
+import ./rules/helpers as rule_helpers { rows_of }
 
 with test_tabs
 
@@ -12,6 +13,37 @@ test "the first visit shows a sample choir, and trying again keeps everyone" {
   tab.click("Try again")
   finish(tab)
   expect tab.texts(css(".name")) != before and tab.texts(css(".name")).sorted() == before.sorted()
+}
+
+test "README.md's example runs as it's shown" {
+  tab = open_tab("/")
+  tab.click("Start your own")
+  paste_singers(tab, """
+    Ann, soprano, 158, strong
+    Bea, soprano, 165, unsure
+    Cath, soprano, 170
+    Dot, alto, 155, chair
+    Eve, alto, 5'6
+    Fay, alto, 172
+    Gus, tenor, 178
+    Hal, bass, 183, no steps
+    Ian, bass, 188
+    """)
+
+  for step in ["Arrange", "Floor plan"] { tab.click(step) }
+  usual = cards(tab)
+  expect rows_of(stored_plan(tab).chart())[..2]
+    == [". . . Ann Bea Dot Gus Hal . .", ". . . Cath Eve Fay Ian . . ."]
+
+  tab.click("Sunday")
+  press(tab, ["Eve is away", "Gus is away"])
+  expect tab.texts(css(".moves > ol li"))
+    == ["Cath moves to Step 1, place 5, next to Fay.", "Hal moves to Floor, place 7, next to Dot."]
+  press(tab, ["I've told them", "Gus is away"])
+  expect tab.texts(css(".moves h2, .moves > ol li"))
+    == ["Since you told them", "Gus joins at Floor, place 8, next to Hal."]
+  press(tab, ["End the day"])
+  expect cards(tab) == usual
 }
 
 test "Undo can't erase what another tab did" {
